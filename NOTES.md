@@ -1,0 +1,26 @@
+# Notes
+
+## Open questions
+SPEC.md doesn't say how a controller runs a file. The audit is only right for a controller that
+behaves as decided here, so please confirm these.
+
+- **When does a scheduled change take effect?** Decided: the running cycle finishes, and the next
+  one runs whichever plan is scheduled at that second. So a period that's shorter than a cycle may
+  be skipped, and the change that skips it is audited too.
+- **Which plan's clearance is used at a change?** Decided: a step is a clearance followed by a
+  stage's green, so the incoming plan's first clearance is the one that protects the change.
+- **Does a clearance include amber?** Decided: yes. It runs from the end of one green to the start
+  of the conflicting one, and a conflict that states less than the amber is a violation.
+- **Can the clock jump?** Decided: no. A week has 10,080 minutes. A change that only daylight saving
+  or a manual override could cause isn't audited, and nor is the start-up sequence.
+
+## Rules that must always hold
+1. No file is written in which conflicting movements are ever green together.
+2. No file is written in which a movement gets green before a conflicting one has had its clearance,
+   whether inside a cycle, across the end of one, or across a change of plan.
+3. In every file that's written, each plan's stage and clearance times add up exactly to its cycle.
+4. In every file that's written, every minute of the week has exactly one plan.
+5. A file holds just the settings that were audited, and a build that fails leaves the old file whole.
+6. Every violation names the table entry that's responsible for it.
+
+## Other rules
