@@ -1,0 +1,89 @@
+// A junction's settings, as tables whose rows refer to each other by position. The ranges here are
+// those of the binary file's fields.
+
+pub const max_movements = 32
+pub const minutes_per_day = 1440
+
+pub type Seconds = Int where 0 <= it <= 255
+pub type PositiveSeconds = Int where 1 <= it <= 255
+pub type MinuteOfDay = Int where 0 <= it <= minutes_per_day
+pub type MovementId = Int where 0 <= it < max_movements
+
+// A set of small numbers, which are movements or days of the week.
+pub data BitSet { bits: u32 = 0 }
+
+pub type Bit = Int where 0 <= it < 32
+
+pub fn BitSet.has(self, member: Bit) -> Bool { ((@bits >> member) & 1) == 1 }
+
+pub fn BitSet.add(edit self, member: Bit) { @bits |= u32(1) << member }
+
+pub fn BitSet.intersection(self, other: BitSet) -> BitSet {
+  claim every member in 0..32 { result.has(member) == (@has(member) and other.has(member)) }
+
+  BitSet { bits: @bits & other.bits }
+}
+
+// Returns the members in rising order.
+pub fn BitSet.members(self) -> List<Bit> {
+  var members = List<Bit>()
+  for member in 0..32 {
+    if @has(member) { members.push(member) }
+  }
+
+  members
+}
+
+// `warning` names the light that shows between green and red.
+pub table Kind | warning: Str {
+  traffic      | "amber"
+  pedestrian   | "flashing"
+}
+
+pub data Movement { name: Text, kind: Kind, warning: Seconds }
+
+// `forward` is the clearance from the end of `first`'s green to the start of `second`'s, and `back`
+// is the clearance the other way.
+pub data Conflict { first: MovementId, second: MovementId, forward: Seconds, back: Seconds }
+
+// One direction of a conflict: `entering` has to wait this long after `leaving`'s green has ended.
+pub data Clearance { leaving: MovementId, entering: MovementId, seconds: Seconds }
+
+pub fn Conflict.clearances(self) -> [Clearance; 2] {
+  [
+    Clearance { leaving: @first, entering: @second, seconds: @forward },
+    Clearance { leaving: @second, entering: @first, seconds: @back },
+  ]
+}
+
+pub data Stage { name: Text, movements: BitSet }
+
+// The clearance comes first, and leads into the stage's green.
+pub data Step { stage: Size, clearance: Seconds, green: PositiveSeconds }
+
+pub data Plan { name: Text, cycle: PositiveSeconds, steps: List<Step> }
+
+pub fn Plan.is_linked(self, stage_count: Size) -> Bool {
+  @steps.size > 0 and @steps.all(step => step.stage < stage_count)
+}
+
+// Monday is day 0.
+pub data Schedule { name: Text, days: BitSet }
+
+// On each of the schedule's days, the plan runs from `start` until just before `end`.
+pub data Period { schedule: Size, start: MinuteOfDay, end: MinuteOfDay, plan: Size }
+
+// A junction whose links can be followed. It may still be unsafe.
+pub data Junction {
+  name: Text,
+  movements: List<Movement>,
+  conflicts: List<Conflict>,
+  stages: List<Stage>,
+  plans: List<Plan>,
+  schedules: List<Schedule>,
+  periods: List<Period>,
+}
+  where every plan in plans { plan.is_linked(stages.size) },
+    every period in periods {
+      period.schedule < schedules.size and period.plan < plans.size
+    }
