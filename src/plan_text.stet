@@ -1,0 +1,140 @@
+// The text form of a junction, which has a line for each table entry. FORMAT.md describes it.
+import ./calendar
+import ./junction {
+  BitSet, Conflict, Kind, Movement, MovementId, Period, PositiveSeconds, Schedule, Seconds, Stage,
+  Step,
+}
+import ./source { Draft, Place, Source }
+
+table Keyword | usage: Str {
+  junction    | "junction NAME"
+  movement    | "movement NAME traffic amber SECONDS, or movement NAME pedestrian flashing SECONDS"
+  conflict    | "conflict MOVEMENT MOVEMENT clearance SECONDS [back SECONDS]"
+  stage       | "stage NAME MOVEMENT..."
+  plan        | "plan NAME cycle SECONDS"
+  step        | "step STAGE clearance SECONDS green SECONDS"
+  schedule    | "schedule NAME DAYS"
+  period      | "period HH:MM-HH:MM PLAN"
+}
+
+// A line that isn't blank, without its comment.
+data Line { place: Place, words: List<Str> }
+
+// Fails with the first mistake in the text.
+pub fn parse(text: Str) -> Source {
+  var lines = List<Line>()
+  for index, line in text.lines() {
+    words = line.cut('#').0.words().list()
+    if not words.is_empty() { lines.push(Line { place: :line(index + 1), words }) }
+  }
+
+  heading = lines.first() else fail Place.line(1).malformed("the plan is empty")
+  if heading.words is not ["junction", _, ..] {
+    fail heading.place.malformed("expected {Keyword.junction.usage}")
+  }
+
+  var draft = Draft.new(heading.place, heading.words[1..].join(" "))
+  for line in lines[1..] { line.add_to(edit draft) }
+  draft.finish()
+}
+
+fn Line.add_to(self, edit draft: Draft) {
+  match @words {
+    ["junction", ..] => fail @place.malformed("a file describes just one junction")
+    ["movement", name, kind_name, warning_name, warning] => {
+      kind = Kind.from_name(kind_name) else fail @place.malformed(@expectation())
+      if warning_name != kind.warning { fail @place.malformed(@expectation()) }
+      draft.add_movement(@place, Movement { name, kind, warning: @seconds(warning) })
+    }
+    ["conflict", first, second, "clearance", both] =>
+      draft.add_conflict(@place, @conflict(draft, first, second, both, both))
+    ["conflict", first, second, "clearance", forward, "back", back] =>
+      draft.add_conflict(@place, @conflict(draft, first, second, forward, back))
+    ["stage", name, ..] => draft.add_stage(@place, @stage(draft, name, @words[2..]))
+    ["plan", name, "cycle", cycle] => draft.add_plan(@place, name, @positive_seconds(cycle))
+    ["step", stage, "clearance", clearance, "green", green] => draft.add_step(
+      @place,
+      @owner("plan", draft.plans.size),
+      @step(draft, stage, clearance, green),
+    )
+    ["schedule", name, days] => draft.add_schedule(@place, @schedule(name, days))
+    ["period", span, plan] => draft.add_period(@place, @period(draft, span, plan))
+    else => fail @place.malformed(@expectation())
+  }
+}
+
+// Says what a line should have looked like.
+fn Line.expectation(self) -> Text {
+  if Keyword.from_name(@words[0]) is some(keyword) { return "expected {keyword.usage}" }
+  "a line begins with one of {Keyword.all.map(keyword => keyword.name).join(", ")}"
+}
+
+fn Line.conflict(self, draft: Draft, first: Str, second: Str, forward: Str, back: Str) -> Conflict {
+  Conflict {
+    first: @movement(draft, first),
+    second: @movement(draft, second),
+    forward: @seconds(forward),
+    back: @seconds(back),
+  }
+}
+
+fn Line.stage(self, draft: Draft, name: Str, members: [Str]) -> Stage {
+  var movements = BitSet {}
+  for member in members {
+    movement = @movement(draft, member)
+    if movements.has(movement) { fail @place.malformed("the stage lists {member} twice") }
+    movements.add(movement)
+  }
+
+  Stage { name, movements }
+}
+
+fn Line.step(self, draft: Draft, stage: Str, clearance: Str, green: Str) -> Step {
+  Step {
+    stage: @declared("stage", stage, draft.stages.find_where(row => row.name == stage)),
+    clearance: @seconds(clearance),
+    green: @positive_seconds(green),
+  }
+}
+
+fn Line.schedule(self, name: Str, days_text: Str) -> Schedule {
+  days = calendar.parse_days(days_text)
+    else fail @place.malformed("expected days such as mon-fri or tue,sat, but found {days_text}")
+  Schedule { name, days }
+}
+
+fn Line.period(self, draft: Draft, span: Str, plan: Str) -> Period {
+  [some(start), some(end)] = span.split('-').map(time => calendar.parse_time(time))
+    else fail @place.malformed("expected times such as 07:30-24:00, but found {span}")
+  Period {
+    schedule: @owner("schedule", draft.schedules.size),
+    start,
+    end,
+    plan: @declared("plan", plan, draft.plans.find_where(row => row.name == plan)),
+  }
+}
+
+fn Line.movement(self, draft: Draft, name: Str) -> MovementId {
+  @declared("movement", name, draft.movements.find_where(row => row.name == name))
+}
+
+fn Line.declared(self, noun: Str, name: Str, row: Size?) -> Size {
+  row else fail @place.malformed("there's no {noun} called {name} above this line")
+}
+
+// A step belongs to the latest plan, and a period to the latest schedule.
+fn Line.owner(self, noun: Str, row_count: Size) -> Size {
+  Size.of(row_count - 1) else fail @place.malformed("a {@words[0]} has to follow a {noun}")
+}
+
+fn Line.seconds(self, word: Str, least: Seconds = 0) -> Seconds {
+  if word.parse_digits(10) is some(number)
+      and Seconds.of(number) is some(seconds)
+      and seconds >= least {
+    return seconds
+  }
+
+  fail @place.malformed("expected seconds from {least} to 255, but found {word}")
+}
+
+fn Line.positive_seconds(self, word: Str) -> PositiveSeconds { @seconds(word, least: 1) }

@@ -1,0 +1,58 @@
+import ./samples { mill_road, mill_road_with }
+
+test "each line becomes a table entry" {
+  source = parse(mill_road)
+  junction = source.junction
+  expect junction.name == "Mill Road / High Street"
+  expect junction.movements[4] == Movement { name: "walk", kind: :pedestrian, warning: 4 }
+  expect junction.conflicts[3] == Conflict { first: 2, second: 3, forward: 5, back: 5 }
+  expect junction.conflicts[4] == Conflict { first: 4, second: 3, forward: 8, back: 6 }
+  expect junction.stages[0].movements.members() == [0, 1, 4]
+  expect junction.plans[2].steps[1] == Step { stage: 2, clearance: 5, green: 20 }
+  expect junction.schedules[1].days.members() == [5, 6]
+  expect junction.periods[5] == Period { schedule: 1, start: 540, end: 1440, plan: 1 }
+  expect source.place(:step(2, 1)) == :line(32)
+}
+
+test "a plan that was saved on Windows reads the same" {
+  expect parse("\u{feff}" + mill_road.replace("\n", "\r\n")).junction == parse(mill_road).junction
+}
+
+fn mistake(text: Str) -> Text {
+  _ = parse(text) catch e { return "{e.place}: {e.message}" }
+  "accepted"
+}
+
+test "a plan has one heading, and its parts come in order" {
+  expect mistake("# nothing\n") == "line 1: the plan is empty"
+  expect mistake("\nstage a") == "line 2: expected junction NAME"
+  expect mistake("junction a\njunction b") == "line 2: a file describes just one junction"
+  expect mistake("junction a\nstage s\nstep s clearance 1 green 1")
+    == "line 3: a step has to follow a plan"
+  expect mistake("junction a\nperiod 00:00-24:00 p") == "line 2: a period has to follow a schedule"
+}
+
+test "a mistake is reported with its line" {
+  (piece, replacement, message) = each(
+    ("cross side", "cross sid", "line 19: there's no movement called sid above this line"),
+    ("cross side", "cross side side", "line 19: the stage lists side twice"),
+    ("cycle 40", "cycle 256", "line 21: expected seconds from 1 to 255, but found 256"),
+    ("green 18", "green 0", "line 22: expected seconds from 1 to 255, but found 0"),
+    ("8 back 6", "8 back -6", "line 14: expected seconds from 0 to 255, but found -6"),
+    ("green 18", "18", "line 22: expected step STAGE clearance SECONDS green SECONDS"),
+    ("flashing 4", "amber 4", "line 8: expected {Keyword.movement.usage}"),
+    ("sat-sun", "never", "line 41: expected days such as mon-fri or tue,sat, but found never"),
+    ("09:00-24:00", "09:00", "line 43: expected times such as 07:30-24:00, but found 09:00"),
+    (
+      "22:00-24:00",
+      "22:00-07:00",
+      "line 39: a period has to end after it starts, so split one that passes 24:00",
+    ),
+    (
+      "stage main",
+      "phase main",
+      "line 17: a line begins with one of junction, movement, conflict, stage, plan, step, schedule, period",
+    ),
+  )
+  expect mistake(mill_road_with(piece, replacement)) == message
+}

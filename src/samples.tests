@@ -1,0 +1,10 @@
+// Junctions that several modules' tests share.
+
+pub const mill_road: Str = embed "../examples/mill-road.txt"
+
+// Returns the sample with one piece of its text replaced.
+pub fn mill_road_with(piece: Str, replacement: Str) -> Text {
+  require mill_road.count(piece) == 1
+
+  mill_road.replace(piece, replacement)
+}
