@@ -1,0 +1,83 @@
+// Finds the greens that start before a conflicting movement has had its clearance.
+//
+// A clearance can reach across the end of a cycle, and even across several short ones. So each
+// cycle is checked against the least rest that each movement can have had before it.
+import ./junction { BitSet, Clearance, Junction, MovementId, Seconds }
+import ./lights { Cycle }
+
+// No clearance is longer, so a longer rest counts as this one.
+pub const full_rest: Seconds = 255
+
+// How long it is since a movement was green, and the plan in which that was.
+pub data Rest { seconds: Seconds, plan: Size }
+
+// A green that starts at this second of its cycle, only `gap` seconds after a conflicting one.
+pub data EarlyStart { second: Size, gap: Seconds }
+
+// `before` is what was green in the second before `greens`, and `rest` is how long the leaving
+// movement had been off by then. Two movements that are green together are their stage's fault, so
+// those aren't reported here.
+pub fn early_starts(
+  greens: [BitSet],
+  before: BitSet,
+  rest: Seconds,
+  clearance: Clearance,
+) -> List<EarlyStart> {
+  var found = List<EarlyStart>(), ended = -rest
+  for second, green in greens {
+    earlier = if second == 0 { before } else { greens[second - 1] }
+    is_start = green.has(clearance.entering) and not earlier.has(clearance.entering)
+    if green.has(clearance.leaving) {
+      ended = second + 1
+    } else if is_start and second - ended < clearance.seconds {
+      found.push(EarlyStart { second, gap: second - ended })
+    }
+  }
+
+  found
+}
+
+// What one cycle does to a movement's rest. It's off for the cycle's last `idle` seconds.
+data Effect { cycle: Cycle, idle: Size, gives_green: Bool }
+
+fn Effect.of(junction: Junction, cycle: Cycle, movement: MovementId) -> Effect {
+  require cycle.is_in(junction)
+
+  greens = lights.expand(junction, cycle)
+  match greens.find_last_where(green => green.has(movement)) {
+    some(second) => Effect { cycle, idle: greens.size - 1 - second, gives_green: true }
+    none => Effect { cycle, idle: greens.size, gives_green: false }
+  }
+}
+
+fn Effect.rest_after(self, before: Rest) -> Rest {
+  if @gives_green {
+    return Rest { seconds: min(@idle, full_rest), plan: @cycle.plan }
+  }
+
+  Rest { seconds: min(before.seconds + @idle, full_rest), plan: before.plan }
+}
+
+// Returns, for each plan, the least rest that the movement can have had when that plan's cycle
+// ends, however these cycles are chained together.
+pub fn least_rests(junction: Junction, cycles: [Cycle], movement: MovementId) -> List<Rest> {
+  effects = cycles.map(cycle => Effect.of(junction, cycle, movement))
+  var rests = List.filled_by(junction.plans.size, plan => Rest { seconds: full_rest, plan })
+  loop {
+    if not shorten_rests(edit rests, effects) { return rests }
+  }
+}
+
+// Returns false if no cycle leaves a shorter rest than the one that's known.
+fn shorten_rests(edit rests: List<Rest>, effects: [Effect]) -> Bool {
+  var has_changed = false
+  for effect in effects {
+    rest = effect.rest_after(rests[effect.cycle.previous])
+    if rest.seconds < rests[effect.cycle.plan].seconds {
+      rests[effect.cycle.plan] = rest
+      has_changed = true
+    }
+  }
+
+  has_changed
+}
