@@ -1,0 +1,137 @@
+// Checks a junction against every rule.
+import ./clearance { EarlyStart, Rest }
+import ./coverage
+import ./junction { BitSet, Clearance, Junction, Plan, max_movements }
+import ./lights { Cycle }
+import ./source { Entry }
+import ./timetable
+
+pub type Violation =
+  | shorter_than_warning(conflict: Size, needed: Clearance)
+  | green_together(stage: Size, conflict: Size)
+  | wrong_total(plan: Size, total: Int)
+  | not_one_plan(flaw: coverage.Flaw, days: BitSet)
+  | short_clearance(cycle: Cycle, breach: Breach)
+
+// `earlier_plan` is where the conflicting green was, or none if that was in the same cycle.
+pub data Breach { conflict: Size, needed: Clearance, start: EarlyStart, earlier_plan: Size? }
+
+// `change_count` is none if the changes are unknown, because a cycle or the week doesn't add up.
+pub data Summary { violation_count: Size, change_count: Size? }
+
+// Returns the entry that has to be edited. A green that starts early is traced to the step whose
+// clearance leads into it.
+pub fn Violation.entry(self, junction: Junction) -> Entry {
+  match self {
+    :shorter_than_warning(conflict, _) => :conflict(conflict)
+    :green_together(stage, _) => :stage(stage)
+    :wrong_total(plan, _) => :plan(plan)
+    :not_one_plan(flaw, _) => flaw.entry
+    :short_clearance(cycle, breach) => {
+      starts = lights.green_starts(junction.plans[cycle.plan].steps)
+      position = starts.find(breach.start.second) else panic("a green starts with its stage")
+      :step(cycle.plan, position)
+    }
+  }
+}
+
+// Passes on each violation as it's found, since a small file can have millions.
+pub fn run<E>(junction: Junction, report: fn(Violation) fails E) -> Summary {
+  plans = timetable.plans_by_minute(junction)
+  totals = wrong_totals(junction)
+  week = week_flaws(junction)
+  if plans is none and week.is_empty() { panic("a week that has no timetable has a flaw") }
+
+  in_tables = short_conflicts(junction) + unsafe_stages(junction) + totals + week
+  for violation in in_tables { report(violation) }
+
+  if plans is some(by_minute) and totals.is_empty() {
+    cycles = timetable.possible_cycles(junction, by_minute)
+    return Summary {
+      violation_count: in_tables.size + report_breaches(junction, cycles, report),
+      change_count: cycles.count(cycle => cycle.is_change()),
+    }
+  }
+
+  breach_count = report_breaches(junction, timetable.steady_cycles(junction), report)
+  Summary { violation_count: in_tables.size + breach_count, change_count: none }
+}
+
+fn short_conflicts(junction: Junction) -> List<Violation> {
+  var found = List<Violation>()
+  for row, conflict in junction.conflicts {
+    for needed in conflict.clearances() {
+      if needed.seconds < junction.movements[needed.leaving].warning {
+        found.push(:shorter_than_warning(row, needed))
+      }
+    }
+  }
+
+  found
+}
+
+// A clearance only shows greens that its stage has, so no other second can have a conflict.
+fn unsafe_stages(junction: Junction) -> List<Violation> {
+  var found = List<Violation>()
+  for stage_row, stage in junction.stages {
+    for conflict_row, conflict in junction.conflicts {
+      if stage.movements.has(conflict.first) and stage.movements.has(conflict.second) {
+        found.push(:green_together(stage_row, conflict_row))
+      }
+    }
+  }
+
+  found
+}
+
+fn wrong_totals(junction: Junction) -> List<Violation> {
+  var found = List<Violation>()
+  for row, plan in junction.plans {
+    total = plan.steps.sum(step => step.clearance + step.green)
+    if total != plan.cycle { found.push(:wrong_total(row, total)) }
+  }
+
+  found
+}
+
+fn week_flaws(junction: Junction) -> List<Violation> {
+  coverage.flaws(junction).map((flaw, days) => Violation.not_one_plan(flaw, days))
+}
+
+// Returns how many it reported. A breach that a plan has in its own cycle isn't repeated for each
+// change to that plan.
+fn report_breaches<E>(junction: Junction, cycles: [Cycle], report: fn(Violation) fails E) -> Size {
+  rests =
+    List.filled_by(max_movements, movement => clearance.least_rests(junction, cycles, movement))
+  var count: Size = 0
+  for cycle in cycles {
+    var found = breaches(junction, cycle, rests)
+    if cycle.is_change() and not found.is_empty() {
+      known = Set.of(breaches(junction, Cycle.steady(cycle.plan), rests))
+      found.retain(breach => not known.has(breach))
+    }
+
+    for breach in found { report(:short_clearance(cycle, breach)) }
+    count += found.size
+  }
+
+  count
+}
+
+// `rests` has the least rest of each movement, after each plan.
+fn breaches(junction: Junction, cycle: Cycle, rests: [List<Rest>]) -> List<Breach> {
+  greens = lights.expand(junction, cycle)
+  before = lights.closing_greens(junction, cycle.previous)
+  var found = List<Breach>()
+  for row, conflict in junction.conflicts {
+    for needed in conflict.clearances() {
+      rest = rests[needed.leaving][cycle.previous]
+      for start in clearance.early_starts(greens, before, rest.seconds, needed) {
+        earlier_plan: Size? = if start.gap >= start.second { rest.plan } else { none }
+        found.push(Breach { conflict: row, needed, start, earlier_plan })
+      }
+    }
+  }
+
+  found
+}
