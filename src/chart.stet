@@ -16,7 +16,7 @@ const seconds_per_tick = 10
 data Label { column: Int, text: Text }
 
 pub fn legend() -> Text {
-  Light.all.map(light => "{light.symbol} {light.name}").join("  ") + "\n"
+  Light.all.map(light => "{light.symbol} {light.name}").join("  ")
 }
 
 // A change of plan also shows the old plan's last seconds, to the left of a bar.

@@ -1,6 +1,7 @@
 // Junctions that several modules' tests share.
 
 pub const mill_road: Str = embed "../examples/mill-road.txt"
+pub const unsafe_change: Str = embed "../examples/unsafe-change.txt"
 
 // Returns the sample with one piece of its text replaced.
 pub fn mill_road_with(piece: Str, replacement: Str) -> Text {

@@ -1,0 +1,105 @@
+// Puts an audit's results into words.
+import ./audit { Breach, Summary, Violation }
+import ./calendar
+import ./coverage { Flaw }
+import ./junction { BitSet, Junction }
+import ./lights { Cycle }
+import ./source { Entry, Source }
+
+// The first line names the responsible entry, and the indented ones explain.
+pub fn violation_text(file_name: Str, source: Source, violation: Violation) -> Text {
+  entry = violation.entry(source.junction)
+  lines = explanation(source, violation)
+  "{file_name}: {source.place(entry)}: {entry_name(source.junction, entry)}: {lines.join("\n  ")}"
+}
+
+pub fn summary_text(file_name: Str, junction: Junction, summary: Summary) -> Text {
+  violations = summary.violation_count.with_noun("violation", "violations")
+  plans = junction.plans.size.with_noun("plan", "plans")
+  changes = match summary.change_count {
+    some(count) => " and {count.with_noun("plan change", "plan changes")}"
+    none => "; plan changes aren't audited until the cycles and the week add up"
+  }
+
+  "{file_name}: {violations} in {plans}{changes}"
+}
+
+fn entry_name(junction: Junction, entry: Entry) -> Text {
+  match entry {
+    :junction => "junction {junction.name}"
+    :movement(row) => "movement {junction.movements[row].name}"
+    :conflict(row) => "conflict {movement_names(junction, row).join(" ")}"
+    :stage(row) => "stage {junction.stages[row].name}"
+    :plan(row) => "plan {junction.plans[row].name}"
+    :step(row, position) => {
+      plan = junction.plans[row]
+      "plan {plan.name}, step {position + 1} ({junction.stages[plan.steps[position].stage].name})"
+    }
+    :schedule(row) => "schedule {junction.schedules[row].name}"
+    :period(row) => {
+      period = junction.periods[row]
+      span = calendar.span_text(period.start, period.end)
+      schedule = junction.schedules[period.schedule]
+      "schedule {schedule.name}, period {span} ({junction.plans[period.plan].name})"
+    }
+  }
+}
+
+fn movement_names(junction: Junction, conflict_row: Size) -> List<Text> {
+  conflict = junction.conflicts[conflict_row]
+  [conflict.first, conflict.second].map(movement => junction.movements[movement].name)
+}
+
+fn explanation(source: Source, violation: Violation) -> List<Text> {
+  junction = source.junction
+  match violation {
+    :shorter_than_warning(_, needed) => {
+      leaving = junction.movements[needed.leaving]
+      [
+        "the clearance after {leaving.name} is shorter than its {leaving.kind.warning}",
+        "it's {needed.seconds} s, and the movement at {source.place(:movement(needed.leaving))} has {leaving.warning} s",
+      ]
+    }
+    :green_together(_, conflict) => [
+      "{movement_names(junction, conflict).join(" and ")} are green together",
+      "the conflict at {source.place(:conflict(conflict))} forbids that",
+    ]
+    :wrong_total(plan, total) => [
+      "its greens and clearances add up to {total} s, but its cycle is {junction.plans[plan].cycle} s",
+    ]
+    :not_one_plan(flaw, days) => flaw_explanation(source, flaw, days)
+    :short_clearance(cycle, breach) => breach_explanation(source, cycle, breach)
+  }
+}
+
+fn flaw_explanation(source: Source, flaw: Flaw, days: BitSet) -> List<Text> {
+  time = "{calendar.days_text(days)} {calendar.span_text(flaw.start, flaw.end)}"
+  match flaw.kind {
+    :gap => ["{time} has no plan"]
+    :overlap(other) => [
+      "{time} is scheduled more than once",
+      "it's also in {entry_name(source.junction, :period(other))} at {source.place(:period(other))}",
+    ]
+  }
+}
+
+fn breach_explanation(source: Source, cycle: Cycle, breach: Breach) -> List<Text> {
+  plans = source.junction.plans
+  leaving = source.junction.movements[breach.needed.leaving].name
+  entering = source.junction.movements[breach.needed.entering].name
+  (second, gap, needed) = (breach.start.second, breach.start.gap, breach.needed.seconds)
+  occasion: Text = if cycle.is_change() {
+    " in the change from {plans[cycle.previous].name}"
+  } else if breach.earlier_plan is not none {
+    " across the end of the cycle"
+  } else {
+    ""
+  }
+
+  earlier = breach.earlier_plan.map(plan => " in plan {plans[plan].name}") else ""
+  [
+    "the clearance is {needed - gap} s too short{occasion}",
+    "{entering} gets green at second {second}, {gap} s after {leaving} lost it{earlier}",
+    "the conflict at {source.place(:conflict(breach.conflict))} needs {needed} s",
+  ]
+}
