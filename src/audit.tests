@@ -1,3 +1,4 @@
+import ./controller_model { Incident, Model, Observations }
 import ./plan_text
 import ./samples { mill_road, mill_road_with }
 
@@ -55,4 +56,43 @@ test "a plan that's safe alone is a violation only if an unsafe change to it is 
 test "changes are left out while a cycle or the week doesn't add up" {
   text = each(mill_road_with("cycle 60", "cycle 61"), mill_road_with("sat-sun", "sat"))
   expect summary_of(text) == Summary { violation_count: 1, change_count: none }
+}
+
+fn audited(model: Model) -> Observations {
+  junction = plan_text.parse(model.plan_text()).junction
+  var found = Observations {}
+  _ = run(junction, violation => match (violation, violation.entry(junction)) {
+    (:green_together(_, _), :stage(row)) => {
+      is_used = junction.plans.any(plan => plan.steps.any(step => step.stage == row))
+      if is_used { found.saw_green_together = true }
+    }
+    (:short_clearance(_, breach), :step(plan, position)) => {
+      (leaving, entering) = (breach.needed.leaving, breach.needed.entering)
+      found.note(Incident { plan, position, leaving, entering }, breach.start.gap)
+    }
+    else => panic("the model's cycles and week add up")
+  })
+
+  found
+}
+
+test "the audit finds what a simulated controller does" {
+  set_time_limit(120s)
+  var unsafe_count = 0
+  for seed in 0..1000 {
+    model = Model.random(seed)
+    (found, seen) = (audited(model), model.observe())
+    if not seen.gaps.is_empty() { unsafe_count += 1 }
+    if model.has_cycle_shorter_than_a_clearance() {
+      // The audit supposes that such a plan may run for just one cycle, so it can find more.
+      expect found.saw_green_together == seen.saw_green_together
+      expect seen.gaps.all(
+        (incident, gap) => found.gaps.get(incident) is some(least) and least <= gap
+      )
+    } else {
+      expect found == seen
+    }
+  }
+
+  expect 100 <= unsafe_count <= 300  // Both verdicts have to be well tried.
 }
