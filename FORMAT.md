@@ -19,3 +19,20 @@ nothing. examples/mill-road.txt is a whole plan.
 A name is one word of up to 255 bytes, and is declared above the lines that use it. Times are whole
 seconds up to 255, and a green or a cycle is at least 1. The binary file has room for 32 movements,
 256 each of stages, plans and schedules, 255 steps in a plan and 65,535 periods.
+
+## Binary files
+Numbers are unsigned and big-endian. A name is a u8 size and that many bytes of UTF-8. A link is a
+u8 that holds a row's position in another table, from 0. Messages count rows from 1.
+
+A file starts with the bytes `89 53 49 47`, the revision (u8, now 3) and the junction's name. These
+tables follow, each as a u16 count and then its rows. Last is a u32, the CRC-32 of all that's before it.
+
+| Table | Row |
+|-|-|
+| movements | name, kind (u8: 0 traffic, 1 pedestrian), seconds of amber or flashing (u8) |
+| conflicts | links to two movements, clearance from the first to the second (u8), clearance back (u8) |
+| stages | name, movements (u32, where the lowest bit is the first movement) |
+| plans | name, cycle length (u8) |
+| steps | link to a plan, link to a stage, clearance (u8), green (u8). A plan's steps run in table order. |
+| schedules | name, days (u8, where the lowest bit is Monday) |
+| periods | link to a schedule, start and end (u16 each, in minutes after midnight), link to a plan |

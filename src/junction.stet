@@ -34,10 +34,10 @@ pub fn BitSet.members(self) -> List<Bit> {
   members
 }
 
-// `warning` names the light that shows between green and red.
-pub table Kind | warning: Str {
-  traffic      | "amber"
-  pedestrian   | "flashing"
+// `warning` names the light that shows between green and red, and `code` is for the binary file.
+pub table Kind | warning: Str | code: u8 {
+  traffic      | "amber"      | 0
+  pedestrian   | "flashing"   | 1
 }
 
 pub data Movement { name: Text, kind: Kind, warning: Seconds }

@@ -1,0 +1,86 @@
+import ./plan_text
+import ./samples { mill_road }
+
+const tiny_text = """
+  junction J
+  movement a traffic amber 3
+  movement b pedestrian flashing 4
+  conflict a b clearance 5 back 6
+  stage s b
+  plan p cycle 30
+  step s clearance 7 green 23
+  schedule d mon-sun
+  period 00:00-24:00 p
+  """
+
+// The same junction without its checksum, worked by hand from FORMAT.md with a line for each table.
+const tiny_body: List<u8> = concat([
+  [0x89, 'S', 'I', 'G', 3, 1, 'J'],
+  [0, 2, 1, 'a', 0, 3, 1, 'b', 1, 4],
+  [0, 1, 0, 1, 5, 6],
+  [0, 1, 1, 's', 0, 0, 0, 2],
+  [0, 1, 1, 'p', 30],
+  [0, 1, 0, 0, 7, 23],
+  [0, 1, 1, 'd', 0x7f],
+  [0, 1, 0, 0, 0, 0x05, 0xa0, 0],
+])
+
+fn sealed(body: [u8]) -> List<u8> { concat([body, crc.crc32(0, body).be_bytes()]) }
+
+fn refusal(bytes: [u8]) -> Text {
+  _ = decode(bytes) catch e { return "{e.place}: {e.message}" }
+  "accepted"
+}
+
+test "the format, worked by hand" {
+  junction = plan_text.parse(tiny_text).junction
+  expect encode(junction) == concat([tiny_body, [0x8b, 0x16, 0xaf, 0x7]])
+
+  source = decode(sealed(tiny_body))
+  expect source.junction == junction
+  expect source.place(:step(0, 0)) == :row("steps", 1, 38)
+}
+
+test "a whole junction reads back" {
+  junction = plan_text.parse(mill_road).junction
+  expect decode(encode(junction)).junction == junction
+}
+
+test "a file with any bit flipped, or cut anywhere, is refused" {
+  bytes = encode(plan_text.parse(mill_road).junction)
+  for at in 0..bytes.size {
+    expect refusal(bytes[..at]) != "accepted"
+    for bit in 0..8 {
+      var damaged = copy bytes
+      damaged[at] ^= u8(1) << bit
+      expect refusal(damaged) != "accepted"
+    }
+  }
+}
+
+test "a bad field is traced to its row, even if the checksum is right" {
+  (at, byte, message) = each(
+    (4, 4, "byte 4: this program can't read revision 4"),
+    (14, 0xff, "movements row 2 (byte 13): a name isn't UTF-8"),
+    (15, 2, "movements row 2 (byte 13): 2 isn't a kind of movement"),
+    (20, 2, "conflicts row 1 (byte 19): it refers to movement 3, which doesn't exist"),
+    (20, 32, "conflicts row 1 (byte 19): it refers to movement 33, which doesn't exist"),
+    (27, 0x80, "stages row 1 (byte 25): it refers to movement 32, which doesn't exist"),
+    (35, 0, "plans row 1 (byte 33): a cycle can't be 0 seconds"),
+    (38, 1, "steps row 1 (byte 38): it refers to plan 2, which doesn't exist"),
+    (41, 0, "steps row 1 (byte 38): a green can't be 0 seconds"),
+    (
+      46,
+      0xff,
+      "schedules row 1 (byte 44): a schedule needs one or more days, from Monday to Sunday",
+    ),
+    (53, 0xa1, "periods row 1 (byte 49): a time is after 24:00"),
+    (54, 1, "periods row 1 (byte 49): it refers to plan 2, which doesn't exist"),
+  )
+  var body = copy tiny_body
+  body[at] = u8(byte)
+  expect refusal(sealed(body)) == message
+}
+
+expect refusal(sealed(tiny_body + [0])) == "byte 55: there are extra bytes after the last table"
+expect refusal(magic) == "byte 0: the file ends too soon"
