@@ -6,20 +6,27 @@ import ./audit
 import ./chart
 import ./junction { Junction }
 import ./lights { Cycle }
+import ./plan_file
 import ./plan_text
 import ./report
 import ./source { Source }
 
 // Builds and audits traffic signal timing files.
 type Command =
+  | build(file: cli.File, BuildOptions)  // write a binary file, if the audit finds nothing
   | audit(file: cli.File)  // list each violation, with the entry that's responsible
   | chart(file: cli.File, plan: Text?, ChartOptions)  // draw one plan's lights, or every plan's
+
+data BuildOptions {
+  out: cli.File,  // the binary file to write
+}
 
 data ChartOptions {
   after: Text?,  // draw the change from this plan
 }
 
 Command is cli.Cli
+BuildOptions is cli.Cli { out as "-o --out OUT" }
 ChartOptions is cli.Cli { after as "--after PLAN" }
 
 // The reason that a command couldn't do its work.
@@ -51,16 +58,43 @@ fn complain(message: Str) {
 
 fn run(command: Command) -> Outcome {
   match command {
+    :build(file, options) => build(file, options.out.path())
     :audit(file) => print_audit(file, load(file))
     :chart(file, plan, options) => print_charts(load(file).junction, plan, options)
   }
 }
 
+// Every command takes either a text plan or a binary file.
 fn load(file: cli.File) -> Source {
-  text = io.read_text(file.path())
-  plan_text.parse(text) catch e {
+  bytes = io.read(file.path())
+  read_either_form(bytes) catch e {
     fail Trouble { message: "{file.text()}: {e.place}: {e.message}" }
   }
+}
+
+fn read_either_form(bytes: [u8]) -> Source {
+  if bytes.utf8() is some(text) { plan_text.parse(text) } else { plan_file.decode(bytes) }
+}
+
+fn build(file: cli.File, out: Path) -> Outcome {
+  if io.is_same_file(file.path(), out) {
+    fail Trouble { message: "the output would replace {file.text()}" }
+  }
+
+  source = load(file)
+  if print_audit(file, source) is not :done {
+    complain("{out.display()} wasn't written")
+    return :violations
+  }
+
+  bytes = plan_file.encode(source.junction)
+  if not plan_file.reads_back_as(bytes, source.junction) {
+    panic("a file reads back as it was written")
+  }
+
+  io.save(out, bytes)
+  Console.print("wrote {printf.replace_control_chars(out.display())} ({bytes.size} bytes)")
+  :done
 }
 
 fn print_audit(file: cli.File, source: Source) -> Outcome {

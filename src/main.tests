@@ -1,5 +1,7 @@
 // These tests run the real main on a simulated machine.
-import server/scenarios { CommandResult, run_command }
+import server/scenarios {
+  CommandResult, check_all_or_nothing, check_concurrent, read_file_bytes, run_command,
+}
 import ./samples { mill_road, mill_road_with, unsafe_change }
 
 fn with_tool(scene: fn()) {
@@ -69,5 +71,82 @@ test "an unsafe junction is charted, with a warning" with scenarios {
     result = run_command("chart unsafe.txt day --after night")
     expect result.exit_code == 1 and result.stdout.starts_with("Change from night to day\n")
     expect result.stderr == "sigplan: this junction has 1 violation; see sigplan audit\n"
+  })
+}
+
+test "a built file is audited and charted just as its text is" with scenarios {
+  with_tool(() => {
+    expect run_command("build mill.txt -o mill.sig") == CommandResult {
+      stdout: "mill.txt: 0 violations in 3 plans and 4 plan changes\nwrote mill.sig (241 bytes)\n",
+    }
+
+    expect run_command("audit mill.sig")
+      == CommandResult { stdout: "mill.sig: 0 violations in 3 plans and 4 plan changes\n" }
+    expect run_command("chart mill.sig") == run_command("chart mill.txt")
+  })
+}
+
+test "no violation of any kind lets a file be written or replaced" with scenarios {
+  text: Text = each(
+    mill_road_with("stage arrow north turn", "stage arrow north turn south"),
+    mill_road_with("clearance 8 green 8", "clearance 7 green 9"),
+    mill_road_with("clearance 7 green 10", "clearance 6 green 11"),
+    mill_road_with("clearance 4 back 5", "clearance 2 back 5"),
+    mill_road_with("cycle 60", "cycle 61"),
+    mill_road_with("07:00-09:30", "07:00-09:29"),
+    mill_road_with("07:00-09:30", "07:00-09:31"),
+    unsafe_change,
+  )
+  with_tool(() => {
+    scenarios.write_file("bad.txt", text)
+    result = run_command("build bad.txt -o new.sig")
+    expect result.exit_code == 1 and result.stderr == "sigplan: new.sig wasn't written\n"
+    expect read_file_bytes("new.sig") is none
+
+    scenarios.write_file("old.sig", "as it was")
+    expect run_command("build bad.txt -o old.sig").exit_code == 1
+    expect scenarios.read_file("old.sig") == "as it was"
+  })
+}
+
+test "a violation in a binary file is traced to its table, row and byte" with scenarios {
+  with_tool(() => {
+    scenarios.write_file("unsafe.sig", plan_file.encode(plan_text.parse(unsafe_change).junction))
+    stdout = unsafe_report
+      .replace(".txt", ".sig")
+      .replace("line 21", "steps row 3 (byte 114)")
+      .replace("line 10", "conflicts row 3 (byte 56)")
+    expect run_command("audit unsafe.sig") == CommandResult { exit_code: 1, stdout }
+  })
+}
+
+test "a build doesn't replace its own input" with scenarios {
+  with_tool(() => {
+    expect run_command("build mill.txt -o ./mill.txt")
+      == trouble("the output would replace mill.txt")
+  })
+}
+
+test "whatever fails, a build leaves the old file or the new one" with scenarios {
+  with_tool(() => {
+    scenarios.write_file("mill.sig", "the old file")
+    check_all_or_nothing("build mill.txt -o mill.sig")
+  })
+}
+
+// Commands that may use the same file at the same time.
+table Concurrent | arguments: Str {
+  build          | "build mill.txt -o mill.sig"
+  other_build    | "build other.txt -o mill.sig"
+  chart          | "chart mill.sig"
+}
+
+test "two commands at once act as if one ran after the other" (
+  first: Concurrent,
+  second: Concurrent,
+) with scenarios {
+  with_tool(() => {
+    scenarios.write_file("other.txt", mill_road.replace("night", "quiet"))
+    check_concurrent(first.arguments, second.arguments)
   })
 }

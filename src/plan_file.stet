@@ -12,7 +12,10 @@ const magic: [u8; 4] = [0x89, 'S', 'I', 'G']
 const current_revision: u8 = 3
 const checksum_size = 4
 
-pub fn is_binary(bytes: [u8]) -> Bool { bytes.starts_with(magic) }
+pub fn reads_back_as(bytes: [u8], junction: Junction) -> Bool {
+  source = decode(bytes) catch _ { return false }
+  source.junction == junction
+}
 
 // ## Writing
 
@@ -83,7 +86,10 @@ type Reader { input: cursor.Cursor, place: Place }
 
 // Fails with the first thing that's wrong with the file.
 pub fn decode(bytes: [u8]) -> Source {
-  if not is_binary(bytes) { fail Place.byte(0).malformed("this isn't a junction file") }
+  if not bytes.starts_with(magic) {
+    fail Place.byte(0).malformed("this is neither a binary junction file nor UTF-8 text")
+  }
+
   var reader = Reader { input: cursor.new(bytes), place: :byte(0) }
   reader.read_file(bytes) catch cursor.Error(_) {
     fail reader.place.malformed("the file ends too soon")
