@@ -36,3 +36,14 @@ tables follow, each as a u16 count and then its rows. Last is a u32, the CRC-32 
 | steps | link to a plan, link to a stage, clearance (u8), green (u8). A plan's steps run in table order. |
 | schedules | name, days (u8, where the lowest bit is Monday) |
 | periods | link to a schedule, start and end (u16 each, in minutes after midnight), link to a plan |
+
+## Older revisions
+Every command reads these, and `sigplan build` turns one into revision 3.
+
+**Revision 2** has no checksum, and a movement's row ends after its kind. Traffic has 3 seconds of
+amber, and crossings don't flash.
+
+**Revision 1** is like revision 2, with two differences. A conflict has one clearance, for both
+directions. And in place of schedules and periods, there's a table of *switches*, whose rows are a
+time (u16, in minutes after midnight) and a link to a plan, in rising order. They apply every day,
+and the last one's plan runs past midnight until the first. They're read as a schedule called `daily`.

@@ -3,14 +3,24 @@ import crc
 import cursor
 import ./junction {
   BitSet, Conflict, Junction, Kind, MinuteOfDay, Movement, MovementId, Period, PositiveSeconds,
-  Schedule, Stage, Step,
+  Schedule, Stage, Step, minutes_per_day,
 }
 import ./source { Draft, Place, Source }
 
 // No UTF-8 text starts with 0x89.
 const magic: [u8; 4] = [0x89, 'S', 'I', 'G']
-const current_revision: u8 = 3
+const header_size = magic.size + 1
 const checksum_size = 4
+
+// What each revision of the file has. `directions` means a clearance each way for a conflict.
+table Revision | number: u8 | directions: Bool | schedules: Bool | warnings: Bool | checksum: Bool {
+  first        | 1          | false            | false           | false          | false
+  second       | 2          | true             | true            | false          | false
+  current      | 3          | true             | true            | true           | true
+}
+
+// Before movements had their own times, all traffic had this much amber, and no crossing flashed.
+const fixed_amber = 3
 
 pub fn reads_back_as(bytes: [u8], junction: Junction) -> Bool {
   source = decode(bytes) catch _ { return false }
@@ -23,7 +33,7 @@ pub fn reads_back_as(bytes: [u8], junction: Junction) -> Bool {
 pub fn encode(junction: Junction) -> List<u8> {
   var out = List<u8>()
   out.extend(magic)
-  out.push(current_revision)
+  out.push(Revision.current.number)
   put_name(edit out, junction.name)
 
   out.put_be16(u16(junction.movements.size))
@@ -81,8 +91,10 @@ fn put_name(edit out: List<u8>, name: Str) {
 
 // ## Reading
 
+const ends_too_soon = "the file ends too soon"
+
 // `place` is the part of the file that's being read.
-type Reader { input: cursor.Cursor, place: Place }
+type Reader { input: cursor.Cursor, revision: Revision, place: Place }
 
 // Fails with the first thing that's wrong with the file.
 pub fn decode(bytes: [u8]) -> Source {
@@ -90,25 +102,30 @@ pub fn decode(bytes: [u8]) -> Source {
     fail Place.byte(0).malformed("this is neither a binary junction file nor UTF-8 text")
   }
 
-  var reader = Reader { input: cursor.new(bytes), place: :byte(0) }
-  reader.read_file(bytes) catch cursor.Error(_) {
-    fail reader.place.malformed("the file ends too soon")
+  var reader = Reader {
+    input: cursor.new(bytes),
+    revision: revision_of(bytes),
+    place: :byte(header_size),
   }
+
+  if reader.revision.checksum { verify_checksum(bytes) }
+  reader.read_file() catch cursor.Error(_) { fail reader.place.malformed(ends_too_soon) }
 }
 
-fn Reader.read_file(edit self, bytes: [u8]) -> Source {
-  _ = @input.bytes(magic.size)
-  revision = @input.u8()
-  if revision != current_revision {
-    fail Place.byte(magic.size).malformed("this program can't read revision {revision}")
-  }
+fn revision_of(bytes: [u8]) -> Revision {
+  place = Place.byte(magic.size)
+  number = bytes.get(magic.size) else fail place.malformed(ends_too_soon)
+  Revision.all.first_where(known => known.number == number)
+    else fail place.malformed("this program can't read revision {number}")
+}
 
-  verify_checksum(bytes)
+fn Reader.read_file(edit self) -> Source {
+  _ = @input.bytes(header_size)
   name = @name()
   var draft = Draft.new(@place, name)
   @read_tables(edit draft)
   @place = :byte(@input.position())
-  _ = @input.bytes(checksum_size)
+  if @revision.checksum { _ = @input.bytes(checksum_size) }
   if not @input.is_at_end() {
     fail @place.malformed("there are extra bytes after the last table")
   }
@@ -132,8 +149,45 @@ fn Reader.read_tables(edit self, edit draft: Draft) {
   }
 
   for row in 0..@row_count() { draft.add_step(@begin("steps", row), @input.u8(), @step()) }
-  for row in 0..@row_count() { draft.add_schedule(@begin("schedules", row), @schedule()) }
-  for row in 0..@row_count() { draft.add_period(@begin("periods", row), @period()) }
+  if @revision.schedules {
+    for row in 0..@row_count() { draft.add_schedule(@begin("schedules", row), @schedule()) }
+    for row in 0..@row_count() { draft.add_period(@begin("periods", row), @period()) }
+  } else {
+    @read_switches(edit draft)
+  }
+}
+
+// In the first revision, this starts a plan at the same time every day.
+data Switch { place: Place, start: MinuteOfDay, plan: Size }
+
+// Turns the switches into one schedule. The last plan runs past midnight, until the first switch.
+fn Reader.read_switches(edit self, edit draft: Draft) {
+  count = @row_count()
+  draft.add_schedule(@place, Schedule { name: "daily", days: BitSet { bits: 0b1111111 } })
+  var switches = List<Switch>()
+  for row in 0..count {
+    switch = Switch { place: @begin("switches", row), start: @minute(), plan: @input.u8() }
+    is_in_order = row == 0 or switches[row - 1].start < switch.start
+    if not is_in_order or switch.start == minutes_per_day {
+      fail @place.malformed("a switch has to be later than the one before it, and before 24:00")
+    }
+
+    switches.push(switch)
+  }
+
+  if switches.last() is some(last) and switches[0].start > 0 {
+    switches.insert(0, Switch { ..last, start: 0 })
+  }
+
+  for index, switch in switches {
+    end = switches.get(index + 1)?.start else minutes_per_day
+    draft.add_period(switch.place, Period {
+      schedule: 0,
+      start: switch.start,
+      end,
+      plan: switch.plan,
+    })
+  }
 }
 
 fn Reader.row_count(edit self) -> Size {
@@ -152,16 +206,14 @@ fn Reader.movement(edit self) -> Movement {
   code = @input.u8()
   kind = Kind.all.first_where(known => known.code == code)
     else fail @place.malformed("{code} isn't a kind of movement")
-  Movement { name, kind, warning: @input.u8() }
+  if @revision.warnings { return Movement { name, kind, warning: @input.u8() } }
+  Movement { name, kind, warning: if kind is :traffic { fixed_amber } else { 0 } }
 }
 
 fn Reader.conflict(edit self) -> Conflict {
-  Conflict {
-    first: @movement_id(),
-    second: @movement_id(),
-    forward: @input.u8(),
-    back: @input.u8(),
-  }
+  (first, second, forward) = (@movement_id(), @movement_id(), @input.u8())
+  back = if @revision.directions { @input.u8() } else { forward }
+  Conflict { first, second, forward, back }
 }
 
 fn Reader.stage(edit self) -> Stage {

@@ -83,4 +83,80 @@ test "a bad field is traced to its row, even if the checksum is right" {
 }
 
 expect refusal(sealed(tiny_body + [0])) == "byte 55: there are extra bytes after the last table"
-expect refusal(magic) == "byte 0: the file ends too soon"
+expect refusal(magic) == "byte 4: the file ends too soon"
+
+const revision_2: List<u8> = concat([
+  [0x89, 'S', 'I', 'G', 2, 1, 'J'],
+  [0, 2, 1, 'a', 0, 1, 'b', 1],
+  [0, 1, 0, 1, 5, 6],
+  [0, 1, 1, 's', 0, 0, 0, 2],
+  [0, 1, 1, 'p', 30],
+  [0, 1, 0, 0, 7, 23],
+  [0, 1, 1, 'd', 0x7f],
+  [0, 1, 0, 0, 0, 0x05, 0xa0, 0],
+])
+
+// Each switch is a minute and a plan.
+fn revision_1(switches: [(u16, u8)]) -> List<u8> {
+  var bytes = concat([
+    [0x89, 'S', 'I', 'G', 1, 1, 'J'],
+    [0, 2, 1, 'a', 0, 1, 'b', 1],
+    [0, 1, 0, 1, 5],
+    [0, 1, 1, 's', 0, 0, 0, 2],
+    [0, 2, 1, 'p', 30, 1, 'q', 9],
+    [0, 2, 1, 0, 0, 9, 0, 0, 7, 23],
+    [0, u8(switches.size)],
+  ])
+  for (minute, plan) in switches { bytes.extend(concat([minute.be_bytes(), [plan]])) }
+  bytes
+}
+
+test "revision 2 has a fixed amber, and no flashing" {
+  expect decode(revision_2).junction
+    == plan_text.parse(tiny_text.replace("flashing 4", "flashing 0")).junction
+}
+
+test "revision 1 has one clearance for both ways, and its last plan runs past midnight" {
+  text = """
+    junction J
+    movement a traffic amber 3
+    movement b pedestrian flashing 0
+    conflict a b clearance 5 back 5
+    stage s b
+    plan p cycle 30
+    step s clearance 7 green 23
+    plan q cycle 9
+    step s clearance 0 green 9
+    schedule daily mon-sun
+    period 00:00-07:00 q
+    period 07:00-22:00 p
+    period 22:00-24:00 q
+    """
+  source = decode(revision_1([(420, 0), (1320, 1)]))
+  expect source.junction == plan_text.parse(text).junction
+  expect source.place(:period(0)) == :row("switches", 2, 51)
+}
+
+test "revision 1 may switch at midnight, or never" {
+  expect decode(revision_1([(0, 1)])).junction.periods
+    == [Period { schedule: 0, start: 0, end: 1440, plan: 1 }]
+  expect decode(revision_1([])).junction.periods.is_empty()
+}
+
+test "revision 1's switches have to be in order" {
+  expect refusal(revision_1([(420, 0), (u16(each(419, 420, 1440)), 1)]))
+    == "switches row 2 (byte 51): a switch has to be later than the one before it, and before 24:00"
+}
+
+test "an old file with any byte changed is refused, or else can be upgraded" {
+  bytes = each(revision_1([(420, 0), (1320, 1)]), revision_2)
+  for at in 0..bytes.size {
+    expect refusal(bytes[..at]) != "accepted"
+    for byte in 0..256 {
+      var damaged = copy bytes
+      damaged[at] = u8(byte)
+      source = decode(damaged) catch _ { continue }
+      expect decode(encode(source.junction)).junction == source.junction
+    }
+  }
+}
