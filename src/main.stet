@@ -16,6 +16,7 @@ type Command =
   | build(file: cli.File, BuildOptions)  // write a binary file, if the audit finds nothing
   | audit(file: cli.File)  // list each violation, with the entry that's responsible
   | chart(file: cli.File, plan: Text?, ChartOptions)  // draw one plan's lights, or every plan's
+  | show(file: cli.File)  // print a file as a text plan
 
 data BuildOptions {
   out: cli.File,  // the binary file to write
@@ -61,6 +62,10 @@ fn run(command: Command) -> Outcome {
     :build(file, options) => build(file, options.out.path())
     :audit(file) => print_audit(file, load(file))
     :chart(file, plan, options) => print_charts(load(file).junction, plan, options)
+    :show(file) => {
+      Console.print(plan_text.format(load(file).junction))
+      :done
+    }
   }
 }
 

@@ -150,3 +150,17 @@ test "two commands at once act as if one ran after the other" (
     check_concurrent(first.arguments, second.arguments)
   })
 }
+
+test "an old file builds the same whether or not it goes through text" with scenarios {
+  with_tool(() => {
+    scenarios.write_file("old.sig", samples.old_bridge)
+    expect run_command("build old.sig -o direct.sig").exit_code == 0
+    shown = run_command("show old.sig")
+    expect shown.stdout.contains("conflict east west clearance 12\n")
+    expect run_command("show direct.sig") == shown
+
+    scenarios.write_file("old.txt", shown.stdout)
+    expect run_command("build old.txt -o edited.sig").exit_code == 0
+    expect read_file_bytes("edited.sig") == read_file_bytes("direct.sig")
+  })
+}

@@ -1,10 +1,12 @@
 // The text form of a junction, which has a line for each table entry. FORMAT.md describes it.
 import ./calendar
 import ./junction {
-  BitSet, Conflict, Kind, Movement, MovementId, Period, PositiveSeconds, Schedule, Seconds, Stage,
-  Step,
+  BitSet, Conflict, Junction, Kind, Movement, MovementId, Period, Plan, PositiveSeconds, Schedule,
+  Seconds, Stage, Step,
 }
 import ./source { Draft, Place, Source }
+
+// ## Reading
 
 table Keyword | usage: Str {
   junction    | "junction NAME"
@@ -138,3 +140,55 @@ fn Line.seconds(self, word: Str, least: Seconds = 0) -> Seconds {
 }
 
 fn Line.positive_seconds(self, word: Str) -> PositiveSeconds { @seconds(word, least: 1) }
+
+// ## Writing
+
+// Returns text that `parse` reads as the same junction, with each schedule's periods together.
+pub fn format(junction: Junction) -> Text {
+  var sections: List<List<Text>> = [
+    ["junction {junction.name}"],
+    junction.movements.map(movement => movement_line(movement)),
+    junction.conflicts.map(conflict => conflict_line(junction, conflict)),
+    junction.stages.map(stage => stage_line(junction, stage)),
+  ]
+  for plan in junction.plans { sections.push(plan_lines(junction, plan)) }
+  for row in 0..junction.schedules.size { sections.push(schedule_lines(junction, row)) }
+  sections.filter(lines => not lines.is_empty()).map(lines => lines.join("\n")).join("\n\n")
+}
+
+fn movement_line(movement: Movement) -> Text {
+  "movement {movement.name} {movement.kind.name} {movement.kind.warning} {movement.warning}"
+}
+
+fn conflict_line(junction: Junction, conflict: Conflict) -> Text {
+  names = [conflict.first, conflict.second].map(movement => junction.movements[movement].name)
+  line = "conflict {names.join(" ")} clearance {conflict.forward}"
+  if conflict.back == conflict.forward { line } else { "{line} back {conflict.back}" }
+}
+
+fn stage_line(junction: Junction, stage: Stage) -> Text {
+  var line = "stage {stage.name}"
+  for movement in stage.movements.members() { line.add(" {junction.movements[movement].name}") }
+  line
+}
+
+fn plan_lines(junction: Junction, plan: Plan) -> List<Text> {
+  var lines: List<Text> = ["plan {plan.name} cycle {plan.cycle}"]
+  for step in plan.steps {
+    stage = junction.stages[step.stage]
+    lines.push("  step {stage.name} clearance {step.clearance} green {step.green}")
+  }
+
+  lines
+}
+
+fn schedule_lines(junction: Junction, row: Size) -> List<Text> {
+  schedule = junction.schedules[row]
+  var lines: List<Text> = ["schedule {schedule.name} {calendar.days_text(schedule.days)}"]
+  for period in junction.periods.filter(other => other.schedule == row) {
+    span = calendar.span_text(period.start, period.end)
+    lines.push("  period {span} {junction.plans[period.plan].name}")
+  }
+
+  lines
+}

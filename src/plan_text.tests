@@ -56,3 +56,20 @@ test "a mistake is reported with its line" {
   )
   expect mistake(mill_road_with(piece, replacement)) == message
 }
+
+test "formatting gives back the sample, without its comment" {
+  expect format(parse(mill_road).junction).lines() == mill_road.lines()[1..]
+}
+
+test "names that are also keywords read back" {
+  text = """
+    junction junction
+    movement clearance traffic amber 0
+    movement back pedestrian flashing 255
+    conflict clearance back clearance 0 back 255
+    stage stage
+    schedule plan sun-tue,fri
+    """
+  junction = parse(text).junction
+  expect parse(format(junction)).junction == junction
+}
