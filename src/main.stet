@@ -10,12 +10,15 @@ import ./plan_file
 import ./plan_text
 import ./report
 import ./source { Source }
+import ./timetable
+import ./week
 
 // Builds and audits traffic signal timing files.
 type Command =
   | build(file: cli.File, BuildOptions)  // write a binary file, if the audit finds nothing
   | audit(file: cli.File)  // list each violation, with the entry that's responsible
   | chart(file: cli.File, plan: Text?, ChartOptions)  // draw one plan's lights, or every plan's
+  | week(file: cli.File)  // list each day's plans, and the changes between them
   | show(file: cli.File)  // print a file as a text plan
 
 data BuildOptions {
@@ -62,6 +65,7 @@ fn run(command: Command) -> Outcome {
     :build(file, options) => build(file, options.out.path())
     :audit(file) => print_audit(file, load(file))
     :chart(file, plan, options) => print_charts(load(file).junction, plan, options)
+    :week(file) => print_week(load(file).junction)
     :show(file) => {
       Console.print(plan_text.format(load(file).junction))
       :done
@@ -118,6 +122,14 @@ fn warn_of_violations(junction: Junction) -> Outcome {
   if count == 0 { return :done }
   complain("this junction has {count.with_noun("violation", "violations")}; see sigplan audit")
   :violations
+}
+
+fn print_week(junction: Junction) -> Outcome {
+  if timetable.plans_by_minute(junction) is some(plans) {
+    Console.print(week.describe(junction, plans))
+  }
+
+  warn_of_violations(junction)
 }
 
 fn print_charts(junction: Junction, plan_name: Text?, options: ChartOptions) -> Outcome {

@@ -164,3 +164,14 @@ test "an old file builds the same whether or not it goes through text" with scen
     expect read_file_bytes("edited.sig") == read_file_bytes("direct.sig")
   })
 }
+
+test "week prints a timetable only if there is one" with scenarios {
+  with_tool(() => {
+    result = run_command("week mill.txt")
+    expect result.exit_code == 0 and result.stdout.contains("night  peak   mon-fri 07:00\n")
+
+    scenarios.write_file("gap.txt", mill_road_with("sat-sun", "sat"))
+    stderr = "sigplan: this junction has 1 violation; see sigplan audit\n"
+    expect run_command("week gap.txt") == CommandResult { exit_code: 1, stderr }
+  })
+}

@@ -1,5 +1,5 @@
 // Works out which plan is scheduled for each minute of the week, and which changes that can cause.
-import ./junction { Junction, Period, minutes_per_day }
+import ./junction { Junction, Period, PositiveSeconds, minutes_per_day }
 import ./lights { Cycle }
 
 pub const minutes_per_week = 7 * minutes_per_day
@@ -64,12 +64,17 @@ pub fn possible_cycles(junction: Junction, plans: [Size]) -> List<Cycle> {
 
   var cycles = Set.of(steady_cycles(junction))
   for minute, previous in plans {
-    seconds = junction.plans[previous].cycle
-    cycles.add(Cycle { previous, plan: plans[(minute + seconds / 60) % minutes_per_week] })
-    cycles.add(Cycle { previous, plan: plans[(minute + (seconds + 59) / 60) % minutes_per_week] })
+    [earliest, latest] = ending_minutes(minute, junction.plans[previous].cycle)
+    cycles.add(Cycle { previous, plan: plans[earliest] })
+    cycles.add(Cycle { previous, plan: plans[latest] })
   }
 
   cycles.keys()
+}
+
+// Returns the earliest and the latest minute in which a cycle can end, if it starts in this one.
+pub fn ending_minutes(minute: MinuteOfWeek, cycle: PositiveSeconds) -> [MinuteOfWeek; 2] {
+  [(minute + cycle / 60) % minutes_per_week, (minute + (cycle + 59) / 60) % minutes_per_week]
 }
 
 pub fn steady_cycles(junction: Junction) -> List<Cycle> {
