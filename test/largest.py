@@ -1,0 +1,46 @@
+#!/usr/bin/env python3
+"""Runs every command of the built program, $PROGRAM, on a junction that fills the file's tables."""
+import itertools
+import os
+import random
+import subprocess
+from pathlib import Path
+
+DAYS = ["mon", "tue", "wed", "thu", "fri", "sat", "sun"]
+
+
+def clock(minute):
+    return f"{minute // 60:02}:{minute % 60:02}"
+
+
+def largest_plan():
+    """All 32 movements conflict, all 256 plans have 255 steps, and every minute has its own period."""
+    rng = random.Random(1)
+    lines = ["junction largest"]
+    lines += [f"movement m{n} traffic amber 0" for n in range(32)]
+    lines += [f"conflict m{a} m{b} clearance 0" for a, b in itertools.combinations(range(32), 2)]
+    lines += [f"stage s{n} m{n % 32}" for n in range(256)]
+    for plan in range(256):
+        lines.append(f"plan p{plan} cycle 255")
+        lines += [f"step s{rng.randrange(256)} clearance 0 green 1" for _ in range(255)]
+    for day in DAYS:
+        lines.append(f"schedule {day} {day}")
+        lines += [f"period {clock(n)}-{clock(n + 1)} p{rng.randrange(256)}" for n in range(1440)]
+    return "\n".join(lines)
+
+
+def run(*arguments, exit_code=0):
+    done = subprocess.run([os.environ["PROGRAM"], *arguments], capture_output=True, encoding="utf-8")
+    assert done.returncode == exit_code, (arguments, done.returncode, done.stderr)
+    return done.stdout
+
+
+text = largest_plan()
+Path("largest.txt").write_text(text)
+assert "0 violations in 256 plans" in run("build", "largest.txt", "-o", "largest.sig")
+assert run("show", "largest.sig").split() == text.split()
+assert run("chart", "largest.sig").count("cycle 255 s") == 256
+assert run("week", "largest.sig").count("\n") > 20_000
+
+Path("unsafe.txt").write_text(text.replace("m0 m1 clearance 0", "m0 m1 clearance 1"))
+assert "1 s too short in the change from" in run("audit", "unsafe.txt", exit_code=1)
