@@ -14,6 +14,54 @@ pub data Rest { seconds: Seconds, plan: Size }
 // A green that starts at this second of its cycle, only `gap` seconds after a conflicting one.
 pub data EarlyStart { second: Size, gap: Seconds }
 
+// The movement is off for at least the last `rest` seconds.
+pub spec fn has_rested(greens: [BitSet], movement: MovementId, rest: Int) -> Bool {
+  every second in 0..greens.size {
+    if greens[second].has(movement) { greens.size - second > rest }
+  }
+}
+
+// The entering movement turns green in this second, and the leaving one isn't green.
+pub spec fn enters_at(greens: [BitSet], before: BitSet, clearance: Clearance, second: Int) -> Bool {
+  0 <= second < greens.size
+    and greens[second].has(clearance.entering)
+    and not greens[second].has(clearance.leaving)
+    and not (if second == 0 { before } else { greens[second - 1] }).has(clearance.entering)
+}
+
+// By this second, the leaving movement has been off for the whole clearance.
+pub spec fn is_cleared_at(greens: [BitSet], rest: Int, clearance: Clearance, second: Int) -> Bool {
+  second <= greens.size and rest + second >= clearance.seconds and every earlier in 0..second {
+    if greens[earlier].has(clearance.leaving) { second - earlier > clearance.seconds }
+  }
+}
+
+pub spec fn never_enters_early(
+  greens: [BitSet],
+  before: BitSet,
+  rest: Int,
+  clearance: Clearance,
+) -> Bool {
+  every second in 0..greens.size {
+    if enters_at(greens, before, clearance, second) {
+      is_cleared_at(greens, rest, clearance, second)
+    }
+  }
+}
+
+// If the movement has had the previous plan's rest before this cycle, it has this plan's after it.
+pub spec fn keeps_rests(
+  junction: Junction,
+  cycle: Cycle,
+  movement: MovementId,
+  rests: [Rest],
+) -> Bool {
+  if not cycle.is_in(junction) or rests.size != junction.plans.size { return false }
+  greens = lights.cycle_greens(junction, cycle)
+  has_rested(greens, movement, rests[cycle.plan].seconds)
+    and rests[cycle.plan].seconds <= rests[cycle.previous].seconds + greens.size
+}
+
 // `before` is what was green in the second before `greens`, and `rest` is how long the leaving
 // movement had been off by then. Two movements that are green together are their stage's fault, so
 // those aren't reported here.
@@ -23,8 +71,23 @@ pub fn early_starts(
   rest: Seconds,
   clearance: Clearance,
 ) -> List<EarlyStart> {
+  claim if result.is_empty() { never_enters_early(greens, before, rest, clearance) }
+
   var found = List<EarlyStart>(), ended = -rest
   for second, green in greens {
+    invariant -rest <= ended <= second
+    invariant every past in 0..second {
+      if greens[past].has(clearance.leaving) { past < ended }
+    }
+
+    invariant if found.is_empty() {
+      every past in 0..second {
+        if enters_at(greens, before, clearance, past) {
+          is_cleared_at(greens, rest, clearance, past)
+        }
+      }
+    }
+
     earlier = if second == 0 { before } else { greens[second - 1] }
     is_start = green.has(clearance.entering) and not earlier.has(clearance.entering)
     if green.has(clearance.leaving) {
@@ -40,8 +103,23 @@ pub fn early_starts(
 // What one cycle does to a movement's rest. It's off for the cycle's last `idle` seconds.
 data Effect { cycle: Cycle, idle: Size, gives_green: Bool }
 
+spec fn Effect.is_accurate(self, junction: Junction, movement: MovementId) -> Bool {
+  if not @cycle.is_in(junction) { return false }
+  greens = lights.cycle_greens(junction, @cycle)
+  @idle <= greens.size
+    and (@gives_green or @idle == greens.size)
+    and has_rested(greens, movement, @idle)
+}
+
+spec fn Effect.is_settled(self, rests: [Rest]) -> Bool {
+  @cycle.plan < rests.size
+    and @cycle.previous < rests.size
+    and rests[@cycle.plan].seconds <= @rest_after(rests[@cycle.previous]).seconds
+}
+
 fn Effect.of(junction: Junction, cycle: Cycle, movement: MovementId) -> Effect {
   require cycle.is_in(junction)
+  claim result.cycle == cycle and result.is_accurate(junction, movement)
 
   greens = lights.expand(junction, cycle)
   match greens.find_last_where(green => green.has(movement)) {
@@ -61,17 +139,26 @@ fn Effect.rest_after(self, before: Rest) -> Rest {
 // Returns, for each plan, the least rest that the movement can have had when that plan's cycle
 // ends, however these cycles are chained together.
 pub fn least_rests(junction: Junction, cycles: [Cycle], movement: MovementId) -> List<Rest> {
+  claim every cycle in cycles { keeps_rests(junction, cycle, movement, result) }
+
   effects = cycles.map(cycle => Effect.of(junction, cycle, movement))
   var rests = List.filled_by(junction.plans.size, plan => Rest { seconds: full_rest, plan })
   loop {
+    invariant rests.size == junction.plans.size
+
     if not shorten_rests(edit rests, effects) { return rests }
   }
 }
 
 // Returns false if no cycle leaves a shorter rest than the one that's known.
 fn shorten_rests(edit rests: List<Rest>, effects: [Effect]) -> Bool {
+  claim rests.size == old rests.size
+  claim result or every effect in effects { effect.is_settled(rests) }
+
   var has_changed = false
-  for effect in effects {
+  for index, effect in effects {
+    invariant has_changed or every done in effects[..index] { done.is_settled(rests) }
+
     rest = effect.rest_after(rests[effect.cycle.previous])
     if rest.seconds < rests[effect.cycle.plan].seconds {
       rests[effect.cycle.plan] = rest

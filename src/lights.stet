@@ -20,13 +20,43 @@ pub fn closing_greens(junction: Junction, plan: Size) -> BitSet {
   junction.stages[steps[steps.size - 1].stage].movements
 }
 
-// Returns the movements that are green in each second of a cycle. During a clearance, those are the
-// ones that both the stage before it and the stage after it have.
+// The movements that are green in each second of a cycle.
+pub spec fn cycle_greens(junction: Junction, cycle: Cycle) -> [BitSet] {
+  require cycle.is_in(junction)
+  claim result.last() == closing_greens(junction, cycle.plan)
+
+  before = closing_greens(junction, cycle.previous)
+  steps_greens(junction.stages, before, junction.plans[cycle.plan].steps)
+}
+
+// During a clearance, a movement is green only if it already was, and the next stage has it too.
+pub spec fn steps_greens(stages: [Stage], before: BitSet, steps: [Step]) -> [BitSet] {
+  require every step in steps { step.stage < stages.size }
+  claim result.size == steps.sum(step => step.clearance + step.green)
+  claim if steps.last() is some(step) { result.last() == stages[step.stage].movements }
+
+  last = steps.last() else return []
+  earlier = steps_greens(stages, before, steps[..steps.size - 1])
+  stage = stages[last.stage].movements
+  staying = (earlier.last() else before).intersection(stage)
+  earlier + held(staying, last.clearance) + held(stage, last.green)
+}
+
+pub spec fn held(greens: BitSet, seconds: Size) -> [BitSet] {
+  range_list(0, seconds).map(_ => greens)
+}
+
 pub fn expand(junction: Junction, cycle: Cycle) -> List<BitSet> {
   require cycle.is_in(junction)
+  claim result == cycle_greens(junction, cycle)
 
+  steps = junction.plans[cycle.plan].steps
   var greens = List<BitSet>(), before = closing_greens(junction, cycle.previous)
-  for step in junction.plans[cycle.plan].steps {
+  spec opening = before
+  for position, step in steps {
+    invariant greens == steps_greens(junction.stages, opening, steps[..position])
+    invariant before == (greens.last() else opening)
+
     stage = junction.stages[step.stage].movements
     greens.grow_by(step.clearance, before.intersection(stage))
     greens.grow_by(step.green, stage)
