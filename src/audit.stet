@@ -3,6 +3,10 @@ import ./clearance { EarlyStart, Rest }
 import ./coverage
 import ./junction { BitSet, Clearance, Junction, Plan, max_movements }
 import ./lights { Cycle }
+import ./safety
+import ./safety_proof {
+  clears_conflict, gives_clearance, is_safe_cycle, is_safe_stage, stages_are_safe,
+}
 import ./source { Entry }
 import ./timetable
 
@@ -37,6 +41,8 @@ pub fn Violation.entry(self, junction: Junction) -> Entry {
 
 // Passes on each violation as it's found, since a small file can have millions.
 pub fn run<E>(junction: Junction, report: fn(Violation) fails E) -> Summary {
+  claim if succeeds and result.violation_count == 0 { safety.is_safe(junction) }
+
   plans = timetable.plans_by_minute(junction)
   totals = wrong_totals(junction)
   week = week_flaws(junction)
@@ -72,6 +78,8 @@ fn short_conflicts(junction: Junction) -> List<Violation> {
 
 // A clearance only shows greens that its stage has, so no other second can have a conflict.
 fn unsafe_stages(junction: Junction) -> List<Violation> {
+  claim if result.is_empty() { stages_are_safe(junction) }
+
   var found = List<Violation>()
   for stage_row, stage in junction.stages {
     for conflict_row, conflict in junction.conflicts {
@@ -85,6 +93,8 @@ fn unsafe_stages(junction: Junction) -> List<Violation> {
 }
 
 fn wrong_totals(junction: Junction) -> List<Violation> {
+  claim result.is_empty() == safety.times_add_up(junction)
+
   var found = List<Violation>()
   for row, plan in junction.plans {
     total = plan.steps.sum(step => step.clearance + step.green)
@@ -99,14 +109,23 @@ fn week_flaws(junction: Junction) -> List<Violation> {
 }
 
 // Returns how many it reported. A breach that a plan has in its own cycle isn't repeated for each
-// change to that plan.
+// change to that plan, which comes later in `cycles`.
 fn report_breaches<E>(junction: Junction, cycles: [Cycle], report: fn(Violation) fails E) -> Size {
+  spec is_otherwise_safe = stages_are_safe(junction)
+    and timetable.has_one_plan_each_minute(junction)
+    and timetable.has_every_cycle(junction, cycles)
+  claim if succeeds and result == 0 and is_otherwise_safe { safety.runs_safely(junction) }
+
   rests =
     List.filled_by(max_movements, movement => clearance.least_rests(junction, cycles, movement))
   var count: Size = 0
-  for cycle in cycles {
+  for index, cycle in cycles {
+    invariant if count == 0 {
+      every done in cycles[..index] { is_safe_cycle(junction, done, rests) }
+    }
+
     var found = breaches(junction, cycle, rests)
-    if cycle.is_change() and not found.is_empty() {
+    if cycle.is_change() and count > 0 and not found.is_empty() {
       known = Set.of(breaches(junction, Cycle.steady(cycle.plan), rests))
       found.retain(breach => not known.has(breach))
     }
@@ -115,16 +134,34 @@ fn report_breaches<E>(junction: Junction, cycles: [Cycle], report: fn(Violation)
     count += found.size
   }
 
+  prove if count == 0 and is_otherwise_safe { safety.runs_safely(junction) } by {
+    safety_proof.safe_cycles_make_safe_runs(junction, cycles, rests)
+  }
+
   count
 }
 
 // `rests` has the least rest of each movement, after each plan.
 fn breaches(junction: Junction, cycle: Cycle, rests: [List<Rest>]) -> List<Breach> {
+  claim if result.is_empty() { is_safe_cycle(junction, cycle, rests) }
+
   greens = lights.expand(junction, cycle)
   before = lights.closing_greens(junction, cycle.previous)
   var found = List<Breach>()
   for row, conflict in junction.conflicts {
-    for needed in conflict.clearances() {
+    invariant if found.is_empty() {
+      every done in junction.conflicts[..row] { clears_conflict(junction, cycle, rests, done) }
+    }
+
+    spec earlier_count = found.size
+    for way, needed in conflict.clearances() {
+      invariant found.size >= earlier_count
+      invariant if found.is_empty() {
+        every done in 0..way {
+          gives_clearance(junction, cycle, rests, conflict.clearances()[done])
+        }
+      }
+
       rest = rests[needed.leaving][cycle.previous]
       for start in clearance.early_starts(greens, before, rest.seconds, needed) {
         earlier_plan: Size? = if start.gap >= start.second { rest.plan } else { none }

@@ -9,9 +9,19 @@ import ./lights { Cycle }
 import ./plan_file
 import ./plan_text
 import ./report
+import ./safety
 import ./source { Source }
 import ./timetable
 import ./week
+
+// The only files that are written are those that read back as a safe junction.
+claim before io.save(_, bytes, _) {
+  any plan_file.reads_back_as(checked, junction) returned true {
+    checked == bytes and safety.is_safe(junction)
+  }
+}
+
+claim never uses files except [files.read, io.save]
 
 // Builds and audits traffic signal timing files.
 type Command =

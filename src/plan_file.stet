@@ -23,6 +23,8 @@ table Revision | number: u8 | directions: Bool | schedules: Bool | warnings: Boo
 const fixed_amber = 3
 
 pub fn reads_back_as(bytes: [u8], junction: Junction) -> Bool {
+  claim if result { decode(bytes).junction == junction }
+
   source = decode(bytes) catch _ { return false }
   source.junction == junction
 }

@@ -44,6 +44,8 @@ test "the format, worked by hand" {
 test "a whole junction reads back" {
   junction = plan_text.parse(mill_road).junction
   expect decode(encode(junction)).junction == junction
+  expect reads_back_as(encode(junction), junction)
+  expect not reads_back_as(sealed(tiny_body), junction) and not reads_back_as(tiny_body, junction)
 }
 
 test "a file with any bit flipped, or cut anywhere, is refused" {

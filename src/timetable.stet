@@ -22,13 +22,34 @@ pub spec fn has_one_plan_each_minute(junction: Junction) -> Bool {
   every minute in 0..10_080 { plan_count(junction, minute) == 1 }
 }
 
-// For each minute of the week, `plans` has the plan of a period that's in force then.
+// The plan of the one period that's in force.
+pub spec fn scheduled_plan(junction: Junction, minute: MinuteOfWeek) -> Size {
+  require plan_count(junction, minute) == 1
+  claim result < junction.plans.size
+
+  junction.periods.filter(period => is_in_force(junction, period, minute))[0].plan
+}
+
 pub spec fn is_timetable(junction: Junction, plans: [Size]) -> Bool {
-  plans.size == 10_080 and every minute in 0..10_080 {
-    any period in junction.periods {
-      is_in_force(junction, period, minute) and period.plan == plans[minute]
-    }
-  }
+  has_one_plan_each_minute(junction)
+    and plans.size == 10_080
+    and every minute in 0..10_080 { plans[minute] == scheduled_plan(junction, minute) }
+}
+
+// `cycles` has the cycle that follows one which starts at this second of the week.
+pub spec fn has_cycle_after(junction: Junction, cycles: [Cycle], second: Int) -> Bool {
+  require has_one_plan_each_minute(junction), 0 <= second < 604_800
+
+  previous = scheduled_plan(junction, second / 60)
+  end = (second + junction.plans[previous].cycle) % 604_800
+  cycles.has(Cycle { previous, plan: scheduled_plan(junction, end / 60) })
+}
+
+pub spec fn has_every_cycle(junction: Junction, cycles: [Cycle]) -> Bool {
+  require has_one_plan_each_minute(junction)
+
+  (every plan in 0..junction.plans.size { cycles.has(Cycle.steady(plan)) })
+    and every second in 0..604_800 { has_cycle_after(junction, cycles, second) }
 }
 
 // Returns the plan for each minute of the week, or none if a minute has no plan or several.
@@ -61,15 +82,50 @@ fn covers(junction: Junction, period: Period, minute: MinuteOfWeek) -> Bool {
 // with minutes, so one may start at any second of a minute, and may outlast a short period.
 pub fn possible_cycles(junction: Junction, plans: [Size]) -> List<Cycle> {
   require plans.size == minutes_per_week
+  claim if is_timetable(junction, plans) { has_every_cycle(junction, result) }
 
   var cycles = Set.of(steady_cycles(junction))
   for minute, previous in plans {
+    invariant every plan in 0..junction.plans.size { cycles.has(Cycle.steady(plan)) }
+    invariant every done in 0..minute { has_cycles_after_minute(junction, plans, cycles, done) }
+
     [earliest, latest] = ending_minutes(minute, junction.plans[previous].cycle)
     cycles.add(Cycle { previous, plan: plans[earliest] })
     cycles.add(Cycle { previous, plan: plans[latest] })
   }
 
+  prove if is_timetable(junction, plans) {
+    every second in 0..604_800 { has_cycle_after(junction, cycles.keys(), second) }
+  } by {
+    prove every second in 0..604_800 { has_cycle_after(junction, cycles.keys(), second) } by {
+      prove has_cycles_after_minute(junction, plans, cycles, second / 60)
+      ends_in_an_ending_minute(second, junction.plans[plans[second / 60]].cycle)
+    }
+  }
+
   cycles.keys()
+}
+
+spec fn has_cycles_after_minute(
+  junction: Junction,
+  plans: [Size],
+  cycles: Set<Cycle>,
+  minute: MinuteOfWeek,
+) -> Bool {
+  require plans.size == minutes_per_week
+
+  previous = plans[minute]
+  plan = junction.plans.get(previous) else return false
+  [earliest, latest] = ending_minutes(minute, plan.cycle)
+  cycles.has(Cycle { previous, plan: plans[earliest] })
+    and cycles.has(Cycle { previous, plan: plans[latest] })
+}
+
+proof fn ends_in_an_ending_minute(second: Int, cycle: PositiveSeconds) {
+  require 0 <= second < 604_800
+
+  spec end = (second + cycle) % 604_800 / 60
+  claim end == ending_minutes(second / 60, cycle)[0] or end == ending_minutes(second / 60, cycle)[1]
 }
 
 // Returns the earliest and the latest minute in which a cycle can end, if it starts in this one.
@@ -78,5 +134,10 @@ pub fn ending_minutes(minute: MinuteOfWeek, cycle: PositiveSeconds) -> [MinuteOf
 }
 
 pub fn steady_cycles(junction: Junction) -> List<Cycle> {
+  claim result.size == junction.plans.size
+  claim every plan in 0..result.size {
+    result[plan] == Cycle.steady(plan) and result.has(Cycle.steady(plan))
+  }
+
   List.filled_by(junction.plans.size, plan => Cycle.steady(plan))
 }

@@ -1,0 +1,79 @@
+// What it means for a junction to be safe. These definitions are only for claims, and never run.
+import ./junction { BitSet, Junction, MovementId }
+import ./lights { Cycle }
+import ./timetable { has_one_plan_each_minute, scheduled_plan }
+
+pub type SecondOfWeek = Int where 0 <= it < 604_800
+
+// The rules of SPEC.md.
+pub spec fn is_safe(junction: Junction) -> Bool {
+  times_add_up(junction) and has_one_plan_each_minute(junction) and runs_safely(junction)
+}
+
+pub spec fn times_add_up(junction: Junction) -> Bool {
+  every plan in junction.plans {
+    plan.steps.sum(step => step.clearance + step.green) == plan.cycle
+  }
+}
+
+// Whenever the controller starts, and however long it runs, it respects each conflict both ways.
+pub spec fn runs_safely(junction: Junction) -> Bool {
+  require has_one_plan_each_minute(junction)
+
+  every start in 0..604_800 {
+    every cycle_count: Size {
+      respects_conflicts(junction, run_greens(junction, start, cycle_count))
+    }
+  }
+}
+
+pub spec fn respects_conflicts(junction: Junction, greens: [BitSet]) -> Bool {
+  every conflict in junction.conflicts {
+    keeps_clear(greens, conflict.first, conflict.second, conflict.forward)
+      and keeps_clear(greens, conflict.second, conflict.first, conflict.back)
+  }
+}
+
+// `entering` is never green in the same second as `leaving`, or in the `seconds` that follow it.
+pub spec fn keeps_clear(
+  greens: [BitSet],
+  leaving: MovementId,
+  entering: MovementId,
+  seconds: Int,
+) -> Bool {
+  every later in 0..greens.size {
+    every earlier in 0..=later {
+      if greens[earlier].has(leaving) and greens[later].has(entering) { later - earlier > seconds }
+    }
+  }
+}
+
+// ## The controller
+
+// The movements that are green in each second of the controller's first cycles. It starts as if its
+// first plan had already been running.
+pub spec fn run_greens(junction: Junction, start: SecondOfWeek, cycle_count: Int) -> [BitSet] {
+  require has_one_plan_each_minute(junction)
+
+  if cycle_count <= 0 { return [] }
+  previous = nth_plan(junction, start, max(cycle_count - 2, 0))
+  plan = nth_plan(junction, start, cycle_count - 1)
+  run_greens(junction, start, cycle_count - 1)
+    + lights.cycle_greens(junction, Cycle { previous, plan })
+}
+
+// A cycle runs the plan that's scheduled for the second at which it starts. The first is cycle 0.
+pub spec fn nth_plan(junction: Junction, start: SecondOfWeek, n: Int) -> Size {
+  require has_one_plan_each_minute(junction)
+  claim result < junction.plans.size
+
+  scheduled_plan(junction, nth_start(junction, start, n) / 60)
+}
+
+pub spec fn nth_start(junction: Junction, start: SecondOfWeek, n: Int) -> SecondOfWeek {
+  require has_one_plan_each_minute(junction)
+
+  if n <= 0 { return start }
+  previous = nth_start(junction, start, n - 1)
+  (previous + junction.plans[scheduled_plan(junction, previous / 60)].cycle) % 604_800
+}

@@ -1,0 +1,194 @@
+// Shows that checking each possible cycle by itself is enough for every run of the controller.
+import ./clearance { Rest, enters_at, has_rested, is_cleared_at, keeps_rests, never_enters_early }
+import ./junction { BitSet, Clearance, Conflict, Junction, MovementId, Stage, Step }
+import ./lights { Cycle, closing_greens, cycle_greens, steps_greens }
+import ./safety {
+  SecondOfWeek, keeps_clear, nth_plan, nth_start, respects_conflicts, run_greens, runs_safely,
+}
+import ./timetable { has_cycle_after, has_every_cycle, has_one_plan_each_minute }
+
+// ## What the audit checks
+
+pub spec fn has_both(greens: BitSet, needed: Clearance) -> Bool {
+  greens.has(needed.leaving) and greens.has(needed.entering)
+}
+
+pub spec fn stages_are_safe(junction: Junction) -> Bool {
+  every stage in junction.stages { is_safe_stage(junction, stage) }
+}
+
+pub spec fn is_safe_stage(junction: Junction, stage: Stage) -> Bool {
+  every conflict in junction.conflicts {
+    not (stage.movements.has(conflict.first) and stage.movements.has(conflict.second))
+  }
+}
+
+// `rests` has a rest for each movement, after each plan.
+pub spec fn rests_hold(junction: Junction, cycles: [Cycle], rests: [List<Rest>]) -> Bool {
+  rests.size == 32 and every movement in 0..32 {
+    every cycle in cycles { keeps_rests(junction, cycle, movement, rests[movement]) }
+  }
+}
+
+pub spec fn gives_clearance(
+  junction: Junction,
+  cycle: Cycle,
+  rests: [List<Rest>],
+  needed: Clearance,
+) -> Bool {
+  if not cycle.is_in(junction) { return false }
+  by_plan = rests.get(needed.leaving) else return false
+  rest = by_plan.get(cycle.previous) else return false
+  before = closing_greens(junction, cycle.previous)
+  never_enters_early(cycle_greens(junction, cycle), before, rest.seconds, needed)
+}
+
+pub spec fn clears_conflict(
+  junction: Junction,
+  cycle: Cycle,
+  rests: [List<Rest>],
+  conflict: Conflict,
+) -> Bool {
+  [forward, back] = conflict.clearances()
+  gives_clearance(junction, cycle, rests, forward) and gives_clearance(junction, cycle, rests, back)
+}
+
+pub spec fn is_safe_cycle(junction: Junction, cycle: Cycle, rests: [List<Rest>]) -> Bool {
+  every conflict in junction.conflicts { clears_conflict(junction, cycle, rests, conflict) }
+}
+
+// ## Why that's enough
+
+pub proof fn safe_cycles_make_safe_runs(junction: Junction, cycles: [Cycle], rests: [List<Rest>]) {
+  require has_one_plan_each_minute(junction), has_every_cycle(junction, cycles)
+  require stages_are_safe(junction), rests_hold(junction, cycles, rests)
+  require every cycle in cycles { is_safe_cycle(junction, cycle, rests) }
+  claim runs_safely(junction)
+
+  prove every start in 0..604_800 {
+    every count: Size {
+      respects_conflicts(junction, run_greens(junction, start, count))
+    }
+  } by {
+    greens = run_greens(junction, start, count)
+    prove every conflict in junction.conflicts {
+      keeps_clear(greens, conflict.first, conflict.second, conflict.forward)
+        and keeps_clear(greens, conflict.second, conflict.first, conflict.back)
+    } by {
+      run_keeps_clear(junction, cycles, rests, conflict.clearances()[0], start, count)
+      run_keeps_clear(junction, cycles, rests, conflict.clearances()[1], start, count)
+    }
+  }
+}
+
+// By induction on the cycles, a run keeps clear, and ends with the rest that's recorded for its
+// plan.
+proof fn run_keeps_clear(
+  junction: Junction,
+  cycles: [Cycle],
+  rests: [List<Rest>],
+  needed: Clearance,
+  start: SecondOfWeek,
+  count: Size,
+) {
+  require has_one_plan_each_minute(junction), has_every_cycle(junction, cycles)
+  require rests_hold(junction, cycles, rests)
+  require every stage in junction.stages { not has_both(stage.movements, needed) }
+  require every cycle in cycles { gives_clearance(junction, cycle, rests, needed) }
+  claim keeps_clear(
+    run_greens(junction, start, count),
+    needed.leaving,
+    needed.entering,
+    needed.seconds,
+  )
+  claim if count > 0 {
+    ends_as(
+      junction,
+      run_greens(junction, start, count),
+      nth_plan(junction, start, count - 1),
+      needed.leaving,
+      rests[needed.leaving],
+    )
+  }
+
+  if count == 0 { return }
+  run_keeps_clear(junction, cycles, rests, needed, start, count - 1)
+  previous = nth_plan(junction, start, max(count - 2, 0))
+  cycle = Cycle { previous, plan: nth_plan(junction, start, count - 1) }
+  prove if count > 1 {
+    has_cycle_after(junction, cycles, nth_start(junction, start, count - 2))
+  }
+
+  prove cycles.has(cycle)
+  prove gives_clearance(junction, cycle, rests, needed)
+  prove keeps_rests(junction, cycle, needed.leaving, rests[needed.leaving])
+
+  past = run_greens(junction, start, count - 1)
+  next = cycle_greens(junction, cycle)
+  before = closing_greens(junction, previous)
+  rest = rests[needed.leaving][previous].seconds
+  steps_stay_apart(junction.stages, before, junction.plans[cycle.plan].steps, needed)
+  joined_keeps_clear(past, next, before, rest, needed, next.size)
+  joined_has_rested(past, next, needed.leaving, rest, rests[needed.leaving][cycle.plan].seconds)
+  prove run_greens(junction, start, count) == past + next
+  prove next[..next.size] == next
+}
+
+spec fn ends_as(
+  junction: Junction,
+  greens: [BitSet],
+  plan: Size,
+  movement: MovementId,
+  rests: [Rest],
+) -> Bool {
+  plan < junction.plans.size
+    and plan < rests.size
+    and greens.last() == closing_greens(junction, plan)
+    and has_rested(greens, movement, rests[plan].seconds)
+}
+
+proof fn joined_has_rested(
+  past: [BitSet],
+  next: [BitSet],
+  movement: MovementId,
+  rest: Int,
+  new_rest: Int,
+) {
+  require has_rested(past, movement, rest), has_rested(next, movement, new_rest)
+  require new_rest <= rest + next.size
+  claim has_rested(past + next, movement, new_rest)
+}
+
+proof fn steps_stay_apart(stages: [Stage], before: BitSet, steps: [Step], needed: Clearance) {
+  require every step in steps { step.stage < stages.size }
+  require every stage in stages { not has_both(stage.movements, needed) }
+  claim every greens in steps_greens(stages, before, steps) { not has_both(greens, needed) }
+
+  if steps.size > 0 {
+    steps_stay_apart(stages, before, steps[..steps.size - 1], needed)
+  }
+}
+
+// Adds the next cycle a second at a time. In each, the entering movement's green either starts,
+// which was checked, or goes on from a second that was already clear.
+proof fn joined_keeps_clear(
+  past: [BitSet],
+  next: [BitSet],
+  before: BitSet,
+  rest: Int,
+  needed: Clearance,
+  count: Int,
+) {
+  require 0 <= count <= next.size, past.size == 0 or past.last() == before
+  require keeps_clear(past, needed.leaving, needed.entering, needed.seconds)
+  require has_rested(past, needed.leaving, rest), never_enters_early(next, before, rest, needed)
+  require every greens in next { not has_both(greens, needed) }
+  claim keeps_clear(past + next[..count], needed.leaving, needed.entering, needed.seconds)
+
+  if count == 0 { return }
+  joined_keeps_clear(past, next, before, rest, needed, count - 1)
+  prove not has_both(next[count - 1], needed)
+  prove if enters_at(next, before, needed, count - 1) {
+    is_cleared_at(next, rest, needed, count - 1)
+  }
+}
