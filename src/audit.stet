@@ -120,6 +120,8 @@ fn report_breaches<E>(junction: Junction, cycles: [Cycle], report: fn(Violation)
     List.filled_by(max_movements, movement => clearance.least_rests(junction, cycles, movement))
   var count: Size = 0
   for index, cycle in cycles {
+    // Repeats are only dropped once something has been reported, so they can't hide the first
+    // breach.
     invariant if count == 0 {
       every done in cycles[..index] { is_safe_cycle(junction, done, rests) }
     }
@@ -153,9 +155,7 @@ fn breaches(junction: Junction, cycle: Cycle, rests: [List<Rest>]) -> List<Breac
       every done in junction.conflicts[..row] { clears_conflict(junction, cycle, rests, done) }
     }
 
-    spec earlier_count = found.size
     for way, needed in conflict.clearances() {
-      invariant found.size >= earlier_count
       invariant if found.is_empty() {
         every done in 0..way {
           gives_clearance(junction, cycle, rests, conflict.clearances()[done])

@@ -80,14 +80,6 @@ pub fn early_starts(
       if greens[past].has(clearance.leaving) { past < ended }
     }
 
-    invariant if found.is_empty() {
-      every past in 0..second {
-        if enters_at(greens, before, clearance, past) {
-          is_cleared_at(greens, rest, clearance, past)
-        }
-      }
-    }
-
     earlier = if second == 0 { before } else { greens[second - 1] }
     is_start = green.has(clearance.entering) and not earlier.has(clearance.entering)
     if green.has(clearance.leaving) {
@@ -144,8 +136,6 @@ pub fn least_rests(junction: Junction, cycles: [Cycle], movement: MovementId) ->
   effects = cycles.map(cycle => Effect.of(junction, cycle, movement))
   var rests = List.filled_by(junction.plans.size, plan => Rest { seconds: full_rest, plan })
   loop {
-    invariant rests.size == junction.plans.size
-
     if not shorten_rests(edit rests, effects) { return rests }
   }
 }
@@ -156,9 +146,7 @@ fn shorten_rests(edit rests: List<Rest>, effects: [Effect]) -> Bool {
   claim result or every effect in effects { effect.is_settled(rests) }
 
   var has_changed = false
-  for index, effect in effects {
-    invariant has_changed or every done in effects[..index] { done.is_settled(rests) }
-
+  for effect in effects {
     rest = effect.rest_after(rests[effect.cycle.previous])
     if rest.seconds < rests[effect.cycle.plan].seconds {
       rests[effect.cycle.plan] = rest

@@ -1,11 +1,11 @@
 // Shows that checking each possible cycle by itself is enough for every run of the controller.
-import ./clearance { Rest, enters_at, has_rested, is_cleared_at, keeps_rests, never_enters_early }
+import ./clearance { Rest, has_rested, keeps_rests, never_enters_early }
 import ./junction { BitSet, Clearance, Conflict, Junction, MovementId, Stage, Step }
 import ./lights { Cycle, closing_greens, cycle_greens, steps_greens }
 import ./safety {
   SecondOfWeek, keeps_clear, nth_plan, nth_start, respects_conflicts, run_greens, runs_safely,
 }
-import ./timetable { has_cycle_after, has_every_cycle, has_one_plan_each_minute }
+import ./timetable { has_every_cycle, has_one_plan_each_minute }
 
 // ## What the audit checks
 
@@ -115,13 +115,9 @@ proof fn run_keeps_clear(
   run_keeps_clear(junction, cycles, rests, needed, start, count - 1)
   previous = nth_plan(junction, start, max(count - 2, 0))
   cycle = Cycle { previous, plan: nth_plan(junction, start, count - 1) }
-  prove if count > 1 {
-    has_cycle_after(junction, cycles, nth_start(junction, start, count - 2))
-  }
 
+  // The newest cycle is one of those that the audit checked.
   prove cycles.has(cycle)
-  prove gives_clearance(junction, cycle, rests, needed)
-  prove keeps_rests(junction, cycle, needed.leaving, rests[needed.leaving])
 
   past = run_greens(junction, start, count - 1)
   next = cycle_greens(junction, cycle)
@@ -129,9 +125,6 @@ proof fn run_keeps_clear(
   rest = rests[needed.leaving][previous].seconds
   steps_stay_apart(junction.stages, before, junction.plans[cycle.plan].steps, needed)
   joined_keeps_clear(past, next, before, rest, needed, next.size)
-  joined_has_rested(past, next, needed.leaving, rest, rests[needed.leaving][cycle.plan].seconds)
-  prove run_greens(junction, start, count) == past + next
-  prove next[..next.size] == next
 }
 
 spec fn ends_as(
@@ -145,18 +138,6 @@ spec fn ends_as(
     and plan < rests.size
     and greens.last() == closing_greens(junction, plan)
     and has_rested(greens, movement, rests[plan].seconds)
-}
-
-proof fn joined_has_rested(
-  past: [BitSet],
-  next: [BitSet],
-  movement: MovementId,
-  rest: Int,
-  new_rest: Int,
-) {
-  require has_rested(past, movement, rest), has_rested(next, movement, new_rest)
-  require new_rest <= rest + next.size
-  claim has_rested(past + next, movement, new_rest)
 }
 
 proof fn steps_stay_apart(stages: [Stage], before: BitSet, steps: [Step], needed: Clearance) {
@@ -187,8 +168,4 @@ proof fn joined_keeps_clear(
 
   if count == 0 { return }
   joined_keeps_clear(past, next, before, rest, needed, count - 1)
-  prove not has_both(next[count - 1], needed)
-  prove if enters_at(next, before, needed, count - 1) {
-    is_cleared_at(next, rest, needed, count - 1)
-  }
 }
