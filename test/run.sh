@@ -20,8 +20,23 @@ expect_text() {
 
 examples=$(dirname "$0")/../examples
 
-expect_exit 0 "$PROGRAM" chart "$examples/mill-road.txt" day
+expect_exit 0 "$PROGRAM" build "$examples/mill-road.txt" -o mill-road.sig
+expect_exit 0 "$PROGRAM" chart mill-road.sig day
 expect_text out 'Plan day, cycle 60 s'
+expect_exit 0 "$PROGRAM" week mill-road.sig
+expect_text out 'night  peak   mon-fri 07:00'
+
+expect_exit 1 "$PROGRAM" build "$examples/unsafe-change.txt" -o station.sig
+expect_text out 'line 21: plan day, step 1 (buses): the clearance is 4 s too short'
+test ! -e station.sig
+
+expect_exit 0 "$PROGRAM" build "$examples/old-bridge-rev1.sig" -o old-bridge.sig
+expect_exit 0 "$PROGRAM" show old-bridge.sig
+expect_text out 'period 06:30-22:00 day'
+
+head -c 100 mill-road.sig > cut.sig
+expect_exit 2 "$PROGRAM" audit cut.sig
+expect_text err 'the checksum is wrong'
 
 expect_exit 2 "$PROGRAM" chart missing
 expect_text err 'no such file or folder'
