@@ -24,3 +24,16 @@ behaves as decided here, so please confirm these.
 6. Every violation names the table entry that's responsible for it.
 
 ## Other rules
+- A stage that holds a conflict, or a plan that's unsafe, is a violation even if nothing uses it.
+- The audit supposes that any plan may run for just one cycle. So if a cycle is shorter than a
+  clearance, it may report a violation across that plan which the schedule would never cause.
+- Plan changes aren't audited while a cycle or the week doesn't add up. The summary says so.
+- Two periods may not share a minute even if they name the same plan. Two schedules may share a day.
+- A green that starts early is traced to its own step. One that's early in a plan's own cycle isn't
+  repeated for each change to that plan.
+- A gap is traced to the period before it, or else the one after it, the day's schedule or the
+  junction. An overlap is traced to the period that starts later.
+- Minimum green and red times aren't checked, and a plan needn't serve every movement.
+- `chart` and `week` print what they can of an unsafe junction, and then warn and exit with 1. `show`
+  doesn't audit. `chart --after` also draws a change that isn't scheduled, and so isn't audited.
+- `build` replaces an existing output, unless that's its own input.
