@@ -2,7 +2,8 @@
 
 ## Text plans
 A plan is UTF-8, with one table entry on each line. `#` starts a comment, and indentation means
-nothing. examples/mill-road.txt is a whole plan.
+nothing. A line ends with LF or CR LF, and one with any other kind of line break inside it is
+refused. examples/mill-road.txt is a whole plan.
 
 | Line | Meaning |
 |-|-|

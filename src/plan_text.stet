@@ -24,12 +24,7 @@ data Line { place: Place, words: List<Str> }
 
 // Fails with the first mistake in the text.
 pub fn parse(text: Str) -> Source {
-  var lines = List<Line>()
-  for index, line in text.lines() {
-    words = line.cut('#').0.words().list()
-    if not words.is_empty() { lines.push(Line { place: :line(index + 1), words }) }
-  }
-
+  lines = split_lines(text)
   heading = lines.first() else fail Place.line(1).malformed("the plan is empty")
   if heading.words is not ["junction", _, ..] {
     fail heading.place.malformed("expected {Keyword.junction.usage}")
@@ -38,6 +33,27 @@ pub fn parse(text: Str) -> Source {
   var draft = Draft.new(heading.place, heading.words[1..].join(" "))
   for line in lines[1..] { line.add_to(edit draft) }
   draft.finish()
+}
+
+fn split_lines(text: Str) -> List<Line> {
+  var lines = List<Line>()
+  for index, line in text.lines() {
+    place = Place.line(index + 1)
+    if line.trim().char_list().any(c => is_line_break(c)) {
+      fail place.malformed("it has a line break that isn't LF or CR LF")
+    }
+
+    words = line.cut('#').0.words().list()
+    if not words.is_empty() { lines.push(Line { place, words }) }
+  }
+
+  lines
+}
+
+// An editor may start a new line at one of these. What looks like a conflict there could then be
+// the rest of a comment, and be lost.
+fn is_line_break(c: Char) -> Bool {
+  c is '\r' | '\u{b}' | '\u{c}' | '\u{85}' | '\u{2028}' | '\u{2029}'
 }
 
 fn Line.add_to(self, edit draft: Draft) {

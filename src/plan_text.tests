@@ -23,6 +23,17 @@ fn mistake(text: Str) -> Text {
   "accepted"
 }
 
+test "a comment can't hide a conflict that an editor shows on the next line" {
+  line_break = each("\r", "\u{b}", "\u{c}", "\u{85}", "\u{2028}", "\u{2029}")
+  text = mill_road_with("conflict walk side", "# the crossing{line_break}conflict walk side")
+  expect mistake(text) == "line 14: it has a line break that isn't LF or CR LF"
+}
+
+test "a spare CR or a page break between lines is harmless" {
+  text = mill_road.replace("\n", each("\r\r\n", "\n\u{c}\n"))
+  expect parse(text).junction == parse(mill_road).junction
+}
+
 test "a plan has one heading, and its parts come in order" {
   expect mistake("# nothing\n") == "line 1: the plan is empty"
   expect mistake("\nstage a") == "line 2: expected junction NAME"
