@@ -58,17 +58,25 @@ test "changes are left out while a cycle or the week doesn't add up" {
   expect summary_of(text) == Summary { violation_count: 1, change_count: none }
 }
 
-fn audited(model: Model) -> Observations {
+// What the audit says of a model, in the model's terms.
+data Findings {
+  predicted: Observations = Observations {},
+  short_conflicts: Set<(Int, Int)> = Set(),
+}
+
+fn audited(model: Model) -> Findings {
   junction = plan_text.parse(model.plan_text()).junction
-  var found = Observations {}
+  var found = Findings {}
   _ = run(junction, violation => match (violation, violation.entry(junction)) {
+    (:shorter_than_warning(_, needed), :conflict(_)) =>
+      found.short_conflicts.add((needed.leaving, needed.entering))
     (:green_together(_, _), :stage(row)) => {
       is_used = junction.plans.any(plan => plan.steps.any(step => step.stage == row))
-      if is_used { found.saw_green_together = true }
+      if is_used { found.predicted.saw_green_together = true }
     }
     (:short_clearance(_, breach), :step(plan, position)) => {
       (leaving, entering) = (breach.needed.leaving, breach.needed.entering)
-      found.note(Incident { plan, position, leaving, entering }, breach.start.gap)
+      found.predicted.note(Incident { plan, position, leaving, entering }, breach.start.gap)
     }
     else => panic("the model's cycles and week add up")
   })
@@ -78,21 +86,33 @@ fn audited(model: Model) -> Observations {
 
 test "the audit finds what a simulated controller does" {
   set_time_limit(120s)
-  var unsafe_count = 0
+  var unsafe_count = 0, cut_warning_count = 0
   for seed in 0..1000 {
     model = Model.random(seed)
     (found, seen) = (audited(model), model.observe())
     if not seen.gaps.is_empty() { unsafe_count += 1 }
+    expect found.predicted.saw_green_together == seen.saw_green_together
     if model.has_cycle_shorter_than_a_clearance() {
       // The audit supposes that such a plan may run for just one cycle, so it can find more.
-      expect found.saw_green_together == seen.saw_green_together
       expect seen.gaps.all(
-        (incident, gap) => found.gaps.get(incident) is some(least) and least <= gap
+        (incident, gap) => found.predicted.gaps.get(incident) is some(least) and least <= gap
       )
     } else {
-      expect found == seen
+      expect found.predicted.gaps == seen.gaps
+    }
+
+    // A green that cuts into amber or flashing is the fault of its step, or else of its conflict.
+    expect found.short_conflicts == model.clearances_shorter_than_warnings()
+    for pair in seen.cut_warnings {
+      if found.predicted.gaps.any((early, _) => (early.leaving, early.entering) == pair) {
+        continue
+      }
+
+      expect found.short_conflicts.has(pair)
+      cut_warning_count += 1
     }
   }
 
   expect 100 <= unsafe_count <= 300  // Both verdicts have to be well tried.
+  expect cut_warning_count >= 5
 }

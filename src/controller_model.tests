@@ -9,7 +9,14 @@ const busy_minutes = 6
 
 data Step { stage: Int, clearance: Int, green: Int }
 
+pub type Lamp = green | amber | flashing | red
+
+// After its green, a movement shows this lamp for this long.
+data Warning { lamp: Lamp, seconds: Int }
+
+// `clearances` has the seconds from the first movement's green to the second's.
 pub type Model {
+  warnings: List<Warning>,
   clearances: Map<(Int, Int), Int>,
   stages: List<List<Int>>,
   plans: List<List<Step>>,
@@ -19,8 +26,13 @@ pub type Model {
 // `entering` got green too soon after `leaving`, in this step of this plan.
 pub data Incident { plan: Int, position: Int, leaving: Int, entering: Int }
 
-// `gaps` has the shortest gap that was seen for each incident.
-pub data Observations { gaps: Map<Incident, Int> = Map(), saw_green_together: Bool = false }
+// `gaps` has the shortest gap that was seen for each incident. `cut_warnings` has each movement
+// that was amber or flashing as a conflicting one got green, and that other movement.
+pub data Observations {
+  gaps: Map<Incident, Int> = Map(),
+  saw_green_together: Bool = false,
+  cut_warnings: Set<(Int, Int)> = Set(),
+}
 
 pub fn Observations.note(edit self, incident: Incident, gap: Int) {
   @gaps[incident] = min(gap, @gaps.get(incident) else gap)
@@ -47,7 +59,13 @@ pub fn Model.random(seed: Int) -> Model {
     })
   })
 
-  Model { clearances, stages, plans, busy_plans: List.filled_by(busy_minutes, _ => rng.below(3)) }
+  busy_plans = List.filled_by(busy_minutes, _ => rng.below(3))
+  warnings = List.filled_by(movement_count, _ => Warning {
+    lamp: if rng.chance(0.5) { :amber } else { :flashing },
+    seconds: rng.below(5),
+  })
+
+  Model { warnings, clearances, stages, plans, busy_plans }
 }
 
 fn cycle_length(steps: [Step]) -> Int { steps.sum(step => step.clearance + step.green) }
@@ -56,9 +74,17 @@ pub fn Model.has_cycle_shorter_than_a_clearance(self) -> Bool {
   @plans.any(steps => @clearances.any((_, seconds) => cycle_length(steps) < seconds))
 }
 
+pub fn Model.clearances_shorter_than_warnings(self) -> Set<(Int, Int)> {
+  Set.of(@clearances.keys().filter(pair => @clearances[pair] < @warnings[pair.0].seconds))
+}
+
 pub fn Model.plan_text(self) -> Text {
   var text = "junction model\n"
-  for movement in 0..movement_count { text.add("movement {movement} traffic amber 0\n") }
+  for movement, warning in @warnings {
+    kind = if warning.lamp is :amber { "traffic amber" } else { "pedestrian flashing" }
+    text.add("movement {movement} {kind} {warning.seconds}\n")
+  }
+
   for (a, b), seconds in @clearances {
     if a < b {
       text.add("conflict {a} {b} clearance {seconds} back {@clearances[(b, a)]}\n")
@@ -104,29 +130,77 @@ pub fn Model.observe(self) -> Observations {
 }
 
 fn Model.run(self, edit seen: Observations, start: Int, plan_at: fn(Int) -> Int) {
-  var now = start, lit = List<Int>(), last_green = List.filled(movement_count, start - 1000)
+  var now = start, signals = Signals {}
   while now < start + 200 {
-    plan = plan_at(now)
-    for position, step in @plans[plan] {
-      stage = @stages[step.stage]
-      lit.retain(movement => stage.has(movement))
-      for tick in 0..step.clearance + step.green {
-        if tick == step.clearance {
-          for (leaving, entering), needed in @clearances {
-            gap = now - last_green[leaving] - 1
-            if stage.has(entering) and stage.has(leaving) {
-              seen.saw_green_together = true
-            } else if stage.has(entering) and not lit.has(entering) and gap < needed {
-              seen.note(Incident { plan, position, leaving, entering }, gap)
-            }
-          }
+    @run_cycle(edit seen, edit signals, plan_at(now), _ => { now += 1 })
+  }
+}
 
-          lit = copy stage
-        }
+// No clearance or warning is this long, so a movement that's been off for longer counts as this.
+const long_ago = 10
 
-        for movement in lit { last_green[movement] = now }
-        now += 1
+// Which movements are green, and for how many whole seconds each one has been off.
+data Signals {
+  lit: [Bool; movement_count] = [false; movement_count],
+  off_for: [Int; movement_count] = [long_ago; movement_count],
+}
+
+fn Model.lamp(self, signals: Signals, movement: Int) -> Lamp {
+  if signals.lit[movement] { return :green }
+  warning = @warnings[movement]
+  if signals.off_for[movement] < warning.seconds { warning.lamp } else { :red }
+}
+
+// Calls `each_second` with the signals as they are during that second.
+fn Model.run_cycle(
+  self,
+  edit seen: Observations,
+  edit signals: Signals,
+  plan: Int,
+  each_second: fn(Signals),
+) {
+  for position, step in @plans[plan] {
+    stage = @stages[step.stage]
+    for movement in 0..movement_count {
+      if not stage.has(movement) { signals.lit[movement] = false }
+    }
+
+    for tick in 0..step.clearance + step.green {
+      if tick == step.clearance {
+        @watch_stage_start(edit seen, signals, plan, position)
+        for movement in stage { signals.lit[movement] = true }
       }
+
+      each_second(signals)
+      for movement, is_lit in signals.lit {
+        signals.off_for[movement] = if is_lit {
+          0
+        } else {
+          min(signals.off_for[movement] + 1, long_ago)
+        }
+      }
+    }
+  }
+}
+
+fn Model.watch_stage_start(
+  self,
+  edit seen: Observations,
+  signals: Signals,
+  plan: Int,
+  position: Int,
+) {
+  stage = @stages[@plans[plan][position].stage]
+  for (leaving, entering), needed in @clearances {
+    if stage.has(entering) and stage.has(leaving) {
+      seen.saw_green_together = true
+    } else if stage.has(entering) and not signals.lit[entering] {
+      gap = signals.off_for[leaving]
+      if gap < needed {
+        seen.note(Incident { plan, position, leaving, entering }, gap)
+      }
+
+      if @lamp(signals, leaving) is not :red { seen.cut_warnings.add((leaving, entering)) }
     }
   }
 }
