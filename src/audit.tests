@@ -62,6 +62,7 @@ test "changes are left out while a cycle or the week doesn't add up" {
 data Findings {
   predicted: Observations = Observations {},
   short_conflicts: Set<(Int, Int)> = Set(),
+  conflicting_stages: Set<Int> = Set(),
 }
 
 fn audited(model: Model) -> Findings {
@@ -71,6 +72,7 @@ fn audited(model: Model) -> Findings {
     (:shorter_than_warning(_, needed), :conflict(_)) =>
       found.short_conflicts.add((needed.leaving, needed.entering))
     (:green_together(_, _), :stage(row)) => {
+      found.conflicting_stages.add(row)
       is_used = junction.plans.any(plan => plan.steps.any(step => step.stage == row))
       if is_used { found.predicted.saw_green_together = true }
     }
@@ -84,35 +86,48 @@ fn audited(model: Model) -> Findings {
   found
 }
 
+// Expects the audit to find just what the model does, and returns what the schedule really caused.
+fn compare_with_controller(model: Model) -> Observations {
+  (found, seen) = (audited(model), model.observe())
+  expect found.predicted.saw_green_together == seen.saw_green_together
+  expect found.conflicting_stages == model.conflicting_stages()
+  expect found.short_conflicts == model.clearances_shorter_than_warnings()
+
+  // The audit supposes that any plan may run for just one cycle, which only matters if that's
+  // short.
+  expect found.predicted.gaps == model.observe_any_sequence().gaps
+  expect model.has_cycle_shorter_than_a_clearance() or found.predicted.gaps == seen.gaps
+  expect seen.gaps.all(
+    (incident, gap) => found.predicted.gaps.get(incident) is some(least) and least <= gap
+  )
+
+  // A green that cuts into amber or flashing is the fault of its step, or else of its conflict.
+  for pair in seen.cut_warnings {
+    expect found.predicted.gaps.any((early, _) => (early.leaving, early.entering) == pair)
+      or found.short_conflicts.has(pair)
+  }
+
+  seen
+}
+
 test "the audit finds what a simulated controller does" {
   set_time_limit(120s)
-  var unsafe_count = 0, cut_warning_count = 0
-  for seed in 0..1000 {
-    model = Model.random(seed)
-    (found, seen) = (audited(model), model.observe())
-    if not seen.gaps.is_empty() { unsafe_count += 1 }
-    expect found.predicted.saw_green_together == seen.saw_green_together
-    if model.has_cycle_shorter_than_a_clearance() {
-      // The audit supposes that such a plan may run for just one cycle, so it can find more.
-      expect seen.gaps.all(
-        (incident, gap) => found.predicted.gaps.get(incident) is some(least) and least <= gap
-      )
-    } else {
-      expect found.predicted.gaps == seen.gaps
-    }
+  runs = List.filled_by(1000, seed => compare_with_controller(Model.random(seed)))
 
-    // A green that cuts into amber or flashing is the fault of its step, or else of its conflict.
-    expect found.short_conflicts == model.clearances_shorter_than_warnings()
-    for pair in seen.cut_warnings {
-      if found.predicted.gaps.any((early, _) => (early.leaving, early.entering) == pair) {
-        continue
-      }
+  // Both verdicts have to be well tried, and so does a conflict that's only wrong for its amber.
+  expect 100 <= runs.count(seen => not seen.gaps.is_empty()) <= 300
+  expect runs.count(seen => seen.gaps.is_empty() and not seen.cut_warnings.is_empty()) >= 5
+}
 
-      expect found.short_conflicts.has(pair)
-      cut_warning_count += 1
+test "with very short cycles, it finds no more than some sequence of plans would cause" {
+  set_time_limit(120s)
+  var unscheduled_count = 0
+  for seed in 0..300 {
+    model = Model.hurried(seed)
+    if compare_with_controller(model).gaps != audited(model).predicted.gaps {
+      unscheduled_count += 1
     }
   }
 
-  expect 100 <= unsafe_count <= 300  // Both verdicts have to be well tried.
-  expect cut_warning_count >= 5
+  expect unscheduled_count >= 5  // These are the models in which that supposition matters.
 }

@@ -38,6 +38,20 @@ pub fn Observations.note(edit self, incident: Incident, gap: Int) {
   @gaps[incident] = min(gap, @gaps.get(incident) else gap)
 }
 
+// Makes cycles of only a few seconds, and moves from one plan to the next in turn. Some clearances
+// then reach across a whole plan.
+pub fn Model.hurried(seed: Int) -> Model {
+  var model = Model.random(seed)
+  for edit steps in model.plans {
+    for edit step in steps {
+      step = Step { ..step, clearance: step.clearance / 3, green: step.green % 2 + 1 }
+    }
+  }
+
+  model.busy_plans = [1, 2, 0, 1, 2, 0]
+  model
+}
+
 pub fn Model.random(seed: Int) -> Model {
   var rng = random.new(seed), clearances = Map<(Int, Int), Int>()
   for a in 0..movement_count {
@@ -122,9 +136,7 @@ pub fn Model.plan_text(self) -> Text {
 pub fn Model.observe(self) -> Observations {
   var seen = Observations {}
   for plan in 0..@plans.size { @run(edit seen, 0, _ => plan) }
-  for start in -400..busy_minutes * 60 {
-    @run(edit seen, start, now => @busy_plans.get(now.floor_div(60)) else 0)
-  }
+  for start in -400..busy_minutes * 60 { @run(edit seen, start, now => @scheduled_at(now)) }
 
   seen
 }
@@ -134,6 +146,49 @@ fn Model.run(self, edit seen: Observations, start: Int, plan_at: fn(Int) -> Int)
   while now < start + 200 {
     @run_cycle(edit seen, edit signals, plan_at(now), _ => { now += 1 })
   }
+}
+
+// Runs every sequence of plans in which each change is one that the schedule can cause, however few
+// cycles there are between those changes.
+pub fn Model.observe_any_sequence(self) -> Observations {
+  changes = @changes()
+  var seen = Observations {}, tried = Set<(Int, Signals)>()
+  var waiting = List.filled_by(@plans.size, plan => (plan, Signals {}))
+  while waiting.pop() is some((plan, opening)) {
+    if tried.has((plan, opening)) { continue }
+    tried.add((plan, opening))
+    var signals = opening
+    @run_cycle(edit seen, edit signals, plan, _ => {})
+    for next in 0..@plans.size {
+      if next == plan or changes.has((plan, next)) { waiting.push((next, signals)) }
+    }
+  }
+
+  seen
+}
+
+// Returns each plan that the schedule can run, with each that can follow it.
+fn Model.changes(self) -> Set<(Int, Int)> {
+  var changes = Set<(Int, Int)>()
+  for start in -400..busy_minutes * 60 {
+    plan = @scheduled_at(start)
+    changes.add((plan, @scheduled_at(start + cycle_length(@plans[plan]))))
+  }
+
+  changes
+}
+
+fn Model.scheduled_at(self, second: Int) -> Int { @busy_plans.get(second.floor_div(60)) else 0 }
+
+// Returns the rows of the stages that hold a conflict, whether or not they're used.
+pub fn Model.conflicting_stages(self) -> Set<Int> {
+  Set.of(
+    List
+      .filled_by(@stages.size, row => row)
+      .filter(
+        row => @clearances.any((pair, _) => @stages[row].has(pair.0) and @stages[row].has(pair.1))
+      )
+  )
 }
 
 // No clearance or warning is this long, so a movement that's been off for longer counts as this.
