@@ -2,6 +2,7 @@
 import server/scenarios {
   CommandResult, check_all_or_nothing, check_concurrent, read_file_bytes, run_command,
 }
+import ./file_model { File, Form }
 import ./samples { mill_road, mill_road_with, unsafe_change }
 
 fn with_tool(scene: fn()) {
@@ -174,4 +175,14 @@ test "week prints a timetable only if there is one" with scenarios {
     stderr = "sigplan: this junction has 1 violation; see sigplan audit\n"
     expect run_command("week gap.txt") == CommandResult { exit_code: 1, stderr }
   })
+}
+
+test "a file of any form is read as it was written, with each entry at its own place" {
+  form = each(Form.all)
+  for seed in 0..300 {
+    file = File.random(form, seed)
+    source = read_either_form(file.bytes)
+    expect source.junction == file.junction
+    for entry, place in file.places { expect source.place(entry) == place }
+  }
 }
