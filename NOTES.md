@@ -36,4 +36,5 @@ behaves as decided here, so please confirm these.
 - Minimum green and red times aren't checked, and a plan needn't serve every movement.
 - `chart` and `week` print what they can of an unsafe junction, and then warn and exit with 1. `show`
   doesn't audit. `chart --after` also draws a change that isn't scheduled, and so isn't audited.
+- `show` puts each schedule's periods together, even if a binary file has them mixed.
 - `build` replaces an existing output, unless that's its own input.

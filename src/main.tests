@@ -186,3 +186,30 @@ test "a file of any form is read as it was written, with each entry at its own p
     for entry, place in file.places { expect source.place(entry) == place }
   }
 }
+
+// Text has each schedule's periods together.
+fn with_periods_grouped(junction: Junction) -> Junction {
+  Junction { ..junction, periods: junction.periods.sorted_by(period => period.schedule) }
+}
+
+test "whatever can be read can be written again, as a binary file or as text" {
+  form = each(Form.all)
+  for seed in 0..300 {
+    junction = File.random(form, seed).junction
+    expect read_either_form(plan_file.encode(junction)).junction == junction
+    expect read_either_form(plan_text.format(junction)).junction == with_periods_grouped(junction)
+  }
+}
+
+test "show prints the junction that's in the file" with scenarios {
+  form = each(Form.all)
+  with_tool(() => {
+    for seed in 0..10 {
+      file = File.random(form, seed)
+      scenarios.write_file("any", file.bytes)
+      shown = run_command("show any")
+      expect shown.exit_code == 0 and shown.stderr == ""
+      expect plan_text.parse(shown.stdout).junction == with_periods_grouped(file.junction)
+    }
+  })
+}

@@ -150,7 +150,7 @@ test "revision 1's switches have to be in order" {
     == "switches row 2 (byte 51): a switch has to be later than the one before it, and before 24:00"
 }
 
-test "an old file with any byte changed is refused, or else can be upgraded" {
+test "an old file with any byte changed is refused, or else can be upgraded and shown" {
   bytes = each(revision_1([(420, 0), (1320, 1)]), revision_2)
   for at in 0..bytes.size {
     expect refusal(bytes[..at]) != "accepted"
@@ -159,6 +159,7 @@ test "an old file with any byte changed is refused, or else can be upgraded" {
       damaged[at] = u8(byte)
       source = decode(damaged) catch _ { continue }
       expect decode(encode(source.junction)).junction == source.junction
+      expect plan_text.parse(plan_text.format(source.junction)).junction == source.junction
     }
   }
 }
