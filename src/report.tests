@@ -1,3 +1,5 @@
+import ./file_model { File, Form, clock }
+import ./plan_file
 import ./plan_text
 import ./samples { mill_road_with }
 
@@ -40,3 +42,69 @@ expect report_on("clearance 7 green 10", "clearance 6 green 11") == """
     turn gets green at second 6, 6 s after walk lost it in plan peak
     the conflict at line 15 needs 7 s
   """
+
+// Returns the entry that a report has to begin with, its name, and any other entry that it cites.
+fn subject(junction: Junction, violation: Violation) -> (Entry, Text, Entry?) {
+  match violation {
+    :shorter_than_warning(row, needed) => {
+      conflict = junction.conflicts[row]
+      (first, second) = (junction.movements[conflict.first], junction.movements[conflict.second])
+      (:conflict(row), "conflict {first.name} {second.name}", :movement(needed.leaving))
+    }
+    :green_together(row, conflict) =>
+      (:stage(row), "stage {junction.stages[row].name}", :conflict(conflict))
+    :wrong_total(row, _) => (:plan(row), "plan {junction.plans[row].name}", none)
+    :not_one_plan(flaw, _) => {
+      cited: Entry? = if flaw.kind is :overlap(other) { :period(other) } else { none }
+      (flaw.entry, name_in_week(junction, flaw.entry), cited)
+    }
+    :short_clearance(cycle, breach) => {
+      plan = junction.plans[cycle.plan]
+      var position = 0, left = breach.start.second
+      while left > plan.steps[position].clearance {
+        left -= plan.steps[position].clearance + plan.steps[position].green
+        position += 1
+      }
+
+      stage = junction.stages[plan.steps[position].stage]
+      name = "plan {plan.name}, step {position + 1} ({stage.name})"
+      (:step(cycle.plan, position), name, :conflict(breach.conflict))
+    }
+  }
+}
+
+fn name_in_week(junction: Junction, entry: Entry) -> Text {
+  if entry is :schedule(row) { return "schedule {junction.schedules[row].name}" }
+  :period(row) = entry else return "junction {junction.name}"
+  period = junction.periods[row]
+  (schedule, plan) = (junction.schedules[period.schedule], junction.plans[period.plan])
+  "schedule {schedule.name}, period {clock(period.start)}-{clock(period.end)} ({plan.name})"
+}
+
+test "in a file of any form, each report has the line, or the row and byte, of its entries" {
+  set_time_limit(120s)
+  form = each(Form.all)
+  var tables = Set<Text>()
+  for seed in 0..60 {
+    file = File.random(form, seed)
+    source = if file.bytes.utf8() is some(text) {
+      plan_text.parse(text)
+    } else {
+      plan_file.decode(file.bytes)
+    }
+
+    _ = audit.run(source.junction, violation => {
+      (entry, name, cited) = subject(file.junction, violation)
+      lines = violation_text("f", source, violation).lines()
+      expect lines[0].starts_with("f: {file.places[entry]}: {name}: ")
+      if cited is some(other) {
+        expect "{lines[lines.size - 1]} ".contains(" at {file.places[other]} ")
+      }
+
+      tables.add("{entry}".cut('(').0)
+    })
+  }
+
+  // Revision 1 can't have a gap or an overlap, once it has a switch.
+  expect tables.size == if form is :revision_1 { 4 } else { 7 }
+}
