@@ -191,6 +191,37 @@ pub fn Model.conflicting_stages(self) -> Set<Int> {
   )
 }
 
+// What a controller showed, as each movement's lamp in each second. `start` is the second at which
+// the last cycle began.
+pub data Film { lamps: List<List<Lamp>>, start: Int }
+
+// Runs one plan until it has settled, and then a cycle of another.
+pub fn Model.film(self, previous: Int, plan: Int) -> Film {
+  var seen = Observations {}, signals = Signals {}, frames = List<Signals>()
+  while frames.size < 200 {
+    @run_cycle(edit seen, edit signals, previous, frame => frames.push(frame))
+  }
+
+  start = frames.size
+  @run_cycle(edit seen, edit signals, plan, frame => frames.push(frame))
+  Film {
+    lamps: List.filled_by(movement_count, movement => frames.map(frame => @lamp(frame, movement))),
+    start,
+  }
+}
+
+// Returns the stage whose green starts in each second of a plan's cycle, if there is one.
+pub fn Model.stage_starts(self, plan: Int) -> List<Int?> {
+  var starts = List<Int?>()
+  for step in @plans[plan] {
+    starts.grow_by(step.clearance, none)
+    starts.push(step.stage)
+    starts.grow_by(step.green - 1, none)
+  }
+
+  starts
+}
+
 // No clearance or warning is this long, so a movement that's been off for longer counts as this.
 const long_ago = 10
 

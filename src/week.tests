@@ -1,3 +1,6 @@
+import random
+import ./audit
+import ./file_model { clock, day_words }
 import ./plan_text
 import ./samples { mill_road, mill_road_with }
 
@@ -30,4 +33,138 @@ test "a change that skips a short period is listed" {
 test "a week may have just one plan" {
   text = mill_road.cut_text("schedule").0 + "schedule all mon-sun\nperiod 00:00-24:00 day"
   expect week_of(text).ends_with("\n\nThe plan never changes.")
+}
+
+// ## A model of a week
+
+// `plans` has the plan for each minute, and `cycles` has each plan's length.
+data Week { plans: List<Int>, cycles: List<Int> }
+
+// A change of plan, and the minute of the week at which the new plan's stretch begins.
+data Change { from: Int, to: Int, due: Int }
+
+// Some days are alike, and periods of a minute or two are common, most of all around midnight.
+fn Week.random(seed: Int) -> Week {
+  var rng = random.new(seed)
+  kinds_of_day = List.filled_by(rng.between(1, 4), _ => {
+    var day = List<Int>()
+    for end in [rng.below(8), rng.between(8, 1400), 1440 - rng.below(8)] {
+      for _ in 0..rng.below(4) { day.grow_by(rng.between(1, 3), rng.below(4)) }
+      day.grow_to(end, rng.below(4))
+    }
+
+    while day.size < 1440 { day.grow_by(rng.between(1, 3), rng.below(4)) }
+    day.truncate(1440)
+    day
+  })
+
+  var plans = List<Int>()
+  for _ in 0..7 { plans.extend(kinds_of_day[rng.below(kinds_of_day.size)]) }
+  edges = [1, 59, 60, 61, 120, 121, 255]
+  cycles =
+    List.filled_by(4, _ => if rng.chance(0.5) { edges[rng.below(7)] } else { rng.between(1, 255) })
+  Week { plans, cycles }
+}
+
+// A period is also cut at noon, which shouldn't show.
+fn Week.plan_text(self) -> Text {
+  var text = "junction week\nstage dark\n"
+  for plan, cycle in @cycles {
+    text.add("plan {plan} cycle {cycle}\nstep dark clearance 0 green {cycle}\n")
+  }
+
+  for day, name in day_words {
+    text.add("schedule {name} {name}\n")
+    var start = 0
+    for end in 1..=1440 {
+      plan = @plans[day * 1440 + start]
+      if end % 720 != 0 and @plans[day * 1440 + end] == plan { continue }
+      text.add("period {clock(start)}-{clock(end)} {plan}\n")
+      start = end
+    }
+  }
+
+  text
+}
+
+// Starts a cycle at every second of the week, and sees which plan runs when it has ended.
+fn Week.changes(self) -> Set<Change> {
+  var changes = Set<Change>()
+  for start in 0..604_800 {
+    from = @plans[start / 60]
+    var due = (start + @cycles[from]) / 60
+    to = @plans[due % 10_080]
+    if to == from { continue }
+    while @plans[(due - 1) % 10_080] == to { due -= 1 }
+    changes.add(Change { from, to, due: due % 10_080 })
+  }
+
+  changes
+}
+
+// ## Reading the listing back
+
+fn number(word: Str) -> Int { word.to_int() else panic("expected a number") }
+
+fn minute_of(word: Str) -> Int { number(word[..2]) * 60 + number(word[3..]) }
+
+fn days_of(word: Str) -> List<Int> {
+  (calendar.parse_days(word) else panic("expected days")).members().map(day => Int(day))
+}
+
+// Returns the plans that are listed for each minute of the week, each with its cycle.
+fn listed_plans(rows: [Str]) -> List<List<(Int, Int)>> {
+  var listed = List.filled(10_080, List<(Int, Int)>()), days = List<Int>()
+  for row in rows {
+    words = row.words().list()
+    if words.size == 5 { days = days_of(words[0]) }
+    [span, plan, cycle, "s"] = words.last_items(4) else panic("expected a period")
+    for day in days {
+      for minute in minute_of(span[..5])..minute_of(span[6..]) {
+        listed[day * 1440 + minute].push((number(plan), number(cycle)))
+      }
+    }
+  }
+
+  listed
+}
+
+fn listed_changes(rows: [Str]) -> List<Change> {
+  var listed = List<Change>()
+  for row in rows {
+    words = row.words().list()
+    (from, to) = (number(words[0]), number(words[1]))
+    for time in words[2..].chunks(2) {
+      for day in days_of(time[0]) {
+        listed.push(Change { from, to, due: day * 1440 + minute_of(time[1].trim_suffix(";")) })
+      }
+    }
+  }
+
+  listed
+}
+
+test "the listing has each minute's plan, and just the changes that a controller can make" {
+  set_time_limit(120s)
+  var skip_count = 0
+  for seed in 0..100 {
+    week = Week.random(seed)
+    (periods, some(changes)) =
+      week_of(week.plan_text()).cut_text("\n\n") else panic("expected two tables")
+    expect listed_plans(periods.lines()[1..])
+      == week.plans.map(plan => List.filled(1, (plan, week.cycles[plan])))
+
+    (listed, made) = (listed_changes(changes.lines()[1..]), week.changes())
+    expect Set.of(listed) == made and listed.size == made.size
+    if made.any(change => week.plans[(change.due + 10_079) % 10_080] != change.from) {
+      skip_count += 1
+    }
+
+    // The audit checks those same changes.
+    summary = audit.run(plan_text.parse(week.plan_text()).junction, _ => {})
+    expect summary.violation_count == 0
+    expect summary.change_count == Set.of(listed.map(change => (change.from, change.to))).size
+  }
+
+  expect skip_count >= 20  // In these weeks, a cycle can outlast a whole period.
 }
