@@ -41,7 +41,9 @@ pub fn Violation.entry(self, junction: Junction) -> Entry {
 
 // Passes on each violation as it's found, since a small file can have millions.
 pub fn run<E>(junction: Junction, report: fn(Violation) fails E) -> Summary {
-  claim if succeeds and result.violation_count == 0 { safety.is_safe(junction) }
+  claim if succeeds and result.violation_count == 0 { safety.is_safe(junction) } by {
+    safety_proof.clearances_protect_warnings(junction)
+  }
 
   plans = timetable.plans_by_minute(junction)
   totals = wrong_totals(junction)
@@ -64,6 +66,8 @@ pub fn run<E>(junction: Junction, report: fn(Violation) fails E) -> Summary {
 }
 
 fn short_conflicts(junction: Junction) -> List<Violation> {
+  claim result.is_empty() == safety.clearances_cover_warnings(junction)
+
   var found = List<Violation>()
   for row, conflict in junction.conflicts {
     for needed in conflict.clearances() {

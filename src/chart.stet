@@ -70,17 +70,36 @@ fn steady_run(junction: Junction, plan: Size, seconds: Int) -> List<BitSet> {
   greens
 }
 
+// A chart's amber and flashing are the ones that safety.stet speaks of.
+spec fn light_at(movement: Movement, id: MovementId, greens: [BitSet], second: Int) -> Light {
+  require 0 <= second < greens.size
+
+  if greens[second].has(id) { return :green }
+  if not lights.shows_warning(greens, id, movement.warning, second) { return :red }
+  if movement.kind is :traffic { :amber } else { :flashing }
+}
+
 fn lights_of(movement: Movement, id: MovementId, greens: [BitSet]) -> List<Light> {
+  claim result.size == greens.size
+  claim every second in 0..greens.size { result[second] == light_at(movement, id, greens, second) }
+
   warning: Light = match movement.kind {
     :traffic => :amber
     :pedestrian => :flashing
   }
 
   var shown = List<Light>(), warning_left = 0
-  for green in greens {
+  spec var last_green = -1
+  for second, green in greens {
+    invariant -1 <= last_green < second and (last_green < 0 or greens[last_green].has(id))
+    invariant every past in last_green + 1..second { not greens[past].has(id) }
+    invariant warning_left
+      == if last_green < 0 { 0 } else { max(movement.warning - (second - 1 - last_green), 0) }
+
     if green.has(id) {
       shown.push(:green)
       warning_left = movement.warning
+      spec last_green = second
     } else if warning_left > 0 {
       shown.push(warning)
       warning_left -= 1

@@ -1,5 +1,5 @@
 // Expands a plan's steps into the movements that are green in each second.
-import ./junction { BitSet, Junction, Stage, Step }
+import ./junction { BitSet, Junction, MovementId, Stage, Step }
 
 // One cycle of `plan` that follows a cycle of `previous`. Those differ at a change of plan.
 pub data Cycle { previous: Size, plan: Size }
@@ -44,6 +44,18 @@ pub spec fn steps_greens(stages: [Stage], before: BitSet, steps: [Step]) -> [Bit
 
 pub spec fn held(greens: BitSet, seconds: Size) -> [BitSet] {
   range_list(0, seconds).map(_ => greens)
+}
+
+// The movement is amber or flashing, since its green has ended within the last `warning` seconds.
+pub spec fn shows_warning(
+  greens: [BitSet],
+  movement: MovementId,
+  warning: Int,
+  second: Int,
+) -> Bool {
+  0 <= second < greens.size and not greens[second].has(movement) and any earlier in 0..second {
+    greens[earlier].has(movement) and second - earlier <= warning
+  }
 }
 
 pub fn expand(junction: Junction, cycle: Cycle) -> List<BitSet> {

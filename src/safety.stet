@@ -1,13 +1,24 @@
 // What it means for a junction to be safe. These definitions are only for claims, and never run.
 import ./junction { BitSet, Junction, MovementId }
-import ./lights { Cycle }
+import ./lights { Cycle, shows_warning }
 import ./timetable { has_one_plan_each_minute, scheduled_plan }
 
 pub type SecondOfWeek = Int where 0 <= it < 604_800
 
-// The rules of SPEC.md.
+// The rules of SPEC.md and NOTES.md.
 pub spec fn is_safe(junction: Junction) -> Bool {
-  times_add_up(junction) and has_one_plan_each_minute(junction) and runs_safely(junction)
+  times_add_up(junction)
+    and clearances_cover_warnings(junction)
+    and has_one_plan_each_minute(junction)
+    and runs_safely(junction)
+    and never_cuts_a_warning(junction)
+}
+
+pub spec fn clearances_cover_warnings(junction: Junction) -> Bool {
+  every conflict in junction.conflicts {
+    conflict.forward >= junction.movements[conflict.first].warning
+      and conflict.back >= junction.movements[conflict.second].warning
+  }
 }
 
 pub spec fn times_add_up(junction: Junction) -> Bool {
@@ -44,6 +55,29 @@ pub spec fn keeps_clear(
   every later in 0..greens.size {
     every earlier in 0..=later {
       if greens[earlier].has(leaving) and greens[later].has(entering) { later - earlier > seconds }
+    }
+  }
+}
+
+// Whatever the clearances say, nobody has green while a conflicting movement is amber or flashing.
+pub spec fn never_cuts_a_warning(junction: Junction) -> Bool {
+  require has_one_plan_each_minute(junction)
+
+  every start in 0..604_800 {
+    every cycle_count: Size {
+      respects_warnings(junction, run_greens(junction, start, cycle_count))
+    }
+  }
+}
+
+pub spec fn respects_warnings(junction: Junction, greens: [BitSet]) -> Bool {
+  every conflict in junction.conflicts {
+    (a, b) = (conflict.first, conflict.second)
+    every second in 0..greens.size {
+      not (greens[second].has(a)
+          and shows_warning(greens, b, junction.movements[b].warning, second))
+        and not (greens[second].has(b)
+          and shows_warning(greens, a, junction.movements[a].warning, second))
     }
   }
 }

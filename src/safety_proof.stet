@@ -81,6 +81,12 @@ pub proof fn safe_cycles_make_safe_runs(junction: Junction, cycles: [Cycle], res
   }
 }
 
+pub proof fn clearances_protect_warnings(junction: Junction) {
+  require has_one_plan_each_minute(junction), runs_safely(junction)
+  require safety.clearances_cover_warnings(junction)
+  claim safety.never_cuts_a_warning(junction)
+}
+
 // By induction on the cycles, a run keeps clear, and ends with the rest that's recorded for its
 // plan.
 proof fn run_keeps_clear(
