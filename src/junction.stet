@@ -16,7 +16,11 @@ pub type Bit = Int where 0 <= it < 32
 
 pub fn BitSet.has(self, member: Bit) -> Bool { ((@bits >> member) & 1) == 1 }
 
-pub fn BitSet.add(edit self, member: Bit) { @bits |= u32(1) << member }
+pub fn BitSet.add(edit self, member: Bit) {
+  claim every other in 0..32 { @has(other) == (other == member or (old self).has(other)) }
+
+  @bits |= u32(1) << member
+}
 
 pub fn BitSet.intersection(self, other: BitSet) -> BitSet {
   claim every member in 0..32 { result.has(member) == (@has(member) and other.has(member)) }
@@ -26,6 +30,8 @@ pub fn BitSet.intersection(self, other: BitSet) -> BitSet {
 
 // Returns the members in rising order.
 pub fn BitSet.members(self) -> List<Bit> {
+  claim every member in 0..32 { result.has(member) == @has(member) }
+
   var members = List<Bit>()
   for member in 0..32 {
     if @has(member) { members.push(member) }
@@ -88,5 +94,5 @@ pub data Junction {
   },
     every plan in plans { plan.is_linked(stages.size) },
     every period in periods {
-      period.schedule < schedules.size and period.plan < plans.size
+      period.schedule < schedules.size and period.plan < plans.size and period.start < period.end
     }
