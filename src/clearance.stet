@@ -4,6 +4,7 @@
 // cycle is checked against the least rest that each movement can have had before it.
 import ./junction { BitSet, Clearance, Junction, MovementId, Seconds }
 import ./lights { Cycle }
+import ./timetable { can_run }
 
 // No clearance is longer, so a longer rest counts as this one.
 pub const full_rest: Seconds = 255
@@ -62,6 +63,55 @@ pub spec fn keeps_rests(
     and rests[cycle.plan].seconds <= rests[cycle.previous].seconds + greens.size
 }
 
+// The entering movement turns green too soon, this long after the leaving one was green.
+pub spec fn EarlyStart.is_real(
+  self,
+  greens: [BitSet],
+  before: BitSet,
+  rest: Int,
+  clearance: Clearance,
+) -> Bool {
+  enters_at(greens, before, clearance, @second)
+    and @gap < clearance.seconds
+    and if @gap < @second {
+      greens[@second - 1 - @gap].has(clearance.leaving)
+    } else {
+      @gap == @second + rest
+    }
+}
+
+// Some sequence of cycles that can run ends with one of `plan`. The movement is green in that
+// sequence, in a cycle of `source`, with this many seconds still to go.
+pub spec fn can_have_been_green(
+  junction: Junction,
+  movement: MovementId,
+  plan: Size,
+  source: Size,
+  seconds: Int,
+) -> Bool {
+  decreases max(seconds, 0)
+
+  seconds >= 0 and any previous in 0..junction.plans.size {
+    can_run(junction, Cycle { previous, plan }) and {
+      greens = lights.cycle_greens(junction, Cycle { previous, plan })
+      if seconds < greens.size {
+        source == plan and greens[greens.size - 1 - seconds].has(movement)
+      } else {
+        can_have_been_green(junction, movement, previous, source, seconds - greens.size)
+      }
+    }
+  }
+}
+
+// Each rest that's short enough to matter can really happen.
+pub spec fn rests_are_real(junction: Junction, movement: MovementId, rests: [Rest]) -> Bool {
+  every plan in 0..rests.size {
+    rest = rests[plan]
+    rest.seconds == full_rest
+      or can_have_been_green(junction, movement, plan, rest.plan, rest.seconds)
+  }
+}
+
 // `before` is what was green in the second before `greens`, and `rest` is how long the leaving
 // movement had been off by then. Two movements that are green together are their stage's fault, so
 // those aren't reported here.
@@ -72,10 +122,13 @@ pub fn early_starts(
   clearance: Clearance,
 ) -> List<EarlyStart> {
   claim if result.is_empty() { never_enters_early(greens, before, rest, clearance) }
+  claim every start in result { start.is_real(greens, before, rest, clearance) }
 
   var found = List<EarlyStart>(), ended = -rest
   for second, green in greens {
     invariant -rest <= ended <= second
+    invariant if ended > 0 { greens[ended - 1].has(clearance.leaving) } else { ended == -rest }
+    invariant every start in found { start.is_real(greens, before, rest, clearance) }
     invariant every past in 0..second {
       if greens[past].has(clearance.leaving) { past < ended }
     }
@@ -99,7 +152,11 @@ spec fn Effect.is_accurate(self, junction: Junction, movement: MovementId) -> Bo
   if not @cycle.is_in(junction) { return false }
   greens = lights.cycle_greens(junction, @cycle)
   @idle <= greens.size
-    and (@gives_green or @idle == greens.size)
+    and (if @gives_green {
+      greens.get(greens.size - 1 - @idle) is some(last) and last.has(movement)
+    } else {
+      @idle == greens.size
+    })
     and has_rested(greens, movement, @idle)
 }
 
@@ -132,27 +189,49 @@ fn Effect.rest_after(self, before: Rest) -> Rest {
 // ends, however these cycles are chained together.
 pub fn least_rests(junction: Junction, cycles: [Cycle], movement: MovementId) -> List<Rest> {
   claim every cycle in cycles { keeps_rests(junction, cycle, movement, result) }
+  claim if every cycle in cycles { can_run(junction, cycle) } {
+    rests_are_real(junction, movement, result)
+  }
 
   effects = cycles.map(cycle => Effect.of(junction, cycle, movement))
   var rests = List.filled_by(junction.plans.size, plan => Rest { seconds: full_rest, plan })
+  spec all_can_run = every cycle in cycles { can_run(junction, cycle) }
+
+  // This ends when no cycle leaves a shorter rest than the one that's known.
   loop {
-    if not shorten_rests(edit rests, effects) { return rests }
+    invariant rests.size == junction.plans.size
+    invariant if all_can_run { rests_are_real(junction, movement, rests) }
+
+    var has_changed = false
+    for index, effect in effects {
+      invariant rests.size == junction.plans.size
+      invariant if all_can_run { rests_are_real(junction, movement, rests) }
+      invariant has_changed or every done in effects[..index] { done.is_settled(rests) }
+
+      rest = effect.rest_after(rests[effect.cycle.previous])
+      if rest.seconds < rests[effect.cycle.plan].seconds {
+        proof rest_after_is_real(junction, movement, effect, rests)
+        rests[effect.cycle.plan] = rest
+        has_changed = true
+      }
+    }
+
+    if not has_changed { return rests }
   }
 }
 
-// Returns false if no cycle leaves a shorter rest than the one that's known.
-fn shorten_rests(edit rests: List<Rest>, effects: [Effect]) -> Bool {
-  claim rests.size == old rests.size
-  claim result or every effect in effects { effect.is_settled(rests) }
+proof fn rest_after_is_real(
+  junction: Junction,
+  movement: MovementId,
+  effect: Effect,
+  rests: [Rest],
+) {
+  require effect.is_accurate(junction, movement), rests.size == junction.plans.size
 
-  var has_changed = false
-  for effect in effects {
-    rest = effect.rest_after(rests[effect.cycle.previous])
-    if rest.seconds < rests[effect.cycle.plan].seconds {
-      rests[effect.cycle.plan] = rest
-      has_changed = true
-    }
+  spec rest = effect.rest_after(rests[effect.cycle.previous])
+  claim if can_run(junction, effect.cycle)
+      and rests_are_real(junction, movement, rests)
+      and rest.seconds < full_rest {
+    can_have_been_green(junction, movement, effect.cycle.plan, rest.plan, rest.seconds)
   }
-
-  has_changed
 }

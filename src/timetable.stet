@@ -36,13 +36,27 @@ pub spec fn is_timetable(junction: Junction, plans: [Size]) -> Bool {
     and every minute in 0..10_080 { plans[minute] == scheduled_plan(junction, minute) }
 }
 
-// `cycles` has the cycle that follows one which starts at this second of the week.
-pub spec fn has_cycle_after(junction: Junction, cycles: [Cycle], second: Int) -> Bool {
+// The cycle that follows one which starts at this second of the week.
+pub spec fn cycle_after(junction: Junction, second: Int) -> Cycle {
   require has_one_plan_each_minute(junction), 0 <= second < 604_800
 
   previous = scheduled_plan(junction, second / 60)
   end = (second + junction.plans[previous].cycle) % 604_800
-  cycles.has(Cycle { previous, plan: scheduled_plan(junction, end / 60) })
+  Cycle { previous, plan: scheduled_plan(junction, end / 60) }
+}
+
+pub spec fn has_cycle_after(junction: Junction, cycles: [Cycle], second: Int) -> Bool {
+  require has_one_plan_each_minute(junction), 0 <= second < 604_800
+
+  cycles.has(cycle_after(junction, second))
+}
+
+// It's a plan's own cycle, or a change that the schedule causes at some second of the week.
+pub spec fn can_run(junction: Junction, cycle: Cycle) -> Bool {
+  if not cycle.is_in(junction) { return false }
+  cycle.previous == cycle.plan
+    or (has_one_plan_each_minute(junction)
+      and any second in 0..604_800 { cycle == cycle_after(junction, second) })
 }
 
 pub spec fn has_every_cycle(junction: Junction, cycles: [Cycle]) -> Bool {
@@ -83,13 +97,24 @@ fn covers(junction: Junction, period: Period, minute: MinuteOfWeek) -> Bool {
 pub fn possible_cycles(junction: Junction, plans: [Size]) -> List<Cycle> {
   require plans.size == minutes_per_week
   claim if is_timetable(junction, plans) { has_every_cycle(junction, result) }
+  claim if is_timetable(junction, plans) {
+    every cycle in result { can_run(junction, cycle) }
+  }
 
   var cycles = Set.of(steady_cycles(junction))
   for minute, previous in plans {
     invariant every plan in 0..junction.plans.size { cycles.has(Cycle.steady(plan)) }
     invariant every done in 0..minute { has_cycles_after_minute(junction, plans, cycles, done) }
+    invariant if is_timetable(junction, plans) {
+      every cycle in cycles { can_run(junction, cycle) }
+    }
 
     [earliest, latest] = ending_minutes(minute, junction.plans[previous].cycle)
+    prove if is_timetable(junction, plans) {
+      cycle_after(junction, minute * 60) == Cycle { previous, plan: plans[earliest] }
+        and cycle_after(junction, minute * 60 + 59) == Cycle { previous, plan: plans[latest] }
+    }
+
     cycles.add(Cycle { previous, plan: plans[earliest] })
     cycles.add(Cycle { previous, plan: plans[latest] })
   }
