@@ -1,4 +1,5 @@
 // Checks a junction against every rule.
+import ./blame
 import ./clearance { EarlyStart, Rest }
 import ./coverage
 import ./junction { BitSet, Clearance, Junction, Plan, max_movements }
@@ -26,6 +27,8 @@ pub data Summary { violation_count: Size, change_count: Size? }
 // Returns the entry that has to be edited. A green that starts early is traced to the step whose
 // clearance leads into it.
 pub fn Violation.entry(self, junction: Junction) -> Entry {
+  claim if blame.is_real(junction, self) { blame.is_responsible(junction, result, self) }
+
   match self {
     :shorter_than_warning(conflict, _) => :conflict(conflict)
     :green_together(stage, _) => :stage(stage)
@@ -33,6 +36,16 @@ pub fn Violation.entry(self, junction: Junction) -> Entry {
     :not_one_plan(flaw, _) => flaw.entry
     :short_clearance(cycle, breach) => {
       starts = lights.green_starts(junction.plans[cycle.plan].steps)
+      prove if blame.is_real(junction, self) { starts.has(breach.start.second) } by {
+        lights.greens_start_with_steps(
+          junction.stages,
+          lights.closing_greens(junction, cycle.previous),
+          junction.plans[cycle.plan].steps,
+          breach.needed.entering,
+          breach.start.second,
+        )
+      }
+
       position = starts.find(breach.start.second) else panic("a green starts with its stage")
       :step(cycle.plan, position)
     }
@@ -51,7 +64,7 @@ pub fn run<E>(junction: Junction, report: fn(Violation) fails E) -> Summary {
   if plans is none and week.is_empty() { panic("a week that has no timetable has a flaw") }
 
   in_tables = short_conflicts(junction) + unsafe_stages(junction) + totals + week
-  for violation in in_tables { report(violation) }
+  for violation in in_tables { pass_on(junction, violation, report) }
 
   if plans is some(by_minute) and totals.is_empty() {
     cycles = timetable.possible_cycles(junction, by_minute)
@@ -65,7 +78,19 @@ pub fn run<E>(junction: Junction, report: fn(Violation) fails E) -> Summary {
   Summary { violation_count: in_tables.size + breach_count, change_count: none }
 }
 
+// Every report goes through here, so that none can be a false alarm.
+fn pass_on<E>(junction: Junction, violation: Violation, report: fn(Violation) fails E) {
+  proved require blame.is_real(junction, violation)
+
+  report(violation)
+}
+
+spec fn are_real(junction: Junction, violations: [Violation]) -> Bool {
+  every violation in violations { blame.is_real(junction, violation) }
+}
+
 fn short_conflicts(junction: Junction) -> List<Violation> {
+  claim are_real(junction, result)
   claim result.is_empty() == safety.clearances_cover_warnings(junction)
 
   var found = List<Violation>()
@@ -82,6 +107,7 @@ fn short_conflicts(junction: Junction) -> List<Violation> {
 
 // A clearance only shows greens that its stage has, so no other second can have a conflict.
 fn unsafe_stages(junction: Junction) -> List<Violation> {
+  claim are_real(junction, result)
   claim if result.is_empty() { stages_are_safe(junction) }
 
   var found = List<Violation>()
@@ -97,6 +123,7 @@ fn unsafe_stages(junction: Junction) -> List<Violation> {
 }
 
 fn wrong_totals(junction: Junction) -> List<Violation> {
+  claim are_real(junction, result)
   claim result.is_empty() == safety.times_add_up(junction)
 
   var found = List<Violation>()
@@ -109,12 +136,16 @@ fn wrong_totals(junction: Junction) -> List<Violation> {
 }
 
 fn week_flaws(junction: Junction) -> List<Violation> {
+  claim are_real(junction, result)
+
   coverage.flaws(junction).map((flaw, days) => Violation.not_one_plan(flaw, days))
 }
 
 // Returns how many it reported. A breach that a plan has in its own cycle isn't repeated for each
 // change to that plan, which comes later in `cycles`.
 fn report_breaches<E>(junction: Junction, cycles: [Cycle], report: fn(Violation) fails E) -> Size {
+  proved require every cycle in cycles { timetable.can_run(junction, cycle) }
+
   spec is_otherwise_safe = stages_are_safe(junction)
     and timetable.has_one_plan_each_minute(junction)
     and timetable.has_every_cycle(junction, cycles)
@@ -136,7 +167,7 @@ fn report_breaches<E>(junction: Junction, cycles: [Cycle], report: fn(Violation)
       found.retain(breach => not known.has(breach))
     }
 
-    for breach in found { report(:short_clearance(cycle, breach)) }
+    for breach in found { pass_on(junction, :short_clearance(cycle, breach), report) }
     count += found.size
   }
 
@@ -150,6 +181,11 @@ fn report_breaches<E>(junction: Junction, cycles: [Cycle], report: fn(Violation)
 // `rests` has the least rest of each movement, after each plan.
 fn breaches(junction: Junction, cycle: Cycle, rests: [List<Rest>]) -> List<Breach> {
   claim if result.is_empty() { is_safe_cycle(junction, cycle, rests) }
+  claim if rests.size == 32 and every movement in 0..32 {
+    clearance.rests_are_real(junction, movement, rests[movement])
+  } {
+    every breach in result { blame.happens_in(junction, cycle, breach) }
+  }
 
   greens = lights.expand(junction, cycle)
   before = lights.closing_greens(junction, cycle.previous)

@@ -78,10 +78,55 @@ pub fn expand(junction: Junction, cycle: Cycle) -> List<BitSet> {
   greens
 }
 
-// Returns the second of the cycle at which each step's green starts.
+// The second of the cycle at which a step's green starts.
+pub spec fn green_start(steps: [Step], position: Int) -> Int {
+  require 0 <= position < steps.size
+
+  steps[..position].sum(step => step.clearance + step.green) + steps[position].clearance
+}
+
+// A movement only turns green as a step's green starts, and then it's in that step's stage.
+pub proof fn greens_start_with_steps(
+  stages: [Stage],
+  before: BitSet,
+  steps: [Step],
+  movement: MovementId,
+  second: Int,
+) {
+  require every step in steps { step.stage < stages.size }
+
+  spec greens = steps_greens(stages, before, steps)
+  spec turns_green = 0 <= second < greens.size
+    and greens[second].has(movement)
+    and not (if second == 0 { before } else { greens[second - 1] }).has(movement)
+  claim if turns_green {
+    any position in 0..steps.size {
+      green_start(steps, position) == second
+        and stages[steps[position].stage].movements.has(movement)
+    }
+  }
+
+  if steps.size > 0 {
+    greens_start_with_steps(stages, before, steps[..steps.size - 1], movement, second)
+    prove green_start(steps, steps.size - 1) == greens.size - steps[steps.size - 1].green
+    prove every position in 0..steps.size - 1 {
+      green_start(steps, position) == green_start(steps[..steps.size - 1], position)
+    }
+  }
+}
+
 pub fn green_starts(steps: [Step]) -> List<Int> {
+  claim result.size == steps.size
+  claim every position in 0..steps.size { result[position] == green_start(steps, position) }
+  claim every later in 0..result.size {
+    every earlier in 0..later { result[earlier] < result[later] }
+  }
+
   var starts = List<Int>(), elapsed = 0
-  for step in steps {
+  for position, step in steps {
+    invariant elapsed == steps[..position].sum(done => done.clearance + done.green)
+    invariant every start in starts { start < elapsed }
+
     starts.push(elapsed + step.clearance)
     elapsed += step.clearance + step.green
   }
