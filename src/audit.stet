@@ -1,4 +1,5 @@
 // Checks a junction against every rule.
+import ./acceptance { cycles_outlast_clearances, is_faultless }
 import ./blame
 import ./clearance { EarlyStart, Rest }
 import ./coverage
@@ -56,6 +57,14 @@ pub fn Violation.entry(self, junction: Junction) -> Entry {
 pub fn run<E>(junction: Junction, report: fn(Violation) fails E) -> Summary {
   claim if succeeds and result.violation_count == 0 { safety.is_safe(junction) } by {
     safety_proof.clearances_protect_warnings(junction)
+  }
+
+  // A junction is only refused for a real violation, and never if it has nothing wrong with it.
+  claim if succeeds and result.violation_count > 0 { blame.has_violation(junction) }
+  claim if succeeds and is_faultless(junction) and cycles_outlast_clearances(junction) {
+    result.violation_count == 0
+  } by {
+    acceptance.faultless_is_accepted(junction)
   }
 
   plans = timetable.plans_by_minute(junction)
@@ -150,6 +159,7 @@ fn report_breaches<E>(junction: Junction, cycles: [Cycle], report: fn(Violation)
     and timetable.has_one_plan_each_minute(junction)
     and timetable.has_every_cycle(junction, cycles)
   claim if succeeds and result == 0 and is_otherwise_safe { safety.runs_safely(junction) }
+  claim if succeeds and result > 0 { blame.has_violation(junction) }
 
   rests =
     List.filled_by(max_movements, movement => clearance.least_rests(junction, cycles, movement))

@@ -25,6 +25,10 @@ pub spec fn is_real(junction: Junction, violation: Violation) -> Bool {
   }
 }
 
+pub spec fn has_violation(junction: Junction) -> Bool {
+  any violation: Violation { is_real(junction, violation) }
+}
+
 // The conflict in this row asks for this clearance.
 pub spec fn is_stated(junction: Junction, row: Size, needed: Clearance) -> Bool {
   conflict = junction.conflicts.get(row) else return false

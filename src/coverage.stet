@@ -1,6 +1,7 @@
 // Explains why a week has no timetable, by finding the times that have no plan or several.
 import ./junction { BitSet, Junction, MinuteOfDay, minutes_per_day }
 import ./source { Entry }
+import ./timetable { has_one_plan_each_minute, is_in_force, plan_count }
 
 // A stretch of the day that's wrong because of `entry`.
 pub data Flaw { start: MinuteOfDay, end: MinuteOfDay, entry: Entry, kind: FlawKind }
@@ -61,6 +62,26 @@ spec fn Flaw.is_beside_its_entry(self, junction: Junction, day: Day) -> Bool {
     :junction => is_whole_day
       and every schedule in junction.schedules { not schedule.days.has(day) }
     else => false
+  }
+}
+
+pub proof fn flaw_leaves_no_timetable(junction: Junction, flaw: Flaw, days: BitSet) {
+  require flaw.is_real(junction, days)
+  claim not has_one_plan_each_minute(junction)
+
+  prove every day in 0..7 {
+    if flaw.is_real_on(junction, day) { not has_one_plan_each_minute(junction) }
+  } by {
+    minute = day * 1440 + flaw.start
+    prove minute / 1440 == day
+    if flaw.kind is :overlap(other) and flaw.entry is :period(row) {
+      prove is_in_force(junction, junction.periods[row], minute)
+      prove is_in_force(junction, junction.periods[other], minute)
+      prove plan_count(junction, minute) >= 2
+    } else {
+      prove every period in junction.periods { not is_in_force(junction, period, minute) }
+      prove plan_count(junction, minute) == 0
+    }
   }
 }
 
