@@ -193,17 +193,22 @@ pub fn least_rests(junction: Junction, cycles: [Cycle], movement: MovementId) ->
     rests_are_real(junction, movement, result)
   }
 
+  claim terminates
+
   effects = cycles.map(cycle => Effect.of(junction, cycle, movement))
   var rests = List.filled_by(junction.plans.size, plan => Rest { seconds: full_rest, plan })
   spec all_can_run = every cycle in cycles { can_run(junction, cycle) }
 
   // This ends when no cycle leaves a shorter rest than the one that's known.
   loop {
+    decreases rests.sum(rest => rest.seconds)
     invariant rests.size == junction.plans.size
     invariant if all_can_run { rests_are_real(junction, movement, rests) }
 
+    spec total = rests.sum(rest => rest.seconds)
     var has_changed = false
     for index, effect in effects {
+      invariant rests.sum(rest => rest.seconds) <= if has_changed { total - 1 } else { total }
       invariant rests.size == junction.plans.size
       invariant if all_can_run { rests_are_real(junction, movement, rests) }
       invariant has_changed or every done in effects[..index] { done.is_settled(rests) }

@@ -2,7 +2,9 @@
 import cli
 import io
 import printf
+import ./acceptance { cycles_outlast_clearances, is_faultless }
 import ./audit
+import ./blame
 import ./chart
 import ./junction { Junction }
 import ./lights { Cycle }
@@ -14,10 +16,13 @@ import ./source { Source }
 import ./timetable
 import ./week
 
-// The only files that are written are those that read back as a safe junction.
+// The only files that are written are those that read back as the junction that was loaded, and
+// then only if it's safe.
 claim before io.save(_, bytes, _) {
   any plan_file.reads_back_as(checked, junction) returned true {
-    checked == bytes and safety.is_safe(junction)
+    checked == bytes
+      and safety.is_safe(junction)
+      and any load(_) returned source { source.junction == junction }
   }
 }
 
@@ -50,6 +55,14 @@ table Outcome | exit_code: u8 {
   done        | 0
   violations  | 1
   trouble     | 2
+}
+
+// Only a safe junction passes, and one that has nothing wrong with it always does.
+spec fn is_fair_verdict(junction: Junction, outcome: Outcome) -> Bool {
+  if outcome is :done { return safety.is_safe(junction) }
+  outcome is :violations
+    and blame.has_violation(junction)
+    and not (is_faultless(junction) and cycles_outlast_clearances(junction))
 }
 
 fn main() -> u8 {
@@ -96,6 +109,11 @@ fn read_either_form(bytes: [u8]) -> Source {
 }
 
 fn build(file: cli.File, out: Path) -> Outcome {
+  // Unless something fails, the file is written whenever the audit passes, and it's reported as
+  // done.
+  claim if succeeds { (result is :done) == (print_audit returned :done) }
+  claim if succeeds { (result is :done) == (io.save returned _) }
+
   if io.is_same_file(file.path(), out) {
     fail Trouble { message: "the output would replace {file.text()}" }
   }
@@ -117,6 +135,8 @@ fn build(file: cli.File, out: Path) -> Outcome {
 }
 
 fn print_audit(file: cli.File, source: Source) -> Outcome {
+  claim is_fair_verdict(source.junction, result)
+
   name = printf.replace_control_chars(file.text())
   summary = audit.run(
     source.junction,
@@ -128,6 +148,8 @@ fn print_audit(file: cli.File, source: Source) -> Outcome {
 
 // An unsafe junction can be looked at, but mustn't pass for a safe one.
 fn warn_of_violations(junction: Junction) -> Outcome {
+  claim is_fair_verdict(junction, result)
+
   count = audit.run(junction, _ => {}).violation_count
   if count == 0 { return :done }
   complain("this junction has {count.with_noun("violation", "violations")}; see sigplan audit")
