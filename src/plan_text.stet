@@ -22,8 +22,28 @@ table Keyword | usage: Str {
 // A line that isn't blank, without its comment.
 data Line { place: Place, words: List<Str> }
 
+// If these words state a conflict, it's in the table with the same two movements, in the same
+// order, and the same clearance each way. Without `back`, the last word is the only clearance.
+spec fn keeps_conflict(words: [Str], movements: [Movement], conflicts: [Conflict]) -> Bool {
+  if words.size == 0 or words[0] != "conflict" { return true }
+  words.size >= 5 and any conflict in conflicts {
+    movements.get(conflict.first) is some(first)
+      and movements.get(conflict.second) is some(second)
+      and first.name == words[1]
+      and second.name == words[2]
+      and conflict.forward == value_of_digits(words[4], 10)
+      and conflict.back == value_of_digits(words[words.size - 1], 10)
+  }
+}
+
 // Fails with the first mistake in the text.
 pub fn parse(text: Str) -> Source {
+  claim if succeeds {
+    every line in text.lines() {
+      keeps_conflict(words_of(line), result.junction.movements, result.junction.conflicts)
+    }
+  }
+
   lines = split_lines(text)
   heading = lines.first() else fail Place.line(1).malformed("the plan is empty")
   if heading.words is not ["junction", _, ..] {
@@ -31,11 +51,24 @@ pub fn parse(text: Str) -> Source {
   }
 
   var draft = Draft.new(heading.place, heading.words[1..].join(" "))
-  for line in lines[1..] { line.add_to(edit draft) }
+  for index in 1..lines.size {
+    invariant every done in 0..index {
+      keeps_conflict(lines[done].words, draft.movements, draft.conflicts)
+    }
+
+    lines[index].add_to(edit draft)
+  }
+
   draft.finish()
 }
 
 fn split_lines(text: Str) -> List<Line> {
+  claim if succeeds {
+    every line in text.lines() {
+      words_of(line).is_empty() or any kept in result { kept.words == words_of(line) }
+    }
+  }
+
   var lines = List<Line>()
   for index, line in text.lines() {
     place = Place.line(index + 1)
@@ -43,12 +76,14 @@ fn split_lines(text: Str) -> List<Line> {
       fail place.malformed("it has a line break that isn't LF or CR LF")
     }
 
-    words = line.cut('#').0.words().list()
+    words = words_of(line)
     if not words.is_empty() { lines.push(Line { place, words }) }
   }
 
   lines
 }
+
+fn words_of(line: Str) -> List<Str> { line.cut('#').0.words().list() }
 
 // An editor may start a new line at one of these. What looks like a conflict there could then be
 // the rest of a comment, and be lost.
@@ -57,6 +92,12 @@ fn is_line_break(c: Char) -> Bool {
 }
 
 fn Line.add_to(self, edit draft: Draft) {
+  claim if succeeds { keeps_conflict(@words, draft.movements, draft.conflicts) }
+  claim if succeeds {
+    (old draft.movements).is_prefix_of(draft.movements)
+      and (old draft.conflicts).is_prefix_of(draft.conflicts)
+  }
+
   match @words {
     ["junction", ..] => fail @place.malformed("a file describes just one junction")
     ["movement", name, kind_name, warning_name, warning] => {

@@ -52,7 +52,7 @@ pub fn Source.place(self, entry: Entry) -> Place {
 pub type Draft {
   name: Text,
   pub readonly movements: List<Movement> = [],
-  conflicts: List<Conflict> = [],
+  pub readonly conflicts: List<Conflict> = [],
   pub readonly stages: List<Stage> = [],
   pub readonly plans: List<Plan> = [],
   pub readonly schedules: List<Schedule> = [],
@@ -76,6 +76,8 @@ pub fn Draft.add_movement(edit self, place: Place, movement: Movement) {
 }
 
 pub fn Draft.add_conflict(edit self, place: Place, conflict: Conflict) {
+  claim if succeeds { @conflicts == old @conflicts + [conflict] }
+
   pair = [conflict.first, conflict.second]
   for movement in pair { check_link(place, "movement", movement, @movements.size) }
   if conflict.first == conflict.second {
@@ -141,6 +143,10 @@ pub fn Draft.add_period(edit self, place: Place, period: Period) {
 }
 
 pub fn Draft.finish(take self) -> Source {
+  claim if succeeds {
+    result.junction.movements == old @movements and result.junction.conflicts == old @conflicts
+  }
+
   Draft { name, movements, conflicts, stages, plans, schedules, periods, places } = take self
   if plans.find_where(plan => plan.steps.is_empty()) is some(empty) {
     place = places.get(:plan(empty)) else panic("every plan was added with its place")
