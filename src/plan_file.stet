@@ -1,6 +1,10 @@
 // The binary form of a junction. FORMAT.md describes it.
 import crc
 import cursor
+import ./file_layout {
+  after, after_movements, byte_at, conflict_offset, count_of_rows, has_conflicts, is_conflict_at,
+  is_conflict_table,
+}
 import ./junction {
   BitSet, Conflict, Junction, Kind, MinuteOfDay, Movement, MovementId, Period, PositiveSeconds,
   Schedule, Stage, Step, minutes_per_day,
@@ -100,6 +104,8 @@ type Reader { input: cursor.Cursor, revision: Revision, place: Place }
 
 // Fails with the first thing that's wrong with the file.
 pub fn decode(bytes: [u8]) -> Source {
+  claim if succeeds { has_conflicts(bytes, result.junction.conflicts) }
+
   if not bytes.starts_with(magic) {
     fail Place.byte(0).malformed("this is neither a binary junction file nor UTF-8 text")
   }
@@ -122,10 +128,16 @@ fn revision_of(bytes: [u8]) -> Revision {
 }
 
 fn Reader.read_file(edit self) -> Source {
+  claim if succeeds and @revision.number == byte_at(old @input.rest, 4) {
+    has_conflicts(old @input.rest, result.junction.conflicts)
+  }
+
   _ = @input.bytes(header_size)
   name = @name()
   var draft = Draft.new(@place, name)
-  @read_tables(edit draft)
+  @read_movements(edit draft)
+  @read_conflicts(edit draft)
+  @read_other_tables(edit draft)
   @place = :byte(@input.position())
   if @revision.checksum { _ = @input.bytes(checksum_size) }
   if not @input.is_at_end() {
@@ -142,9 +154,41 @@ fn verify_checksum(bytes: [u8]) {
   }
 }
 
-fn Reader.read_tables(edit self, edit draft: Draft) {
-  for row in 0..@row_count() { draft.add_movement(@begin("movements", row), @movement()) }
-  for row in 0..@row_count() { draft.add_conflict(@begin("conflicts", row), @conflict()) }
+fn Reader.read_movements(edit self, edit draft: Draft) {
+  spec start = old @input.rest
+  claim if succeeds {
+    @input.rest == after_movements(start, @revision.number, count_of_rows(start))
+  }
+
+  for row in 0..@row_count() {
+    invariant @input.rest == after_movements(start, @revision.number, row)
+
+    draft.add_movement(@begin("movements", row), @movement())
+  }
+}
+
+fn Reader.read_conflicts(edit self, edit draft: Draft) {
+  proved require draft.conflicts.is_empty()
+
+  spec start = old @input.rest
+  claim if succeeds { is_conflict_table(start, @revision.number, draft.conflicts) }
+
+  for row in 0..@row_count() {
+    invariant @input.rest == after(start, conflict_offset(@revision.number, row))
+    invariant draft.conflicts.size == row and every done in 0..row {
+      is_conflict_at(
+        start,
+        conflict_offset(@revision.number, done),
+        @revision.number,
+        draft.conflicts[done],
+      )
+    }
+
+    draft.add_conflict(@begin("conflicts", row), @conflict())
+  }
+}
+
+fn Reader.read_other_tables(edit self, edit draft: Draft) {
   for row in 0..@row_count() { draft.add_stage(@begin("stages", row), @stage()) }
   for row in 0..@row_count() {
     draft.add_plan(@begin("plans", row), @name(), @positive("cycle"))
