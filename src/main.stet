@@ -157,6 +157,8 @@ fn warn_of_violations(junction: Junction) -> Outcome {
 }
 
 fn print_week(junction: Junction) -> Outcome {
+  claim is_fair_verdict(junction, result)
+
   if timetable.plans_by_minute(junction) is some(plans) {
     Console.print(week.describe(junction, plans))
   }
@@ -165,6 +167,8 @@ fn print_week(junction: Junction) -> Outcome {
 }
 
 fn print_charts(junction: Junction, plan_name: Text?, options: ChartOptions) -> Outcome {
+  claim if succeeds { is_fair_verdict(junction, result) }
+
   only = find_plan(junction, plan_name)
   previous = find_plan(junction, options.after)
   for plan in 0..junction.plans.size {

@@ -166,6 +166,14 @@ test "an old file builds the same whether or not it goes through text" with scen
   })
 }
 
+test "an unsafe junction's week is listed, with a warning" with scenarios {
+  with_tool(() => {
+    result = run_command("week unsafe.txt")
+    expect result.exit_code == 1 and result.stdout.contains("night  day    mon-sun 07:00\n")
+    expect result.stderr == "sigplan: this junction has 1 violation; see sigplan audit\n"
+  })
+}
+
 test "week prints a timetable only if there is one" with scenarios {
   with_tool(() => {
     result = run_command("week mill.txt")

@@ -43,6 +43,35 @@ expect report_on("clearance 7 green 10", "clearance 6 green 11") == """
     the conflict at line 15 needs 7 s
   """
 
+test "a clearance that reaches across a whole plan names the plan that had the green" {
+  source = plan_text.parse("""
+    junction test
+    movement walk pedestrian flashing 0
+    movement road traffic amber 0
+    conflict walk road clearance 200 back 0
+    stage walk walk
+    stage road road
+    stage dark
+    plan crossing cycle 30
+    step walk clearance 0 green 30
+    plan pause cycle 60
+    step dark clearance 0 green 60
+    plan traffic cycle 30
+    step road clearance 4 green 26
+    schedule daily mon-sun
+    period 00:00-07:00 crossing
+    period 07:00-07:01 pause
+    period 07:01-24:00 traffic
+    """)
+  var text = ""
+  _ = audit.run(source.junction, violation => text.add(violation_text("f", source, violation)))
+  expect text == """
+    f: line 13: plan traffic, step 1 (road): the clearance is 136 s too short in the change from pause
+      road gets green at second 4, 64 s after walk lost it in plan crossing
+      the conflict at line 4 needs 200 s
+    """
+}
+
 // Returns the entry that a report has to begin with, its name, and any other entry that it cites.
 fn subject(junction: Junction, violation: Violation) -> (Entry, Text, Entry?) {
   match violation {
