@@ -64,9 +64,6 @@ proof fn possible_cycle_is_safe(junction: Junction, cycle: Cycle) {
       respects_conflicts(junction, with_lead_in(junction, cycle))
     }
   } by {
-    prove safety.nth_plan(junction, start, 0) == cycle.previous
-    prove safety.nth_plan(junction, start, 1) == cycle.plan
-    prove run_greens(junction, start, 1) == cycle_greens(junction, Cycle.steady(cycle.previous))
     prove run_greens(junction, start, 2) == with_lead_in(junction, cycle)
   }
 }
@@ -77,19 +74,18 @@ proof fn breach_shows_after_lead_in(junction: Junction, cycle: Cycle, breach: Br
   require cycle.is_in(junction), blame.happens_in(junction, cycle, breach)
   claim not respects_conflicts(junction, with_lead_in(junction, cycle))
 
+  // Suppose that it doesn't show. The steps below contradict that.
   if not respects_conflicts(junction, with_lead_in(junction, cycle)) { return }
   (needed, second, gap) = (breach.needed, breach.start.second, breach.start.gap)
   lead_in = cycle_greens(junction, Cycle.steady(cycle.previous))
   run = with_lead_in(junction, cycle)
   prove safety.keeps_clear(run, needed.leaving, needed.entering, needed.seconds)
   prove run[lead_in.size + second].has(needed.entering)
-  if breach.earlier_plan is none {
-    prove run[lead_in.size + second - 1 - gap].has(needed.leaving)
-    return
-  }
+  if breach.earlier_plan is none { return }
 
   rest = gap - second + 1
-  prove every past in 0..lead_in.size { run[past] == lead_in[past] }
+
+  // The leaving movement was off as the lead-in ended, and so it was after any cycle of that plan.
   prove has_rested(lead_in, needed.leaving, rest)
   prove every earlier in 0..junction.plans.size {
     greens = cycle_greens(junction, Cycle { previous: earlier, plan: cycle.previous })

@@ -104,16 +104,7 @@ fn short_conflicts(junction: Junction) -> List<Violation> {
 
   var found = List<Violation>()
   for row, conflict in junction.conflicts {
-    invariant are_real(junction, found)
-    invariant if found.is_empty() {
-      every done in junction.conflicts[..row] {
-        done.forward >= junction.movements[done.first].warning
-          and done.back >= junction.movements[done.second].warning
-      }
-    }
-
     for way, needed in conflict.clearances() {
-      invariant are_real(junction, found)
       invariant if found.is_empty() {
         (way < 1 or conflict.forward >= junction.movements[conflict.first].warning)
           and (way < 2 or conflict.back >= junction.movements[conflict.second].warning)

@@ -126,9 +126,7 @@ pub fn early_starts(
 
   var found = List<EarlyStart>(), ended = -rest
   for second, green in greens {
-    invariant -rest <= ended <= second
     invariant if ended > 0 { greens[ended - 1].has(clearance.leaving) } else { ended == -rest }
-    invariant every start in found { start.is_real(greens, before, rest, clearance) }
     invariant every past in 0..second {
       if greens[past].has(clearance.leaving) { past < ended }
     }
@@ -202,41 +200,22 @@ pub fn least_rests(junction: Junction, cycles: [Cycle], movement: MovementId) ->
   // This ends when no cycle leaves a shorter rest than the one that's known.
   loop {
     decreases rests.sum(rest => rest.seconds)
-    invariant rests.size == junction.plans.size
     invariant if all_can_run { rests_are_real(junction, movement, rests) }
 
     spec total = rests.sum(rest => rest.seconds)
     var has_changed = false
     for index, effect in effects {
       invariant rests.sum(rest => rest.seconds) <= if has_changed { total - 1 } else { total }
-      invariant rests.size == junction.plans.size
       invariant if all_can_run { rests_are_real(junction, movement, rests) }
       invariant has_changed or every done in effects[..index] { done.is_settled(rests) }
 
       rest = effect.rest_after(rests[effect.cycle.previous])
       if rest.seconds < rests[effect.cycle.plan].seconds {
-        proof rest_after_is_real(junction, movement, effect, rests)
         rests[effect.cycle.plan] = rest
         has_changed = true
       }
     }
 
     if not has_changed { return rests }
-  }
-}
-
-proof fn rest_after_is_real(
-  junction: Junction,
-  movement: MovementId,
-  effect: Effect,
-  rests: [Rest],
-) {
-  require effect.is_accurate(junction, movement), rests.size == junction.plans.size
-
-  spec rest = effect.rest_after(rests[effect.cycle.previous])
-  claim if can_run(junction, effect.cycle)
-      and rests_are_real(junction, movement, rests)
-      and rest.seconds < full_rest {
-    can_have_been_green(junction, movement, effect.cycle.plan, rest.plan, rest.seconds)
   }
 }

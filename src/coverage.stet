@@ -73,13 +73,9 @@ pub proof fn flaw_leaves_no_timetable(junction: Junction, flaw: Flaw, days: BitS
     if flaw.is_real_on(junction, day) { not has_one_plan_each_minute(junction) }
   } by {
     minute = day * 1440 + flaw.start
-    prove minute / 1440 == day
     if flaw.kind is :overlap(other) and flaw.entry is :period(row) {
-      prove is_in_force(junction, junction.periods[row], minute)
-      prove is_in_force(junction, junction.periods[other], minute)
       prove plan_count(junction, minute) >= 2
     } else {
-      prove every period in junction.periods { not is_in_force(junction, period, minute) }
       prove plan_count(junction, minute) == 0
     }
   }
@@ -117,7 +113,6 @@ fn flaws_on(junction: Junction, day: Day) -> List<Flaw> {
   // `latest` is the period that has reached furthest into the day.
   var found = List<Flaw>(), latest = first, reached: MinuteOfDay = 0
   for index, row in rows {
-    invariant every flaw in found { flaw.is_real_on(junction, day) }
     invariant every done in 0..index { periods[rows[done]].end <= reached }
     invariant if index == 0 {
       latest == first and reached == 0

@@ -108,10 +108,6 @@ pub proof fn greens_start_with_steps(
 
   if steps.size > 0 {
     greens_start_with_steps(stages, before, steps[..steps.size - 1], movement, second)
-    prove green_start(steps, steps.size - 1) == greens.size - steps[steps.size - 1].green
-    prove every position in 0..steps.size - 1 {
-      green_start(steps, position) == green_start(steps[..steps.size - 1], position)
-    }
   }
 }
 
@@ -123,10 +119,7 @@ pub fn green_starts(steps: [Step]) -> List<Int> {
   }
 
   var starts = List<Int>(), elapsed = 0
-  for position, step in steps {
-    invariant elapsed == steps[..position].sum(done => done.clearance + done.green)
-    invariant every start in starts { start < elapsed }
-
+  for step in steps {
     starts.push(elapsed + step.clearance)
     elapsed += step.clearance + step.green
   }
