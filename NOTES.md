@@ -22,6 +22,10 @@ behaves as decided here, so please confirm these.
 4. In every file that's written, every minute of the week has exactly one plan.
 5. A file holds just the settings that were audited, and a build that fails leaves the old file whole.
 6. Every violation names the table entry that's responsible for it.
+7. No file is written in which a movement is green while a conflicting one is amber or flashing.
+8. A file is read as the junction that was written in it, and `show` gives back that junction.
+9. A junction is only refused for a violation that it has, as the rules below define them.
+10. A chart has the lights that the controller shows, and `week` has the changes that it can make.
 
 ## Other rules
 - A stage that holds a conflict, or a plan that's unsafe, is a violation even if nothing uses it.

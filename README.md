@@ -43,21 +43,49 @@ A violation names a line of a text plan, or the table, row and byte of a binary 
     examples/unsafe-change.txt: 1 violation in 2 plans and 2 plan changes
 
 ## What's proved, and what isn't
-**Proved** of every file that it writes, as this program reads that file (src/safety.stet has the
+The proofs are about a controller that runs as described above, and about commands that finish.
+
+**Proved of every file that it writes,** as this program reads that file (src/safety.stet has the
 exact wording):
+- It holds the junction that was read from the input and audited.
 - Conflicting movements are never green together, and each gets its stated clearance, across the
-  ends of cycles and changes of plan too. That holds for a controller that runs as described above,
-  from any second of the week and for any number of cycles.
+  ends of cycles and changes of plan too. That holds from any second of the week, and for any number
+  of cycles.
+- Each clearance is at least as long as the amber or flashing before it, and no movement is ever
+  green while a conflicting one is amber or flashing.
 - Each plan's greens and clearances add up exactly to its cycle length.
 - Every minute of the week has exactly one plan.
+
+**Proved of the audit** (src/blame.stet and src/acceptance.stet):
+- Each violation that it finds is true of the junction, and is traced to the entry that's
+  responsible. For a short clearance, "true" means that it happens in a plan's own cycles, or in some
+  sequence of the schedule's changes, supposing that any plan may run for just one cycle.
+- A junction is only refused if it has such a violation.
+- A safe junction is accepted, if its unused stages and plans are safe too, and no cycle is shorter
+  than a clearance. `build` then saves it, or else fails with an error.
+- `audit`, `chart` and `week` only pass a junction that's safe.
+
+**Proved of reading,** for the conflicts alone:
+- In text, each `conflict` line becomes a conflict between the movements of those names, with the
+  stated clearance each way. Splitting the text into words and dropping its comments is only tested.
+- In each binary revision, the conflicts are exactly the rows of the file's table
+  (src/file_layout.stet).
+
+**Proved of charts:** given the greens, each second's amber, flashing or red follows the same
+definition as above. Choosing the seconds to draw, and laying them out, is only tested.
 
 **Checked on every build:** the bytes read back as the junction that was audited, before they're saved.
 
 **Only tested:**
-- That text plans and each binary revision are read and written as FORMAT.md says, and that damaged
-  files are refused. Revisions 1 and 2 have no checksum, so not all damage to them can be noticed.
-- That safe junctions are accepted, and that each violation is listed with the right entry. The
-  audit is compared with a simulated controller on 1,000 random junctions.
-- That a conflict's clearance is at least as long as the amber or flashing before it.
+- That the other tables are read as FORMAT.md says, and that each entry has the right line, or row
+  and byte. An independent writer makes 300 random junctions as text, and 300 in each revision.
+- That `show` and the binary writer give back those same junctions.
+- That damaged files are refused. Revisions 1 and 2 have no checksum, so not all damage to them can
+  be noticed.
+- That *every* violation is listed, and not just one. The audit has to agree exactly with a simulated
+  controller, which has amber and flashing, on 1,300 random junctions. Where a cycle is shorter than
+  a clearance, it's compared with every sequence of the schedule's changes.
+- The wording of reports, the places that they cite, and the exit codes.
+- Whole charts and the week's listing, which are compared with simulated controllers too.
+- That no input makes a command panic or hang.
 - That a crash or a failing disk leaves either the old file or the new one.
-- The charts and the week's listing.
