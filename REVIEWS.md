@@ -1,0 +1,40 @@
+# Reviews
+
+## 2027-01-07
+Read the code, the claims and the guards. Ran the built program on 500 random weeks against a new
+simulator, 4,000 damaged files, 1,500 junctions with odd Unicode names and the largest tables. Also
+tried pipes, links, full devices, and files that were empty, doubled or cut short. No verdict was
+wrong, and nothing panicked.
+
+### Bugs
+1. **A build to standard output is corrupt, and exits with 0.**
+   `sigplan build examples/mill-road.txt -o /dev/stdout > mill.sig`, or the same into a pipe, should
+   give the file's 241 bytes or an error (NOTES.md, rule 5). It gave 321, with the audit's summary
+   before them and `wrote /dev/stdout (241 bytes)` after. `sigplan audit mill.sig` can't read that.
+2. **An early green is reported again for each change to its plan.** In examples/mill-road.txt, make
+   line 22 `step main clearance 5 green 19`, and audit it. Three greens are early in night's own
+   cycle, and NOTES.md says that those aren't repeated for a change. It counted 6 violations, and
+   listed each of the three again "in the change from day", with the same step, second and shortfall.
+
+### For the owner to decide
+SPEC.md doesn't settle these. Each was tried, and could hurt a user.
+1. **Should a clock change be audited?** Give examples/unsafe-change.txt a plan that serves only
+   `road`, from 02:00 to 03:00, between night and day. It builds. If daylight saving skips that hour,
+   buses get green 5 s after the crossing, which needs 9 s. Auditing every pair of plans would cover
+   that and manual overrides, but would refuse junctions that rely on such a linking plan.
+2. **Should `chart --after` audit a change that isn't scheduled?** For that same junction,
+   `chart day --after night` draws the short clearance with no warning, and exits with 0.
+3. **Should there be minimum greens and reds?** A 1 s green for a crossing passes. So does a movement
+   that's off for just 1 s, and returns to green partway through its own 3 s of amber.
+4. **Should upgrading an old file warn that it has no checksum?** Of the 840 ways to flip one bit of
+   examples/old-bridge-rev1.sig, 331 pass the audit, and one of those lowers the stated clearance from
+   12 s to 4 s. `build` would give such a file a good checksum.
+5. **Should a text plan have a closing line?** Move examples/unsafe-change.txt's conflicts to its
+   end and cut off the last, and it builds. Nothing can tell that a conflict is missing.
+6. **Should the audit count how many cycles a plan runs for?** It refuses two kinds of junction that
+   are safe as scheduled. One has a 60 s plan in a one-minute period, which so runs just once, and
+   would be unsafe only if it ran twice. The other has an hour of a 60 s all-red plan between two
+   movements that need 70 s. Counting would accept both.
+7. **Should a change's chart show the plans before the old one?** If that all-red plan gets just one
+   minute, the chart of the change from it still shows it for 80 s, and so leaves out the green that
+   the audit reports. The chart does warn of the violation.
