@@ -30,6 +30,17 @@ expect_exit 1 "$PROGRAM" build "$examples/unsafe-change.txt" -o station.sig
 expect_text out 'line 21: plan day, step 1 (buses): the clearance is 4 s too short'
 test ! -e station.sig
 
+# A build to standard output gives just the file's bytes, or nothing if the junction is unsafe.
+for name in /dev/stdout /dev/fd/1; do
+  expect_exit 0 "$PROGRAM" build "$examples/mill-road.txt" -o "$name"
+  cmp out mill-road.sig
+  "$PROGRAM" build "$examples/mill-road.txt" -o "$name" | cmp - mill-road.sig
+
+  expect_exit 1 "$PROGRAM" build "$examples/unsafe-change.txt" -o "$name"
+  expect_text err 'this junction has 1 violation'
+  test ! -s out
+done
+
 expect_exit 0 "$PROGRAM" build "$examples/old-bridge-rev1.sig" -o old-bridge.sig
 expect_exit 0 "$PROGRAM" show old-bridge.sig
 expect_text out 'period 06:30-22:00 day'
