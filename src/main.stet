@@ -114,6 +114,10 @@ fn build(file: cli.File, out: Path) -> Outcome {
   claim if succeeds { (result is :done) == (print_audit returned :done) }
   claim if succeeds { (result is :done) == (io.save returned _) }
 
+  // No message can end up in the file.
+  claim before Console.print(_) { io.is_same_file(out, standard_output()) returned false }
+  claim never uses Stdout except [Console.print]
+
   if io.is_same_file(file.path(), out) {
     fail Trouble { message: "the output would replace {file.text()}" }
   }
@@ -133,6 +137,8 @@ fn build(file: cli.File, out: Path) -> Outcome {
   Console.print("wrote {printf.replace_control_chars(out.display())} ({bytes.size} bytes)")
   :done
 }
+
+fn standard_output() -> Path { "/dev/stdout" }
 
 fn print_audit(file: cli.File, source: Source) -> Outcome {
   claim is_fair_verdict(source.junction, result)
