@@ -42,3 +42,5 @@ behaves as decided here, so please confirm these.
   doesn't audit. `chart --after` also draws a change that isn't scheduled, and so isn't audited.
 - `show` puts each schedule's periods together, even if a binary file has them mixed.
 - `build` replaces an existing output, unless that's its own input.
+- If `build`'s output is standard output, as with `-o /dev/stdout`, nothing but the file goes there.
+  Violations are then only counted, on standard error.

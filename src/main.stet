@@ -111,7 +111,10 @@ fn read_either_form(bytes: [u8]) -> Source {
 fn build(file: cli.File, out: Path) -> Outcome {
   // Unless something fails, the file is written whenever the audit passes, and it's reported as
   // done.
-  claim if succeeds { (result is :done) == (print_audit returned :done) }
+  claim if succeeds {
+    (result is :done) == (print_audit returned :done or warn_of_violations returned :done)
+  }
+
   claim if succeeds { (result is :done) == (io.save returned _) }
 
   // No message can end up in the file.
@@ -123,7 +126,9 @@ fn build(file: cli.File, out: Path) -> Outcome {
   }
 
   source = load(file)
-  if print_audit(file, source) is not :done {
+  is_piped = io.is_same_file(out, standard_output())
+  verdict = if is_piped { warn_of_violations(source.junction) } else { print_audit(file, source) }
+  if verdict is not :done {
     complain("{out.display()} wasn't written")
     return :violations
   }
@@ -134,7 +139,10 @@ fn build(file: cli.File, out: Path) -> Outcome {
   }
 
   io.save(out, bytes)
-  Console.print("wrote {printf.replace_control_chars(out.display())} ({bytes.size} bytes)")
+  if not is_piped {
+    Console.print("wrote {printf.replace_control_chars(out.display())} ({bytes.size} bytes)")
+  }
+
   :done
 }
 
