@@ -37,6 +37,12 @@ test "a short clearance is traced to its step, inside a cycle or across its end"
   expect blamed(mill_road_with("clearance 7 green 10", "clearance 6 green 11")) == [:step(2, 0)]
 }
 
+test "a green that's early in its plan's own cycle isn't repeated for a change to that plan" {
+  // Three movements get green too soon after side, which ends both night's cycle and day's.
+  expect blamed(mill_road_with("clearance 6 green 18", "clearance 5 green 19"))
+    == [:step(0, 0), :step(0, 0), :step(0, 0)]
+}
+
 test "a clearance can reach past a short stage" {
   expect blamed(mill_road_with("walk side clearance 8", "walk side clearance 18")) == [:step(0, 1)]
   expect blamed(mill_road_with("walk side clearance 8", "walk side clearance 19"))
