@@ -137,3 +137,53 @@ test "with very short cycles, it finds no more than some sequence of plans would
 
   expect unscheduled_count >= 5  // These are the models in which that supposition matters.
 }
+
+// Returns the gap of each early green that's reported, and expects none to be reported twice.
+fn reported_gaps(model: Model) -> Map<(Cycle, Incident), Int> {
+  junction = plan_text.parse(model.plan_text()).junction
+  var gaps = Map<(Cycle, Incident), Int>()
+  _ = run(junction, violation => {
+    :short_clearance(cycle, breach) = violation else return
+    :step(plan, position) = violation.entry(junction) else panic("a breach is traced to a step")
+    (leaving, entering) = (breach.needed.leaving, breach.needed.entering)
+    report = (cycle, Incident { plan, position, leaving, entering })
+    expect not gaps.has(report)
+    gaps[report] = breach.start.gap
+  })
+
+  gaps
+}
+
+test "a change is blamed for just the greens that come sooner than in the plan's own cycle" {
+  set_time_limit(120s)
+  var repeat_count = 0, worse_count = 0
+  for seed in 0..1000 {
+    model = Model.random(seed)
+
+    // In these, a gap can depend on more than the cycle before. The tests above cover them.
+    if model.has_cycle_shorter_than_a_clearance() { continue }
+    var expected = Map<(Cycle, Incident), Int>()
+    for plan in 0..3 {
+      for incident, gap in model.observe_cycle(plan, plan).gaps {
+        expected[(Cycle.steady(plan), incident)] = gap
+      }
+    }
+
+    for (previous, plan) in model.changes() {
+      if previous == plan { continue }
+      for incident, gap in model.observe_cycle(previous, plan).gaps {
+        own_gap = expected.get((Cycle.steady(plan), incident))
+        if own_gap is some(known) and known <= gap {
+          repeat_count += 1
+        } else {
+          if own_gap is not none { worse_count += 1 }
+          expected[(Cycle { previous, plan }, incident)] = gap
+        }
+      }
+    }
+
+    expect reported_gaps(model) == expected
+  }
+
+  expect repeat_count >= 5 and worse_count >= 1
+}

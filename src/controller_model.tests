@@ -167,8 +167,16 @@ pub fn Model.observe_any_sequence(self) -> Observations {
   seen
 }
 
+// Runs a cycle of one plan, and then watches a cycle of another, or of the same one.
+pub fn Model.observe_cycle(self, previous: Int, plan: Int) -> Observations {
+  var earlier = Observations {}, seen = Observations {}, signals = Signals {}
+  @run_cycle(edit earlier, edit signals, previous, _ => {})
+  @run_cycle(edit seen, edit signals, plan, _ => {})
+  seen
+}
+
 // Returns each plan that the schedule can run, with each that can follow it.
-fn Model.changes(self) -> Set<(Int, Int)> {
+pub fn Model.changes(self) -> Set<(Int, Int)> {
   var changes = Set<(Int, Int)>()
   for start in -400..busy_minutes * 60 {
     plan = @scheduled_at(start)
