@@ -34,7 +34,7 @@ behaves as decided here, so please confirm these.
 - Plan changes aren't audited while a cycle or the week doesn't add up. The summary says so.
 - Two periods may not share a minute even if they name the same plan. Two schedules may share a day.
 - A green that starts early is traced to its own step. One that's early in a plan's own cycle isn't
-  repeated for each change to that plan.
+  repeated for a change to that plan, unless the change leaves it even less clearance.
 - A gap is traced to the period before it, or else the one after it, the day's schedule or the
   junction. An overlap is traced to the period that starts later.
 - Minimum green and red times aren't checked, and a plan needn't serve every movement.

@@ -178,8 +178,7 @@ fn report_breaches<E>(junction: Junction, cycles: [Cycle], report: fn(Violation)
 
     var found = breaches(junction, cycle, rests)
     if cycle.is_change() and count > 0 and not found.is_empty() {
-      known = Set.of(breaches(junction, Cycle.steady(cycle.plan), rests))
-      found.retain(breach => not known.has(breach))
+      drop_repeats(edit found, breaches(junction, Cycle.steady(cycle.plan), rests))
     }
 
     for breach in found { pass_on(junction, :short_clearance(cycle, breach), report) }
@@ -191,6 +190,18 @@ fn report_breaches<E>(junction: Junction, cycles: [Cycle], report: fn(Violation)
   }
 
   count
+}
+
+// A breach is a repeat if the same green is known to cut the same clearance at least as short,
+// whichever plan came before it.
+fn drop_repeats(edit found: List<Breach>, known: [Breach]) {
+  claim every breach in found { (old found).has(breach) }
+
+  gaps = Map.of(known, breach => ((breach.needed, breach.start.second), breach.start.gap))
+  found.retain(breach => match gaps.get((breach.needed, breach.start.second)) {
+    some(known_gap) => breach.start.gap < known_gap
+    none => true
+  })
 }
 
 // `rests` has the least rest of each movement, after each plan.

@@ -157,8 +157,8 @@ fn reported_gaps(model: Model) -> Map<(Cycle, Incident), Int> {
 test "a change is blamed for just the greens that come sooner than in the plan's own cycle" {
   set_time_limit(120s)
   var repeat_count = 0, worse_count = 0
-  for seed in 0..1000 {
-    model = Model.random(seed)
+  for seed in 0..4000 {
+    model = if seed < 1000 { Model.random(seed) } else { Model.hurried_at_ends(seed) }
 
     // In these, a gap can depend on more than the cycle before. The tests above cover them.
     if model.has_cycle_shorter_than_a_clearance() { continue }
@@ -185,5 +185,5 @@ test "a change is blamed for just the greens that come sooner than in the plan's
     expect reported_gaps(model) == expected
   }
 
-  expect repeat_count >= 5 and worse_count >= 1
+  expect repeat_count >= 50 and worse_count >= 5
 }

@@ -52,6 +52,14 @@ pub fn Model.hurried(seed: Int) -> Model {
   model
 }
 
+// Like a hurried model, but with a long first green. Clearances then often reach back across the
+// end of a cycle, into different steps of each plan, but never across a whole plan.
+pub fn Model.hurried_at_ends(seed: Int) -> Model {
+  var model = Model.hurried(seed)
+  for edit steps in model.plans { steps[0].green += long_ago }
+  model
+}
+
 pub fn Model.random(seed: Int) -> Model {
   var rng = random.new(seed), clearances = Map<(Int, Int), Int>()
   for a in 0..movement_count {
