@@ -15,7 +15,7 @@ plan change into second-by-second lights, and traces each violation to the table
 
 Every command takes a text plan or a binary file of any revision, as [FORMAT.md](FORMAT.md) describes
 them. It exits with 1 for violations, and with 2 for a bad command line or a file that it can't read,
-understand or write.
+understand or write. If it succeeds but can't print, as on a full disk, it exits with 101.
 
 ## How a plan runs
 A plan is a cycle of steps, and a step is a clearance followed by a stage's green. A movement that's
@@ -43,11 +43,12 @@ A violation names a line of a text plan, or the table, row and byte of a binary 
     examples/unsafe-change.txt: 1 violation in 2 plans and 2 plan changes
 
 ## What's proved, and what isn't
-The proofs are about a controller that runs as described above, and about commands that finish.
+The proofs are about commands that finish, and a controller that follows its schedule as described
+above. They don't cover its start-up, a clock change or a manual change of plan. Two movements only
+conflict if the file says so, and nothing notices a conflict that you've left out.
 
 **Proved of every file that it writes,** as this program reads that file (src/safety.stet has the
 exact wording):
-- It holds the junction that was read from the input and audited.
 - Conflicting movements are never green together, and each gets its stated clearance, across the
   ends of cycles and changes of plan too. That holds from any second of the week, and for any number
   of cycles.
@@ -57,13 +58,15 @@ exact wording):
 - Every minute of the week has exactly one plan.
 
 **Proved of the audit** (src/blame.stet and src/acceptance.stet):
-- Each violation that it finds is true of the junction, and is traced to the entry that's
-  responsible. For a short clearance, "true" means that it happens in a plan's own cycles, or in some
-  sequence of the schedule's changes, supposing that any plan may run for just one cycle.
+- Each violation that it finds is real, and is traced to the entry that's responsible. It supposes
+  that any plan may run for one cycle or for many, so a short clearance may be one that the
+  schedule's times would never cause.
 - A junction is only refused if it has such a violation.
-- A safe junction is accepted, if its unused stages and plans are safe too, and no cycle is shorter
-  than a clearance. `build` then saves it, or else fails with an error.
-- `audit`, `chart` and `week` only pass a junction that's safe.
+- A safe junction is accepted if no stage holds a conflict, no cycle is shorter than a clearance, and
+  every plan would be safe if it kept repeating, even one that's unused or only runs once. `build`
+  then saves it, or else fails with an error.
+- `audit`, `chart` and `week` only pass a junction that's safe. But `chart --after` can draw a change
+  that isn't scheduled, and gives no warning if that change is unsafe.
 
 **Proved of reading,** for the conflicts alone:
 - In text, each `conflict` line becomes a conflict between the movements of those names, with the
@@ -71,10 +74,11 @@ exact wording):
 - In each binary revision, the conflicts are exactly the rows of the file's table
   (src/file_layout.stet).
 
-**Proved of charts:** given the greens, each second's amber, flashing or red follows the same
-definition as above. Choosing the seconds to draw, and laying them out, is only tested.
+**Proved of charts:** after its green, a movement is amber or flashing for its stated time, and then
+red until it's green again. Choosing the seconds to draw, and laying them out, is only tested.
 
-**Checked on every build:** the bytes read back as the junction that was audited, before they're saved.
+**Checked on every build:** the file holds the junction that was read from the input and audited. Its
+bytes are read back and compared with that junction before they're saved.
 
 **Only tested:**
 - That the other tables are read as FORMAT.md says, and that each entry has the right line, or row
