@@ -14,6 +14,8 @@ behaves as decided here, so please confirm these.
 - **Can the clock jump?** Decided: no. A week has 10,080 minutes. A change that only daylight saving
   or a manual override could cause isn't audited, and nor is the start-up sequence.
 
+[REVIEWS.md](REVIEWS.md) has seven more questions, each with a case that shows what's at stake.
+
 ## Rules that must always hold
 1. No file is written in which conflicting movements are ever green together.
 2. No file is written in which a movement gets green before a conflicting one has had its clearance,
@@ -28,7 +30,8 @@ behaves as decided here, so please confirm these.
 10. A chart has the lights that the controller shows, and `week` has the changes that it can make.
 
 ## Other rules
-- A stage that holds a conflict, or a plan that's unsafe, is a violation even if nothing uses it.
+- A stage that holds a conflict is a violation even if nothing uses it. So is a plan that's unsafe
+  when it repeats, even if it's unused or only runs for one cycle.
 - The audit supposes that any plan may run for just one cycle. So if a cycle is shorter than a
   clearance, it may report a violation across that plan which the schedule would never cause.
 - Plan changes aren't audited while a cycle or the week doesn't add up. The summary says so.
@@ -40,6 +43,7 @@ behaves as decided here, so please confirm these.
 - Minimum green and red times aren't checked, and a plan needn't serve every movement.
 - `chart` and `week` print what they can of an unsafe junction, and then warn and exit with 1. `show`
   doesn't audit. `chart --after` also draws a change that isn't scheduled, and so isn't audited.
+- A chart supposes that the plan before it has been repeating, however short that plan's period is.
 - `show` puts each schedule's periods together, even if a binary file has them mixed.
 - `build` replaces an existing output, unless that's its own input.
 - If `build`'s output is standard output, as with `-o /dev/stdout`, nothing but the file goes there.

@@ -6,7 +6,7 @@ simulator, 4,000 damaged files, 1,500 junctions with odd Unicode names and the l
 tried pipes, links, full devices, and files that were empty, doubled or cut short. No verdict was
 wrong, and nothing panicked.
 
-### Bugs
+### Bugs, both since fixed
 1. **A build to standard output is corrupt, and exits with 0.**
    `sigplan build examples/mill-road.txt -o /dev/stdout > mill.sig`, or the same into a pipe, should
    give the file's 241 bytes or an error (NOTES.md, rule 5). It gave 321, with the audit's summary
