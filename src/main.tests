@@ -221,3 +221,72 @@ test "show prints the junction that's in the file" with scenarios {
     }
   })
 }
+
+// ## Ambers that are cut short
+
+// The road is off for just 1 s of each cycle.
+const depot_gate = """
+  junction Depot Gate
+  movement road traffic amber 3
+  stage go road
+  stage stop
+  plan day cycle 30
+    step go clearance 0 green 29
+    step stop clearance 0 green 1
+  schedule daily mon-sun
+    period 00:00-24:00 day
+  """
+
+test "a junction that cuts an amber short isn't built" with scenarios {
+  stdout = """
+    gate.txt: line 6: plan day, step 1 (go): the amber is 2 s too short across the end of the cycle
+      road gets green at second 0, 1 s after road lost it in plan day
+      the movement at line 2 needs 3 s
+    gate.txt: 1 violation in 1 plan and 0 plan changes
+
+    """
+  with_tool(() => {
+    scenarios.write_file("gate.txt", depot_gate)
+    expect run_command("build gate.txt -o gate.sig")
+      == CommandResult { exit_code: 1, stdout, stderr: "sigplan: gate.sig wasn't written\n" }
+    expect read_file_bytes("gate.sig") is none
+  })
+}
+
+test "green straight after the whole amber passes" with scenarios {
+  with_tool(() => {
+    scenarios.write_file("gate.txt", depot_gate.replace("0 green 29", "2 green 27"))
+    expect run_command("build gate.txt -o gate.sig") == CommandResult {
+      stdout: "gate.txt: 0 violations in 1 plan and 0 plan changes\nwrote gate.sig (83 bytes)\n",
+    }
+  })
+}
+
+test "a scheduled change can't cut an amber short" with scenarios {
+  text = """
+    junction Depot Gate
+    movement road traffic amber 3
+    stage go road
+    stage stop
+    plan night cycle 30
+      step go clearance 4 green 25
+      step stop clearance 0 green 1
+    plan day cycle 40
+      step go clearance 1 green 29
+      step stop clearance 0 green 10
+    schedule daily mon-sun
+      period 00:00-07:00 night
+      period 07:00-24:00 day
+    """
+  stdout = """
+    gate.txt: line 9: plan day, step 1 (go): the amber is 1 s too short in the change from night
+      road gets green at second 1, 2 s after road lost it in plan night
+      the movement at line 2 needs 3 s
+    gate.txt: 1 violation in 2 plans and 2 plan changes
+
+    """
+  with_tool(() => {
+    scenarios.write_file("gate.txt", text)
+    expect run_command("audit gate.txt") == CommandResult { exit_code: 1, stdout }
+  })
+}
