@@ -121,7 +121,8 @@ test "the audit finds what a simulated controller does" {
   runs = List.filled_by(1000, seed => compare_with_controller(Model.random(seed)))
 
   // Both verdicts have to be well tried, and so does a conflict that's only wrong for its amber.
-  expect 100 <= runs.count(seen => not seen.gaps.is_empty()) <= 300
+  expect 100 <= runs.count(seen => seen.gaps.any((early, _) => not early.cuts_own_warning())) <= 300
+  expect runs.count(seen => seen.gaps.any((early, _) => early.cuts_own_warning())) >= 5
   expect runs.count(seen => seen.gaps.is_empty() and not seen.cut_warnings.is_empty()) >= 5
 }
 

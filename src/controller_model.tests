@@ -26,6 +26,8 @@ pub type Model {
 // `entering` got green too soon after `leaving`, in this step of this plan.
 pub data Incident { plan: Int, position: Int, leaving: Int, entering: Int }
 
+pub fn Incident.cuts_own_warning(self) -> Bool { @leaving == @entering }
+
 // `gaps` has the shortest gap that was seen for each incident. `cut_warnings` has each movement
 // that was amber or flashing as a conflicting one got green, and that other movement.
 pub data Observations {
@@ -303,6 +305,13 @@ fn Model.watch_stage_start(
       }
 
       if @lamp(signals, leaving) is not :red { seen.cut_warnings.add((leaving, entering)) }
+    }
+  }
+
+  for movement in stage {
+    if @lamp(signals, movement) is :amber | :flashing {
+      incident = Incident { plan, position, leaving: movement, entering: movement }
+      seen.note(incident, signals.off_for[movement])
     }
   }
 }

@@ -89,9 +89,10 @@ pub data Junction {
   schedules: List<Schedule>,
   periods: List<Period>,
 }
-  where every conflict in conflicts {
-    conflict.first < movements.size and conflict.second < movements.size
-  },
+  where movements.size <= max_movements,
+    every conflict in conflicts {
+      conflict.first < movements.size and conflict.second < movements.size
+    },
     every plan in plans { plan.is_linked(stages.size) },
     every period in periods {
       period.schedule < schedules.size and period.plan < plans.size and period.start < period.end

@@ -12,6 +12,7 @@ pub spec fn is_safe(junction: Junction) -> Bool {
     and has_one_plan_each_minute(junction)
     and runs_safely(junction)
     and never_cuts_a_warning(junction)
+    and always_finishes_warnings(junction)
 }
 
 pub spec fn clearances_cover_warnings(junction: Junction) -> Bool {
@@ -78,6 +79,34 @@ pub spec fn respects_warnings(junction: Junction, greens: [BitSet]) -> Bool {
           and shows_warning(greens, b, junction.movements[b].warning, second))
         and not (greens[second].has(b)
           and shows_warning(greens, a, junction.movements[a].warning, second))
+    }
+  }
+}
+
+// Nobody gets green again until their own amber or flashing has run out.
+pub spec fn always_finishes_warnings(junction: Junction) -> Bool {
+  require has_one_plan_each_minute(junction)
+
+  every start in 0..604_800 {
+    every cycle_count: Size {
+      finishes_warnings(junction, run_greens(junction, start, cycle_count))
+    }
+  }
+}
+
+pub spec fn finishes_warnings(junction: Junction, greens: [BitSet]) -> Bool {
+  every movement in 0..junction.movements.size {
+    finishes_warning(greens, movement, junction.movements[movement].warning)
+  }
+}
+
+// Whenever the movement turns green, it has been off for at least `warning` seconds.
+pub spec fn finishes_warning(greens: [BitSet], movement: MovementId, warning: Int) -> Bool {
+  every later in 1..greens.size {
+    if greens[later].has(movement) and not greens[later - 1].has(movement) {
+      every earlier in 0..later {
+        if greens[earlier].has(movement) { later - earlier > warning }
+      }
     }
   }
 }
