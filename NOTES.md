@@ -28,16 +28,21 @@ behaves as decided here, so please confirm these.
 8. A file is read as the junction that was written in it, and `show` gives back that junction.
 9. A junction is only refused for a violation that it has, as the rules below define them.
 10. A chart has the lights that the controller shows, and `week` has the changes that it can make.
+11. No file is written whose plans or scheduled changes give a movement green again before its own
+    amber or flashing has run out. Green straight after the whole of it passes.
 
 ## Other rules
 - A stage that holds a conflict is a violation even if nothing uses it. So is a plan that's unsafe
   when it repeats, even if it's unused or only runs for one cycle.
 - The audit supposes that any plan may run for just one cycle. So if a cycle is shorter than a
-  clearance, it may report a violation across that plan which the schedule would never cause.
+  clearance, an amber or a flashing, it may report a violation across that plan which the schedule
+  would never cause.
 - Plan changes aren't audited while a cycle or the week doesn't add up. The summary says so.
 - Two periods may not share a minute even if they name the same plan. Two schedules may share a day.
-- A green that starts early is traced to its own step. One that's early in a plan's own cycle isn't
-  repeated for a change to that plan, unless the change leaves it even less clearance.
+- A green that cuts a clearance, an amber or a flashing short is traced to its own step. One that's
+  early in a plan's own cycle isn't repeated for a change to that plan, unless the change makes it worse.
+- Within a cycle or a change, short ambers and flashings are listed after the short clearances, by
+  movement in file order and then by second.
 - A gap is traced to the period before it, or else the one after it, the day's schedule or the
   junction. An overlap is traced to the period that starts later.
 - Minimum green and red times aren't checked, and a plan needn't serve every movement.

@@ -54,17 +54,18 @@ exact wording):
   of cycles.
 - Each clearance is at least as long as the amber or flashing before it, and no movement is ever
   green while a conflicting one is amber or flashing.
+- No movement gets green again before its own amber or flashing has run out, in any of those runs.
 - Each plan's greens and clearances add up exactly to its cycle length.
 - Every minute of the week has exactly one plan.
 
 **Proved of the audit** (src/blame.stet and src/acceptance.stet):
 - Each violation that it finds is real, and is traced to the entry that's responsible. It supposes
-  that any plan may run for one cycle or for many, so a short clearance may be one that the
+  that any plan may run for one cycle or for many, so an early green may be one that the
   schedule's times would never cause.
 - A junction is only refused if it has such a violation.
-- A safe junction is accepted if no stage holds a conflict, no cycle is shorter than a clearance, and
-  every plan would be safe if it kept repeating, even one that's unused or only runs once. `build`
-  then saves it, or else fails with an error.
+- A safe junction is accepted if no stage holds a conflict, no cycle is shorter than a clearance, an
+  amber or a flashing, and every plan would be safe if it kept repeating, even one that's unused or
+  only runs once. `build` then saves it, or else fails with an error.
 - `audit`, `chart` and `week` only pass a junction that's safe. But `chart --after` can draw a change
   that isn't scheduled, and gives no warning if that change is unsafe.
 

@@ -5,21 +5,22 @@ import ./clearance { has_rested }
 import ./coverage { Flaw }
 import ./junction { BitSet, Junction, MovementId, Stage, Step }
 import ./lights { Cycle, closing_greens, cycle_greens, steps_greens }
-import ./safety { respects_conflicts, run_greens }
+import ./safety { keeps_every_rule, run_greens }
 import ./safety_proof { stages_are_safe }
 import ./timetable { can_run, cycle_after, is_in_force }
 
 // The junction is safe, and so are the stages and plans that it doesn't use.
 pub spec fn is_faultless(junction: Junction) -> Bool {
   safety.is_safe(junction) and stages_are_safe(junction) and every plan in 0..junction.plans.size {
-    respects_conflicts(junction, with_lead_in(junction, Cycle.steady(plan)))
+    keeps_every_rule(junction, with_lead_in(junction, Cycle.steady(plan)))
   }
 }
 
 // Otherwise it matters how many cycles a plan runs for, and the audit supposes the worst.
 pub spec fn cycles_outlast_clearances(junction: Junction) -> Bool {
   every plan in junction.plans {
-    every conflict in junction.conflicts { plan.cycle >= max(conflict.forward, conflict.back) }
+    (every conflict in junction.conflicts { plan.cycle >= max(conflict.forward, conflict.back) })
+      and every movement in junction.movements { plan.cycle >= movement.warning }
   }
 }
 
@@ -57,11 +58,11 @@ proof fn faultless_has_no_violation(junction: Junction, violation: Violation) {
 // A change that can run is the second cycle of some run.
 proof fn possible_cycle_is_safe(junction: Junction, cycle: Cycle) {
   require is_faultless(junction), can_run(junction, cycle)
-  claim respects_conflicts(junction, with_lead_in(junction, cycle))
+  claim keeps_every_rule(junction, with_lead_in(junction, cycle))
 
   prove every start in 0..604_800 {
     if cycle == cycle_after(junction, start) {
-      respects_conflicts(junction, with_lead_in(junction, cycle))
+      keeps_every_rule(junction, with_lead_in(junction, cycle))
     }
   } by {
     prove run_greens(junction, start, 2) == with_lead_in(junction, cycle)
@@ -71,15 +72,17 @@ proof fn possible_cycle_is_safe(junction: Junction, cycle: Cycle) {
 // No clearance reaches back further than one cycle, so that's enough to see any breach.
 proof fn breach_shows_after_lead_in(junction: Junction, cycle: Cycle, breach: Breach) {
   require safety.times_add_up(junction), cycles_outlast_clearances(junction)
-  require cycle.is_in(junction), blame.happens_in(junction, cycle, breach)
-  claim not respects_conflicts(junction, with_lead_in(junction, cycle))
+  require cycle.is_in(junction),
+    breach.rule.is_stated(junction),
+    blame.happens_in(junction, cycle, breach)
+  claim not keeps_every_rule(junction, with_lead_in(junction, cycle))
 
   // Suppose that it doesn't show. The steps below contradict that.
-  if not respects_conflicts(junction, with_lead_in(junction, cycle)) { return }
-  (needed, second, gap) = (breach.needed, breach.start.second, breach.start.gap)
+  if not keeps_every_rule(junction, with_lead_in(junction, cycle)) { return }
+  (needed, second, gap) = (breach.rule.needed, breach.start.second, breach.start.gap)
   lead_in = cycle_greens(junction, Cycle.steady(cycle.previous))
   run = with_lead_in(junction, cycle)
-  prove safety.keeps_clear(run, needed.leaving, needed.entering, needed.seconds)
+  prove safety_proof.keeps(run, needed)
   prove run[lead_in.size + second].has(needed.entering)
   if breach.earlier_plan is none { return }
 

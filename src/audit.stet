@@ -1,14 +1,12 @@
 // Checks a junction against every rule.
 import ./acceptance { cycles_outlast_clearances, is_faultless }
 import ./blame
-import ./clearance { EarlyStart, Rest }
+import ./clearance { EarlyStart, Rest, Rule }
 import ./coverage
 import ./junction { BitSet, Clearance, Junction, Plan, max_movements }
 import ./lights { Cycle }
 import ./safety
-import ./safety_proof {
-  clears_conflict, gives_clearance, is_safe_cycle, is_safe_stage, stages_are_safe,
-}
+import ./safety_proof { gives_clearance, is_safe_cycle, is_safe_stage, stages_are_safe }
 import ./source { Entry }
 import ./timetable
 
@@ -19,8 +17,8 @@ pub type Violation =
   | not_one_plan(flaw: coverage.Flaw, days: BitSet)
   | short_clearance(cycle: Cycle, breach: Breach)
 
-// `earlier_plan` is where the conflicting green was, or none if that was in the same cycle.
-pub data Breach { conflict: Size, needed: Clearance, start: EarlyStart, earlier_plan: Size? }
+// `earlier_plan` is where the earlier green was, or none if that was in the same cycle.
+pub data Breach { rule: Rule, start: EarlyStart, earlier_plan: Size? }
 
 // `change_count` is none if the changes are unknown, because a cycle or the week doesn't add up.
 pub data Summary { violation_count: Size, change_count: Size? }
@@ -42,7 +40,7 @@ pub fn Violation.entry(self, junction: Junction) -> Entry {
           junction.stages,
           lights.closing_greens(junction, cycle.previous),
           junction.plans[cycle.plan].steps,
-          breach.needed.entering,
+          breach.rule.needed.entering,
           breach.start.second,
         )
       }
@@ -163,9 +161,13 @@ fn report_breaches<E>(junction: Junction, cycles: [Cycle], report: fn(Violation)
   spec is_otherwise_safe = stages_are_safe(junction)
     and timetable.has_one_plan_each_minute(junction)
     and timetable.has_every_cycle(junction, cycles)
-  claim if succeeds and result == 0 and is_otherwise_safe { safety.runs_safely(junction) }
+  claim if succeeds and result == 0 and is_otherwise_safe {
+    safety.runs_safely(junction) and safety.always_finishes_warnings(junction)
+  }
+
   claim if succeeds and result > 0 { blame.has_violation(junction) }
 
+  rules = clearance.rules_of(junction)
   rests =
     List.filled_by(max_movements, movement => clearance.least_rests(junction, cycles, movement))
   var count: Size = 0
@@ -176,16 +178,18 @@ fn report_breaches<E>(junction: Junction, cycles: [Cycle], report: fn(Violation)
       every done in cycles[..index] { is_safe_cycle(junction, done, rests) }
     }
 
-    var found = breaches(junction, cycle, rests)
+    var found = breaches(junction, cycle, rules, rests)
     if cycle.is_change() and count > 0 and not found.is_empty() {
-      drop_repeats(edit found, breaches(junction, Cycle.steady(cycle.plan), rests))
+      drop_repeats(edit found, breaches(junction, Cycle.steady(cycle.plan), rules, rests))
     }
 
     for breach in found { pass_on(junction, :short_clearance(cycle, breach), report) }
     count += found.size
   }
 
-  prove if count == 0 and is_otherwise_safe { safety.runs_safely(junction) } by {
+  prove if count == 0 and is_otherwise_safe {
+    safety.runs_safely(junction) and safety.always_finishes_warnings(junction)
+  } by {
     safety_proof.safe_cycles_make_safe_runs(junction, cycles, rests)
   }
 
@@ -197,16 +201,20 @@ fn report_breaches<E>(junction: Junction, cycles: [Cycle], report: fn(Violation)
 fn drop_repeats(edit found: List<Breach>, known: [Breach]) {
   claim every breach in found { (old found).has(breach) }
 
-  gaps = Map.of(known, breach => ((breach.needed, breach.start.second), breach.start.gap))
-  found.retain(breach => match gaps.get((breach.needed, breach.start.second)) {
+  gaps = Map.of(known, breach => ((breach.rule, breach.start.second), breach.start.gap))
+  found.retain(breach => match gaps.get((breach.rule, breach.start.second)) {
     some(known_gap) => breach.start.gap < known_gap
     none => true
   })
 }
 
 // `rests` has the least rest of each movement, after each plan.
-fn breaches(junction: Junction, cycle: Cycle, rests: [List<Rest>]) -> List<Breach> {
-  claim if result.is_empty() { is_safe_cycle(junction, cycle, rests) }
+fn breaches(junction: Junction, cycle: Cycle, rules: [Rule], rests: [List<Rest>]) -> List<Breach> {
+  claim if result.is_empty() {
+    every rule in rules { gives_clearance(junction, cycle, rests, rule.needed) }
+  }
+
+  claim every breach in result { rules.has(breach.rule) }
   claim if rests.size == 32 and every movement in 0..32 {
     clearance.rests_are_real(junction, movement, rests[movement])
   } {
@@ -216,23 +224,11 @@ fn breaches(junction: Junction, cycle: Cycle, rests: [List<Rest>]) -> List<Breac
   greens = lights.expand(junction, cycle)
   before = lights.closing_greens(junction, cycle.previous)
   var found = List<Breach>()
-  for row, conflict in junction.conflicts {
-    invariant if found.is_empty() {
-      every done in junction.conflicts[..row] { clears_conflict(junction, cycle, rests, done) }
-    }
-
-    for way, needed in conflict.clearances() {
-      invariant if found.is_empty() {
-        every done in 0..way {
-          gives_clearance(junction, cycle, rests, conflict.clearances()[done])
-        }
-      }
-
-      rest = rests[needed.leaving][cycle.previous]
-      for start in clearance.early_starts(greens, before, rest.seconds, needed) {
-        earlier_plan: Size? = if start.gap >= start.second { rest.plan } else { none }
-        found.push(Breach { conflict: row, needed, start, earlier_plan })
-      }
+  for rule in rules {
+    rest = rests[rule.needed.leaving][cycle.previous]
+    for start in clearance.early_starts(greens, before, rest.seconds, rule.needed) {
+      earlier_plan: Size? = if start.gap >= start.second { rest.plan } else { none }
+      found.push(Breach { rule, start, earlier_plan })
     }
   }
 

@@ -59,6 +59,24 @@ test "a plan that's safe alone is a violation only if an unsafe change to it is 
   expect blamed(text) == [:step(3, 0)]
 }
 
+test "warnings that are cut short go by movement, and then by second" {
+  text = """
+    junction test
+    movement a traffic amber 3
+    movement b pedestrian flashing 3
+    stage a a
+    stage b b
+    plan p cycle 8
+    step b clearance 0 green 2
+    step a clearance 0 green 2
+    step b clearance 0 green 2
+    step a clearance 0 green 2
+    schedule daily mon-sun
+    period 00:00-24:00 p
+    """
+  expect blamed(text) == [:step(0, 1), :step(0, 3), :step(0, 0), :step(0, 2)]
+}
+
 test "changes are left out while a cycle or the week doesn't add up" {
   text = each(mill_road_with("cycle 60", "cycle 61"), mill_road_with("sat-sun", "sat"))
   expect summary_of(text) == Summary { violation_count: 1, change_count: none }
@@ -83,7 +101,7 @@ fn audited(model: Model) -> Findings {
       if is_used { found.predicted.saw_green_together = true }
     }
     (:short_clearance(_, breach), :step(plan, position)) => {
-      (leaving, entering) = (breach.needed.leaving, breach.needed.entering)
+      (leaving, entering) = (breach.rule.needed.leaving, breach.rule.needed.entering)
       found.predicted.note(Incident { plan, position, leaving, entering }, breach.start.gap)
     }
     else => panic("the model's cycles and week add up")
@@ -146,7 +164,7 @@ fn reported_gaps(model: Model) -> Map<(Cycle, Incident), Int> {
   _ = run(junction, violation => {
     :short_clearance(cycle, breach) = violation else return
     :step(plan, position) = violation.entry(junction) else panic("a breach is traced to a step")
-    (leaving, entering) = (breach.needed.leaving, breach.needed.entering)
+    (leaving, entering) = (breach.rule.needed.leaving, breach.rule.needed.entering)
     report = (cycle, Incident { plan, position, leaving, entering })
     expect not gaps.has(report)
     gaps[report] = breach.start.gap

@@ -1,8 +1,8 @@
 // What it means for a violation to be real, and for an entry to be responsible for it. These
 // definitions are only for claims, and never run.
 import ./audit { Breach, Violation }
-import ./clearance { can_have_been_green, enters_at }
-import ./junction { Clearance, Junction }
+import ./clearance { Rule, can_have_been_green, enters_at }
+import ./junction { Junction }
 import ./lights { Cycle }
 import ./source { Entry }
 import ./timetable { can_run }
@@ -10,7 +10,7 @@ import ./timetable { can_run }
 // All that the violation says is true of the junction.
 pub spec fn is_real(junction: Junction, violation: Violation) -> Bool {
   match violation {
-    :shorter_than_warning(row, needed) => is_stated(junction, row, needed)
+    :shorter_than_warning(row, needed) => Rule { entry: :conflict(row), needed }.is_stated(junction)
       and needed.seconds < junction.movements[needed.leaving].warning
     :green_together(stage_row, conflict_row) => junction.stages.get(stage_row) is some(stage)
       and junction.conflicts.get(conflict_row) is some(conflict)
@@ -20,8 +20,9 @@ pub spec fn is_real(junction: Junction, violation: Violation) -> Bool {
       and total == plan.steps.sum(step => step.clearance + step.green)
       and total != plan.cycle
     :not_one_plan(flaw, days) => flaw.is_real(junction, days)
-    :short_clearance(cycle, breach) =>
-      can_run(junction, cycle) and happens_in(junction, cycle, breach)
+    :short_clearance(cycle, breach) => can_run(junction, cycle)
+      and breach.rule.is_stated(junction)
+      and happens_in(junction, cycle, breach)
   }
 }
 
@@ -29,22 +30,13 @@ pub spec fn has_violation(junction: Junction) -> Bool {
   any violation: Violation { is_real(junction, violation) }
 }
 
-// The conflict in this row asks for this clearance.
-pub spec fn is_stated(junction: Junction, row: Size, needed: Clearance) -> Bool {
-  conflict = junction.conflicts.get(row) else return false
-  stated = (needed.leaving, needed.entering, needed.seconds)
-  stated == (conflict.first, conflict.second, conflict.forward)
-    or stated == (conflict.second, conflict.first, conflict.back)
-}
-
-// A movement turns green, and a conflicting one was green too recently, in this cycle or before it.
+// A movement turns green too soon after the green that it waits for, in this cycle or before it.
 pub spec fn happens_in(junction: Junction, cycle: Cycle, breach: Breach) -> Bool {
   require cycle.is_in(junction)
 
   greens = lights.cycle_greens(junction, cycle)
-  (needed, second, gap) = (breach.needed, breach.start.second, breach.start.gap)
-  is_stated(junction, breach.conflict, needed)
-    and gap < needed.seconds
+  (needed, second, gap) = (breach.rule.needed, breach.start.second, breach.start.gap)
+  gap < needed.seconds
     and enters_at(greens, lights.closing_greens(junction, cycle.previous), needed, second)
     and match breach.earlier_plan {
       none => gap < second and greens[second - 1 - gap].has(needed.leaving)
@@ -66,6 +58,6 @@ pub spec fn is_responsible(junction: Junction, entry: Entry, violation: Violatio
       and junction.plans.get(row) is some(plan)
       and plan.steps.get(position) is some(step)
       and lights.green_start(plan.steps, position) == breach.start.second
-      and junction.stages[step.stage].movements.has(breach.needed.entering)
+      and junction.stages[step.stage].movements.has(breach.rule.needed.entering)
   }
 }

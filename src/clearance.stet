@@ -1,9 +1,11 @@
-// Finds the greens that start before a conflicting movement has had its clearance.
+// Finds the greens that start before a conflicting movement has had its clearance, or before their
+// own movement's amber or flashing has run out.
 //
 // A clearance can reach across the end of a cycle, and even across several short ones. So each
 // cycle is checked against the least rest that each movement can have had before it.
 import ./junction { BitSet, Clearance, Junction, MovementId, Seconds }
 import ./lights { Cycle }
+import ./source { Entry }
 import ./timetable { can_run }
 
 // No clearance is longer, so a longer rest counts as this one.
@@ -12,8 +14,44 @@ pub const full_rest: Seconds = 255
 // How long it is since a movement was green, and the plan in which that was.
 pub data Rest { seconds: Seconds, plan: Size }
 
-// A green that starts at this second of its cycle, only `gap` seconds after a conflicting one.
+// A green that starts at this second of its cycle, only `gap` seconds after one that it waits for.
 pub data EarlyStart { second: Size, gap: Seconds }
+
+// A clearance, and the conflict or the movement that asks for it.
+pub data Rule { entry: Entry, needed: Clearance }
+
+pub spec fn Rule.is_stated(self, junction: Junction) -> Bool {
+  stated = (@needed.leaving, @needed.entering, @needed.seconds)
+  match @entry {
+    :conflict(row) => junction.conflicts.get(row) is some(conflict)
+      and (stated == (conflict.first, conflict.second, conflict.forward)
+        or stated == (conflict.second, conflict.first, conflict.back))
+    :movement(row) => junction.movements.get(row) is some(movement)
+      and @needed.leaving == row
+      and @needed.entering == row
+      and @needed.seconds == movement.warning
+    else => false
+  }
+}
+
+// Returns the rules in the order in which their breaches are reported.
+pub fn rules_of(junction: Junction) -> List<Rule> {
+  claim every rule: Rule { result.has(rule) == rule.is_stated(junction) }
+
+  var rules = List<Rule>()
+  for row, conflict in junction.conflicts {
+    [forward, back] = conflict.clearances()
+    rules.push(Rule { entry: :conflict(row), needed: forward })
+    rules.push(Rule { entry: :conflict(row), needed: back })
+  }
+
+  for row, movement in junction.movements {
+    needed = Clearance { leaving: row, entering: row, seconds: movement.warning }
+    rules.push(Rule { entry: :movement(row), needed })
+  }
+
+  rules
+}
 
 // The movement is off for at least the last `rest` seconds.
 pub spec fn has_rested(greens: [BitSet], movement: MovementId, rest: Int) -> Bool {
@@ -22,11 +60,11 @@ pub spec fn has_rested(greens: [BitSet], movement: MovementId, rest: Int) -> Boo
   }
 }
 
-// The entering movement turns green in this second, and the leaving one isn't green.
+// The entering movement turns green in this second, and not together with a conflicting one.
 pub spec fn enters_at(greens: [BitSet], before: BitSet, clearance: Clearance, second: Int) -> Bool {
   0 <= second < greens.size
     and greens[second].has(clearance.entering)
-    and not greens[second].has(clearance.leaving)
+    and (clearance.is_own_warning() or not greens[second].has(clearance.leaving))
     and not (if second == 0 { before } else { greens[second - 1] }).has(clearance.entering)
 }
 
@@ -133,11 +171,12 @@ pub fn early_starts(
 
     earlier = if second == 0 { before } else { greens[second - 1] }
     is_start = green.has(clearance.entering) and not earlier.has(clearance.entering)
-    if green.has(clearance.leaving) {
-      ended = second + 1
-    } else if is_start and second - ended < clearance.seconds {
+    is_together = green.has(clearance.leaving) and not clearance.is_own_warning()
+    if is_start and not is_together and second - ended < clearance.seconds {
       found.push(EarlyStart { second, gap: second - ended })
     }
+
+    if green.has(clearance.leaving) { ended = second + 1 }
   }
 
   found

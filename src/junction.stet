@@ -52,8 +52,11 @@ pub data Movement { name: Text, kind: Kind, warning: Seconds }
 // is the clearance the other way.
 pub data Conflict { first: MovementId, second: MovementId, forward: Seconds, back: Seconds }
 
-// One direction of a conflict: `entering` has to wait this long after `leaving`'s green has ended.
+// `entering` has to wait this long after `leaving`'s green has ended. That's one direction of a
+// conflict, or else a movement's wait for its own amber or flashing.
 pub data Clearance { leaving: MovementId, entering: MovementId, seconds: Seconds }
+
+pub fn Clearance.is_own_warning(self) -> Bool { @leaving == @entering }
 
 pub fn Conflict.clearances(self) -> [Clearance; 2] {
   [
@@ -91,7 +94,9 @@ pub data Junction {
 }
   where movements.size <= max_movements,
     every conflict in conflicts {
-      conflict.first < movements.size and conflict.second < movements.size
+      conflict.first < movements.size
+        and conflict.second < movements.size
+        and conflict.first != conflict.second
     },
     every plan in plans { plan.is_linked(stages.size) },
     every period in periods {

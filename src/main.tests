@@ -3,7 +3,7 @@ import server/scenarios {
   CommandResult, check_all_or_nothing, check_concurrent, read_file_bytes, run_command,
 }
 import ./file_model { File, Form }
-import ./samples { mill_road, mill_road_with, unsafe_change }
+import ./samples { linking_plan, mill_road, mill_road_with, unsafe_change }
 
 fn with_tool(scene: fn()) {
   scenarios.run(
@@ -288,5 +288,26 @@ test "a scheduled change can't cut an amber short" with scenarios {
   with_tool(() => {
     scenarios.write_file("gate.txt", text)
     expect run_command("audit gate.txt") == CommandResult { exit_code: 1, stdout }
+  })
+}
+
+test "flashing that's cut short is listed after its cycle's short clearances" with scenarios {
+  text = linking_plan
+    .replace("plan night", "stage stop\nplan night")
+    .replace("green 7", "green 3\nstep stop clearance 0 green 2\nstep walk clearance 1 green 3")
+    .replace("9 green 24", "8 green 23")
+  stdout = """
+    twice.txt: line 20: plan day, step 5 (road): the clearance is 1 s too short
+      road gets green at second 37, 8 s after walk lost it
+      the conflict at line 6 needs 9 s
+    twice.txt: line 19: plan day, step 4 (walk): the flashing is 1 s too short
+      walk gets green at second 26, 3 s after walk lost it
+      the movement at line 4 needs 4 s
+    twice.txt: 2 violations in 3 plans and 3 plan changes
+
+    """
+  with_tool(() => {
+    scenarios.write_file("twice.txt", text)
+    expect run_command("audit twice.txt") == CommandResult { exit_code: 1, stdout }
   })
 }

@@ -85,9 +85,15 @@ fn flaw_explanation(source: Source, flaw: Flaw, days: BitSet) -> List<Text> {
 
 fn breach_explanation(source: Source, cycle: Cycle, breach: Breach) -> List<Text> {
   plans = source.junction.plans
-  leaving = source.junction.movements[breach.needed.leaving].name
-  entering = source.junction.movements[breach.needed.entering].name
-  (second, gap, needed) = (breach.start.second, breach.start.gap, breach.needed.seconds)
+  (needed, second, gap) = (breach.rule.needed, breach.start.second, breach.start.gap)
+  leaving = source.junction.movements[needed.leaving]
+  entering = source.junction.movements[needed.entering]
+  (interval, entry_kind) = if needed.is_own_warning() {
+    (leaving.kind.warning, "movement")
+  } else {
+    ("clearance", "conflict")
+  }
+
   occasion: Text = if cycle.is_change() {
     " in the change from {plans[cycle.previous].name}"
   } else if breach.earlier_plan is not none {
@@ -98,8 +104,8 @@ fn breach_explanation(source: Source, cycle: Cycle, breach: Breach) -> List<Text
 
   earlier = breach.earlier_plan.map(plan => " in plan {plans[plan].name}") else ""
   [
-    "the clearance is {needed - gap} s too short{occasion}",
-    "{entering} gets green at second {second}, {gap} s after {leaving} lost it{earlier}",
-    "the conflict at {source.place(:conflict(breach.conflict))} needs {needed} s",
+    "the {interval} is {needed.seconds - gap} s too short{occasion}",
+    "{entering.name} gets green at second {second}, {gap} s after {leaving.name} lost it{earlier}",
+    "the {entry_kind} at {source.place(breach.rule.entry)} needs {needed.seconds} s",
   ]
 }

@@ -111,6 +111,11 @@ pub spec fn finishes_warning(greens: [BitSet], movement: MovementId, warning: In
   }
 }
 
+// No clearance, amber or flashing is cut short.
+pub spec fn keeps_every_rule(junction: Junction, greens: [BitSet]) -> Bool {
+  respects_conflicts(junction, greens) and finishes_warnings(junction, greens)
+}
+
 // ## The controller
 
 // The movements that are green in each second of the controller's first cycles. It starts as if its

@@ -1,16 +1,16 @@
 // Shows that checking each possible cycle by itself is enough for every run of the controller.
-import ./clearance { Rest, has_rested, keeps_rests, never_enters_early }
-import ./junction { BitSet, Clearance, Conflict, Junction, MovementId, Stage, Step }
+import ./clearance { Rest, Rule, has_rested, keeps_rests, never_enters_early }
+import ./junction { BitSet, Clearance, Junction, MovementId, Stage, Step }
 import ./lights { Cycle, closing_greens, cycle_greens, steps_greens }
 import ./safety {
-  SecondOfWeek, keeps_clear, nth_plan, nth_start, respects_conflicts, run_greens, runs_safely,
+  SecondOfWeek, keeps_clear, keeps_every_rule, nth_plan, nth_start, run_greens, runs_safely,
 }
 import ./timetable { has_every_cycle, has_one_plan_each_minute }
 
 // ## What the audit checks
 
 pub spec fn has_both(greens: BitSet, needed: Clearance) -> Bool {
-  greens.has(needed.leaving) and greens.has(needed.entering)
+  not needed.is_own_warning() and greens.has(needed.leaving) and greens.has(needed.entering)
 }
 
 pub spec fn stages_are_safe(junction: Junction) -> Bool {
@@ -43,41 +43,67 @@ pub spec fn gives_clearance(
   never_enters_early(cycle_greens(junction, cycle), before, rest.seconds, needed)
 }
 
-pub spec fn clears_conflict(
-  junction: Junction,
-  cycle: Cycle,
-  rests: [List<Rest>],
-  conflict: Conflict,
-) -> Bool {
-  [forward, back] = conflict.clearances()
-  gives_clearance(junction, cycle, rests, forward) and gives_clearance(junction, cycle, rests, back)
-}
-
 pub spec fn is_safe_cycle(junction: Junction, cycle: Cycle, rests: [List<Rest>]) -> Bool {
-  every conflict in junction.conflicts { clears_conflict(junction, cycle, rests, conflict) }
+  every rule: Rule {
+    if rule.is_stated(junction) { gives_clearance(junction, cycle, rests, rule.needed) }
+  }
 }
 
 // ## Why that's enough
+
+pub spec fn keeps(greens: [BitSet], needed: Clearance) -> Bool {
+  if needed.is_own_warning() {
+    safety.finishes_warning(greens, needed.leaving, needed.seconds)
+  } else {
+    keeps_clear(greens, needed.leaving, needed.entering, needed.seconds)
+  }
+}
+
+// This lets the other proofs take one rule at a time.
+pub proof fn rules_cover_safety(junction: Junction, greens: [BitSet]) {
+  spec keeps_each = every rule: Rule {
+    if rule.is_stated(junction) { keeps(greens, rule.needed) }
+  }
+
+  claim keeps_every_rule(junction, greens) == keeps_each
+
+  if not keeps_each { return }
+  prove every row in 0..junction.conflicts.size {
+    [forward, back] = junction.conflicts[row].clearances()
+    keeps(greens, forward) and keeps(greens, back)
+  } by {
+    [forward, back] = junction.conflicts[row].clearances()
+    prove Rule { entry: :conflict(row), needed: forward }.is_stated(junction)
+    prove Rule { entry: :conflict(row), needed: back }.is_stated(junction)
+  }
+
+  prove every row in 0..junction.movements.size {
+    safety.finishes_warning(greens, row, junction.movements[row].warning)
+  } by {
+    needed = Clearance { leaving: row, entering: row, seconds: junction.movements[row].warning }
+    prove Rule { entry: :movement(row), needed }.is_stated(junction)
+  }
+}
 
 pub proof fn safe_cycles_make_safe_runs(junction: Junction, cycles: [Cycle], rests: [List<Rest>]) {
   require has_one_plan_each_minute(junction), has_every_cycle(junction, cycles)
   require stages_are_safe(junction), rests_hold(junction, cycles, rests)
   require every cycle in cycles { is_safe_cycle(junction, cycle, rests) }
-  claim runs_safely(junction)
+  claim runs_safely(junction) and safety.always_finishes_warnings(junction)
 
   prove every start in 0..604_800 {
     every count: Size {
-      respects_conflicts(junction, run_greens(junction, start, count))
+      keeps_every_rule(junction, run_greens(junction, start, count))
     }
   } by {
     greens = run_greens(junction, start, count)
-    prove every conflict in junction.conflicts {
-      keeps_clear(greens, conflict.first, conflict.second, conflict.forward)
-        and keeps_clear(greens, conflict.second, conflict.first, conflict.back)
+    prove every rule: Rule {
+      if rule.is_stated(junction) { keeps(greens, rule.needed) }
     } by {
-      run_keeps_clear(junction, cycles, rests, conflict.clearances()[0], start, count)
-      run_keeps_clear(junction, cycles, rests, conflict.clearances()[1], start, count)
+      run_keeps_clear(junction, cycles, rests, rule.needed, start, count)
     }
+
+    rules_cover_safety(junction, greens)
   }
 }
 
@@ -101,12 +127,7 @@ proof fn run_keeps_clear(
   require rests_hold(junction, cycles, rests)
   require every stage in junction.stages { not has_both(stage.movements, needed) }
   require every cycle in cycles { gives_clearance(junction, cycle, rests, needed) }
-  claim keeps_clear(
-    run_greens(junction, start, count),
-    needed.leaving,
-    needed.entering,
-    needed.seconds,
-  )
+  claim keeps(run_greens(junction, start, count), needed)
   claim if count > 0 {
     ends_as(
       junction,
@@ -167,10 +188,10 @@ proof fn joined_keeps_clear(
   count: Int,
 ) {
   require 0 <= count <= next.size, past.size == 0 or past.last() == before
-  require keeps_clear(past, needed.leaving, needed.entering, needed.seconds)
+  require keeps(past, needed)
   require has_rested(past, needed.leaving, rest), never_enters_early(next, before, rest, needed)
   require every greens in next { not has_both(greens, needed) }
-  claim keeps_clear(past + next[..count], needed.leaving, needed.entering, needed.seconds)
+  claim keeps(past + next[..count], needed)
 
   if count == 0 { return }
   joined_keeps_clear(past, next, before, rest, needed, count - 1)

@@ -2,6 +2,7 @@
 
 pub const mill_road: Str = embed "../examples/mill-road.txt"
 pub const unsafe_change: Str = embed "../examples/unsafe-change.txt"
+pub const linking_plan: Str = embed "../examples/linking-plan.txt"
 pub const old_bridge: [u8] = embed "../examples/old-bridge-rev1.sig"
 
 // Returns the sample with one piece of its text replaced.
