@@ -9,7 +9,7 @@ fn with_tool(scene: fn()) {
   scenarios.run(
     main,
     autostart: false,
-    files: [("mill.txt", mill_road), ("unsafe.txt", unsafe_change)],
+    files: [("mill.txt", mill_road), ("unsafe.txt", unsafe_change), ("link.txt", linking_plan)],
     scene,
   )
 }
@@ -309,5 +309,96 @@ test "flashing that's cut short is listed after its cycle's short clearances" wi
   with_tool(() => {
     scenarios.write_file("twice.txt", text)
     expect run_command("audit twice.txt") == CommandResult { exit_code: 1, stdout }
+  })
+}
+
+// ## Cautions
+
+const link_report = """
+  link.txt: line 15: plan day, step 1 (buses): caution: the clearance is 4 s too short in the unscheduled change from night
+    buses gets green at second 5, 5 s after walk lost it in plan night
+    the conflict at line 7 needs 9 s
+  link.txt: 0 violations in 3 plans and 3 plan changes; 1 caution
+
+  """
+
+test "an unsafe change that isn't scheduled gets a caution, and still builds" with scenarios {
+  with_tool(() => {
+    expect run_command("build link.txt -o link.sig")
+      == CommandResult { stdout: link_report + "wrote link.sig (169 bytes)\n" }
+
+    stdout = link_report
+      .replace(".txt", ".sig")
+      .replace("line 15", "steps row 3 (byte 120)")
+      .replace("line 7", "conflicts row 3 (byte 56)")
+    expect run_command("audit link.sig") == CommandResult { stdout }
+  })
+}
+
+test "a chart warns of the cautions in the changes that it draws" with scenarios {
+  with_tool(() => {
+    result = run_command(each("chart link.txt day --after night", "chart link.txt --after night"))
+    expect result.exit_code == 0 and result.stdout.contains("Change from night to day\n")
+    expect result.stderr
+      == "sigplan: the change from night to day has 1 caution; see sigplan audit\n"
+  })
+}
+
+test "other charts, week and show give no cautions" with scenarios {
+  with_tool(() => {
+    result = run_command(
+      each(
+        "chart link.txt",
+        "chart link.txt link --after night",
+        "chart link.txt --after day",
+        "week link.txt",
+        "show link.txt",
+      )
+    )
+    expect result.exit_code == 0 and result.stderr == ""
+  })
+}
+
+test "unused plans get cautions too, by old plan and then new plan" with scenarios {
+  unused_plans = """
+    plan event cycle 30
+      step road clearance 1 green 27
+      step stop clearance 0 green 2
+    plan works cycle 30
+      step road clearance 0 green 20
+      step stop clearance 0 green 10
+    """
+  text = linking_plan
+    .replace("plan night", "stage stop\nplan night")
+    .replace("schedule", "{unused_plans}\nschedule")
+  stdout = """
+    spare.txt: line 16: plan day, step 1 (buses): caution: the clearance is 4 s too short in the unscheduled change from night
+      buses gets green at second 5, 5 s after walk lost it in plan night
+      the conflict at line 7 needs 9 s
+    spare.txt: line 22: plan event, step 1 (road): caution: the clearance is 8 s too short in the unscheduled change from night
+      road gets green at second 1, 1 s after walk lost it in plan night
+      the conflict at line 6 needs 9 s
+    spare.txt: line 25: plan works, step 1 (road): caution: the clearance is 9 s too short in the unscheduled change from night
+      road gets green at second 0, 0 s after walk lost it in plan night
+      the conflict at line 6 needs 9 s
+    spare.txt: line 25: plan works, step 1 (road): caution: the amber is 1 s too short in the unscheduled change from event
+      road gets green at second 0, 2 s after road lost it in plan event
+      the movement at line 2 needs 3 s
+    spare.txt: 0 violations in 5 plans and 3 plan changes; 4 cautions
+
+    """
+  with_tool(() => {
+    scenarios.write_file("spare.txt", text)
+    expect run_command("audit spare.txt") == CommandResult { stdout }
+  })
+}
+
+test "a junction that has violations gets no cautions" with scenarios {
+  with_tool(() => {
+    scenarios.write_file("bad.txt", linking_plan + "stage both road walk")
+    result = run_command(
+      each("audit bad.txt", "build bad.txt -o bad.sig", "chart bad.txt day --after night")
+    )
+    expect result.exit_code == 1 and not (result.stdout + result.stderr).contains("caution")
   })
 }

@@ -41,6 +41,12 @@ for name in /dev/stdout /dev/fd/1; do
   test ! -s out
 done
 
+# It only counts cautions, on standard error.
+expect_exit 0 "$PROGRAM" build "$examples/linking-plan.txt" -o link.sig
+expect_exit 0 "$PROGRAM" build "$examples/linking-plan.txt" -o /dev/stdout
+cmp out link.sig
+expect_text err 'sigplan: this junction has 1 caution; see sigplan audit'
+
 expect_exit 0 "$PROGRAM" build "$examples/old-bridge-rev1.sig" -o old-bridge.sig
 expect_exit 0 "$PROGRAM" show old-bridge.sig
 expect_text out 'period 06:30-22:00 day'
