@@ -228,6 +228,34 @@ pub fn Model.film(self, previous: Int, plan: Int) -> Film {
   }
 }
 
+// `entering` got green at this second of a cycle, `gap` seconds after `leaving` lost it.
+pub data EarlyGreen { leaving: Int, entering: Int, second: Int, gap: Int, needed: Int }
+
+// Reads the film of a change, for each conflict in file order and then for each movement.
+pub fn Model.early_greens(self, previous: Int, plan: Int) -> List<EarlyGreen> {
+  var waits = List<(Int, Int, Int)>()
+  for (a, b), seconds in @clearances {
+    if a < b { waits.extend([(a, b, seconds), (b, a, @clearances[(b, a)])]) }
+  }
+
+  for movement, warning in @warnings { waits.push((movement, movement, warning.seconds)) }
+
+  Film { lamps, start } = @film(previous, plan)
+  var found = List<EarlyGreen>()
+  for (leaving, entering, needed) in waits {
+    for now in start..lamps[entering].size {
+      if lamps[entering][now] is not :green or lamps[entering][now - 1] is :green { continue }
+      last_green = lamps[leaving][..now].find_last_where(lamp => lamp is :green) else continue
+      gap = now - last_green - 1
+      if gap < needed {
+        found.push(EarlyGreen { leaving, entering, second: now - start, gap, needed })
+      }
+    }
+  }
+
+  found
+}
+
 // Returns the stage whose green starts in each second of a plan's cycle, if there is one.
 pub fn Model.stage_starts(self, plan: Int) -> List<Int?> {
   var starts = List<Int?>()

@@ -2,6 +2,7 @@
 import server/scenarios {
   CommandResult, check_all_or_nothing, check_concurrent, read_file_bytes, run_command,
 }
+import ./controller_model { EarlyGreen, Model }
 import ./file_model { File, Form }
 import ./samples { linking_plan, mill_road, mill_road_with, unsafe_change }
 
@@ -400,5 +401,57 @@ test "a junction that has violations gets no cautions" with scenarios {
       each("audit bad.txt", "build bad.txt -o bad.sig", "chart bad.txt day --after night")
     )
     expect result.exit_code == 1 and not (result.stdout + result.stderr).contains("caution")
+  })
+}
+
+// Expects audit and chart to warn of just what the model's unscheduled changes cut short, and
+// returns that.
+fn compare_cautions(model: Model) -> List<EarlyGreen> {
+  scenarios.write_file("model.txt", model.plan_text())
+  audited = run_command("audit model.txt")
+  (lines, scheduled) = (audited.stdout.lines(), model.changes())
+  var seen = List<EarlyGreen>()
+  for previous in 0..3 {
+    var warnings = ""
+    for plan in 0..3 {
+      if plan == previous or scheduled.has((previous, plan)) { continue }
+      greens = model.early_greens(previous, plan)
+      for early in greens {
+        expect lines[3 * seen.size].contains(": plan {plan}, step ")
+        expect lines[3 * seen.size].ends_with(
+          " is {early.needed - early.gap} s too short in the unscheduled change from {previous}"
+        )
+        expect lines[3 * seen.size + 1]
+          == "  {early.entering} gets green at second {early.second}, {early.gap} s after {early.leaving} lost it in plan {previous}"
+        seen.push(early)
+      }
+
+      if greens.is_empty() { continue }
+      count = greens.size.with_noun("caution", "cautions")
+      warnings.add("sigplan: the change from {previous} to {plan} has {count}; see sigplan audit\n")
+    }
+
+    charted = run_command("chart model.txt --after {previous}")
+    expect (charted.exit_code, charted.stderr) == (0, warnings)
+  }
+
+  expect audited.exit_code == 0 and lines.size == 3 * seen.size + 1
+  seen
+}
+
+test "the cautions are what a simulated controller cuts short in unscheduled changes"
+    with scenarios {
+  set_time_limit(120s)
+  with_tool(() => {
+    var seen = List<EarlyGreen>()
+    for seed in 0..1000 {
+      for model in [Model.random(seed), Model.hurried(seed), Model.hurried_at_ends(seed)] {
+        junction = plan_text.parse(model.plan_text()).junction
+        if audit.run(junction, _ => {}).violation_count == 0 { seen += compare_cautions(model) }
+      }
+    }
+
+    expect seen.count(early => early.leaving == early.entering) >= 20
+    expect seen.count(early => early.leaving != early.entering) >= 20
   })
 }
