@@ -30,6 +30,9 @@ behaves as decided here, so please confirm these.
 10. A chart has the lights that the controller shows, and `week` has the changes that it can make.
 11. No file is written whose plans or scheduled changes give a movement green again before its own
     amber or flashing has run out. Green straight after the whole of it passes.
+12. With no violation and no caution, a change from any repeating plan to any other keeps every
+    clearance, amber and flashing.
+13. Every caution is real, and none stops a build or changes an exit code.
 
 ## Other rules
 - A stage that holds a conflict is a violation even if nothing uses it. So is a plan that's unsafe
@@ -47,9 +50,15 @@ behaves as decided here, so please confirm these.
   junction. An overlap is traced to the period that starts later.
 - Minimum green and red times aren't checked, and a plan needn't serve every movement.
 - `chart` and `week` print what they can of an unsafe junction, and then warn and exit with 1. `show`
-  doesn't audit. `chart --after` also draws a change that isn't scheduled, and so isn't audited.
+  doesn't audit.
+- A caution is a short clearance, amber or flashing in a change that the schedule can't make, between
+  any two plans, used or not. It supposes that the old plan has been repeating and finishes its
+  cycle, and is about the new plan's first cycle. A junction that has violations gets none.
+- `audit` and `build` list cautions by old plan and then new plan, in file order, and within a change
+  as violations go. `chart --after` counts them for each change that it draws, on standard error.
+  `week` and `show` never give any.
 - A chart supposes that the plan before it has been repeating, however short that plan's period is.
 - `show` puts each schedule's periods together, even if a binary file has them mixed.
 - `build` replaces an existing output, unless that's its own input.
 - If `build`'s output is standard output, as with `-o /dev/stdout`, nothing but the file goes there.
-  Violations are then only counted, on standard error.
+  Violations or cautions are then only counted, on standard error.

@@ -6,7 +6,7 @@ plan change into second-by-second lights, and traces each violation to the table
     stet build && cp tmp/main sigplan
 
     ./sigplan build examples/mill-road.txt -o mill.sig        # audit, and write it if it's safe
-    ./sigplan audit mill.sig                                  # list the violations
+    ./sigplan audit mill.sig                                  # list the violations or cautions
     ./sigplan chart mill.sig                                  # draw each plan's lights
     ./sigplan chart mill.sig day --after peak                 # draw a change of plan
     ./sigplan week mill.sig                                   # list each day's plans and changes
@@ -42,6 +42,16 @@ A violation names a line of a text plan, or the table, row and byte of a binary 
       the conflict at line 10 needs 9 s
     examples/unsafe-change.txt: 1 violation in 2 plans and 2 plan changes
 
+Daylight saving or an operator can cause a change that the schedule can't. If a junction has no
+violations, each clearance, amber or flashing that such a change would cut short gets a *caution*,
+which doesn't stop a build.
+
+    $ ./sigplan audit examples/linking-plan.txt
+    examples/linking-plan.txt: line 15: plan day, step 1 (buses): caution: the clearance is 4 s too short in the unscheduled change from night
+      buses gets green at second 5, 5 s after walk lost it in plan night
+      the conflict at line 7 needs 9 s
+    examples/linking-plan.txt: 0 violations in 3 plans and 3 plan changes; 1 caution
+
 ## What's proved, and what isn't
 The proofs are about commands that finish, and a controller that follows its schedule as described
 above. They don't cover its start-up, a clock change or a manual change of plan. Two movements only
@@ -66,8 +76,7 @@ exact wording):
 - A safe junction is accepted if no stage holds a conflict, no cycle is shorter than a clearance, an
   amber or a flashing, and every plan would be safe if it kept repeating, even one that's unused or
   only runs once. `build` then saves it, or else fails with an error.
-- `audit`, `chart` and `week` only pass a junction that's safe. But `chart --after` can draw a change
-  that isn't scheduled, and gives no warning if that change is unsafe.
+- `audit`, `chart` and `week` only pass a junction that's safe.
 
 **Proved of reading,** for the conflicts alone:
 - In text, each `conflict` line becomes a conflict between the movements of those names, with the

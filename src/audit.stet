@@ -23,8 +23,7 @@ pub data Breach { rule: Rule, start: EarlyStart, earlier_plan: Size? }
 // `change_count` is none if the changes are unknown, because a cycle or the week doesn't add up.
 pub data Summary { violation_count: Size, change_count: Size? }
 
-// Returns the entry that has to be edited. A green that starts early is traced to the step whose
-// clearance leads into it.
+// Returns the entry that has to be edited.
 pub fn Violation.entry(self, junction: Junction) -> Entry {
   claim if blame.is_real(junction, self) { blame.is_responsible(junction, result, self) }
 
@@ -33,22 +32,34 @@ pub fn Violation.entry(self, junction: Junction) -> Entry {
     :green_together(stage, _) => :stage(stage)
     :wrong_total(plan, _) => :plan(plan)
     :not_one_plan(flaw, _) => flaw.entry
-    :short_clearance(cycle, breach) => {
-      starts = lights.green_starts(junction.plans[cycle.plan].steps)
-      prove if blame.is_real(junction, self) { starts.has(breach.start.second) } by {
-        lights.greens_start_with_steps(
-          junction.stages,
-          lights.closing_greens(junction, cycle.previous),
-          junction.plans[cycle.plan].steps,
-          breach.rule.needed.entering,
-          breach.start.second,
-        )
-      }
-
-      position = starts.find(breach.start.second) else panic("a green starts with its stage")
-      :step(cycle.plan, position)
-    }
+    :short_clearance(cycle, breach) => breach.step(junction, cycle)
   }
+}
+
+// A green that starts early is traced to the step whose clearance leads into it.
+pub fn Breach.step(self, junction: Junction, cycle: Cycle) -> Entry {
+  spec turns_green = cycle.is_in(junction)
+    and clearance.enters_at(
+      lights.cycle_greens(junction, cycle),
+      lights.closing_greens(junction, cycle.previous),
+      @rule.needed,
+      @start.second,
+    )
+  claim if turns_green { blame.gives_green(junction, result, cycle, self) }
+
+  starts = lights.green_starts(junction.plans[cycle.plan].steps)
+  prove if turns_green { starts.has(@start.second) } by {
+    lights.greens_start_with_steps(
+      junction.stages,
+      lights.closing_greens(junction, cycle.previous),
+      junction.plans[cycle.plan].steps,
+      @rule.needed.entering,
+      @start.second,
+    )
+  }
+
+  position = starts.find(@start.second) else panic("a green starts with its stage")
+  :step(cycle.plan, position)
 }
 
 // Passes on each violation as it's found, since a small file can have millions.
@@ -209,7 +220,12 @@ fn drop_repeats(edit found: List<Breach>, known: [Breach]) {
 }
 
 // `rests` has the least rest of each movement, after each plan.
-fn breaches(junction: Junction, cycle: Cycle, rules: [Rule], rests: [List<Rest>]) -> List<Breach> {
+pub fn breaches(
+  junction: Junction,
+  cycle: Cycle,
+  rules: [Rule],
+  rests: [List<Rest>],
+) -> List<Breach> {
   claim if result.is_empty() {
     every rule in rules { gives_clearance(junction, cycle, rests, rule.needed) }
   }

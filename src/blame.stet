@@ -53,11 +53,16 @@ pub spec fn is_responsible(junction: Junction, entry: Entry, violation: Violatio
     :green_together(row, _) => entry == :stage(row)
     :wrong_total(row, _) => entry == :plan(row)
     :not_one_plan(flaw, _) => entry == flaw.entry
-    :short_clearance(cycle, breach) => entry is :step(row, position)
-      and row == cycle.plan
-      and junction.plans.get(row) is some(plan)
-      and plan.steps.get(position) is some(step)
-      and lights.green_start(plan.steps, position) == breach.start.second
-      and junction.stages[step.stage].movements.has(breach.rule.needed.entering)
+    :short_clearance(cycle, breach) => gives_green(junction, entry, cycle, breach)
   }
+}
+
+// The entry is the step that gives this early green.
+pub spec fn gives_green(junction: Junction, entry: Entry, cycle: Cycle, breach: Breach) -> Bool {
+  entry is :step(row, position)
+    and row == cycle.plan
+    and junction.plans.get(row) is some(plan)
+    and plan.steps.get(position) is some(step)
+    and lights.green_start(plan.steps, position) == breach.start.second
+    and junction.stages[step.stage].movements.has(breach.rule.needed.entering)
 }

@@ -222,6 +222,13 @@ fn Effect.rest_after(self, before: Rest) -> Rest {
   Rest { seconds: min(before.seconds + @idle, full_rest), plan: before.plan }
 }
 
+// Returns, for each plan, the rest that the movement has had once that plan has been repeating.
+pub fn steady_rests(junction: Junction, movement: MovementId) -> List<Rest> {
+  List.filled_by(junction.plans.size, plan => {
+    Effect.of(junction, Cycle.steady(plan), movement).rest_after(Rest { seconds: full_rest, plan })
+  })
+}
+
 // Returns, for each plan, the least rest that the movement can have had when that plan's cycle
 // ends, however these cycles are chained together.
 pub fn least_rests(junction: Junction, cycles: [Cycle], movement: MovementId) -> List<Rest> {

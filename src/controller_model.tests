@@ -62,6 +62,18 @@ pub fn Model.hurried_at_ends(seed: Int) -> Model {
   model
 }
 
+// Never schedules plan 2, or in half of its models plan 1. Cycles are short, and clearances cover
+// their warnings, so it's often just a change to or from an unused plan that's unsafe.
+pub fn Model.with_unused_plans(seed: Int) -> Model {
+  var model = Model.hurried(seed)
+  model.busy_plans = [seed % 2, 0, 0, 0, 0, 0]
+  for pair in model.clearances.keys() {
+    model.clearances[pair] = max(model.clearances[pair], model.warnings[pair.0].seconds)
+  }
+
+  model
+}
+
 pub fn Model.random(seed: Int) -> Model {
   var rng = random.new(seed), clearances = Map<(Int, Int), Int>()
   for a in 0..movement_count {

@@ -5,6 +5,7 @@ import printf
 import ./acceptance { cycles_outlast_clearances, is_faultless }
 import ./audit
 import ./blame
+import ./cautions
 import ./chart
 import ./junction { Junction }
 import ./lights { Cycle }
@@ -30,8 +31,8 @@ claim never uses files except [files.read, io.save]
 
 // Builds and audits traffic signal timing files.
 type Command =
-  | build(file: cli.File, BuildOptions)  // write a binary file, if the audit finds nothing
-  | audit(file: cli.File)  // list each violation, with the entry that's responsible
+  | build(file: cli.File, BuildOptions)  // write a binary file, if it has no violations
+  | audit(file: cli.File)  // list each violation or caution, with the entry that's responsible
   | chart(file: cli.File, plan: Text?, ChartOptions)  // draw one plan's lights, or every plan's
   | week(file: cli.File)  // list each day's plans, and the changes between them
   | show(file: cli.File)  // print a file as a text plan
@@ -133,6 +134,10 @@ fn build(file: cli.File, out: Path) -> Outcome {
     return :violations
   }
 
+  if is_piped {
+    warn_of_cautions("this junction", cautions.run(source.junction, _ => {}))
+  }
+
   bytes = plan_file.encode(source.junction)
   if not plan_file.reads_back_as(bytes, source.junction) {
     panic("a file reads back as it was written")
@@ -156,7 +161,16 @@ fn print_audit(file: cli.File, source: Source) -> Outcome {
     source.junction,
     violation => Console.print(report.violation_text(name, source, violation)),
   )
-  Console.print(report.summary_text(name, source.junction, summary))
+  caution_count = if summary.violation_count == 0 {
+    cautions.run(
+      source.junction,
+      caution => Console.print(report.caution_text(name, source, caution)),
+    )
+  } else {
+    0
+  }
+
+  Console.print(report.summary_text(name, source.junction, summary, caution_count))
   if summary.violation_count == 0 { :done } else { :violations }
 }
 
@@ -168,6 +182,11 @@ fn warn_of_violations(junction: Junction) -> Outcome {
   if count == 0 { return :done }
   complain("this junction has {count.with_noun("violation", "violations")}; see sigplan audit")
   :violations
+}
+
+fn warn_of_cautions(subject: Str, count: Int) {
+  if count == 0 { return }
+  complain("{subject} has {count.with_noun("caution", "cautions")}; see sigplan audit")
 }
 
 fn print_week(junction: Junction) -> Outcome {
@@ -185,14 +204,28 @@ fn print_charts(junction: Junction, plan_name: Text?, options: ChartOptions) -> 
 
   only = find_plan(junction, plan_name)
   previous = find_plan(junction, options.after)
+  var changes = List<Cycle>()
   for plan in 0..junction.plans.size {
     if only is none or only == plan {
-      Console.print(chart.draw(junction, Cycle { previous: previous else plan, plan }))
+      cycle = Cycle { previous: previous else plan, plan }
+      Console.print(chart.draw(junction, cycle))
+      if cycle.is_change() { changes.push(cycle) }
     }
   }
 
   Console.print(chart.legend())
-  warn_of_violations(junction)
+  verdict = warn_of_violations(junction)
+  if verdict is :done and not changes.is_empty() { warn_of_changes(junction, changes) }
+  verdict
+}
+
+fn warn_of_changes(junction: Junction, changes: [Cycle]) {
+  var counts = Map<Cycle, Int>()
+  _ = cautions.run_on(junction, changes, caution => counts.increment(caution.change))
+  for change, count in counts {
+    (from, to) = (junction.plans[change.previous].name, junction.plans[change.plan].name)
+    warn_of_cautions("the change from {from} to {to}", count)
+  }
 }
 
 // Returns none if no plan was named.

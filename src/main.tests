@@ -445,7 +445,12 @@ test "the cautions are what a simulated controller cuts short in unscheduled cha
   with_tool(() => {
     var seen = List<EarlyGreen>()
     for seed in 0..1000 {
-      for model in [Model.random(seed), Model.hurried(seed), Model.hurried_at_ends(seed)] {
+      for model in [
+        Model.random(seed),
+        Model.hurried(seed),
+        Model.hurried_at_ends(seed),
+        Model.with_unused_plans(seed),
+      ] {
         junction = plan_text.parse(model.plan_text()).junction
         if audit.run(junction, _ => {}).violation_count == 0 { seen += compare_cautions(model) }
       }

@@ -1,19 +1,33 @@
 // Puts an audit's results into words.
 import ./audit { Breach, Summary, Violation }
 import ./calendar
+import ./cautions { Caution }
 import ./coverage { Flaw }
 import ./junction { BitSet, Junction }
 import ./lights { Cycle }
 import ./source { Entry, Source }
 
-// The first line names the responsible entry, and the indented ones explain.
 pub fn violation_text(file_name: Str, source: Source, violation: Violation) -> Text {
-  entry = violation.entry(source.junction)
-  lines = explanation(source, violation)
+  traced_text(file_name, source, violation.entry(source.junction), explanation(source, violation))
+}
+
+pub fn caution_text(file_name: Str, source: Source, caution: Caution) -> Text {
+  var lines = breach_explanation(source, caution.change, caution.breach, "unscheduled change")
+  lines[0].insert(0, "caution: ")
+  traced_text(file_name, source, caution.breach.step(source.junction, caution.change), lines)
+}
+
+// The first line names the responsible entry, and the indented ones explain.
+fn traced_text(file_name: Str, source: Source, entry: Entry, lines: [Text]) -> Text {
   "{file_name}: {source.place(entry)}: {entry_name(source.junction, entry)}: {lines.join("\n  ")}"
 }
 
-pub fn summary_text(file_name: Str, junction: Junction, summary: Summary) -> Text {
+pub fn summary_text(
+  file_name: Str,
+  junction: Junction,
+  summary: Summary,
+  caution_count: Size,
+) -> Text {
   violations = summary.violation_count.with_noun("violation", "violations")
   plans = junction.plans.size.with_noun("plan", "plans")
   changes = match summary.change_count {
@@ -21,7 +35,8 @@ pub fn summary_text(file_name: Str, junction: Junction, summary: Summary) -> Tex
     none => "; plan changes aren't audited until the cycles and the week add up"
   }
 
-  "{file_name}: {violations} in {plans}{changes}"
+  text = "{file_name}: {violations} in {plans}{changes}"
+  if caution_count == 0 { text } else { "{text}; {caution_count.with_noun("caution", "cautions")}" }
 }
 
 fn entry_name(junction: Junction, entry: Entry) -> Text {
@@ -68,7 +83,7 @@ fn explanation(source: Source, violation: Violation) -> List<Text> {
       "its greens and clearances add up to {total} s, but its cycle is {junction.plans[plan].cycle} s",
     ]
     :not_one_plan(flaw, days) => flaw_explanation(source, flaw, days)
-    :short_clearance(cycle, breach) => breach_explanation(source, cycle, breach)
+    :short_clearance(cycle, breach) => breach_explanation(source, cycle, breach, "change")
   }
 }
 
@@ -83,7 +98,12 @@ fn flaw_explanation(source: Source, flaw: Flaw, days: BitSet) -> List<Text> {
   }
 }
 
-fn breach_explanation(source: Source, cycle: Cycle, breach: Breach) -> List<Text> {
+fn breach_explanation(
+  source: Source,
+  cycle: Cycle,
+  breach: Breach,
+  change_noun: Str,
+) -> List<Text> {
   plans = source.junction.plans
   (needed, second, gap) = (breach.rule.needed, breach.start.second, breach.start.gap)
   leaving = source.junction.movements[needed.leaving]
@@ -95,7 +115,7 @@ fn breach_explanation(source: Source, cycle: Cycle, breach: Breach) -> List<Text
   }
 
   occasion: Text = if cycle.is_change() {
-    " in the change from {plans[cycle.previous].name}"
+    " in the {change_noun} from {plans[cycle.previous].name}"
   } else if breach.earlier_plan is not none {
     " across the end of the cycle"
   } else {

@@ -1,0 +1,43 @@
+// Checks the changes of plan that the schedule can't make, but a clock jump or an operator could.
+import ./audit { Breach }
+import ./clearance { Rest, Rule }
+import ./junction { Junction, max_movements }
+import ./lights { Cycle }
+import ./timetable
+
+pub data Caution { change: Cycle, breach: Breach }
+
+// Passes on each caution, by old plan and then new plan, and returns how many there were.
+pub fn run<E>(junction: Junction, report: fn(Caution) fails E) -> Size {
+  var cycles = List<Cycle>()
+  for previous in 0..junction.plans.size {
+    for plan in 0..junction.plans.size { cycles.push(Cycle { previous, plan }) }
+  }
+
+  run_on(junction, cycles, report)
+}
+
+// Checks those of these cycles that the audit leaves out. The junction has to have passed that.
+pub fn run_on<E>(junction: Junction, cycles: [Cycle], report: fn(Caution) fails E) -> Size {
+  plans = timetable.plans_by_minute(junction) else panic("a junction that passed has a timetable")
+  audited = Set.of(timetable.possible_cycles(junction, plans))
+  rules = clearance.rules_of(junction)
+  rests = List.filled_by(max_movements, movement => clearance.steady_rests(junction, movement))
+  var count: Size = 0
+  for change in cycles {
+    if audited.has(change) { continue }
+    found = breaches(junction, change, rules, rests)
+    for breach in found { report(Caution { change, breach }) }
+    count += found.size
+  }
+
+  count
+}
+
+// The new plan is safe by itself, so it can only cut short what's still running as the old one
+// ends. Skipping the other rules matters, since there can be 65,280 changes.
+fn breaches(junction: Junction, change: Cycle, rules: [Rule], rests: [List<Rest>]) -> List<Breach> {
+  running =
+    rules.filter(rule => rests[rule.needed.leaving][change.previous].seconds < rule.needed.seconds)
+  audit.breaches(junction, change, running, rests)
+}
