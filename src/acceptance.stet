@@ -4,7 +4,7 @@ import ./blame
 import ./clearance { has_rested }
 import ./coverage { Flaw }
 import ./junction { BitSet, Junction, MovementId, Stage, Step }
-import ./lights { Cycle, closing_greens, cycle_greens, steps_greens }
+import ./lights { Cycle, closing_greens, cycle_greens, steps_greens, with_lead_in }
 import ./safety { keeps_every_rule, run_greens }
 import ./safety_proof { stages_are_safe }
 import ./timetable { can_run, cycle_after, is_in_force }
@@ -22,13 +22,6 @@ pub spec fn cycles_outlast_clearances(junction: Junction) -> Bool {
     (every conflict in junction.conflicts { plan.cycle >= max(conflict.forward, conflict.back) })
       and every movement in junction.movements { plan.cycle >= movement.warning }
   }
-}
-
-// The greens of a cycle, after those of one cycle of the plan before it.
-pub spec fn with_lead_in(junction: Junction, cycle: Cycle) -> [BitSet] {
-  require cycle.is_in(junction)
-
-  cycle_greens(junction, Cycle.steady(cycle.previous)) + cycle_greens(junction, cycle)
 }
 
 pub proof fn faultless_is_accepted(junction: Junction) {

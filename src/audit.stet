@@ -237,6 +237,12 @@ pub fn breaches(
     every breach in result { blame.happens_in(junction, cycle, breach) }
   }
 
+  claim if rests.size == 32 and every movement in 0..32 {
+    clearance.rests_are_steady(junction, movement, rests[movement])
+  } {
+    every breach in result { blame.happens_after_lead_in(junction, cycle, breach) }
+  }
+
   greens = lights.expand(junction, cycle)
   before = lights.closing_greens(junction, cycle.previous)
   var found = List<Breach>()

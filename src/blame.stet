@@ -1,6 +1,7 @@
-// What it means for a violation to be real, and for an entry to be responsible for it. These
-// definitions are only for claims, and never run.
+// What it means for a violation or a caution to be real, and for an entry to be responsible for it.
+// These definitions are only for claims, and never run.
 import ./audit { Breach, Violation }
+import ./cautions { Caution }
 import ./clearance { Rule, can_have_been_green, enters_at }
 import ./junction { Junction }
 import ./lights { Cycle }
@@ -42,6 +43,30 @@ pub spec fn happens_in(junction: Junction, cycle: Cycle, breach: Breach) -> Bool
       none => gap < second and greens[second - 1 - gap].has(needed.leaving)
       some(plan) =>
         can_have_been_green(junction, needed.leaving, cycle.previous, plan, gap - second)
+    }
+}
+
+// All that the caution says is true of the junction.
+pub spec fn is_real_caution(junction: Junction, caution: Caution) -> Bool {
+  caution.change.is_in(junction)
+    and not can_run(junction, caution.change)
+    and caution.breach.rule.is_stated(junction)
+    and happens_after_lead_in(junction, caution.change, caution.breach)
+}
+
+// The breach happens whenever the cycle follows a plan that has been repeating.
+pub spec fn happens_after_lead_in(junction: Junction, cycle: Cycle, breach: Breach) -> Bool {
+  require cycle.is_in(junction)
+
+  lead_in = lights.cycle_greens(junction, Cycle.steady(cycle.previous))
+  greens = lights.cycle_greens(junction, cycle)
+  (needed, second, gap) = (breach.rule.needed, breach.start.second, breach.start.gap)
+  gap < needed.seconds
+    and enters_at(greens, lights.closing_greens(junction, cycle.previous), needed, second)
+    and match breach.earlier_plan {
+      none => gap < second and greens[second - 1 - gap].has(needed.leaving)
+      some(plan) =>
+        plan == cycle.previous and clearance.was_green(lead_in, needed.leaving, gap - second)
     }
 }
 

@@ -1,5 +1,6 @@
 // Checks the changes of plan that the schedule can't make, but a clock jump or an operator could.
 import ./audit { Breach }
+import ./blame
 import ./clearance { Rest, Rule }
 import ./junction { Junction, max_movements }
 import ./lights { Cycle }
@@ -19,6 +20,8 @@ pub fn run<E>(junction: Junction, report: fn(Caution) fails E) -> Size {
 
 // Checks those of these cycles that the audit leaves out. The junction has to have passed that.
 pub fn run_on<E>(junction: Junction, cycles: [Cycle], report: fn(Caution) fails E) -> Size {
+  require every cycle in cycles { cycle.is_in(junction) }
+
   plans = timetable.plans_by_minute(junction) else panic("a junction that passed has a timetable")
   audited = Set.of(timetable.possible_cycles(junction, plans))
   rules = clearance.rules_of(junction)
@@ -27,16 +30,31 @@ pub fn run_on<E>(junction: Junction, cycles: [Cycle], report: fn(Caution) fails 
   for change in cycles {
     if audited.has(change) { continue }
     found = breaches(junction, change, rules, rests)
-    for breach in found { report(Caution { change, breach }) }
+    for breach in found { pass_on(junction, Caution { change, breach }, report) }
     count += found.size
   }
 
   count
 }
 
+// Every report goes through here, so that none can be a false alarm.
+fn pass_on<E>(junction: Junction, caution: Caution, report: fn(Caution) fails E) {
+  proved require blame.is_real_caution(junction, caution)
+
+  report(caution)
+}
+
 // The new plan is safe by itself, so it can only cut short what's still running as the old one
 // ends. Skipping the other rules matters, since there can be 65,280 changes.
 fn breaches(junction: Junction, change: Cycle, rules: [Rule], rests: [List<Rest>]) -> List<Breach> {
+  proved require rests.size == 32 and every movement in 0..32 {
+    clearance.rests_are_steady(junction, movement, rests[movement])
+  }
+
+  claim every breach in result {
+    rules.has(breach.rule) and blame.happens_after_lead_in(junction, change, breach)
+  }
+
   running =
     rules.filter(rule => rests[rule.needed.leaving][change.previous].seconds < rule.needed.seconds)
   audit.breaches(junction, change, running, rests)

@@ -150,6 +150,21 @@ pub spec fn rests_are_real(junction: Junction, movement: MovementId, rests: [Res
   }
 }
 
+// The movement is green with this many seconds still to go.
+pub spec fn was_green(greens: [BitSet], movement: MovementId, seconds: Int) -> Bool {
+  0 <= seconds < greens.size and greens[greens.size - 1 - seconds].has(movement)
+}
+
+// Each rest is the one that its plan's own cycle leaves.
+pub spec fn rests_are_steady(junction: Junction, movement: MovementId, rests: [Rest]) -> Bool {
+  rests.size == junction.plans.size and every plan in 0..rests.size {
+    (rest, greens) = (rests[plan], lights.cycle_greens(junction, Cycle.steady(plan)))
+    rest.plan == plan
+      and has_rested(greens, movement, rest.seconds)
+      and (rest.seconds == full_rest or was_green(greens, movement, rest.seconds))
+  }
+}
+
 // `before` is what was green in the second before `greens`, and `rest` is how long the leaving
 // movement had been off by then. Two movements that are green together are their stage's fault, so
 // those aren't reported here.
@@ -224,6 +239,8 @@ fn Effect.rest_after(self, before: Rest) -> Rest {
 
 // Returns, for each plan, the rest that the movement has had once that plan has been repeating.
 pub fn steady_rests(junction: Junction, movement: MovementId) -> List<Rest> {
+  claim rests_are_steady(junction, movement, result)
+
   List.filled_by(junction.plans.size, plan => {
     Effect.of(junction, Cycle.steady(plan), movement).rest_after(Rest { seconds: full_rest, plan })
   })

@@ -29,6 +29,13 @@ pub spec fn cycle_greens(junction: Junction, cycle: Cycle) -> [BitSet] {
   steps_greens(junction.stages, before, junction.plans[cycle.plan].steps)
 }
 
+// The greens of a cycle, after those of one cycle of the plan before it.
+pub spec fn with_lead_in(junction: Junction, cycle: Cycle) -> [BitSet] {
+  require cycle.is_in(junction)
+
+  cycle_greens(junction, Cycle.steady(cycle.previous)) + cycle_greens(junction, cycle)
+}
+
 // During a clearance, a movement is green only if it already was, and the next stage has it too.
 pub spec fn steps_greens(stages: [Stage], before: BitSet, steps: [Step]) -> [BitSet] {
   require every step in steps { step.stage < stages.size }
