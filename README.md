@@ -78,6 +78,12 @@ exact wording):
   only runs once. `build` then saves it, or else fails with an error.
 - `audit`, `chart` and `week` only pass a junction that's safe.
 
+**Proved of cautions** (src/blame.stet and src/safety.stet):
+- If the summary has no violation and no caution, a change from any repeating plan to any other keeps
+  every clearance, amber and flashing, however many cycles of each plan run.
+- Each caution is real: the schedule can't make that change, and after a cycle of the old plan it
+  gives that green that early.
+
 **Proved of reading,** for the conflicts alone:
 - In text, each `conflict` line becomes a conflict between the movements of those names, with the
   stated clearance each way. Splitting the text into words and dropping its comments is only tested.
@@ -99,6 +105,8 @@ bytes are read back and compared with that junction before they're saved.
 - That *every* violation is listed, and not just one. The audit has to agree exactly with a simulated
   controller, which has amber and flashing, on 1,300 random junctions. Where a cycle is shorter than
   a clearance, it's compared with every sequence of the schedule's changes.
+- That *every* caution is listed, in order and at its step, and that `chart --after` and a build to
+  standard output count them. The list and the chart's counts are compared with a simulated controller.
 - The wording of reports, the places that they cite, and the exit codes.
 - Whole charts and the week's listing, which are compared with simulated controllers too.
 - That no input makes a command panic or hang.

@@ -1,6 +1,7 @@
 // Checks a junction against every rule.
 import ./acceptance { cycles_outlast_clearances, is_faultless }
 import ./blame
+import ./change_proof { is_audited, is_safe_after_lead_in }
 import ./clearance { EarlyStart, Rest, Rule }
 import ./coverage
 import ./junction { BitSet, Clearance, Junction, Plan, max_movements }
@@ -67,6 +68,8 @@ pub fn run<E>(junction: Junction, report: fn(Violation) fails E) -> Summary {
   claim if succeeds and result.violation_count == 0 { safety.is_safe(junction) } by {
     safety_proof.clearances_protect_warnings(junction)
   }
+
+  claim if succeeds and result.violation_count == 0 { is_audited(junction) }
 
   // A junction is only refused for a real violation, and never if it has nothing wrong with it.
   claim if succeeds and result.violation_count > 0 { blame.has_violation(junction) }
@@ -176,6 +179,7 @@ fn report_breaches<E>(junction: Junction, cycles: [Cycle], report: fn(Violation)
     safety.runs_safely(junction) and safety.always_finishes_warnings(junction)
   }
 
+  claim if succeeds and result == 0 and is_otherwise_safe { is_audited(junction) }
   claim if succeeds and result > 0 { blame.has_violation(junction) }
 
   rules = clearance.rules_of(junction)
@@ -202,6 +206,15 @@ fn report_breaches<E>(junction: Junction, cycles: [Cycle], report: fn(Violation)
     safety.runs_safely(junction) and safety.always_finishes_warnings(junction)
   } by {
     safety_proof.safe_cycles_make_safe_runs(junction, cycles, rests)
+  }
+
+  prove if count == 0 and is_otherwise_safe { is_audited(junction) } by {
+    prove every cycle: Cycle {
+      if timetable.can_run(junction, cycle) { is_safe_after_lead_in(junction, cycle) }
+    } by {
+      prove cycles.has(cycle) and cycles.has(Cycle.steady(cycle.previous))
+      change_proof.checked_cycle_is_safe(junction, cycle, rests)
+    }
   }
 
   count
@@ -237,9 +250,7 @@ pub fn breaches(
     every breach in result { blame.happens_in(junction, cycle, breach) }
   }
 
-  claim if rests.size == 32 and every movement in 0..32 {
-    clearance.rests_are_steady(junction, movement, rests[movement])
-  } {
+  claim if clearance.all_rests_are_steady(junction, rests) {
     every breach in result { blame.happens_after_lead_in(junction, cycle, breach) }
   }
 

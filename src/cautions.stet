@@ -1,33 +1,67 @@
 // Checks the changes of plan that the schedule can't make, but a clock jump or an operator could.
 import ./audit { Breach }
 import ./blame
+import ./change_proof { is_audited, is_safe_after_lead_in }
 import ./clearance { Rest, Rule }
 import ./junction { Junction, max_movements }
 import ./lights { Cycle }
+import ./safety
 import ./timetable
 
 pub data Caution { change: Cycle, breach: Breach }
 
 // Passes on each caution, by old plan and then new plan, and returns how many there were.
 pub fn run<E>(junction: Junction, report: fn(Caution) fails E) -> Size {
-  var cycles = List<Cycle>()
-  for previous in 0..junction.plans.size {
-    for plan in 0..junction.plans.size { cycles.push(Cycle { previous, plan }) }
-  }
+  proved require is_audited(junction)
+  claim if succeeds and result == 0 { safety.always_changes_safely(junction) }
 
-  run_on(junction, cycles, report)
+  run_on(junction, every_cycle(junction), report)
 }
 
-// Checks those of these cycles that the audit leaves out. The junction has to have passed that.
+fn every_cycle(junction: Junction) -> List<Cycle> {
+  claim every cycle: Cycle { result.has(cycle) == cycle.is_in(junction) }
+
+  var cycles = List<Cycle>()
+  for previous in 0..junction.plans.size {
+    invariant every cycle: Cycle {
+      cycles.has(cycle) == (cycle.is_in(junction) and cycle.previous < previous)
+    }
+
+    for plan in 0..junction.plans.size {
+      invariant every cycle: Cycle {
+        cycles.has(cycle)
+          == (cycle.is_in(junction) and (cycle.previous, cycle.plan) < (previous, plan))
+      }
+
+      cycles.push(Cycle { previous, plan })
+    }
+  }
+
+  cycles
+}
+
+// Checks those of these cycles that the audit leaves out.
 pub fn run_on<E>(junction: Junction, cycles: [Cycle], report: fn(Caution) fails E) -> Size {
   require every cycle in cycles { cycle.is_in(junction) }
+  proved require is_audited(junction)
+  claim if succeeds and result == 0 {
+    every cycle in cycles { safety.changes_safely(junction, cycle) }
+  } by {
+    prove every cycle in cycles { safety.changes_safely(junction, cycle) } by {
+      change_proof.first_cycle_is_enough(junction, cycle)
+    }
+  }
 
   plans = timetable.plans_by_minute(junction) else panic("a junction that passed has a timetable")
   audited = Set.of(timetable.possible_cycles(junction, plans))
   rules = clearance.rules_of(junction)
   rests = List.filled_by(max_movements, movement => clearance.steady_rests(junction, movement))
   var count: Size = 0
-  for change in cycles {
+  for index, change in cycles {
+    invariant if count == 0 {
+      every done in cycles[..index] { is_safe_after_lead_in(junction, done) }
+    }
+
     if audited.has(change) { continue }
     found = breaches(junction, change, rules, rests)
     for breach in found { pass_on(junction, Caution { change, breach }, report) }
@@ -47,8 +81,11 @@ fn pass_on<E>(junction: Junction, caution: Caution, report: fn(Caution) fails E)
 // The new plan is safe by itself, so it can only cut short what's still running as the old one
 // ends. Skipping the other rules matters, since there can be 65,280 changes.
 fn breaches(junction: Junction, change: Cycle, rules: [Rule], rests: [List<Rest>]) -> List<Breach> {
-  proved require rests.size == 32 and every movement in 0..32 {
-    clearance.rests_are_steady(junction, movement, rests[movement])
+  proved require clearance.all_rests_are_steady(junction, rests)
+  proved require every rule: Rule { rules.has(rule) == rule.is_stated(junction) }
+  proved require is_audited(junction), change.is_in(junction)
+  claim if result.is_empty() { is_safe_after_lead_in(junction, change) } by {
+    change_proof.running_rules_are_enough(junction, change, rests)
   }
 
   claim every breach in result {

@@ -165,6 +165,11 @@ pub spec fn rests_are_steady(junction: Junction, movement: MovementId, rests: [R
   }
 }
 
+pub spec fn all_rests_are_steady(junction: Junction, rests: [List<Rest>]) -> Bool {
+  rests.size == 32
+    and every movement in 0..32 { rests_are_steady(junction, movement, rests[movement]) }
+}
+
 // `before` is what was green in the second before `greens`, and `rest` is how long the leaving
 // movement had been off by then. Two movements that are green together are their stage's fault, so
 // those aren't reported here.

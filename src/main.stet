@@ -6,6 +6,7 @@ import ./acceptance { cycles_outlast_clearances, is_faultless }
 import ./audit
 import ./blame
 import ./cautions
+import ./change_proof { is_audited }
 import ./chart
 import ./junction { Junction }
 import ./lights { Cycle }
@@ -60,7 +61,7 @@ table Outcome | exit_code: u8 {
 
 // Only a safe junction passes, and one that has nothing wrong with it always does.
 spec fn is_fair_verdict(junction: Junction, outcome: Outcome) -> Bool {
-  if outcome is :done { return safety.is_safe(junction) }
+  if outcome is :done { return safety.is_safe(junction) and is_audited(junction) }
   outcome is :violations
     and blame.has_violation(junction)
     and not (is_faultless(junction) and cycles_outlast_clearances(junction))
@@ -156,6 +157,13 @@ fn standard_output() -> Path { "/dev/stdout" }
 fn print_audit(file: cli.File, source: Source) -> Outcome {
   claim is_fair_verdict(source.junction, result)
 
+  // A summary with no violation and no caution means that any change of plan is safe.
+  claim before report.summary_text(_, _, stated, stated_cautions) {
+    if stated.violation_count == 0 and stated_cautions == 0 {
+      safety.always_changes_safely(source.junction)
+    }
+  }
+
   name = printf.replace_control_chars(file.text())
   summary = audit.run(
     source.junction,
@@ -220,6 +228,8 @@ fn print_charts(junction: Junction, plan_name: Text?, options: ChartOptions) -> 
 }
 
 fn warn_of_changes(junction: Junction, changes: [Cycle]) {
+  proved require is_audited(junction)
+
   var counts = Map<Cycle, Int>()
   _ = cautions.run_on(junction, changes, caution => counts.increment(caution.change))
   for change, count in counts {

@@ -116,6 +116,22 @@ pub spec fn keeps_every_rule(junction: Junction, greens: [BitSet]) -> Bool {
   respects_conflicts(junction, greens) and finishes_warnings(junction, greens)
 }
 
+// A change keeps every rule, however many cycles run before it and after it.
+pub spec fn changes_safely(junction: Junction, change: Cycle) -> Bool {
+  change.is_in(junction) and every before: Size {
+    every after: Size {
+      keeps_every_rule(junction, change_greens(junction, change, before, after))
+    }
+  }
+}
+
+// This goes beyond `is_safe`, since it includes the changes that the schedule can't make.
+pub spec fn always_changes_safely(junction: Junction) -> Bool {
+  every previous in 0..junction.plans.size {
+    every plan in 0..junction.plans.size { changes_safely(junction, Cycle { previous, plan }) }
+  }
+}
+
 // ## The controller
 
 // The movements that are green in each second of the controller's first cycles. It starts as if its
@@ -144,4 +160,19 @@ pub spec fn nth_start(junction: Junction, start: SecondOfWeek, n: Int) -> Second
   if n <= 0 { return start }
   previous = nth_start(junction, start, n - 1)
   (previous + junction.plans[scheduled_plan(junction, previous / 60)].cycle) % 604_800
+}
+
+// The greens of a change, with this many more cycles of the old plan and of the new one.
+pub spec fn change_greens(junction: Junction, change: Cycle, before: Int, after: Int) -> [BitSet] {
+  require change.is_in(junction)
+
+  repeated(lights.cycle_greens(junction, Cycle.steady(change.previous)), before)
+    + lights.with_lead_in(junction, change)
+    + repeated(lights.cycle_greens(junction, Cycle.steady(change.plan)), after)
+}
+
+pub spec fn repeated(greens: [BitSet], count: Int) -> [BitSet] {
+  claim every green in result { greens.has(green) }
+
+  if count <= 0 { [] } else { repeated(greens, count - 1) + greens }
 }

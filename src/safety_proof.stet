@@ -146,10 +146,25 @@ proof fn run_keeps_clear(
   // The newest cycle is one of those that the audit checked.
   prove cycles.has(cycle)
 
-  past = run_greens(junction, start, count - 1)
+  cycle_keeps_clear(junction, run_greens(junction, start, count - 1), cycle, rests, needed)
+}
+
+pub proof fn cycle_keeps_clear(
+  junction: Junction,
+  past: [BitSet],
+  cycle: Cycle,
+  rests: [List<Rest>],
+  needed: Clearance,
+) {
+  require every stage in junction.stages { not has_both(stage.movements, needed) }
+  require gives_clearance(junction, cycle, rests, needed), keeps(past, needed)
+  require past.size == 0
+    or ends_as(junction, past, cycle.previous, needed.leaving, rests[needed.leaving])
+  claim keeps(past + cycle_greens(junction, cycle), needed)
+
   next = cycle_greens(junction, cycle)
-  before = closing_greens(junction, previous)
-  rest = rests[needed.leaving][previous].seconds
+  before = closing_greens(junction, cycle.previous)
+  rest = rests[needed.leaving][cycle.previous].seconds
   steps_stay_apart(junction.stages, before, junction.plans[cycle.plan].steps, needed)
   joined_keeps_clear(past, next, before, rest, needed, next.size)
 }
