@@ -460,3 +460,28 @@ test "the cautions are what a simulated controller cuts short in unscheduled cha
     expect seen.count(early => early.leaving != early.entering) >= 20
   })
 }
+
+// ## Upgrades
+
+fn no_checksum_warning(revision: Int) -> Text {
+  "sigplan: old.sig is revision {revision}, which has no checksum; check its settings with sigplan show\n"
+}
+
+test "an upgrade says that the old file had no checksum" with scenarios {
+  with_tool(() => {
+    scenarios.write_file("old.sig", samples.old_bridge)
+    result = run_command("build old.sig -o new.sig")
+    expect (result.exit_code, result.stderr) == (0, no_checksum_warning(1))
+  })
+}
+
+test "the missing checksum is only mentioned if a file is written" with scenarios {
+  with_tool(() => {
+    scenarios.write_file("old.sig", samples.old_bridge)
+    expect run_command("{each("audit", "chart", "week", "show")} old.sig").stderr == ""
+    expect run_command("build old.sig -o no/new.sig") == CommandResult {
+      ..trouble("no/new.sig: no such file or folder"),
+      stdout: "old.sig: 0 violations in 2 plans and 2 plan changes\n",
+    }
+  })
+}

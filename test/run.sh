@@ -50,6 +50,9 @@ expect_text err 'sigplan: this junction has 1 caution; see sigplan audit'
 expect_exit 0 "$PROGRAM" build "$examples/old-bridge-rev1.sig" -o old-bridge.sig
 expect_exit 0 "$PROGRAM" show old-bridge.sig
 expect_text out 'period 06:30-22:00 day'
+expect_exit 0 "$PROGRAM" build "$examples/old-bridge-rev1.sig" -o /dev/stdout
+cmp out old-bridge.sig
+expect_text err 'old-bridge-rev1.sig is revision 1, which has no checksum'
 
 head -c 100 mill-road.sig > cut.sig
 expect_exit 2 "$PROGRAM" audit cut.sig
