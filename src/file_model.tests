@@ -16,6 +16,11 @@ pub data File { junction: Junction, bytes: List<u8>, places: Map<Entry, Place> }
 pub fn File.random(form: Form, seed: Int) -> File {
   var rng = random.new(seed)
   junction = random_junction(edit rng, form)
+  File.of(edit rng, form, junction)
+}
+
+// The junction has to be one that this form can hold.
+pub fn File.of(edit rng: Rng, form: Form, junction: Junction) -> File {
   match form {
     :text => write_text(edit rng, junction)
     :revision_1 => write_binary(edit rng, junction, 1)

@@ -1,4 +1,5 @@
 // These tests run the real main on a simulated machine.
+import random
 import server/scenarios {
   CommandResult, check_all_or_nothing, check_concurrent, read_file_bytes, run_command,
 }
@@ -483,5 +484,30 @@ test "the missing checksum is only mentioned if a file is written" with scenario
       ..trouble("no/new.sig: no such file or folder"),
       stdout: "old.sig: 0 violations in 2 plans and 2 plan changes\n",
     }
+  })
+}
+
+test "whichever bit is flipped, a binary file is refused or else built with a warning"
+    with scenarios {
+  set_time_limit(120s)
+  var rng = random.new(0)
+  form: Form = each(:revision_1, :revision_2, :revision_3)
+  sound = File.of(edit rng, form, plan_file.decode(samples.old_bridge).junction).bytes
+  with_tool(() => {
+    var built_count = 0
+    for bit in 0..sound.size * 8 {
+      var damaged = copy sound
+      damaged[bit / 8] ^= u8(1) << (bit % 8)
+      scenarios.write_file("old.sig", damaged)
+      result = run_command("build old.sig -o new.sig")
+      if result.exit_code == 0 {
+        expect result.stderr == no_checksum_warning(damaged[4])
+        built_count += 1
+      } else {
+        expect not result.stderr.contains("no checksum")
+      }
+    }
+
+    expect (built_count == 0) == (form is :revision_3)
   })
 }
