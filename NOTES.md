@@ -59,6 +59,8 @@ behaves as decided here, so please confirm these.
   `week` and `show` never give any.
 - A chart supposes that the plan before it has been repeating, however short that plan's period is.
 - `show` puts each schedule's periods together, even if a binary file has them mixed.
+- Whenever `build` writes a file from revision 1 or 2, it says on standard error that the input has
+  no checksum, and still exits with 0.
 - `build` replaces an existing output, unless that's its own input.
 - If `build`'s output is standard output, as with `-o /dev/stdout`, nothing but the file goes there.
   Violations or cautions are then only counted, on standard error.

@@ -101,7 +101,7 @@ bytes are read back and compared with that junction before they're saved.
   and byte. An independent writer makes 300 random junctions as text, and 300 in each revision.
 - That `show` and the binary writer give back those same junctions.
 - That damaged files are refused. Revisions 1 and 2 have no checksum, so not all damage to them can
-  be noticed.
+  be noticed, and `build` warns of that whenever it upgrades one.
 - That *every* violation is listed, and not just one. The audit has to agree exactly with a simulated
   controller, which has amber and flashing, on 1,300 random junctions. Where a cycle is shorter than
   a clearance, it's compared with every sequence of the schedule's changes.

@@ -149,6 +149,12 @@ fn build(file: cli.File, out: Path) -> Outcome {
     Console.print("wrote {printf.replace_control_chars(out.display())} ({bytes.size} bytes)")
   }
 
+  if source.unchecked_revision is some(revision) {
+    complain(
+      "{file.text()} is revision {revision}, which has no checksum; check its settings with sigplan show"
+    )
+  }
+
   :done
 }
 

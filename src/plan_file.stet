@@ -144,7 +144,7 @@ fn Reader.read_file(edit self) -> Source {
     fail @place.malformed("there are extra bytes after the last table")
   }
 
-  draft.finish()
+  draft.finish(unchecked_revision: if @revision.checksum { none } else { @revision.number })
 }
 
 fn verify_checksum(bytes: [u8]) {

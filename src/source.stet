@@ -41,8 +41,13 @@ pub data Malformed { place: Place, message: Text }
 
 pub fn Place.malformed(self, message: Str) -> Malformed { Malformed { place: self, message } }
 
-// A junction that was read from a file.
-pub type Source { pub readonly junction: Junction, places: Map<Entry, Place> }
+// A junction that was read from a file. `unchecked_revision` is the revision of a binary file that
+// has no checksum, and so may be damaged.
+pub type Source {
+  pub readonly junction: Junction,
+  pub readonly unchecked_revision: u8?,
+  places: Map<Entry, Place>,
+}
 
 pub fn Source.place(self, entry: Entry) -> Place {
   @places.get(entry) else panic("every entry was added with its place")
@@ -142,7 +147,7 @@ pub fn Draft.add_period(edit self, place: Place, period: Period) {
   @periods.push(period)
 }
 
-pub fn Draft.finish(take self) -> Source {
+pub fn Draft.finish(take self, unchecked_revision: u8? = none) -> Source {
   claim if succeeds {
     result.junction.movements == old @movements and result.junction.conflicts == old @conflicts
   }
@@ -156,6 +161,7 @@ pub fn Draft.finish(take self) -> Source {
   Source {
     // allow(slow-guard): the links are tested again just once for each file.
     junction: Junction { name, movements, conflicts, stages, plans, schedules, periods },
+    unchecked_revision,
     places,
   }
 }
