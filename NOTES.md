@@ -1,20 +1,7 @@
 # Notes
 
 ## Open questions
-SPEC.md doesn't say how a controller runs a file. The audit is only right for a controller that
-behaves as decided here, so please confirm these.
-
-- **When does a scheduled change take effect?** Decided: the running cycle finishes, and the next
-  one runs whichever plan is scheduled at that second. So a period that's shorter than a cycle may
-  be skipped, and the change that skips it is audited too.
-- **Which plan's clearance is used at a change?** Decided: a step is a clearance followed by a
-  stage's green, so the incoming plan's first clearance is the one that protects the change.
-- **Does a clearance include amber?** Decided: yes. It runs from the end of one green to the start
-  of the conflicting one, and a conflict that states less than the amber is a violation.
-- **Can the clock jump?** Decided: no. A week has 10,080 minutes. A change that only daylight saving
-  or a manual override could cause isn't audited, and nor is the start-up sequence.
-
-[REVIEWS.md](REVIEWS.md) has seven more questions, each with a case that shows what's at stake.
+None.
 
 ## Rules that must always hold
 1. No file is written in which conflicting movements are ever green together.
@@ -35,6 +22,15 @@ behaves as decided here, so please confirm these.
 13. Every caution is real, and none stops a build or changes an exit code.
 
 ## Other rules
+- At a scheduled change, the running cycle finishes, and the next one runs whichever plan is scheduled
+  at that second. So a period that's shorter than a cycle may be skipped, and the change that skips
+  it is audited too.
+- A step is a clearance followed by a stage's green, so the incoming plan's first clearance is the one
+  that protects a change.
+- A clearance includes amber. It runs from the end of one green to the start of the conflicting one,
+  and a conflict that states less than the amber is a violation.
+- A week has 10,080 minutes. A change that only a clock jump or an operator could cause gets just
+  cautions, and start-up isn't audited.
 - A stage that holds a conflict is a violation even if nothing uses it. So is a plan that's unsafe
   when it repeats, even if it's unused or only runs for one cycle.
 - The audit supposes that any plan may run for just one cycle. So if a cycle is shorter than a

@@ -52,10 +52,21 @@ which doesn't stop a build.
       the conflict at line 7 needs 9 s
     examples/linking-plan.txt: 0 violations in 3 plans and 3 plan changes; 1 caution
 
+## Limits
+- Clock jumps and manual changes get only cautions. Those suppose that the old plan has been
+  repeating and finishes its cycle, so they don't cover a switch partway through a cycle, or a second
+  change while a clearance from before the first is still running.
+- Start-up isn't audited, and minimum greens and reds aren't checked.
+- Two movements only conflict if the file says so. A text plan needs no closing line, so nothing
+  notices a conflict that you've left out, or one that was cut off the end.
+- The audit doesn't count a plan's cycles. It supposes that any plan may run once or many times, so
+  it can refuse a junction that's safe as scheduled.
+- A chart supposes that the old plan was repeating, so it can leave out an earlier plan's green that
+  the audit reports.
+
 ## What's proved, and what isn't
-The proofs are about commands that finish, and a controller that follows its schedule as described
-above. They don't cover its start-up, a clock change or a manual change of plan. Two movements only
-conflict if the file says so, and nothing notices a conflict that you've left out.
+The proofs are about commands that finish, and a controller that behaves as described above. Apart
+from those about cautions, they suppose that it follows its schedule.
 
 **Proved of every file that it writes,** as this program reads that file (src/safety.stet has the
 exact wording):

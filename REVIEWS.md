@@ -16,8 +16,9 @@ wrong, and nothing panicked.
    cycle, and NOTES.md says that those aren't repeated for a change. It counted 6 violations, and
    listed each of the three again "in the change from day", with the same step, second and shortfall.
 
-### For the owner to decide
-SPEC.md doesn't settle these. Each was tried, and could hurt a user.
+### Questions for the owner, all since settled
+SPEC.md doesn't settle these. Each was tried, and could hurt a user. NOTES.md and the limits in
+README.md have the answers.
 1. **Should a clock change be audited?** Give examples/unsafe-change.txt a plan that serves only
    `road`, from 02:00 to 03:00, between night and day. It builds. If daylight saving skips that hour,
    buses get green 5 s after the crossing, which needs 9 s. Auditing every pair of plans would cover
