@@ -23,10 +23,6 @@ fn every_cycle(junction: Junction) -> List<Cycle> {
 
   var cycles = List<Cycle>()
   for previous in 0..junction.plans.size {
-    invariant every cycle: Cycle {
-      cycles.has(cycle) == (cycle.is_in(junction) and cycle.previous < previous)
-    }
-
     for plan in 0..junction.plans.size {
       invariant every cycle: Cycle {
         cycles.has(cycle)

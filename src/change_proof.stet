@@ -106,15 +106,8 @@ proof fn change_keeps(junction: Junction, change: Cycle, rule: Rule, before: Siz
   new_plan_starts_safely(junction, change, rule)
   rules_cover_safety(junction, with_lead_in(junction, change))
   repeats_keep([], old_cycle, old_cycle, rule.needed, before)
-  repeats_commute(old_cycle, before)
   overlap_keeps(repeated(old_cycle, before), old_cycle, first, rule.needed)
   repeats_keep(repeated(old_cycle, before) + old_cycle, first, new_cycle, rule.needed, after)
-}
-
-proof fn repeats_commute(greens: [BitSet], count: Size) {
-  claim greens + repeated(greens, count) == repeated(greens, count) + greens
-
-  if count > 0 { repeats_commute(greens, count - 1) }
 }
 
 proof fn plan_repeats_safely(junction: Junction, plan: Size, rule: Rule) {
@@ -123,8 +116,6 @@ proof fn plan_repeats_safely(junction: Junction, plan: Size, rule: Rule) {
   spec greens = cycle_greens(junction, Cycle.steady(plan))
   claim keeps(greens + greens, rule.needed) and keeps(greens, rule.needed)
 
-  prove can_run(junction, Cycle.steady(plan))
-  rules_cover_safety(junction, with_lead_in(junction, Cycle.steady(plan)))
   start_keeps(greens, greens, rule.needed)
 }
 
@@ -194,7 +185,6 @@ proof fn repeats_keep(
   require if serves(cycle, needed.entering) { serves(first, needed.entering) }
   claim keeps(past + first + repeated(cycle, count), needed)
 
-  if count == 1 { overlap_keeps(past, first, cycle, needed) }
   if count <= 1 { return }
   repeats_keep(past, first, cycle, needed, count - 1)
   overlap_keeps(past + first + repeated(cycle, count - 2), cycle, cycle, needed)
