@@ -47,6 +47,17 @@ expect_exit 0 "$PROGRAM" build "$examples/linking-plan.txt" -o /dev/stdout
 cmp out link.sig
 expect_text err 'sigplan: this junction has 1 caution; see sigplan audit'
 
+# The file is written even if there are more cautions than a pipe holds, and its reader gives up.
+cp "$examples/linking-plan.txt" many.txt
+for n in $(seq 50); do
+  for stage in road walk; do
+    printf 'plan %s cycle 30\nstep %s clearance 0 green 30\n' "$stage$n" "$stage" >> many.txt
+  done
+done
+"$PROGRAM" build many.txt -o many.sig | head -n 1 > out
+expect_text out caution
+expect_exit 0 "$PROGRAM" audit many.sig
+
 expect_exit 0 "$PROGRAM" build "$examples/old-bridge-rev1.sig" -o old-bridge.sig
 expect_exit 0 "$PROGRAM" show old-bridge.sig
 expect_text out 'period 06:30-22:00 day'
