@@ -119,6 +119,9 @@ fn build(file: cli.File, out: Path) -> Outcome {
 
   claim if succeeds { (result is :done) == (io.save returned _) }
 
+  // Printing to a closed pipe ends the program, so a caution could stop a build if it came first.
+  claim before report.caution_text(_, _, _) { io.save called }
+
   // No message can end up in the file.
   claim before Console.print(_) { io.is_same_file(out, standard_output()) returned false }
   claim never uses Stdout except [Console.print]
