@@ -3,7 +3,7 @@ import cli
 import io
 import printf
 import ./acceptance { cycles_outlast_clearances, is_faultless }
-import ./audit
+import ./audit { Summary }
 import ./blame
 import ./cautions
 import ./change_proof { is_audited }
@@ -114,7 +114,7 @@ fn build(file: cli.File, out: Path) -> Outcome {
   // Unless something fails, the file is written whenever the audit passes, and it's reported as
   // done.
   claim if succeeds {
-    (result is :done) == (print_audit returned :done or warn_of_violations returned :done)
+    any load(_) returned loaded { is_fair_verdict(loaded.junction, result) }
   }
 
   claim if succeeds { (result is :done) == (io.save returned _) }
@@ -132,39 +132,78 @@ fn build(file: cli.File, out: Path) -> Outcome {
 
   source = load(file)
   is_piped = io.is_same_file(out, standard_output())
-  verdict = if is_piped { warn_of_violations(source.junction) } else { print_audit(file, source) }
-  if verdict is not :done {
-    complain("{out.display()} wasn't written")
+  verdict = if is_piped {
+    build_quietly(file, source, out)
+  } else {
+    build_and_report(file, source, out)
+  }
+
+  if verdict is not :done { complain("{out.display()} wasn't written") }
+  verdict
+}
+
+fn standard_output() -> Path { "/dev/stdout" }
+
+fn build_quietly(file: cli.File, source: Source, out: Path) -> Outcome {
+  if warn_of_violations(source.junction) is not :done { return :violations }
+  warn_of_cautions("this junction", cautions.run(source.junction, _ => {}))
+  _ = save(file, source, out)
+  :done
+}
+
+fn build_and_report(file: cli.File, source: Source, out: Path) -> Outcome {
+  summary = print_violations(file, source)
+  if summary.violation_count > 0 {
+    finish_report(file, source, summary)
     return :violations
   }
 
-  if is_piped {
-    warn_of_cautions("this junction", cautions.run(source.junction, _ => {}))
+  size = save(file, source, out) catch e {
+    finish_report(file, source, summary)
+    fail e
   }
 
+  finish_report(file, source, summary)
+  Console.print("wrote {printf.replace_control_chars(out.display())} ({size} bytes)")
+  :done
+}
+
+// Returns how many bytes it wrote.
+fn save(file: cli.File, source: Source, out: Path) -> Size {
   bytes = plan_file.encode(source.junction)
   if not plan_file.reads_back_as(bytes, source.junction) {
     panic("a file reads back as it was written")
   }
 
   io.save(out, bytes)
-  if not is_piped {
-    Console.print("wrote {printf.replace_control_chars(out.display())} ({bytes.size} bytes)")
-  }
-
   if source.unchecked_revision is some(revision) {
     complain(
       "{file.text()} is revision {revision}, which has no checksum; check its settings with sigplan show"
     )
   }
 
-  :done
+  bytes.size
 }
-
-fn standard_output() -> Path { "/dev/stdout" }
 
 fn print_audit(file: cli.File, source: Source) -> Outcome {
   claim is_fair_verdict(source.junction, result)
+
+  summary = print_violations(file, source)
+  finish_report(file, source, summary)
+  if summary.violation_count == 0 { :done } else { :violations }
+}
+
+fn print_violations(file: cli.File, source: Source) -> Summary {
+  name = printf.replace_control_chars(file.text())
+  audit.run(
+    source.junction,
+    violation => Console.print(report.violation_text(name, source, violation)),
+  )
+}
+
+// Prints any cautions, and then the summary.
+fn finish_report(file: cli.File, source: Source, summary: Summary) {
+  proved require if summary.violation_count == 0 { is_audited(source.junction) }
 
   // A summary with no violation and no caution means that any change of plan is safe.
   claim before report.summary_text(_, _, stated, stated_cautions) {
@@ -174,10 +213,6 @@ fn print_audit(file: cli.File, source: Source) -> Outcome {
   }
 
   name = printf.replace_control_chars(file.text())
-  summary = audit.run(
-    source.junction,
-    violation => Console.print(report.violation_text(name, source, violation)),
-  )
   caution_count = if summary.violation_count == 0 {
     cautions.run(
       source.junction,
@@ -188,7 +223,6 @@ fn print_audit(file: cli.File, source: Source) -> Outcome {
   }
 
   Console.print(report.summary_text(name, source.junction, summary, caution_count))
-  if summary.violation_count == 0 { :done } else { :violations }
 }
 
 // An unsafe junction can be looked at, but mustn't pass for a safe one.
