@@ -94,6 +94,7 @@ exact wording):
   every clearance, amber and flashing, however many cycles of each plan run.
 - Each caution is real: the schedule can't make that change, and after a cycle of the old plan it
   gives that green that early.
+- A junction is never refused just for its cautions, and `build` tries to save its file before it lists any.
 
 **Proved of reading,** for the conflicts alone:
 - In text, each `conflict` line becomes a conflict between the movements of those names, with the
@@ -118,6 +119,7 @@ bytes are read back and compared with that junction before they're saved.
   a clearance, it's compared with every sequence of the schedule's changes.
 - That *every* caution is listed, in order and at its step, and that `chart --after` and a build to
   standard output count them. The list and the chart's counts are compared with a simulated controller.
+- That an upgrade warns of the missing checksum, whichever bit of a sample file is flipped.
 - The wording of reports, the places that they cite, and the exit codes.
 - Whole charts and the week's listing, which are compared with simulated controllers too.
 - That no input makes a command panic or hang.

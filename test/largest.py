@@ -29,6 +29,17 @@ def largest_plan():
     return "\n".join(lines)
 
 
+def plan_with_many_cautions():
+    """Each of 256 plans serves one of 32 movements that all conflict, and just one is scheduled."""
+    lines = ["junction cautions"]
+    lines += [f"movement m{n} traffic amber 255" for n in range(32)]
+    lines += [f"conflict m{a} m{b} clearance 255" for a, b in itertools.combinations(range(32), 2)]
+    lines += [f"stage s{n} m{n}" for n in range(32)]
+    for plan in range(256):
+        lines += [f"plan p{plan} cycle 255", f"step s{plan % 32} clearance 254 green 1"]
+    return "\n".join(lines + ["schedule daily mon-sun", "period 00:00-24:00 p0"])
+
+
 def run(*arguments, exit_code=0):
     done = subprocess.run([os.environ["PROGRAM"], *arguments], capture_output=True, encoding="utf-8")
     assert done.returncode == exit_code, (arguments, done.returncode, done.stderr)
@@ -44,3 +55,6 @@ assert run("week", "largest.sig").count("\n") > 20_000
 
 Path("unsafe.txt").write_text(text.replace("m0 m1 clearance 0", "m0 m1 clearance 1"))
 assert "1 s too short in the change from" in run("audit", "unsafe.txt", exit_code=1)
+
+Path("cautions.txt").write_text(plan_with_many_cautions())
+assert f"; {256 * 248:,} cautions\n" in run("build", "cautions.txt", "-o", "cautions.sig")
