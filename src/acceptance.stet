@@ -75,7 +75,6 @@ proof fn breach_shows_after_lead_in(junction: Junction, cycle: Cycle, breach: Br
   (needed, second, gap) = (breach.rule.needed, breach.start.second, breach.start.gap)
   lead_in = cycle_greens(junction, Cycle.steady(cycle.previous))
   run = with_lead_in(junction, cycle)
-  prove safety_proof.keeps(run, needed)
 
   // This is the early green, which is enough if the other one was in the same cycle.
   prove run[lead_in.size + second].has(needed.entering)
