@@ -18,8 +18,14 @@ None.
 11. No file is written whose plans or scheduled changes give a movement green again before its own
     amber or flashing has run out. Green straight after the whole of it passes.
 12. With no violation and no caution, a change from any repeating plan to any other keeps every
-    clearance, amber and flashing.
+    clearance, amber, flashing, minimum green and longest wait.
 13. Every caution is real, and none stops a build or changes an exit code.
+14. In every file that's written, no green is shorter than its movement's minimum and no wait is
+    longer than its limit, through any number of cycles and scheduled changes.
+15. Every short green or long wait that's reported is real, supposing that any plan may run once or
+    many times.
+16. A junction with no limits is written as revision 3, and limits add nothing to its reports, so
+    approved plans rebuild unchanged.
 
 ## Other rules
 - At a scheduled change, the running cycle finishes, and the next one runs whichever plan is scheduled
@@ -35,7 +41,7 @@ None.
   when it repeats, even if it's unused or only runs for one cycle.
 - The audit supposes that any plan may run for just one cycle. So if a cycle is shorter than a
   clearance, an amber or a flashing, it may report a violation across that plan which the schedule
-  would never cause.
+  would never cause. So it may for a minimum green, if a plan keeps that movement green throughout.
 - Plan changes aren't audited while a cycle or the week doesn't add up. The summary says so.
 - Two periods may not share a minute even if they name the same plan. Two schedules may share a day.
 - A green that cuts a clearance, an amber or a flashing short is traced to its own step. One that's
@@ -44,12 +50,29 @@ None.
   movement in file order and then by second.
 - A gap is traced to the period before it, or else the one after it, the day's schedule or the
   junction. An overlap is traced to the period that starts later.
-- Minimum green and red times aren't checked, and a plan needn't serve every movement.
+- A green is an unbroken run of a movement's green seconds, including clearances that it stays green
+  through. A wait runs from the end of one green to the start of the next. Both carry on across cycles
+  and changes. Exactly the limit passes, as does a green that never ends.
+- Limits are checked for every plan as it repeats, used or not, and for every scheduled change. A
+  change's greens and waits are those that end in the new plan's first cycle, second 0 included.
+- A plan or a change reports at most one green and one wait for a movement: the worst, and of equals
+  the one that ends at the lowest second. A change reports it only if it's worse than the movement's
+  worst in the old plan alone, and in the new plan alone.
+- A short green is traced to the last step that gives it, or to the new plan's first step if a change
+  ends it at second 0. A long wait is traced to the step that ends it.
+- In a plan alone, a green that ends with a 40 s cycle ends at second 40, but a wait that ends with
+  it ends at second 0, where its green starts. A plan that doesn't add up is measured by its steps.
+- A plan that never serves a movement with a `max-wait` has one violation for it, traced to the plan,
+  and no change to or from that plan reports that movement's wait. Other movements needn't be served.
+- Within a plan or a change, short greens and long waits follow the short ambers and flashings, by
+  movement in file order, a green before a wait.
+- Unstated limits and minimum reds aren't checked.
 - `chart` and `week` print what they can of an unsafe junction, and then warn and exit with 1. `show`
   doesn't audit.
-- A caution is a short clearance, amber or flashing in a change that the schedule can't make, between
-  any two plans, used or not. It supposes that the old plan has been repeating and finishes its
-  cycle, and is about the new plan's first cycle. A junction that has violations gets none.
+- A caution is a short clearance, amber, flashing or green, or a long wait, in a change that the
+  schedule can't make, between any two plans, used or not. It supposes that the old plan has been
+  repeating and finishes its cycle, and is about the new plan's first cycle. So a green that the old
+  plan holds throughout is never short. A junction that has violations gets no cautions.
 - `audit` and `build` list cautions by old plan and then new plan, in file order, and within a change
   as violations go. `chart --after` counts them for each change that it draws, on standard error.
   `week` and `show` never give any.
