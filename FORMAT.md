@@ -17,20 +17,23 @@ refused. examples/mill-road.txt is a whole plan.
 | `schedule NAME DAYS` | A daily schedule, whose periods follow. DAYS looks like `mon-fri`, `tue,sat` or `sun-thu`. |
 | `period HH:MM-HH:MM PLAN` | Runs the plan from the first time until just before the second, which may be `24:00`. |
 
+A movement's line may end with `min-green S`, `max-wait S`, or both in either order. Each of its greens
+then has to last at least `min-green` seconds, and each wait between them at most `max-wait`.
+
 A name is one word of up to 255 bytes, and is declared above the lines that use it. Times are whole
-seconds up to 255, and a green or a cycle is at least 1. The binary file has room for 32 movements,
-256 each of stages, plans and schedules, 255 steps in a plan and 65,535 periods.
+seconds up to 255, and a green, a cycle or a limit is at least 1. The binary file has room for 32
+movements, 256 each of stages, plans and schedules, 255 steps in a plan and 65,535 periods.
 
 ## Binary files
 Numbers are unsigned and big-endian. A name is a u8 size and that many bytes of UTF-8. A link is a
 u8 that holds a row's position in another table, from 0. Messages count rows from 1.
 
-A file starts with the bytes `89 53 49 47`, the revision (u8, now 3) and the junction's name. These
+A file starts with the bytes `89 53 49 47`, the revision (u8, now 4) and the junction's name. These
 tables follow, each as a u16 count and then its rows. Last is a u32, the CRC-32 of all that's before it.
 
 | Table | Row |
 |-|-|
-| movements | name, kind (u8: 0 traffic, 1 pedestrian), seconds of amber or flashing (u8) |
+| movements | name, kind (u8: 0 traffic, 1 pedestrian), seconds of amber or flashing (u8), minimum green and longest wait (u8 each, 0 for none) |
 | conflicts | links to two movements, clearance from the first to the second (u8), clearance back (u8) |
 | stages | name, movements (u32, where the lowest bit is the first movement) |
 | plans | name, cycle length (u8) |
@@ -39,9 +42,12 @@ tables follow, each as a u16 count and then its rows. Last is a u32, the CRC-32 
 | periods | link to a schedule, start and end (u16 each, in minutes after midnight), link to a plan |
 
 ## Older revisions
-Every command reads these, and `sigplan build` turns one into revision 3.
+Every command reads these. `sigplan build` writes revision 4 if any movement has a limit, and
+otherwise revision 3.
 
-**Revision 2** has no checksum, and a movement's row ends after its kind. Traffic has 3 seconds of
+**Revision 3** has no limits, so a movement's row ends after its amber or flashing.
+
+**Revision 2** has no checksum either, and a movement's row ends after its kind. Traffic has 3 seconds of
 amber, and crossings don't flash.
 
 **Revision 1** is like revision 2, with two differences. A conflict has one clearance, for both

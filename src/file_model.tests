@@ -3,11 +3,12 @@
 import crc
 import random { Rng }
 import ./junction {
-  BitSet, Conflict, Junction, Kind, Movement, Period, Plan, Schedule, Seconds, Stage, Step,
+  BitSet, Conflict, Junction, Kind, Movement, Period, Plan, PositiveSeconds, Schedule, Seconds,
+  Stage, Step,
 }
 import ./source { Entry, Place }
 
-pub type Form = text | revision_1 | revision_2 | revision_3
+pub type Form = text | revision_1 | revision_2 | revision_3 | revision_4
 
 // A file, the junction that it stands for, and where each entry was put.
 pub data File { junction: Junction, bytes: List<u8>, places: Map<Entry, Place> }
@@ -26,6 +27,7 @@ pub fn File.of(edit rng: Rng, form: Form, junction: Junction) -> File {
     :revision_1 => write_binary(edit rng, junction, 1)
     :revision_2 => write_binary(edit rng, junction, 2)
     :revision_3 => write_binary(edit rng, junction, 3)
+    :revision_4 => write_binary(edit rng, junction, 4)
   }
 }
 
@@ -89,9 +91,18 @@ fn seconds(edit rng: Rng) -> Seconds {
   }
 }
 
+fn random_limit(edit rng: Rng) -> PositiveSeconds? {
+  if rng.chance(0.4) { max(seconds(edit rng), 1) } else { none }
+}
+
 fn random_movement(edit rng: Rng, form: Form, name: Text) -> Movement {
   kind: Kind = if rng.chance(0.5) { :traffic } else { :pedestrian }
-  if form is :text | :revision_3 { return Movement { name, kind, warning: seconds(edit rng) } }
+  if form is :text | :revision_4 {
+    (min_green, max_wait) = (random_limit(edit rng), random_limit(edit rng))
+    return Movement { name, kind, warning: seconds(edit rng), min_green, max_wait }
+  }
+
+  if form is :revision_3 { return Movement { name, kind, warning: seconds(edit rng) } }
   Movement { name, kind, warning: if kind is :traffic { 3 } else { 0 } }
 }
 
@@ -183,9 +194,13 @@ fn table_lines(edit rng: Rng, junction: Junction) -> List<List<Line>> {
   var movements = List<Line>(), conflicts = List<Line>(), stages = List<Line>()
   for row, movement in junction.movements {
     kind = if movement.kind is :traffic { "traffic amber" } else { "pedestrian flashing" }
+    var limits = List<Text>()
+    if movement.min_green is some(least) { limits.push("min-green {least}") }
+    if movement.max_wait is some(most) { limits.push("max-wait {most}") }
+    rng.shuffle(edit limits)
     movements.push(Line {
       entry: :movement(row),
-      words: ["movement", movement.name, kind, "{movement.warning}"],
+      words: ["movement", movement.name, kind, "{movement.warning}"] + limits,
     })
   }
 
@@ -304,8 +319,8 @@ fn write_binary(edit rng: Rng, junction: Junction, revision: Int) -> File {
       row => :movement(row),
       movement => {
         kind = if movement.kind is :traffic { 0 } else { 1 }
-        name_bytes(movement.name)
-          + fields([kind, movement.warning]).first_items(if revision == 3 { 2 } else { 1 })
+        all = fields([kind, movement.warning, movement.min_green else 0, movement.max_wait else 0])
+        name_bytes(movement.name) + all.first_items([1, 1, 2, 4][revision - 1])
       },
     ),
   )
@@ -365,7 +380,7 @@ fn write_binary(edit rng: Rng, junction: Junction, revision: Int) -> File {
         + fields([period.plan]),
     ),
   )
-  if revision == 3 { file.bytes.extend(crc.crc32(0, file.bytes).be_bytes()) }
+  if revision >= 3 { file.bytes.extend(crc.crc32(0, file.bytes).be_bytes()) }
   file
 }
 

@@ -46,7 +46,16 @@ pub table Kind | warning: Str | code: u8 {
   pedestrian   | "flashing"   | 1
 }
 
-pub data Movement { name: Text, kind: Kind, warning: Seconds }
+// A limit that's none isn't checked.
+pub data Movement {
+  name: Text,
+  kind: Kind,
+  warning: Seconds,
+  min_green: PositiveSeconds? = none,
+  max_wait: PositiveSeconds? = none,
+}
+
+pub fn Movement.has_limit(self) -> Bool { @min_green is not none or @max_wait is not none }
 
 // `forward` is the clearance from the end of `first`'s green to the start of `second`'s, and `back`
 // is the clearance the other way.

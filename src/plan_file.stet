@@ -17,10 +17,12 @@ const header_size = magic.size + 1
 const checksum_size = 4
 
 // What each revision of the file has. `directions` means a clearance each way for a conflict.
-table Revision | number: u8 | directions: Bool | schedules: Bool | warnings: Bool | checksum: Bool {
-  first        | 1          | false            | false           | false          | false
-  second       | 2          | true             | true            | false          | false
-  current      | 3          | true             | true            | true           | true
+table Revision | number: u8 | directions: Bool | schedules: Bool | warnings: Bool | checksum: Bool
+    | limits: Bool {
+  first  | 1 | false | false | false | false | false
+  second | 2 | true  | true  | false | false | false
+  third  | 3 | true  | true  | true  | true  | false
+  fourth | 4 | true  | true  | true  | true  | true
 }
 
 // Before movements had their own times, all traffic had this much amber, and no crossing flashed.
@@ -37,15 +39,22 @@ pub fn reads_back_as(bytes: [u8], junction: Junction) -> Bool {
 
 // The junction has to fit the file, as one from a Draft does.
 pub fn encode(junction: Junction) -> List<u8> {
+  // A plan that was approved before there were limits has to rebuild to the same bytes.
+  has_limits = junction.movements.any(movement => movement.has_limit())
+  revision: Revision = if has_limits { :fourth } else { :third }
+
   var out = List<u8>()
   out.extend(magic)
-  out.push(Revision.current.number)
+  out.push(revision.number)
   put_name(edit out, junction.name)
 
   out.put_be16(u16(junction.movements.size))
   for movement in junction.movements {
     put_name(edit out, movement.name)
     out.extend([movement.kind.code, u8(movement.warning)])
+    if revision.limits {
+      out.extend([u8(movement.min_green else 0), u8(movement.max_wait else 0)])
+    }
   }
 
   out.put_be16(u16(junction.conflicts.size))
@@ -252,8 +261,16 @@ fn Reader.movement(edit self) -> Movement {
   code = @input.u8()
   kind = Kind.all.first_where(known => known.code == code)
     else fail @place.malformed("{code} isn't a kind of movement")
-  if @revision.warnings { return Movement { name, kind, warning: @input.u8() } }
+  if @revision.warnings {
+    return Movement { name, kind, warning: @input.u8(), min_green: @limit(), max_wait: @limit() }
+  }
+
   Movement { name, kind, warning: if kind is :traffic { fixed_amber } else { 0 } }
+}
+
+// A byte of 0 means that there's no limit.
+fn Reader.limit(edit self) -> PositiveSeconds? {
+  if @revision.limits { PositiveSeconds.of(@input.u8()) } else { none }
 }
 
 fn Reader.conflict(edit self) -> Conflict {

@@ -41,6 +41,28 @@ test "the format, worked by hand" {
   expect source.place(:step(0, 0)) == :row("steps", 1, 38)
 }
 
+// The tiny junction as revision 4, with a's minimum green and b's longest wait.
+fn revision_4(min_green: u8, max_wait: u8) -> List<u8> {
+  sealed(concat([
+    [0x89, 'S', 'I', 'G', 4, 1, 'J'],
+    [0, 2, 1, 'a', 0, 3, min_green, 0, 1, 'b', 1, 4, 0, max_wait],
+    tiny_body[17..],
+  ]))
+}
+
+test "revision 4 ends each movement's row with its limits" {
+  expect decode(revision_4(7, 255)).junction.movements == [
+    Movement { name: "a", kind: :traffic, warning: 3, min_green: 7 },
+    Movement { name: "b", kind: :pedestrian, warning: 4, max_wait: 255 },
+  ]
+}
+
+test "a junction is written as revision 4 just if it has a limit" {
+  bytes = each(revision_4(1, 0), revision_4(0, 1), revision_4(7, 255))
+  expect encode(decode(bytes).junction) == bytes
+  expect encode(decode(revision_4(0, 0)).junction) == sealed(tiny_body)
+}
+
 test "a whole junction reads back" {
   junction = plan_text.parse(mill_road).junction
   expect decode(encode(junction)).junction == junction
@@ -49,7 +71,7 @@ test "a whole junction reads back" {
 }
 
 test "a file with any bit flipped, or cut anywhere, is refused" {
-  bytes = encode(plan_text.parse(mill_road).junction)
+  bytes = each(encode(plan_text.parse(mill_road).junction), revision_4(7, 255))
   for at in 0..bytes.size {
     expect refusal(bytes[..at]) != "accepted"
     for bit in 0..8 {
@@ -62,7 +84,7 @@ test "a file with any bit flipped, or cut anywhere, is refused" {
 
 test "a bad field is traced to its row, even if the checksum is right" {
   (at, byte, message) = each(
-    (4, 4, "byte 4: this program can't read revision 4"),
+    (4, 5, "byte 4: this program can't read revision 5"),
     (14, 0xff, "movements row 2 (byte 13): a name isn't UTF-8"),
     (15, 2, "movements row 2 (byte 13): 2 isn't a kind of movement"),
     (20, 2, "conflicts row 1 (byte 19): it refers to movement 3, which doesn't exist"),

@@ -100,10 +100,12 @@ fn Line.add_to(self, edit draft: Draft) {
 
   match @words {
     ["junction", ..] => fail @place.malformed("a file describes just one junction")
-    ["movement", name, kind_name, warning_name, warning] => {
+    ["movement", name, kind_name, warning_name, warning, ..] => {
       kind = Kind.from_name(kind_name) else fail @place.malformed(@expectation())
       if warning_name != kind.warning { fail @place.malformed(@expectation()) }
-      draft.add_movement(@place, Movement { name, kind, warning: @seconds(warning) })
+      var movement = Movement { name, kind, warning: @seconds(warning) }
+      for words in @words[5..].chunks(2) { @add_limit(edit movement, words) }
+      draft.add_movement(@place, movement)
     }
     ["conflict", first, second, "clearance", both] =>
       draft.add_conflict(@place, @conflict(draft, first, second, both, both))
@@ -126,6 +128,20 @@ fn Line.add_to(self, edit draft: Draft) {
 fn Line.expectation(self) -> Text {
   if Keyword.from_name(@words[0]) is some(keyword) { return "expected {keyword.usage}" }
   "a line begins with one of {Keyword.all.map(keyword => keyword.name).join(", ")}"
+}
+
+fn Line.add_limit(self, edit movement: Movement, words: [Str]) {
+  earlier = match words {
+    ["min-green", seconds] => replace(edit movement.min_green, @positive_seconds(seconds))
+    ["max-wait", seconds] => replace(edit movement.max_wait, @positive_seconds(seconds))
+    else => fail @place.malformed(
+      "expected min-green SECONDS or max-wait SECONDS, but found {words.join(" ")}"
+    )
+  }
+
+  if earlier is not none {
+    fail @place.malformed("the movement states {words[0]} twice")
+  }
 }
 
 fn Line.conflict(self, draft: Draft, first: Str, second: Str, forward: Str, back: Str) -> Conflict {
@@ -214,7 +230,11 @@ pub fn format(junction: Junction) -> Text {
 }
 
 fn movement_line(movement: Movement) -> Text {
-  "movement {movement.name} {movement.kind.name} {movement.kind.warning} {movement.warning}"
+  var line =
+    "movement {movement.name} {movement.kind.name} {movement.kind.warning} {movement.warning}"
+  if movement.min_green is some(seconds) { line.add(" min-green {seconds}") }
+  if movement.max_wait is some(seconds) { line.add(" max-wait {seconds}") }
+  line
 }
 
 fn conflict_line(junction: Junction, conflict: Conflict) -> Text {

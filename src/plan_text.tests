@@ -68,6 +68,26 @@ test "a mistake is reported with its line" {
   expect mistake(mill_road_with(piece, replacement)) == message
 }
 
+test "limits come in either order, and are shown with min-green first" {
+  limits = each("min-green 1 max-wait 255", "max-wait 255 min-green 1")
+  junction = parse(mill_road_with("flashing 4", "flashing 4 {limits}")).junction
+  expect junction.movements[4].min_green == 1 and junction.movements[4].max_wait == 255
+  expect format(junction).contains("flashing 4 min-green 1 max-wait 255\n")
+}
+
+test "a bad or repeated limit is a mistake at its line" {
+  (limits, message) = each(
+    ("min-green 0 max-wait 90", "expected seconds from 1 to 255, but found 0"),
+    ("max-wait 256", "expected seconds from 1 to 255, but found 256"),
+    ("max-wait -1", "expected seconds from 1 to 255, but found -1"),
+    ("min-green 7 min-green 7", "the movement states min-green twice"),
+    ("max-wait 9 min-green 7 max-wait 8", "the movement states max-wait twice"),
+    ("min-green 7 max-wait", "expected min-green SECONDS or max-wait SECONDS, but found max-wait"),
+    ("min-red 5", "expected min-green SECONDS or max-wait SECONDS, but found min-red 5"),
+  )
+  expect mistake(mill_road_with("flashing 4", "flashing 4 {limits}")) == "line 8: {message}"
+}
+
 test "formatting gives back the sample, without its comment" {
   expect format(parse(mill_road).junction).lines() == mill_road.lines()[1..]
 }
