@@ -6,6 +6,7 @@ import ./clearance { EarlyStart, Rest, Rule }
 import ./coverage
 import ./junction { BitSet, Clearance, Junction, Plan, max_movements }
 import ./lights { Cycle }
+import ./limits { Lapse }
 import ./safety
 import ./safety_proof { gives_clearance, is_safe_cycle, is_safe_stage, stages_are_safe }
 import ./source { Entry }
@@ -17,6 +18,7 @@ pub type Violation =
   | wrong_total(plan: Size, total: Int)
   | not_one_plan(flaw: coverage.Flaw, days: BitSet)
   | short_clearance(cycle: Cycle, breach: Breach)
+  | broken_limit(cycle: Cycle, lapse: Lapse)
 
 // `earlier_plan` is where the earlier green was, or none if that was in the same cycle.
 pub data Breach { rule: Rule, start: EarlyStart, earlier_plan: Size? }
@@ -34,6 +36,7 @@ pub fn Violation.entry(self, junction: Junction) -> Entry {
     :wrong_total(plan, _) => :plan(plan)
     :not_one_plan(flaw, _) => flaw.entry
     :short_clearance(cycle, breach) => breach.step(junction, cycle)
+    :broken_limit(cycle, lapse) => lapse.entry(junction, cycle)
   }
 }
 
@@ -185,6 +188,7 @@ fn report_breaches<E>(junction: Junction, cycles: [Cycle], report: fn(Violation)
   rules = clearance.rules_of(junction)
   rests =
     List.filled_by(max_movements, movement => clearance.least_rests(junction, cycles, movement))
+  checks = limits.checks_of(junction)
   var count: Size = 0
   for index, cycle in cycles {
     // Repeats are only dropped once something has been reported, so they can't hide the first
@@ -199,7 +203,9 @@ fn report_breaches<E>(junction: Junction, cycles: [Cycle], report: fn(Violation)
     }
 
     for breach in found { pass_on(junction, :short_clearance(cycle, breach), report) }
-    count += found.size
+    lapses = limits.lapses(cycle, checks)
+    for lapse in lapses { pass_on(junction, :broken_limit(cycle, lapse), report) }
+    count += found.size + lapses.size
   }
 
   prove if count == 0 and is_otherwise_safe {

@@ -24,6 +24,7 @@ pub spec fn is_real(junction: Junction, violation: Violation) -> Bool {
     :short_clearance(cycle, breach) => can_run(junction, cycle)
       and breach.rule.is_stated(junction)
       and happens_in(junction, cycle, breach)
+    :broken_limit(cycle, _) => can_run(junction, cycle)
   }
 }
 
@@ -79,6 +80,7 @@ pub spec fn is_responsible(junction: Junction, entry: Entry, violation: Violatio
     :wrong_total(row, _) => entry == :plan(row)
     :not_one_plan(flaw, _) => entry == flaw.entry
     :short_clearance(cycle, breach) => gives_green(junction, entry, cycle, breach)
+    :broken_limit(_, _) => entry is :plan(_) | :step(_, _)
   }
 }
 

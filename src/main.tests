@@ -5,7 +5,7 @@ import server/scenarios {
 }
 import ./controller_model { EarlyGreen, Model }
 import ./file_model { File, Form }
-import ./samples { linking_plan, mill_road, mill_road_with, unsafe_change }
+import ./samples { linking_plan, mill_road, mill_road_limited, mill_road_with, unsafe_change }
 
 fn with_tool(scene: fn()) {
   scenarios.run(
@@ -509,5 +509,39 @@ test "whichever bit is flipped, a binary file is refused or else built with a wa
     }
 
     expect (built_count == 0) == (form is :revision_3 | :revision_4)
+  })
+}
+
+// ## Minimum greens and longest waits
+
+test "a junction that's exactly at its limits is built, and shown with them" with scenarios {
+  text = mill_road_limited([
+    ("north", "min-green 10"),
+    ("turn", "min-green 6"),
+    ("side", "max-wait 94 min-green 8"),
+    ("walk", "max-wait 120"),
+  ])
+  with_tool(() => {
+    scenarios.write_file("mill.txt", text)
+    expect run_command("build mill.txt -o mill.sig") == CommandResult {
+      stdout: "mill.txt: 0 violations in 3 plans and 4 plan changes\nwrote mill.sig (251 bytes)\n",
+    }
+
+    expect run_command("show mill.sig").stdout.replace("\n\n", "\n")
+      == text.replace("max-wait 94 min-green 8", "min-green 8 max-wait 94") + "\n"
+  })
+}
+
+test "a broken limit is a violation in every command that audits" with scenarios {
+  text = mill_road_limited([each(("turn", "min-green 7"), ("turn", "max-wait 255"))])
+  command = each("audit bad", "chart bad", "week bad", "build bad -o new.sig")
+  with_tool(() => {
+    scenarios.write_file(
+      "bad",
+      each(copy text.bytes, plan_file.encode(plan_text.parse(text).junction)),
+    )
+    result = run_command(command)
+    expect result.exit_code == 1 and (result.stdout + result.stderr).contains(" 1 violation")
+    expect read_file_bytes("new.sig") is none
   })
 }

@@ -5,6 +5,7 @@ import ./cautions { Caution }
 import ./coverage { Flaw }
 import ./junction { BitSet, Junction }
 import ./lights { Cycle }
+import ./limits { Lapse }
 import ./source { Entry, Source }
 
 pub fn violation_text(file_name: Str, source: Source, violation: Violation) -> Text {
@@ -84,6 +85,7 @@ fn explanation(source: Source, violation: Violation) -> List<Text> {
     ]
     :not_one_plan(flaw, days) => flaw_explanation(source, flaw, days)
     :short_clearance(cycle, breach) => breach_explanation(source, cycle, breach, "change")
+    :broken_limit(_, lapse) => lapse_explanation(source, lapse)
   }
 }
 
@@ -127,5 +129,22 @@ fn breach_explanation(
     "the {interval} is {needed.seconds - gap} s too short{occasion}",
     "{entering.name} gets green at second {second}, {gap} s after {leaving.name} lost it{earlier}",
     "the {entry_kind} at {source.place(breach.rule.entry)} needs {needed.seconds} s",
+  ]
+}
+
+fn lapse_explanation(source: Source, lapse: Lapse) -> List<Text> {
+  limit = lapse.limit
+  name = source.junction.movements[limit.movement].name
+  (fault, event, demand) = match limit.measure {
+    :green => ("short", "loses", "needs")
+    :wait => ("long", "gets", "allows a wait of")
+  }
+
+  stated = "the movement at {source.place(:movement(limit.movement))} {demand} {limit.seconds} s"
+  span = lapse.span else return ["{name} never gets green", stated]
+  [
+    "the {limit.measure.name} is {limit.excess(span.seconds)} s too {fault}",
+    "{name} {event} green at second {span.end}, after {span.seconds} s",
+    stated,
   ]
 }

@@ -102,6 +102,20 @@ fn subject(junction: Junction, violation: Violation) -> (Entry, Text, Entry?) {
       cited: Entry = if conflict is some(row) { :conflict(row) } else { :movement(pair[0]) }
       (:step(cycle.plan, position), name, cited)
     }
+    :broken_limit(cycle, lapse) => {
+      (plan, cited) = (junction.plans[cycle.plan], Entry.movement(lapse.limit.movement))
+      span = lapse.span else return (:plan(cycle.plan), "plan {plan.name}", cited)
+
+      // The step has a green's last second, or the first second after a wait.
+      var position = 0, left = if lapse.limit.measure is :green { span.end - 1 } else { span.end }
+      while left >= plan.steps[position].clearance + plan.steps[position].green {
+        left -= plan.steps[position].clearance + plan.steps[position].green
+        position += 1
+      }
+
+      stage = junction.stages[plan.steps[position].stage]
+      (:step(cycle.plan, position), "plan {plan.name}, step {position + 1} ({stage.name})", cited)
+    }
   }
 }
 

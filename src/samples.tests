@@ -11,3 +11,15 @@ pub fn mill_road_with(piece: Str, replacement: Str) -> Text {
 
   mill_road.replace(piece, replacement)
 }
+
+// Returns the sample without its comment or blank lines, and with each movement's limits.
+pub fn mill_road_limited(limits: [(Str, Str)]) -> Text {
+  var lines = mill_road.lines()[1..].filter(line => not line.is_empty()).map(line => "{line}")
+  for (movement, stated) in limits {
+    for edit line in lines {
+      if line.starts_with("movement {movement} ") { line.add(" {stated}") }
+    }
+  }
+
+  lines.join("\n")
+}
