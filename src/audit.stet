@@ -188,7 +188,7 @@ fn report_breaches<E>(junction: Junction, cycles: [Cycle], report: fn(Violation)
   rules = clearance.rules_of(junction)
   rests =
     List.filled_by(max_movements, movement => clearance.least_rests(junction, cycles, movement))
-  checks = limits.checks_of(junction)
+  checks = limits.checks_of(junction, cycles)
   var count: Size = 0
   for index, cycle in cycles {
     // Repeats are only dropped once something has been reported, so they can't hide the first
@@ -203,7 +203,7 @@ fn report_breaches<E>(junction: Junction, cycles: [Cycle], report: fn(Violation)
     }
 
     for breach in found { pass_on(junction, :short_clearance(cycle, breach), report) }
-    lapses = limits.lapses(cycle, checks)
+    lapses = limits.lapses(junction, cycle, checks)
     for lapse in lapses { pass_on(junction, :broken_limit(cycle, lapse), report) }
     count += found.size + lapses.size
   }

@@ -1,8 +1,14 @@
 // Finds the greens that are shorter than their movement's minimum, and the waits that are longer
 // than it allows.
+//
+// Both carry on across the end of a cycle, and a green can span several plans. So each change is
+// checked against the worst that the old plan can carry into it.
 import ./junction { BitSet, Junction, MovementId, PositiveSeconds }
 import ./lights { Cycle }
 import ./source { Entry }
+
+// No minimum is longer, so a green that has always been running counts as this one.
+pub const endless: Size = 255
 
 pub type Measure = green | wait
 
@@ -74,9 +80,8 @@ fn Limit.broken_spans(self, greens: [BitSet], before: BitSet, carried: Size) -> 
 }
 
 // Of equals, returns the one that ends at the lowest second.
-fn Limit.worst(self, spans: [Span]) -> Lapse? {
-  worst = try spans.min_by(span => (-@excess(span.seconds), span.end))
-  Lapse { limit: self, span: worst }
+fn Limit.worst(self, spans: [Span]) -> Span? {
+  spans.min_by(span => (-@excess(span.seconds), span.end))
 }
 
 // Returns how many of the last seconds count, or none if they all do.
@@ -95,24 +100,86 @@ fn Limit.lapse_alone(self, junction: Junction, plan: Size) -> Lapse? {
     if @measure is :green and span.end == 0 { Span { ..span, end: greens.size } } else { span }
   })
 
-  @worst(spans)
+  Lapse { limit: self, span: try @worst(spans) }
 }
 
-// What's needed to check a limit in any cycle. `alone` has each plan's own lapse.
-pub data Check { limit: Limit, alone: List<Lapse?> }
+// What one cycle does to the seconds that are carried. `closing` is none if they all count.
+data Effect { cycle: Cycle, length: Size, closing: Size? }
 
-fn Check.of(junction: Junction, limit: Limit) -> Check {
-  Check {
-    limit,
-    alone: List.filled_by(junction.plans.size, plan => limit.lapse_alone(junction, plan)),
+fn Effect.of(junction: Junction, cycle: Cycle, limit: Limit) -> Effect {
+  greens = lights.expand(junction, cycle)
+  Effect { cycle, length: greens.size, closing: limit.closing_seconds(greens) }
+}
+
+fn Effect.carried_after(self, before: Size) -> Int { @closing else (before + @length) }
+
+// Returns, for each plan, the worst number of seconds that can count as its cycle ends, however
+// these cycles are chained together.
+fn Limit.worst_carried(self, junction: Junction, cycles: [Cycle]) -> List<Size> {
+  own = List.filled_by(junction.plans.size, plan => Effect.of(junction, Cycle.steady(plan), self))
+  var carried: List<Size> = own.map(effect => effect.closing else endless)
+
+  // A wait only outlasts a plan that never serves it, and that plan's changes aren't reported.
+  if @measure is :wait { return carried }
+
+  // What came before only matters to a plan that's green throughout.
+  effects = cycles
+    .filter(cycle => own[cycle.plan].closing is none)
+    .map(cycle => Effect.of(junction, cycle, self))
+  shorten(edit carried, effects)
+  carried
+}
+
+// This ends when no cycle leaves a shorter green than the one that's known.
+fn shorten(edit carried: List<Size>, effects: [Effect]) {
+  loop {
+    var has_changed = false
+    for effect in effects {
+      seconds = effect.carried_after(carried[effect.cycle.previous])
+      if seconds < carried[effect.cycle.plan] {
+        carried[effect.cycle.plan] = seconds
+        has_changed = true
+      }
+    }
+
+    if not has_changed { return }
   }
 }
 
-pub fn checks_of(junction: Junction) -> List<Check> {
-  limits_of(junction).map(limit => Check.of(junction, limit))
+// What's needed to check a limit in any cycle. For each plan, `alone` has its own lapse, and
+// `carried` has the seconds that count as its cycle ends.
+pub data Check { limit: Limit, alone: List<Lapse?>, carried: List<Size> }
+
+fn Check.of(junction: Junction, limit: Limit, cycles: [Cycle]) -> Check {
+  alone = List.filled_by(junction.plans.size, plan => limit.lapse_alone(junction, plan))
+  Check { limit, alone, carried: limit.worst_carried(junction, cycles) }
 }
 
-pub fn lapses(cycle: Cycle, checks: [Check]) -> List<Lapse> {
-  if cycle.is_change() { return [] }
-  checks.filter_map(check => check.alone[cycle.plan])
+// The checks allow for any sequence of these cycles before a change.
+pub fn checks_of(junction: Junction, cycles: [Cycle]) -> List<Check> {
+  limits_of(junction).map(limit => Check.of(junction, limit, cycles))
+}
+
+// Returns the worst lapse that ends in a change's cycle, unless either plan is as bad by itself.
+fn Check.lapse_in_change(self, change: Cycle, greens: [BitSet], before: BitSet) -> Lapse? {
+  span = try @limit.worst(@limit.broken_spans(greens, before, @carried[change.previous]))
+  if span.is_worse_than(@alone[change.previous]) and span.is_worse_than(@alone[change.plan]) {
+    return Lapse { limit: @limit, span }
+  }
+
+  none
+}
+
+// No wait is worse than never getting green.
+fn Span.is_worse_than(self, known: Lapse?) -> Bool {
+  lapse = known else return true
+  lapse.span is some(other) and lapse.limit.excess(@seconds) > lapse.limit.excess(other.seconds)
+}
+
+pub fn lapses(junction: Junction, cycle: Cycle, checks: [Check]) -> List<Lapse> {
+  if checks.is_empty() { return [] }  // This saves expanding each change for nothing.
+  if not cycle.is_change() { return checks.filter_map(check => check.alone[cycle.plan]) }
+  greens = lights.expand(junction, cycle)
+  before = lights.closing_greens(junction, cycle.previous)
+  checks.filter_map(check => check.lapse_in_change(cycle, greens, before))
 }

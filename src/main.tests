@@ -545,3 +545,121 @@ test "a broken limit is a violation in every command that audits" with scenarios
     expect read_file_bytes("new.sig") is none
   })
 }
+
+test "a junction with short greens, or a long wait in a change, isn't built" with scenarios {
+  text = mill_road_limited([("turn", "min-green 7"), ("side", "min-green 10 max-wait 90")])
+  stdout = """
+    mill.txt: line 18: plan night, step 2 (cross): the green is 2 s too short
+      side loses green at second 40, after 8 s
+      the movement at line 5 needs 10 s
+    mill.txt: line 21: plan day, step 2 (arrow): the green is 1 s too short
+      turn loses green at second 41, after 6 s
+      the movement at line 4 needs 7 s
+    mill.txt: line 22: plan day, step 3 (cross): the wait is 4 s too long in the change from peak
+      side gets green at second 46, after 94 s
+      the movement at line 5 allows a wait of 90 s
+    mill.txt: 3 violations in 3 plans and 4 plan changes
+
+    """
+  with_tool(() => {
+    scenarios.write_file("mill.txt", text)
+    expect run_command("build mill.txt -o mill.sig")
+      == CommandResult { exit_code: 1, stdout, stderr: "sigplan: mill.sig wasn't written\n" }
+  })
+}
+
+test "a plan that never serves a movement has one violation, and its changes none" with scenarios {
+  stdout = """
+    mill.txt: line 16: plan night: turn never gets green
+      the movement at line 4 allows a wait of 50 s
+    mill.txt: line 21: plan day, step 2 (arrow): the green is 1 s too short
+      turn loses green at second 41, after 6 s
+      the movement at line 4 needs 7 s
+    mill.txt: line 21: plan day, step 2 (arrow): the wait is 4 s too long
+      turn gets green at second 35, after 54 s
+      the movement at line 4 allows a wait of 50 s
+    mill.txt: line 24: plan peak, step 1 (arrow): the wait is 30 s too long
+      turn gets green at second 7, after 80 s
+      the movement at line 4 allows a wait of 50 s
+    mill.txt: line 21: plan day, step 2 (arrow): the wait is 58 s too long in the change from peak
+      turn gets green at second 35, after 108 s
+      the movement at line 4 allows a wait of 50 s
+    mill.txt: 5 violations in 3 plans and 4 plan changes
+
+    """
+  with_tool(() => {
+    scenarios.write_file("mill.txt", mill_road_limited([("turn", "min-green 7 max-wait 50")]))
+    expect run_command("audit mill.txt") == CommandResult { exit_code: 1, stdout }
+  })
+}
+
+const school_lane = """
+  junction School Lane
+  movement road traffic amber 3 min-green 15
+  movement walk pedestrian flashing 4
+  conflict walk road clearance 8 back 5
+  stage road road
+  stage walk walk
+
+  """
+
+test "a change can cut either end off a green that crosses the end of a cycle" with scenarios {
+  plans = """
+    plan split cycle 34
+      step road clearance 8 green 4
+      step walk clearance 5 green 6
+      step road clearance 8 green 3
+    plan day cycle 50
+      step walk clearance 5 green 7
+      step road clearance 8 green 30
+    plan night cycle 40
+      step road clearance 8 green 21
+      step walk clearance 5 green 6
+    schedule daily mon-sun
+      period 00:00-08:00 night
+      period 08:00-09:00 split
+      period 09:00-24:00 day
+    """
+  stdout = """
+    school.txt: line 8: plan split, step 1 (road): the green is 11 s too short in the change from night
+      road loses green at second 12, after 4 s
+      the movement at line 2 needs 15 s
+    school.txt: line 12: plan day, step 1 (walk): the green is 12 s too short in the change from split
+      road loses green at second 0, after 3 s
+      the movement at line 2 needs 15 s
+    school.txt: 2 violations in 3 plans and 3 plan changes
+
+    """
+  with_tool(() => {
+    scenarios.write_file("school.txt", school_lane + plans)
+    expect run_command("audit school.txt") == CommandResult { exit_code: 1, stdout }
+  })
+}
+
+test "a plan that's green throughout may run for just one cycle" with scenarios {
+  plans = """
+    plan night cycle 60
+      step road clearance 8 green 41
+      step walk clearance 5 green 6
+    plan link cycle 20
+      step road clearance 8 green 12
+    plan day cycle 50
+      step walk clearance 5 green 7
+      step road clearance 8 green 30
+    schedule daily mon-sun
+      period 00:00-07:00 night
+      period 07:00-07:01 link
+      period 07:01-24:00 day
+    """
+  stdout = """
+    link.txt: line 13: plan day, step 1 (walk): the green is 3 s too short in the change from link
+      road loses green at second 0, after 12 s
+      the movement at line 2 needs 15 s
+    link.txt: 1 violation in 3 plans and 3 plan changes
+
+    """
+  with_tool(() => {
+    scenarios.write_file("link.txt", school_lane + plans)
+    expect run_command("audit link.txt") == CommandResult { exit_code: 1, stdout }
+  })
+}

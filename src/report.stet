@@ -85,7 +85,7 @@ fn explanation(source: Source, violation: Violation) -> List<Text> {
     ]
     :not_one_plan(flaw, days) => flaw_explanation(source, flaw, days)
     :short_clearance(cycle, breach) => breach_explanation(source, cycle, breach, "change")
-    :broken_limit(_, lapse) => lapse_explanation(source, lapse)
+    :broken_limit(cycle, lapse) => lapse_explanation(source, cycle, lapse, "change")
   }
 }
 
@@ -132,7 +132,7 @@ fn breach_explanation(
   ]
 }
 
-fn lapse_explanation(source: Source, lapse: Lapse) -> List<Text> {
+fn lapse_explanation(source: Source, cycle: Cycle, lapse: Lapse, change_noun: Str) -> List<Text> {
   limit = lapse.limit
   name = source.junction.movements[limit.movement].name
   (fault, event, demand) = match limit.measure {
@@ -142,8 +142,10 @@ fn lapse_explanation(source: Source, lapse: Lapse) -> List<Text> {
 
   stated = "the movement at {source.place(:movement(limit.movement))} {demand} {limit.seconds} s"
   span = lapse.span else return ["{name} never gets green", stated]
+  previous = source.junction.plans[cycle.previous]
+  occasion: Text = if cycle.is_change() { " in the {change_noun} from {previous.name}" } else { "" }
   [
-    "the {limit.measure.name} is {limit.excess(span.seconds)} s too {fault}",
+    "the {limit.measure.name} is {limit.excess(span.seconds)} s too {fault}{occasion}",
     "{name} {event} green at second {span.end}, after {span.seconds} s",
     stated,
   ]
