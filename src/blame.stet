@@ -49,10 +49,11 @@ pub spec fn happens_in(junction: Junction, cycle: Cycle, breach: Breach) -> Bool
 
 // All that the caution says is true of the junction.
 pub spec fn is_real_caution(junction: Junction, caution: Caution) -> Bool {
-  caution.change.is_in(junction)
-    and not can_run(junction, caution.change)
-    and caution.breach.rule.is_stated(junction)
-    and happens_after_lead_in(junction, caution.change, caution.breach)
+  caution.change.is_in(junction) and not can_run(junction, caution.change) and match caution.cause {
+    :short_clearance(breach) =>
+      breach.rule.is_stated(junction) and happens_after_lead_in(junction, caution.change, breach)
+    :broken_limit(_) => true
+  }
 }
 
 // The breach happens whenever the cycle follows a plan that has been repeating.

@@ -5,10 +5,13 @@ import ./change_proof { is_audited, is_safe_after_lead_in }
 import ./clearance { Rest, Rule }
 import ./junction { Junction, max_movements }
 import ./lights { Cycle }
+import ./limits { Lapse }
 import ./safety
 import ./timetable
 
-pub data Caution { change: Cycle, breach: Breach }
+pub data Caution { change: Cycle, cause: Cause }
+
+pub type Cause = short_clearance(Breach) | broken_limit(Lapse)
 
 // Passes on each caution, by old plan and then new plan, and returns how many there were.
 pub fn run<E>(junction: Junction, report: fn(Caution) fails E) -> Size {
@@ -52,6 +55,7 @@ pub fn run_on<E>(junction: Junction, cycles: [Cycle], report: fn(Caution) fails 
   audited = Set.of(timetable.possible_cycles(junction, plans))
   rules = clearance.rules_of(junction)
   rests = List.filled_by(max_movements, movement => clearance.steady_rests(junction, movement))
+  checks = limits.checks_of(junction, [])  // The old plan has been repeating.
   var count: Size = 0
   for index, change in cycles {
     invariant if count == 0 {
@@ -60,8 +64,16 @@ pub fn run_on<E>(junction: Junction, cycles: [Cycle], report: fn(Caution) fails 
 
     if audited.has(change) { continue }
     found = breaches(junction, change, rules, rests)
-    for breach in found { pass_on(junction, Caution { change, breach }, report) }
-    count += found.size
+    for breach in found {
+      pass_on(junction, Caution { change, cause: :short_clearance(breach) }, report)
+    }
+
+    lapses = limits.lapses(junction, change, checks)
+    for lapse in lapses {
+      pass_on(junction, Caution { change, cause: :broken_limit(lapse) }, report)
+    }
+
+    count += found.size + lapses.size
   }
 
   count

@@ -663,3 +663,48 @@ test "a plan that's green throughout may run for just one cycle" with scenarios 
     expect run_command("audit link.txt") == CommandResult { exit_code: 1, stdout }
   })
 }
+
+const school_event = """
+  junction School Lane
+  movement road traffic amber 3 min-green 7
+  movement walk pedestrian flashing 4 min-green 6 max-wait 90
+  conflict walk road clearance 8 back 5
+  stage road road
+  stage walk walk
+  plan day cycle 50
+    step walk clearance 5 green 7
+    step road clearance 8 green 30
+  plan event cycle 70
+    step road clearance 8 green 51
+    step walk clearance 5 green 6
+  schedule daily mon-sun
+    period 00:00-24:00 day
+  """
+
+test "a long wait in an unscheduled change is a caution" with scenarios {
+  stdout = """
+    event.txt: line 12: plan event, step 2 (walk): caution: the wait is 12 s too long in the unscheduled change from day
+      walk gets green at second 64, after 102 s
+      the movement at line 3 allows a wait of 90 s
+    event.txt: 0 violations in 2 plans and 0 plan changes; 1 caution
+    wrote event.sig (116 bytes)
+
+    """
+  with_tool(() => {
+    scenarios.write_file("event.txt", school_event)
+    expect run_command("build event.txt -o event.sig") == CommandResult { stdout }
+
+    charted = run_command("chart event.sig --after day")
+    expect charted.exit_code == 0
+    expect charted.stderr
+      == "sigplan: the change from day to event has 1 caution; see sigplan audit\n"
+  })
+}
+
+test "a limit of 0 is a mistake" with scenarios {
+  with_tool(() => {
+    scenarios.write_file("zero.txt", school_event.replace("min-green 6", "min-green 0"))
+    expect run_command("build zero.txt -o zero.sig")
+      == trouble("zero.txt: line 3: expected seconds from 1 to 255, but found 0")
+  })
+}

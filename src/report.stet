@@ -13,9 +13,19 @@ pub fn violation_text(file_name: Str, source: Source, violation: Violation) -> T
 }
 
 pub fn caution_text(file_name: Str, source: Source, caution: Caution) -> Text {
-  var lines = breach_explanation(source, caution.change, caution.breach, "unscheduled change")
+  (change, noun) = (caution.change, "unscheduled change")
+  entry = match caution.cause {
+    :short_clearance(breach) => breach.step(source.junction, change)
+    :broken_limit(lapse) => lapse.entry(source.junction, change)
+  }
+
+  var lines = match caution.cause {
+    :short_clearance(breach) => breach_explanation(source, change, breach, noun)
+    :broken_limit(lapse) => lapse_explanation(source, change, lapse, noun)
+  }
+
   lines[0].insert(0, "caution: ")
-  traced_text(file_name, source, caution.breach.step(source.junction, caution.change), lines)
+  traced_text(file_name, source, entry, lines)
 }
 
 // The first line names the responsible entry, and the indented ones explain.
