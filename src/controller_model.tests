@@ -14,13 +14,17 @@ pub type Lamp = green | amber | flashing | red
 // After its green, a movement shows this lamp for this long.
 data Warning { lamp: Lamp, seconds: Int }
 
-// `clearances` has the seconds from the first movement's green to the second's.
+type Phase = green | wait
+
+// `clearances` has the seconds from the first movement's green to the second's, and `limits` has
+// the seconds that a movement states for its greens or its waits.
 pub type Model {
   warnings: List<Warning>,
   clearances: Map<(Int, Int), Int>,
   stages: List<List<Int>>,
   plans: List<List<Step>>,
   busy_plans: List<Int>,
+  limits: Map<(Int, Phase), Int> = Map(),
 }
 
 // `entering` got green too soon after `leaving`, in this step of this plan.
@@ -118,7 +122,10 @@ pub fn Model.plan_text(self) -> Text {
   var text = "junction model\n"
   for movement, warning in @warnings {
     kind = if warning.lamp is :amber { "traffic amber" } else { "pedestrian flashing" }
-    text.add("movement {movement} {kind} {warning.seconds}\n")
+    text.add("movement {movement} {kind} {warning.seconds}")
+    if @limits.get((movement, :green)) is some(least) { text.add(" min-green {least}") }
+    if @limits.get((movement, :wait)) is some(most) { text.add(" max-wait {most}") }
+    text.add("\n")
   }
 
   for (a, b), seconds in @clearances {
@@ -354,4 +361,169 @@ fn Model.watch_stage_start(
       seen.note(incident, signals.off_for[movement])
     }
   }
+}
+
+// ## Minimum greens and longest waits
+
+// Stages are larger, so a plan often keeps a movement green throughout. Each limit is near the
+// worst that the schedule can cause, and in half of the models it's exactly that.
+pub fn Model.with_limits(seed: Int) -> Model {
+  var model = if seed % 3 == 0 { Model.random(seed) } else { Model.hurried(seed) }
+  var rng = random.new(-seed)
+  if rng.chance(0.5) { model.busy_plans = [rng.below(2), 0, rng.below(3), 0, 0, 0] }
+  model.stages = List.filled_by(4, _ => rng.sample([0, 1, 2, 3], rng.between(2, 3)))
+  model.clearances.clear()
+  for edit warning in model.warnings { warning.seconds /= 2 }
+
+  (is_exact, stretches) = (rng.chance(0.5), model.stretches_in_any_sequence())
+  for movement in 0..movement_count {
+    for phase in Phase.all {
+      worst = worst_of(stretches, movement, phase)?.seconds else rng.between(1, 20)
+      seconds = if is_exact { worst } else { worst + rng.between(-12, 12) }
+      is_unserved = phase is :wait and model.plans.any(steps => not model.serves(steps, movement))
+      if 1 <= seconds <= 255 and not (is_exact and is_unserved) and rng.chance(0.8) {
+        model.limits[(movement, phase)] = seconds
+      }
+    }
+  }
+
+  model
+}
+
+fn Model.serves(self, steps: [Step], movement: Int) -> Bool {
+  steps.any(step => @stages[step.stage].has(movement))
+}
+
+// A green or a wait that ended at this second of a cycle of `plan`, after a cycle of `previous`.
+data Stretch { previous: Int, plan: Int, movement: Int, phase: Phase, end: Int, seconds: Int }
+
+// How long each movement has been green, or not, as a cycle of `plan` ends. That's none if it
+// always has been.
+data Stopwatch { plan: Int, signals: Signals, elapsed: [Int?; movement_count] }
+
+fn Model.after_repeating(self, plan: Int) -> Stopwatch {
+  var seen = Observations {}, signals = Signals {}
+  @run_cycle(edit seen, edit signals, plan, _ => {})
+  var watch = Stopwatch { plan, signals, elapsed: [none; movement_count] }
+  _ = @time_cycle(edit watch, plan)
+  watch
+}
+
+// Runs one more cycle, and returns the greens and waits that end in it.
+fn Model.time_cycle(self, edit watch: Stopwatch, plan: Int) -> List<Stretch> {
+  var seen = Observations {}, frames: List<Signals> = [watch.signals], ended = List<Stretch>()
+  @run_cycle(edit seen, edit watch.signals, plan, frame => frames.push(frame))
+  for end, frame in frames[1..] {
+    for movement, was_lit in frames[end].lit {
+      if frame.lit[movement] != was_lit {
+        phase: Phase = if was_lit { :green } else { :wait }
+        if watch.elapsed[movement] is some(seconds) {
+          ended.push(Stretch { previous: watch.plan, plan, movement, phase, end, seconds })
+        }
+
+        watch.elapsed[movement] = 0
+      }
+
+      watch.elapsed[movement] = watch.elapsed[movement].map(seconds => seconds + 1)
+    }
+  }
+
+  watch.plan = plan
+  ended
+}
+
+// Starts from each plan repeating, and tries every sequence of the next four cycles. That's enough
+// for a green to pass through all the plans.
+fn Model.stretches_in_any_sequence(self) -> List<Stretch> {
+  changes = @changes()
+  var stretches = Set<Stretch>()
+  var watches = List.filled_by(@plans.size, plan => @after_repeating(plan))
+  for _ in 0..4 {
+    var next = Set<Stopwatch>()
+    for opening in watches {
+      for plan in 0..@plans.size {
+        if plan != opening.plan and not changes.has((opening.plan, plan)) { continue }
+        var watch = copy opening
+        stretches.extend(@time_cycle(edit watch, plan))
+        next.add(watch)
+      }
+    }
+
+    watches = next.keys()
+  }
+
+  stretches.keys()
+}
+
+fn Model.stretches_after_repeating(self, previous: Int, plan: Int) -> List<Stretch> {
+  var watch = @after_repeating(previous), stretches = @time_cycle(edit watch, plan)
+  for edit stretch in stretches {
+    if previous == plan and stretch.phase is :green and stretch.end == 0 {
+      stretch.end = cycle_length(@plans[plan])
+    }
+  }
+
+  stretches
+}
+
+fn Stretch.badness(self) -> Int {
+  if @phase is :green { -@seconds } else { @seconds }
+}
+
+fn worst_of(stretches: [Stretch], movement: Int, phase: Phase) -> Stretch? {
+  own = stretches.filter(stretch => stretch.movement == movement and stretch.phase == phase)
+  own.max_by(stretch => (stretch.badness(), -stretch.end))
+}
+
+// Returns each report about a limit, without its place or its last line. They're about a plan alone
+// if the two are the same.
+pub fn Model.limit_reports(self, previous: Int, plan: Int) -> List<Text> {
+  (occasion, stretches): (Text, List<Stretch>) = if previous == plan {
+    ("", @stretches_after_repeating(plan, plan))
+  } else if @changes().has((previous, plan)) {
+    all = @stretches_in_any_sequence()
+    (
+      " in the change from {previous}",
+      all.filter(one => one.previous == previous and one.plan == plan),
+    )
+  } else {
+    (" in the unscheduled change from {previous}", @stretches_after_repeating(previous, plan))
+  }
+
+  alone = @stretches_after_repeating(previous, previous) + @stretches_after_repeating(plan, plan)
+  var reports = List<Text>()
+  for (movement, phase), limit in @limits {
+    if phase is :wait and not [previous, plan].all(row => @serves(@plans[row], movement)) {
+      if previous == plan { reports.push("plan {plan}: {movement} never gets green") }
+      continue
+    }
+
+    worst = worst_of(stretches, movement, phase) else continue
+    is_known = worst_of(alone, movement, phase) is some(own) and own.badness() >= worst.badness()
+    is_broken = if phase is :green { worst.seconds < limit } else { worst.seconds > limit }
+    if is_broken and (previous == plan or not is_known) {
+      reports.push(@limit_report(worst, limit, occasion))
+    }
+  }
+
+  reports
+}
+
+fn Model.limit_report(self, stretch: Stretch, limit: Int, occasion: Str) -> Text {
+  var positions = List<Int>()
+  for position, step in @plans[stretch.plan] {
+    positions.grow_by(step.clearance + step.green, position)
+  }
+
+  (position, fault, event) = match stretch.phase {
+    :green => (
+      positions[max(stretch.end - 1, 0)],
+      "green is {limit - stretch.seconds} s too short",
+      "loses",
+    )
+    :wait => (positions[stretch.end], "wait is {stretch.seconds - limit} s too long", "gets")
+  }
+
+  step = "plan {stretch.plan}, step {position + 1} ({@plans[stretch.plan][position].stage})"
+  "{step}: the {fault}{occasion}\n  {stretch.movement} {event} green at second {stretch.end}, after {stretch.seconds} s"
 }

@@ -708,3 +708,56 @@ test "a limit of 0 is a mistake" with scenarios {
       == trouble("zero.txt: line 3: expected seconds from 1 to 255, but found 0")
   })
 }
+
+// Returns the audit's reports about limits for each cycle, as the model words them, and whether
+// there were any violations.
+fn limit_reports(model: Model) -> (Map<Cycle, List<Text>>, Bool) {
+  source = plan_text.parse(model.plan_text())
+  var reports = Map<Cycle, List<Text>>()
+  summary = audit.run(source.junction, violation => match violation {
+    :broken_limit(cycle, _) =>
+      reports.get_or_insert(cycle, []).push(report.violation_text("f", source, violation))
+    :short_clearance(cycle, _) => { expect not reports.has(cycle) }  // Short ambers come first.
+    else => panic("the model's tables are sound")
+  })
+
+  if summary.violation_count == 0 {
+    _ = cautions.run(source.junction, caution => match caution.cause {
+      :broken_limit(_) =>
+        reports.get_or_insert(caution.change, []).push(report.caution_text("f", source, caution))
+      :short_clearance(_) => { expect not reports.has(caution.change) }
+    })
+  }
+
+  for _, edit texts in reports {
+    for edit text in texts {
+      text = text.cut_last('\n').0.split_text(": ").list()[2..].join(": ").replace("caution: ", "")
+    }
+  }
+
+  (reports, summary.violation_count > 0)
+}
+
+test "the short greens and long waits are those that a simulated controller times" {
+  set_time_limit(120s)
+  var seen = List<Text>()
+  for seed in 0..1000 {
+    model = Model.with_limits(seed)
+    ((reports, has_violations), scheduled) = (limit_reports(model), model.changes())
+    for previous in 0..3 {
+      for plan in 0..3 {
+        is_checked = previous == plan or scheduled.has((previous, plan)) or not has_violations
+        expected: List<Text> = if is_checked { model.limit_reports(previous, plan) } else { [] }
+        expect (reports.get(Cycle { previous, plan }) else []) == expected
+        seen += expected
+      }
+    }
+  }
+
+  expect seen.count(text => text.ends_with("never gets green")) >= 50
+  for fault in ["short", "long"] {
+    for occasion in ["\n", " in the change", " in the unscheduled change"] {
+      expect seen.count(text => text.contains("too {fault}{occasion}")) >= 50
+    }
+  }
+}
