@@ -40,6 +40,17 @@ def plan_with_many_cautions():
     return "\n".join(lines + ["schedule daily mon-sun", "period 00:00-24:00 p0"])
 
 
+def plan_with_longest_chain(minimum):
+    """All 32 movements stay green through 254 plans of 1 s each, which run in turn."""
+    lines = ["junction chain"]
+    lines += [f"movement m{n} traffic amber 0 min-green {minimum}" for n in range(32)]
+    lines += ["stage all " + " ".join(f"m{n}" for n in range(32)), "stage stop"]
+    for plan in range(256):
+        lines += [f"plan p{plan} cycle 1", f"step {'all' if plan < 254 else 'stop'} clearance 0 green 1"]
+    lines.append("schedule daily mon-sun")
+    return "\n".join(lines + [f"period {clock(n)}-{clock(n + 1)} p{min(n, 255)}" for n in range(1440)])
+
+
 def run(*arguments, exit_code=0):
     done = subprocess.run([os.environ["PROGRAM"], *arguments], capture_output=True, encoding="utf-8")
     assert done.returncode == exit_code, (arguments, done.returncode, done.stderr)
@@ -58,3 +69,12 @@ assert "1 s too short in the change from" in run("audit", "unsafe.txt", exit_cod
 
 Path("cautions.txt").write_text(plan_with_many_cautions())
 assert f"; {256 * 248:,} cautions\n" in run("build", "cautions.txt", "-o", "cautions.sig")
+
+Path("limits.txt").write_text(text.replace("amber 0", "amber 0 min-green 2 max-wait 200"))
+report = run("audit", "limits.txt", exit_code=1)
+assert "the green is 1 s too short" in report and "too long in the change from" in report
+
+Path("chain.txt").write_text(plan_with_longest_chain(254))
+run("build", "chain.txt", "-o", "chain.sig")
+Path("chain.txt").write_text(plan_with_longest_chain(255))
+assert run("audit", "chain.txt", exit_code=1).count("loses green at second 0, after 254 s") == 32
