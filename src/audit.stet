@@ -6,6 +6,7 @@ import ./clearance { EarlyStart, Rest, Rule }
 import ./coverage
 import ./junction { BitSet, Clearance, Junction, Plan, max_movements }
 import ./lights { Cycle }
+import ./limit_proof { accepts_all }
 import ./limits { Lapse }
 import ./safety
 import ./safety_proof { gives_clearance, is_safe_cycle, is_safe_stage, stages_are_safe }
@@ -182,6 +183,10 @@ fn report_breaches<E>(junction: Junction, cycles: [Cycle], report: fn(Violation)
     safety.runs_safely(junction) and safety.always_finishes_warnings(junction)
   }
 
+  claim if succeeds and result == 0 and is_otherwise_safe {
+    safety.always_keeps_limits(junction) and safety.serves_those_who_wait(junction)
+  }
+
   claim if succeeds and result == 0 and is_otherwise_safe { is_audited(junction) }
   claim if succeeds and result > 0 { blame.has_violation(junction) }
 
@@ -195,6 +200,10 @@ fn report_breaches<E>(junction: Junction, cycles: [Cycle], report: fn(Violation)
     // breach.
     invariant if count == 0 {
       every done in cycles[..index] { is_safe_cycle(junction, done, rests) }
+    }
+
+    invariant if count == 0 {
+      every done in cycles[..index] { accepts_all(junction, done, checks) }
     }
 
     var found = breaches(junction, cycle, rules, rests)
@@ -212,6 +221,12 @@ fn report_breaches<E>(junction: Junction, cycles: [Cycle], report: fn(Violation)
     safety.runs_safely(junction) and safety.always_finishes_warnings(junction)
   } by {
     safety_proof.safe_cycles_make_safe_runs(junction, cycles, rests)
+  }
+
+  prove if count == 0 and is_otherwise_safe {
+    safety.always_keeps_limits(junction) and safety.serves_those_who_wait(junction)
+  } by {
+    limit_proof.checked_cycles_keep_limits(junction, cycles, checks)
   }
 
   prove if count == 0 and is_otherwise_safe { is_audited(junction) } by {

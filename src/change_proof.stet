@@ -156,7 +156,7 @@ spec fn differ_only_until(a: [BitSet], b: [BitSet], start: Int) -> Bool {
     and every second in start..a.size { a[second] == b[second] }
 }
 
-proof fn only_openings_differ(stages: [Stage], a: BitSet, b: BitSet, steps: [Step]) {
+pub proof fn only_openings_differ(stages: [Stage], a: BitSet, b: BitSet, steps: [Step]) {
   require steps.size > 0, every step in steps { step.stage < stages.size }
   claim differ_only_until(
     steps_greens(stages, a, steps),

@@ -3,8 +3,10 @@
 //
 // Both carry on across the end of a cycle, and a green can span several plans. So each change is
 // checked against the worst that the old plan can carry into it.
+part limit_terms
+
 import ./junction { BitSet, Junction, MovementId, PositiveSeconds }
-import ./lights { Cycle }
+import ./lights { Cycle, closing_greens, cycle_greens }
 import ./source { Entry }
 
 // No minimum is longer, so a green that has always been running counts as this one.
@@ -37,6 +39,8 @@ pub fn Lapse.entry(self, junction: Junction, cycle: Cycle) -> Entry {
 
 // Returns the limits in the order in which their lapses are reported.
 pub fn limits_of(junction: Junction) -> List<Limit> {
+  claim every limit: Limit { result.has(limit) == limit.is_stated(junction) }
+
   var stated = List<Limit>()
   for row, movement in junction.movements {
     if movement.min_green is some(seconds) {
@@ -65,8 +69,12 @@ pub fn Limit.excess(self, length: Size) -> Int {
 // `before` is what was green in the second before `greens`, and `carried` is how long the span that
 // was running then had lasted.
 fn Limit.broken_spans(self, greens: [BitSet], before: BitSet, carried: Size) -> List<Span> {
+  claim if result.is_empty() { @passes(greens, before, carried) }
+
   var found = List<Span>(), seconds = carried
   for end, green in greens {
+    invariant seconds == @length_at(greens, carried, end)
+
     if @counts(green) {
       seconds += 1
     } else {
@@ -86,17 +94,21 @@ fn Limit.worst(self, spans: [Span]) -> Span? {
 
 // Returns how many of the last seconds count, or none if they all do.
 fn Limit.closing_seconds(self, greens: [BitSet]) -> Size? {
+  claim @is_closing(greens, result)
+
   greens.size - 1 - (try greens.find_last_where(green => not @counts(green)))
 }
 
 // Returns the worst lapse of a plan that keeps repeating.
 fn Limit.lapse_alone(self, junction: Junction, plan: Size) -> Lapse? {
+  claim @is_verdict(junction, plan, result)
+
   greens = lights.expand(junction, Cycle.steady(plan))
   carried = @closing_seconds(greens)
     else return if @measure is :wait { Lapse { limit: self, span: none } } else { none }
 
   // A green that ends with the cycle belongs to that cycle, and not to the next.
-  spans = @broken_spans(greens, lights.closing_greens(junction, plan), carried).map(span => {
+  spans = @broken_spans(greens, closing_greens(junction, plan), carried).map(span => {
     if @measure is :green and span.end == 0 { Span { ..span, end: greens.size } } else { span }
   })
 
@@ -107,6 +119,8 @@ fn Limit.lapse_alone(self, junction: Junction, plan: Size) -> Lapse? {
 data Effect { cycle: Cycle, length: Size, closing: Size? }
 
 fn Effect.of(junction: Junction, cycle: Cycle, limit: Limit) -> Effect {
+  claim result.cycle == cycle and result.is_accurate(junction, limit)
+
   greens = lights.expand(junction, cycle)
   Effect { cycle, length: greens.size, closing: limit.closing_seconds(greens) }
 }
@@ -116,6 +130,9 @@ fn Effect.carried_after(self, before: Size) -> Int { @closing else (before + @le
 // Returns, for each plan, the worst number of seconds that can count as its cycle ends, however
 // these cycles are chained together.
 fn Limit.worst_carried(self, junction: Junction, cycles: [Cycle]) -> List<Size> {
+  proved require every cycle in cycles { cycle.is_in(junction) }
+  claim @allows_for(junction, cycles, result)
+
   own = List.filled_by(junction.plans.size, plan => Effect.of(junction, Cycle.steady(plan), self))
   var carried: List<Size> = own.map(effect => effect.closing else endless)
 
@@ -123,18 +140,33 @@ fn Limit.worst_carried(self, junction: Junction, cycles: [Cycle]) -> List<Size> 
   if @measure is :wait { return carried }
 
   // What came before only matters to a plan that's green throughout.
-  effects = cycles
-    .filter(cycle => own[cycle.plan].closing is none)
-    .map(cycle => Effect.of(junction, cycle, self))
-  shorten(edit carried, effects)
+  @shorten(junction, cycles.filter(cycle => own[cycle.plan].closing is none), edit carried)
   carried
 }
 
-// This ends when no cycle leaves a shorter green than the one that's known.
-fn shorten(edit carried: List<Size>, effects: [Effect]) {
+fn Limit.shorten(self, junction: Junction, cycles: [Cycle], edit carried: List<Size>) {
+  proved require @measure is :green, @are_carried(junction, cycles, carried)
+  proved require every cycle in cycles {
+    cycle.is_in(junction) and @is_endless(junction, cycle.plan)
+  }
+
+  claim @allows_for(junction, cycles, carried)
+  claim terminates
+
+  effects = cycles.map(cycle => Effect.of(junction, cycle, self))
+
+  // This ends when no cycle leaves a shorter green than the one that's known.
   loop {
+    decreases carried.sum()
+    invariant @are_carried(junction, cycles, carried)
+
+    spec total = carried.sum()
     var has_changed = false
-    for effect in effects {
+    for index, effect in effects {
+      invariant carried.sum() <= if has_changed { total - 1 } else { total }
+      invariant @are_carried(junction, cycles, carried)
+      invariant has_changed or every done in effects[..index] { done.is_settled(carried) }
+
       seconds = effect.carried_after(carried[effect.cycle.previous])
       if seconds < carried[effect.cycle.plan] {
         carried[effect.cycle.plan] = seconds
@@ -151,19 +183,31 @@ fn shorten(edit carried: List<Size>, effects: [Effect]) {
 pub data Check { limit: Limit, alone: List<Lapse?>, carried: List<Size> }
 
 fn Check.of(junction: Junction, limit: Limit, cycles: [Cycle]) -> Check {
+  proved require limit.is_stated(junction), every cycle in cycles { cycle.is_in(junction) }
+  claim result.limit == limit and result.is_accurate(junction, cycles)
+
   alone = List.filled_by(junction.plans.size, plan => limit.lapse_alone(junction, plan))
   Check { limit, alone, carried: limit.worst_carried(junction, cycles) }
 }
 
 // The checks allow for any sequence of these cycles before a change.
 pub fn checks_of(junction: Junction, cycles: [Cycle]) -> List<Check> {
+  proved require every cycle in cycles { cycle.is_in(junction) }
+  claim are_checks_of(junction, cycles, result)
+
   limits_of(junction).map(limit => Check.of(junction, limit, cycles))
 }
 
-// Returns the worst lapse that ends in a change's cycle, unless either plan is as bad by itself.
-fn Check.lapse_in_change(self, change: Cycle, greens: [BitSet], before: BitSet) -> Lapse? {
-  span = try @limit.worst(@limit.broken_spans(greens, before, @carried[change.previous]))
-  if span.is_worse_than(@alone[change.previous]) and span.is_worse_than(@alone[change.plan]) {
+// Returns a cycle's worst lapse, unless that's a change and either plan is as bad by itself.
+fn Check.lapse_in(self, junction: Junction, cycle: Cycle, greens: [BitSet]) -> Lapse? {
+  proved require cycle.is_in(junction), greens == cycle_greens(junction, cycle)
+  proved require @alone.size == junction.plans.size, @carried.size == junction.plans.size
+  claim if result is none { @accepts(junction, cycle) }
+
+  if not cycle.is_change() { return @alone[cycle.plan] }
+  before = closing_greens(junction, cycle.previous)
+  span = try @limit.worst(@limit.broken_spans(greens, before, @carried[cycle.previous]))
+  if span.is_worse_than(@alone[cycle.previous]) and span.is_worse_than(@alone[cycle.plan]) {
     return Lapse { limit: @limit, span }
   }
 
@@ -177,9 +221,15 @@ fn Span.is_worse_than(self, known: Lapse?) -> Bool {
 }
 
 pub fn lapses(junction: Junction, cycle: Cycle, checks: [Check]) -> List<Lapse> {
+  proved require every check in checks {
+    check.alone.size == junction.plans.size and check.carried.size == junction.plans.size
+  }
+
+  claim if result.is_empty() {
+    every check in checks { check.accepts(junction, cycle) }
+  }
+
   if checks.is_empty() { return [] }  // This saves expanding each change for nothing.
-  if not cycle.is_change() { return checks.filter_map(check => check.alone[cycle.plan]) }
   greens = lights.expand(junction, cycle)
-  before = lights.closing_greens(junction, cycle.previous)
-  checks.filter_map(check => check.lapse_in_change(cycle, greens, before))
+  checks.filter_map(check => check.lapse_in(junction, cycle, greens))
 }

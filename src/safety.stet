@@ -1,5 +1,5 @@
 // What it means for a junction to be safe. These definitions are only for claims, and never run.
-import ./junction { BitSet, Junction, MovementId }
+import ./junction { BitSet, Junction, Movement, MovementId }
 import ./lights { Cycle, shows_warning }
 import ./timetable { has_one_plan_each_minute, scheduled_plan }
 
@@ -13,6 +13,8 @@ pub spec fn is_safe(junction: Junction) -> Bool {
     and runs_safely(junction)
     and never_cuts_a_warning(junction)
     and always_finishes_warnings(junction)
+    and always_keeps_limits(junction)
+    and serves_those_who_wait(junction)
 }
 
 pub spec fn clearances_cover_warnings(junction: Junction) -> Bool {
@@ -109,6 +111,63 @@ pub spec fn finishes_warning(greens: [BitSet], movement: MovementId, warning: In
       }
     }
   }
+}
+
+// No green is shorter than its movement's minimum, and no wait is longer than its limit.
+pub spec fn always_keeps_limits(junction: Junction) -> Bool {
+  require has_one_plan_each_minute(junction)
+
+  every start in 0..604_800 {
+    every cycle_count: Size {
+      keeps_limits(junction, run_greens(junction, start, cycle_count))
+    }
+  }
+}
+
+pub spec fn keeps_limits(junction: Junction, greens: [BitSet]) -> Bool {
+  every id in 0..junction.movements.size { keeps_own_limits(greens, id, junction.movements[id]) }
+}
+
+pub spec fn keeps_own_limits(greens: [BitSet], id: MovementId, movement: Movement) -> Bool {
+  every end in 0..greens.size {
+    every start in 0..end {
+      (if movement.min_green is some(least) and is_stretch(greens, id, true, start, end) {
+        end - start >= least
+      })
+        and if movement.max_wait is some(most) and is_stretch(greens, id, false, start, end) {
+          end - start <= most
+        }
+    }
+  }
+}
+
+// One whole green, or one whole wait, runs from `start` until just before `end`.
+pub spec fn is_stretch(
+  greens: [BitSet],
+  movement: MovementId,
+  is_green: Bool,
+  start: Int,
+  end: Int,
+) -> Bool {
+  0 < start < end < greens.size
+    and greens[start - 1].has(movement) != is_green
+    and greens[end].has(movement) != is_green
+    and every second in start..end { greens[second].has(movement) == is_green }
+}
+
+// A wait that has a limit can't go on forever, whichever plan is running.
+pub spec fn serves_those_who_wait(junction: Junction) -> Bool {
+  every movement in 0..junction.movements.size {
+    every plan in 0..junction.plans.size {
+      if junction.movements[movement].max_wait is not none { serves(junction, plan, movement) }
+    }
+  }
+}
+
+pub spec fn serves(junction: Junction, plan: Size, movement: MovementId) -> Bool {
+  require plan < junction.plans.size
+
+  any green in lights.cycle_greens(junction, Cycle.steady(plan)) { green.has(movement) }
 }
 
 // No clearance, amber or flashing is cut short.

@@ -1,0 +1,267 @@
+// Shows that checking a limit in each possible cycle is enough for every run of the controller.
+import ./change_proof
+import ./junction { BitSet, Junction, Stage, Step }
+import ./lights { Cycle, closing_greens, cycle_greens, steps_greens }
+import ./limits { Check, Limit }
+import ./safety { SecondOfWeek, is_stretch, keeps_limits, nth_plan, run_greens }
+import ./timetable { has_every_cycle, has_one_plan_each_minute }
+
+pub spec fn is_span(greens: [BitSet], limit: Limit, start: Int, end: Int) -> Bool {
+  is_stretch(greens, limit.movement, limit.measure is :green, start, end)
+}
+
+// Each span that both starts and ends in these seconds is allowed.
+pub spec fn keeps(greens: [BitSet], limit: Limit) -> Bool {
+  every end in 0..greens.size {
+    streak = limit.streak(greens, end)
+    if 0 < streak < end and not limit.counts(greens[end]) { limit.allows(streak) }
+  }
+}
+
+// This lets the other proofs take one limit at a time.
+proof fn limits_cover_safety(junction: Junction, greens: [BitSet]) {
+  require every limit: Limit {
+    if limit.is_stated(junction) { keeps(greens, limit) }
+  }
+
+  claim keeps_limits(junction, greens)
+
+  prove every movement in 0..junction.movements.size {
+    safety.keeps_own_limits(greens, movement, junction.movements[movement])
+  } by {
+    if junction.movements[movement].min_green is some(seconds) {
+      spans_are_allowed(greens, Limit { movement, measure: :green, seconds })
+    }
+
+    if junction.movements[movement].max_wait is some(seconds) {
+      spans_are_allowed(greens, Limit { movement, measure: :wait, seconds })
+    }
+  }
+}
+
+proof fn spans_are_allowed(greens: [BitSet], limit: Limit) {
+  require keeps(greens, limit)
+  claim every end in 0..greens.size {
+    every start in 0..end {
+      if is_span(greens, limit, start, end) { limit.allows(end - start) }
+    }
+  }
+
+  prove every end in 0..greens.size {
+    every start in 0..end {
+      if is_span(greens, limit, start, end) { limit.allows(end - start) }
+    }
+  } by {
+    prove limit.streak(greens, end) == end - start
+  }
+}
+
+pub spec fn accepts_all(junction: Junction, cycle: Cycle, checks: [Check]) -> Bool {
+  every check in checks { check.accepts(junction, cycle) }
+}
+
+pub proof fn checked_cycles_keep_limits(junction: Junction, cycles: [Cycle], checks: [Check]) {
+  require has_one_plan_each_minute(junction), has_every_cycle(junction, cycles)
+  require limits.are_checks_of(junction, cycles, checks)
+  require every cycle in cycles { accepts_all(junction, cycle, checks) }
+  claim safety.always_keeps_limits(junction) and safety.serves_those_who_wait(junction)
+
+  prove every check in checks {
+    passes_everywhere(junction, cycles, check.limit, check.carried)
+  } by {
+    accepted_cycles_pass(junction, cycles, check)
+  }
+
+  prove every start in 0..604_800 {
+    every count: Size { keeps_limits(junction, run_greens(junction, start, count)) }
+  } by {
+    greens = run_greens(junction, start, count)
+    prove every check in checks { keeps(greens, check.limit) } by {
+      run_keeps(junction, cycles, check.limit, check.carried, start, count)
+    }
+
+    limits_cover_safety(junction, greens)
+  }
+
+  passing_plans_serve(junction)
+}
+
+proof fn passing_plans_serve(junction: Junction) {
+  require every limit: Limit {
+    if limit.is_stated(junction) { plans_pass(junction, limit) }
+  }
+
+  claim safety.serves_those_who_wait(junction)
+
+  prove every movement in 0..junction.movements.size {
+    every plan in 0..junction.plans.size {
+      if junction.movements[movement].max_wait is not none {
+        safety.serves(junction, plan, movement)
+      }
+    }
+  } by {
+    if junction.movements[movement].max_wait is some(seconds) {
+      limit = Limit { movement, measure: :wait, seconds }
+      prove limit.is_stated(junction)
+      prove limit.passes_alone(junction, plan)
+    }
+  }
+}
+
+pub spec fn plans_pass(junction: Junction, limit: Limit) -> Bool {
+  every plan in 0..junction.plans.size { limit.passes_alone(junction, plan) }
+}
+
+spec fn passes_everywhere(
+  junction: Junction,
+  cycles: [Cycle],
+  limit: Limit,
+  carried: [Size],
+) -> Bool {
+  limit.allows_for(junction, cycles, carried)
+    and plans_pass(junction, limit)
+    and every cycle in cycles { limit.passes_in(junction, cycle, carried[cycle.previous]) }
+}
+
+proof fn accepted_cycles_pass(junction: Junction, cycles: [Cycle], check: Check) {
+  require every plan in 0..junction.plans.size { cycles.has(Cycle.steady(plan)) }
+  require check.is_accurate(junction, cycles),
+    every cycle in cycles { check.accepts(junction, cycle) }
+  claim passes_everywhere(junction, cycles, check.limit, check.carried)
+
+  prove every plan in 0..junction.plans.size {
+    check.alone[plan] is none and check.limit.passes_alone(junction, plan)
+  } by {
+    prove check.accepts(junction, Cycle.steady(plan))
+  }
+}
+
+// By induction on the cycles, a run keeps the limit, and carries no worse than what's recorded for
+// its last plan.
+proof fn run_keeps(
+  junction: Junction,
+  cycles: [Cycle],
+  limit: Limit,
+  carried: [Size],
+  start: SecondOfWeek,
+  count: Size,
+) {
+  require has_one_plan_each_minute(junction), has_every_cycle(junction, cycles)
+  require passes_everywhere(junction, cycles, limit, carried)
+
+  spec greens = run_greens(junction, start, count)
+  spec plan = nth_plan(junction, start, count - 1)
+  claim keeps(greens, limit)
+  claim if count > 0 {
+    ends_as(greens, limit, closing_greens(junction, plan), carried[plan])
+  }
+
+  if count == 0 { return }
+  run_keeps(junction, cycles, limit, carried, start, count - 1)
+  cycle = Cycle { previous: nth_plan(junction, start, max(count - 2, 0)), plan }
+
+  // The newest cycle is one of those that the audit checked.
+  prove cycles.has(cycle)
+
+  past = run_greens(junction, start, count - 1)
+  prove limit.passes_alone(junction, plan)
+  cycle_keeps(junction, past, cycle, limit, carried[cycle.previous], carried[plan])
+}
+
+// The span that's running is no worse than `carried`, or it's a green that has always been running.
+spec fn ends_as(greens: [BitSet], limit: Limit, last: BitSet, carried: Int) -> Bool {
+  streak = limit.streak(greens, greens.size)
+  greens.last() == last
+    and if limit.measure is :green {
+      streak >= carried or streak == greens.size
+    } else {
+      streak <= carried
+    }
+}
+
+proof fn cycle_keeps(
+  junction: Junction,
+  past: [BitSet],
+  cycle: Cycle,
+  limit: Limit,
+  carried_in: Int,
+  carried_out: Int,
+) {
+  require keeps(past, limit), limit.passes_in(junction, cycle, carried_in), carried_in >= 0
+  require past.size == 0
+    or ends_as(past, limit, closing_greens(junction, cycle.previous), carried_in)
+  require if limit.is_endless(junction, cycle.plan) {
+    limit.measure is :green and carried_out <= limit.carried_after(junction, cycle, carried_in)
+  } else {
+    carried_out == limit.steady_carried(junction, cycle.plan)
+  }
+
+  spec next = cycle_greens(junction, cycle)
+  claim keeps(past + next, limit)
+  claim ends_as(past + next, limit, closing_greens(junction, cycle.plan), carried_out)
+
+  joined_keeps(past, next, limit, closing_greens(junction, cycle.previous), carried_in)
+  joined_streak(past, next, limit, past.size + next.size)
+  if not limit.is_endless(junction, cycle.plan) { closing_ignores_opening(junction, cycle, limit) }
+}
+
+proof fn joined_keeps(past: [BitSet], next: [BitSet], limit: Limit, before: BitSet, carried: Int) {
+  require keeps(past, limit), limit.passes(next, before, carried)
+  require past.size == 0 or ends_as(past, limit, before, carried)
+  claim keeps(past + next, limit)
+
+  greens = past + next
+  prove every end in 0..greens.size {
+    if 0 < limit.streak(greens, end) < end and not limit.counts(greens[end]) {
+      limit.allows(limit.streak(greens, end))
+    }
+  } by {
+    joined_streak(past, next, limit, end)
+    prove end < past.size or limit.ends_at(next, before, end - past.size)
+  }
+}
+
+pub proof fn joined_streak(past: [BitSet], next: [BitSet], limit: Limit, end: Int) {
+  require 0 <= end <= past.size + next.size
+  claim limit.streak(past + next, end)
+    == if end < past.size {
+      limit.streak(past, end)
+    } else {
+      limit.length_at(next, limit.streak(past, past.size), end - past.size)
+    }
+
+  if end > 0 { joined_streak(past, next, limit, end - 1) }
+}
+
+// Unless every second of a plan counts, what came before it makes no difference to what it carries.
+pub proof fn closing_ignores_opening(junction: Junction, cycle: Cycle, limit: Limit) {
+  require cycle.is_in(junction), not limit.is_endless(junction, cycle.plan)
+
+  spec greens = cycle_greens(junction, cycle)
+  claim limit.streak(greens, greens.size) == limit.steady_carried(junction, cycle.plan)
+  claim limit.streak(greens, greens.size) < greens.size
+
+  (steps, own) = (junction.plans[cycle.plan].steps, closing_greens(junction, cycle.plan))
+  change_proof.only_openings_differ(
+    junction.stages,
+    closing_greens(junction, cycle.previous),
+    own,
+    steps,
+  )
+  opening_stays_green(junction.stages, own, steps)
+  steady = cycle_greens(junction, Cycle.steady(cycle.plan))
+  last_break = steady.size - limit.streak(steady, steady.size) - 1
+  prove last_break >= steps[0].clearance
+  prove not limit.counts(greens[last_break])
+}
+
+proof fn opening_stays_green(stages: [Stage], before: BitSet, steps: [Step]) {
+  require steps.size > 0, every step in steps { step.stage < stages.size }
+  claim steps[0].clearance < steps_greens(stages, before, steps).size
+  claim every second in 0..steps[0].clearance {
+    steps_greens(stages, before, steps)[second]
+      == before.intersection(stages[steps[0].stage].movements)
+  }
+
+  if steps.size > 1 { opening_stays_green(stages, before, steps[..steps.size - 1]) }
+}
