@@ -5,7 +5,8 @@ import ./change_proof { is_audited, is_safe_after_lead_in }
 import ./clearance { Rest, Rule }
 import ./junction { Junction, max_movements }
 import ./lights { Cycle }
-import ./limits { Lapse }
+import ./limit_proof { passes_every_limit }
+import ./limits { Check, Lapse }
 import ./safety
 import ./timetable
 
@@ -59,7 +60,9 @@ pub fn run_on<E>(junction: Junction, cycles: [Cycle], report: fn(Caution) fails 
   var count: Size = 0
   for index, change in cycles {
     invariant if count == 0 {
-      every done in cycles[..index] { is_safe_after_lead_in(junction, done) }
+      every done in cycles[..index] {
+        is_safe_after_lead_in(junction, done) and passes_every_limit(junction, done)
+      }
     }
 
     if audited.has(change) { continue }
@@ -68,7 +71,7 @@ pub fn run_on<E>(junction: Junction, cycles: [Cycle], report: fn(Caution) fails 
       pass_on(junction, Caution { change, cause: :short_clearance(breach) }, report)
     }
 
-    lapses = limits.lapses(junction, change, checks)
+    lapses = lapses_in(junction, change, checks)
     for lapse in lapses {
       pass_on(junction, Caution { change, cause: :broken_limit(lapse) }, report)
     }
@@ -103,4 +106,12 @@ fn breaches(junction: Junction, change: Cycle, rules: [Rule], rests: [List<Rest>
   running =
     rules.filter(rule => rests[rule.needed.leaving][change.previous].seconds < rule.needed.seconds)
   audit.breaches(junction, change, running, rests)
+}
+
+fn lapses_in(junction: Junction, change: Cycle, checks: [Check]) -> List<Lapse> {
+  proved require limits.are_checks_of(junction, [], checks)
+  proved require is_audited(junction), change.is_in(junction)
+  claim if result.is_empty() { passes_every_limit(junction, change) }
+
+  limits.lapses(junction, change, checks)
 }

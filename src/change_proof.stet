@@ -2,6 +2,7 @@
 import ./clearance { Rest, Rule, has_rested }
 import ./junction { BitSet, Clearance, Junction, MovementId, Stage, Step }
 import ./lights { Cycle, closing_greens, cycle_greens, steps_greens, with_lead_in }
+import ./limit_proof { limits_are_audited, passes_every_limit }
 import ./safety { change_greens, keeps_every_rule, repeated }
 import ./safety_proof { keeps, rules_cover_safety, stages_are_safe }
 import ./timetable { can_run }
@@ -12,7 +13,7 @@ pub spec fn is_safe_after_lead_in(junction: Junction, cycle: Cycle) -> Bool {
 
 // What the audit has shown by the time that cautions are looked for.
 pub spec fn is_audited(junction: Junction) -> Bool {
-  stages_are_safe(junction) and every cycle: Cycle {
+  stages_are_safe(junction) and limits_are_audited(junction) and every cycle: Cycle {
     if can_run(junction, cycle) { is_safe_after_lead_in(junction, cycle) }
   }
 }
@@ -74,8 +75,10 @@ pub proof fn running_rules_are_enough(junction: Junction, change: Cycle, rests: 
 
 pub proof fn first_cycle_is_enough(junction: Junction, change: Cycle) {
   require is_audited(junction), is_safe_after_lead_in(junction, change)
+  require passes_every_limit(junction, change)
   claim safety.changes_safely(junction, change)
 
+  limit_proof.change_keeps_limits(junction, change)
   prove every before: Size {
     every after: Size {
       keeps_every_rule(junction, change_greens(junction, change, before, after))

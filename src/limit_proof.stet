@@ -3,8 +3,10 @@ import ./change_proof
 import ./junction { BitSet, Junction, Stage, Step }
 import ./lights { Cycle, closing_greens, cycle_greens, steps_greens }
 import ./limits { Check, Limit }
-import ./safety { SecondOfWeek, is_stretch, keeps_limits, nth_plan, run_greens }
-import ./timetable { has_every_cycle, has_one_plan_each_minute }
+import ./safety {
+  SecondOfWeek, change_greens, is_stretch, keeps_limits, nth_plan, repeated, run_greens,
+}
+import ./timetable { can_run, has_every_cycle, has_one_plan_each_minute }
 
 pub spec fn is_span(greens: [BitSet], limit: Limit, start: Int, end: Int) -> Bool {
   is_stretch(greens, limit.movement, limit.measure is :green, start, end)
@@ -60,11 +62,27 @@ pub spec fn accepts_all(junction: Junction, cycle: Cycle, checks: [Check]) -> Bo
   every check in checks { check.accepts(junction, cycle) }
 }
 
+pub spec fn passes_every_limit(junction: Junction, cycle: Cycle) -> Bool {
+  every limit: Limit {
+    if limit.is_stated(junction) { limit.passes_after_lead_in(junction, cycle) }
+  }
+}
+
+pub spec fn limits_are_audited(junction: Junction) -> Bool {
+  (every limit: Limit {
+    if limit.is_stated(junction) { plans_pass(junction, limit) }
+  })
+    and every cycle: Cycle {
+      if can_run(junction, cycle) { passes_every_limit(junction, cycle) }
+    }
+}
+
 pub proof fn checked_cycles_keep_limits(junction: Junction, cycles: [Cycle], checks: [Check]) {
   require has_one_plan_each_minute(junction), has_every_cycle(junction, cycles)
   require limits.are_checks_of(junction, cycles, checks)
   require every cycle in cycles { accepts_all(junction, cycle, checks) }
   claim safety.always_keeps_limits(junction) and safety.serves_those_who_wait(junction)
+  claim limits_are_audited(junction)
 
   prove every check in checks {
     passes_everywhere(junction, cycles, check.limit, check.carried)
@@ -84,6 +102,12 @@ pub proof fn checked_cycles_keep_limits(junction: Junction, cycles: [Cycle], che
   }
 
   passing_plans_serve(junction)
+  prove every cycle: Cycle {
+    if can_run(junction, cycle) { passes_every_limit(junction, cycle) }
+  } by {
+    prove cycles.has(cycle)
+    prove every check in checks { check.limit.passes_after_lead_in(junction, cycle) }
+  }
 }
 
 proof fn passing_plans_serve(junction: Junction) {
@@ -167,6 +191,84 @@ proof fn run_keeps(
   prove limit.passes_alone(junction, plan)
   cycle_keeps(junction, past, cycle, limit, carried[cycle.previous], carried[plan])
 }
+
+// ## A change from a plan that has been repeating
+
+pub proof fn change_keeps_limits(junction: Junction, change: Cycle) {
+  require limits_are_audited(junction), change.is_in(junction), passes_every_limit(junction, change)
+  claim every before: Size {
+    every after: Size {
+      keeps_limits(junction, change_greens(junction, change, before, after))
+    }
+  }
+
+  prove every before: Size {
+    every after: Size {
+      keeps_limits(junction, change_greens(junction, change, before, after))
+    }
+  } by {
+    greens = change_greens(junction, change, before, after)
+    prove every limit: Limit {
+      if limit.is_stated(junction) { keeps(greens, limit) }
+    } by {
+      change_keeps(junction, change, limit, before, after)
+    }
+
+    limits_cover_safety(junction, greens)
+  }
+}
+
+proof fn change_keeps(junction: Junction, change: Cycle, limit: Limit, before: Size, after: Size) {
+  require plans_pass(junction, limit), limit.passes_after_lead_in(junction, change)
+  claim keeps(change_greens(junction, change, before, after), limit)
+
+  old_cycle = cycle_greens(junction, Cycle.steady(change.previous))
+  carried_in = limit.steady_carried(junction, change.previous)
+  carried_out = if limit.is_endless(junction, change.plan) {
+    0
+  } else {
+    limit.steady_carried(junction, change.plan)
+  }
+
+  prove limit.passes_alone(junction, change.previous) and limit.passes_alone(junction, change.plan)
+  repeats_keep(junction, [], change.previous, limit, carried_in, before + 1)
+  past = repeated(old_cycle, before + 1)
+  cycle_keeps(junction, past, change, limit, carried_in, carried_out)
+  repeats_keep(
+    junction,
+    past + cycle_greens(junction, change),
+    change.plan,
+    limit,
+    carried_out,
+    after,
+  )
+}
+
+proof fn repeats_keep(
+  junction: Junction,
+  past: [BitSet],
+  plan: Size,
+  limit: Limit,
+  carried: Int,
+  count: Int,
+) {
+  require keeps(past, limit), limit.passes_alone(junction, plan), carried >= 0
+  require past.size == 0 or ends_as(past, limit, closing_greens(junction, plan), carried)
+  require limit.is_endless(junction, plan) or carried == limit.steady_carried(junction, plan)
+
+  spec steady = cycle_greens(junction, Cycle.steady(plan))
+  spec greens = past + repeated(steady, count)
+  claim keeps(greens, limit)
+  claim greens.size == 0 or ends_as(greens, limit, closing_greens(junction, plan), carried)
+
+  if count <= 0 { return }
+  repeats_keep(junction, past, plan, limit, carried, count - 1)
+  earlier = past + repeated(steady, count - 1)
+  cycle_keeps(junction, earlier, Cycle.steady(plan), limit, carried, carried)
+  prove greens == earlier + steady
+}
+
+// ## One cycle at a time
 
 // The span that's running is no worse than `carried`, or it's a green that has always been running.
 spec fn ends_as(greens: [BitSet], limit: Limit, last: BitSet, carried: Int) -> Bool {

@@ -38,6 +38,20 @@ pub spec fn Limit.passes(self, greens: [BitSet], before: BitSet, carried: Int) -
   }
 }
 
+// A span of this length ends at this second, and isn't allowed.
+pub spec fn Limit.is_broken_at(
+  self,
+  greens: [BitSet],
+  before: BitSet,
+  carried: Int,
+  end: Int,
+  length: Int,
+) -> Bool {
+  @ends_at(greens, before, end)
+    and length == @length_at(greens, carried, end)
+    and not @allows(length)
+}
+
 pub spec fn Limit.passes_in(self, junction: Junction, cycle: Cycle, carried: Int) -> Bool {
   cycle.is_in(junction)
     and @passes(cycle_greens(junction, cycle), closing_greens(junction, cycle.previous), carried)
@@ -103,7 +117,7 @@ pub spec fn Limit.allows_for(self, junction: Junction, cycles: [Cycle], carried:
 
 // It's what the plan has to report by itself.
 pub spec fn Limit.is_verdict(self, junction: Junction, plan: Size, found: Lapse?) -> Bool {
-  found is not none or @passes_alone(junction, plan)
+  (found is none) == @passes_alone(junction, plan)
 }
 
 pub spec fn Check.is_accurate(self, junction: Junction, cycles: [Cycle]) -> Bool {

@@ -70,6 +70,9 @@ pub fn Limit.excess(self, length: Size) -> Int {
 // was running then had lasted.
 fn Limit.broken_spans(self, greens: [BitSet], before: BitSet, carried: Size) -> List<Span> {
   claim if result.is_empty() { @passes(greens, before, carried) }
+  claim every span in result {
+    @is_broken_at(greens, before, carried, span.end, span.seconds)
+  }
 
   var found = List<Span>(), seconds = carried
   for end, green in greens {

@@ -175,11 +175,12 @@ pub spec fn keeps_every_rule(junction: Junction, greens: [BitSet]) -> Bool {
   respects_conflicts(junction, greens) and finishes_warnings(junction, greens)
 }
 
-// A change keeps every rule, however many cycles run before it and after it.
+// A change keeps every rule and limit, however many cycles run before it and after it.
 pub spec fn changes_safely(junction: Junction, change: Cycle) -> Bool {
   change.is_in(junction) and every before: Size {
     every after: Size {
-      keeps_every_rule(junction, change_greens(junction, change, before, after))
+      greens = change_greens(junction, change, before, after)
+      keeps_every_rule(junction, greens) and keeps_limits(junction, greens)
     }
   }
 }
