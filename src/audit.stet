@@ -1,5 +1,5 @@
 // Checks a junction against every rule.
-import ./acceptance { cycles_outlast_clearances, is_faultless }
+import ./acceptance { cycles_are_long_enough, is_faultless }
 import ./blame
 import ./change_proof { is_audited, is_safe_after_lead_in }
 import ./clearance { EarlyStart, Rest, Rule }
@@ -77,7 +77,7 @@ pub fn run<E>(junction: Junction, report: fn(Violation) fails E) -> Summary {
 
   // A junction is only refused for a real violation, and never if it has nothing wrong with it.
   claim if succeeds and result.violation_count > 0 { blame.has_violation(junction) }
-  claim if succeeds and is_faultless(junction) and cycles_outlast_clearances(junction) {
+  claim if succeeds and is_faultless(junction) and cycles_are_long_enough(junction) {
     result.violation_count == 0
   } by {
     acceptance.faultless_is_accepted(junction)
@@ -206,6 +206,8 @@ fn report_breaches<E>(junction: Junction, cycles: [Cycle], report: fn(Violation)
       every done in cycles[..index] { accepts_all(junction, done, checks) }
     }
 
+    invariant if count > 0 { blame.has_violation(junction) }
+
     var found = breaches(junction, cycle, rules, rests)
     if cycle.is_change() and count > 0 and not found.is_empty() {
       drop_repeats(edit found, breaches(junction, Cycle.steady(cycle.plan), rules, rests))
@@ -214,6 +216,8 @@ fn report_breaches<E>(junction: Junction, cycles: [Cycle], report: fn(Violation)
     for breach in found { pass_on(junction, :short_clearance(cycle, breach), report) }
     lapses = limits.lapses(junction, cycle, checks)
     for lapse in lapses { pass_on(junction, :broken_limit(cycle, lapse), report) }
+    prove if not lapses.is_empty() { blame.is_real(junction, :broken_limit(cycle, lapses[0])) }
+    prove if not found.is_empty() { blame.is_real(junction, :short_clearance(cycle, found[0])) }
     count += found.size + lapses.size
   }
 

@@ -5,6 +5,9 @@ import ./cautions { Caution }
 import ./clearance { Rule, can_have_been_green, enters_at }
 import ./junction { Junction }
 import ./lights { Cycle }
+import ./limit_proof { is_span }
+import ./limits { Lapse }
+import ./safety
 import ./source { Entry }
 import ./timetable { can_run }
 
@@ -24,7 +27,9 @@ pub spec fn is_real(junction: Junction, violation: Violation) -> Bool {
     :short_clearance(cycle, breach) => can_run(junction, cycle)
       and breach.rule.is_stated(junction)
       and happens_in(junction, cycle, breach)
-    :broken_limit(cycle, _) => can_run(junction, cycle)
+    :broken_limit(cycle, lapse) => can_run(junction, cycle)
+      and lapse.limit.is_stated(junction)
+      and can_lapse_in(junction, cycle, lapse)
   }
 }
 
@@ -52,7 +57,8 @@ pub spec fn is_real_caution(junction: Junction, caution: Caution) -> Bool {
   caution.change.is_in(junction) and not can_run(junction, caution.change) and match caution.cause {
     :short_clearance(breach) =>
       breach.rule.is_stated(junction) and happens_after_lead_in(junction, caution.change, breach)
-    :broken_limit(_) => true
+    :broken_limit(lapse) =>
+      lapse.limit.is_stated(junction) and lapses_after_lead_in(junction, caution.change, lapse)
   }
 }
 
@@ -72,6 +78,37 @@ pub spec fn happens_after_lead_in(junction: Junction, cycle: Cycle, breach: Brea
     }
 }
 
+// The lapse happens as a plan repeats, or in a change after some sequence of cycles that can run.
+pub spec fn can_lapse_in(junction: Junction, cycle: Cycle, lapse: Lapse) -> Bool {
+  require cycle.is_in(junction)
+
+  if not cycle.is_change() { return lapses_after_lead_in(junction, cycle, lapse) }
+  (limit, greens) = (lapse.limit, lights.cycle_greens(junction, cycle))
+  lapse.span is some(span)
+    and not limit.allows(span.seconds)
+    and limit.ends_at(greens, lights.closing_greens(junction, cycle.previous), span.end)
+    and if limit.streak(greens, span.end) < span.end {
+      span.seconds == limit.streak(greens, span.end)
+    } else {
+      limit.can_carry(junction, cycle.previous, span.seconds - span.end)
+    }
+}
+
+// The lapse happens whenever the cycle follows a plan that has been repeating.
+pub spec fn lapses_after_lead_in(junction: Junction, cycle: Cycle, lapse: Lapse) -> Bool {
+  require cycle.is_in(junction)
+
+  limit = lapse.limit
+  span = lapse.span
+    else return limit.measure is :wait and not safety.serves(junction, cycle.plan, limit.movement)
+
+  // A green that ends with a plan's own cycle is seen at the end of the lead-in.
+  lead_in = lights.cycle_greens(junction, Cycle.steady(cycle.previous)).size
+  end = if span.end == lead_in and not cycle.is_change() { lead_in } else { lead_in + span.end }
+  not limit.allows(span.seconds)
+    and is_span(lights.with_lead_in(junction, cycle), limit, end - span.seconds, end)
+}
+
 // An early green is the fault of the step that gives it. `Flaw.is_real` says which entry a gap or
 // an overlap has.
 pub spec fn is_responsible(junction: Junction, entry: Entry, violation: Violation) -> Bool {
@@ -81,7 +118,7 @@ pub spec fn is_responsible(junction: Junction, entry: Entry, violation: Violatio
     :wrong_total(row, _) => entry == :plan(row)
     :not_one_plan(flaw, _) => entry == flaw.entry
     :short_clearance(cycle, breach) => gives_green(junction, entry, cycle, breach)
-    :broken_limit(_, _) => entry is :plan(_) | :step(_, _)
+    :broken_limit(cycle, lapse) => causes_lapse(junction, entry, cycle, lapse)
   }
 }
 
@@ -93,4 +130,19 @@ pub spec fn gives_green(junction: Junction, entry: Entry, cycle: Cycle, breach: 
     and plan.steps.get(position) is some(step)
     and lights.green_start(plan.steps, position) == breach.start.second
     and junction.stages[step.stage].movements.has(breach.rule.needed.entering)
+}
+
+// The entry is the last step of a short green, the step that ends a long wait or cuts a green off
+// at second 0, or the plan that gives no green.
+pub spec fn causes_lapse(junction: Junction, entry: Entry, cycle: Cycle, lapse: Lapse) -> Bool {
+  span = lapse.span else return entry == :plan(cycle.plan)
+  is_green = lapse.limit.measure is :green
+  if is_green and span.end == 0 { return entry == :step(cycle.plan, 0) }
+  entry is :step(row, position)
+    and row == cycle.plan
+    and junction.plans.get(row) is some(plan)
+    and plan.steps.get(position) is some(step)
+    and span.end
+      == lights.green_start(plan.steps, position) + (if is_green { step.green } else { 0 })
+    and junction.stages[step.stage].movements.has(lapse.limit.movement)
 }

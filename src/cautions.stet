@@ -112,6 +112,9 @@ fn lapses_in(junction: Junction, change: Cycle, checks: [Check]) -> List<Lapse> 
   proved require limits.are_checks_of(junction, [], checks)
   proved require is_audited(junction), change.is_in(junction)
   claim if result.is_empty() { passes_every_limit(junction, change) }
+  claim every lapse in result {
+    lapse.limit.is_stated(junction) and blame.lapses_after_lead_in(junction, change, lapse)
+  }
 
   limits.lapses(junction, change, checks)
 }

@@ -118,6 +118,22 @@ pub proof fn greens_start_with_steps(
   }
 }
 
+// A step's green shows just its stage.
+pub proof fn step_shows_its_stage(stages: [Stage], before: BitSet, steps: [Step], position: Int) {
+  require 0 <= position < steps.size, every step in steps { step.stage < stages.size }
+
+  spec greens = steps_greens(stages, before, steps)
+  spec start = green_start(steps, position)
+  claim 0 <= start and start + steps[position].green <= greens.size
+  claim every second in start..start + steps[position].green {
+    greens[second] == stages[steps[position].stage].movements
+  }
+
+  if position < steps.size - 1 {
+    step_shows_its_stage(stages, before, steps[..steps.size - 1], position)
+  }
+}
+
 pub fn green_starts(steps: [Step]) -> List<Int> {
   claim result.size == steps.size
   claim every position in 0..steps.size { result[position] == green_start(steps, position) }

@@ -1,8 +1,8 @@
 // Shows that checking a limit in each possible cycle is enough for every run of the controller.
 import ./change_proof
 import ./junction { BitSet, Junction, Stage, Step }
-import ./lights { Cycle, closing_greens, cycle_greens, steps_greens }
-import ./limits { Check, Limit }
+import ./lights { Cycle, closing_greens, cycle_greens, steps_greens, with_lead_in }
+import ./limits { Check, Limit, Span }
 import ./safety {
   SecondOfWeek, change_greens, is_stretch, keeps_limits, nth_plan, repeated, run_greens,
 }
@@ -149,7 +149,8 @@ spec fn passes_everywhere(
 
 proof fn accepted_cycles_pass(junction: Junction, cycles: [Cycle], check: Check) {
   require every plan in 0..junction.plans.size { cycles.has(Cycle.steady(plan)) }
-  require check.is_accurate(junction, cycles),
+  require check.is_accurate(junction),
+    check.limit.allows_for(junction, cycles, check.carried),
     every cycle in cycles { check.accepts(junction, cycle) }
   claim passes_everywhere(junction, cycles, check.limit, check.carried)
 
@@ -266,6 +267,34 @@ proof fn repeats_keep(
   earlier = past + repeated(steady, count - 1)
   cycle_keeps(junction, earlier, Cycle.steady(plan), limit, carried, carried)
   prove greens == earlier + steady
+}
+
+// ## What a check finds is real
+
+pub proof fn shows_after_lead_in(junction: Junction, cycle: Cycle, limit: Limit, span: Span) {
+  require cycle.is_in(junction), not limit.is_unserved(junction, cycle.previous)
+  require limit.is_broken_at(
+    cycle_greens(junction, cycle),
+    closing_greens(junction, cycle.previous),
+    limit.steady_carried(junction, cycle.previous),
+    span.end,
+    span.seconds,
+  )
+
+  spec lead_in = cycle_greens(junction, Cycle.steady(cycle.previous))
+  spec end = lead_in.size + span.end
+  claim is_span(with_lead_in(junction, cycle), limit, end - span.seconds, end)
+
+  joined_streak(lead_in, cycle_greens(junction, cycle), limit, end)
+  prove limit.streak(with_lead_in(junction, cycle), end) == span.seconds
+}
+
+pub proof fn steady_carry_is_real(junction: Junction, plan: Size, limit: Limit) {
+  require plan < junction.plans.size
+  claim limit.is_endless(junction, plan)
+    or limit.can_carry(junction, plan, limit.steady_carried(junction, plan))
+
+  prove can_run(junction, Cycle { previous: plan, plan })
 }
 
 // ## One cycle at a time

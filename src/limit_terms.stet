@@ -94,45 +94,76 @@ pub spec fn Limit.passes_alone(self, junction: Junction, plan: Size) -> Bool {
   @passes_after_lead_in(junction, Cycle.steady(plan)) and not @is_unserved(junction, plan)
 }
 
-// Each plan carries what it does when it repeats, unless it's green throughout and may not repeat.
-pub spec fn Limit.are_carried(self, junction: Junction, cycles: [Cycle], carried: [Size]) -> Bool {
+// Some sequence of cycles that can run ends with one of `plan`, and exactly this many of its last
+// seconds count.
+pub spec fn Limit.can_carry(self, junction: Junction, plan: Size, seconds: Int) -> Bool {
+  decreases max(seconds, -1) + 1
+
+  seconds >= 0 and any previous in 0..junction.plans.size {
+    can_run(junction, Cycle { previous, plan }) and {
+      greens = cycle_greens(junction, Cycle { previous, plan })
+      if @streak(greens, greens.size) < greens.size {
+        seconds == @streak(greens, greens.size)
+      } else {
+        @can_carry(junction, previous, seconds - greens.size)
+      }
+    }
+  }
+}
+
+// Each plan carries what it does when it repeats, unless it's green throughout and can carry less.
+pub spec fn Limit.are_carried(self, junction: Junction, carried: [Size]) -> Bool {
   carried.size == junction.plans.size and every plan in 0..carried.size {
     carried[plan] == @steady_carried(junction, plan)
-      or (cycles.size > 0
-        and @measure is :green
+      or (@measure is :green
         and @is_endless(junction, plan)
-        and carried[plan] < endless)
+        and carried[plan] < endless
+        and @can_carry(junction, plan, carried[plan]))
   }
+}
+
+pub spec fn Limit.are_steady(self, junction: Junction, carried: [Size]) -> Bool {
+  carried.size == junction.plans.size
+    and every plan in 0..carried.size { carried[plan] == @steady_carried(junction, plan) }
 }
 
 // None of these cycles leaves a shorter green than the one that's recorded.
 pub spec fn Limit.allows_for(self, junction: Junction, cycles: [Cycle], carried: [Size]) -> Bool {
-  @are_carried(junction, cycles, carried) and every cycle in cycles {
-    cycle.is_in(junction)
-      and if @measure is :green and @is_endless(junction, cycle.plan) {
-        carried[cycle.plan] <= @carried_after(junction, cycle, carried[cycle.previous])
-      }
-  }
+  @are_carried(junction, carried)
+    and (cycles.size > 0 or @are_steady(junction, carried))
+    and every cycle in cycles {
+      cycle.is_in(junction)
+        and if @measure is :green and @is_endless(junction, cycle.plan) {
+          carried[cycle.plan] <= @carried_after(junction, cycle, carried[cycle.previous])
+        }
+    }
 }
 
 // It's what the plan has to report by itself.
 pub spec fn Limit.is_verdict(self, junction: Junction, plan: Size, found: Lapse?) -> Bool {
-  (found is none) == @passes_alone(junction, plan)
+  lapse = found else return @passes_alone(junction, plan)
+  not @passes_alone(junction, plan)
+    and lapse.limit == self
+    and (lapse.span is none) == @is_unserved(junction, plan)
+    and blame.lapses_after_lead_in(junction, Cycle.steady(plan), lapse)
 }
 
-pub spec fn Check.is_accurate(self, junction: Junction, cycles: [Cycle]) -> Bool {
+pub spec fn Check.is_accurate(self, junction: Junction) -> Bool {
   @limit.is_stated(junction)
-    and @limit.allows_for(junction, cycles, @carried)
+    and @limit.are_carried(junction, @carried)
     and @alone.size == junction.plans.size
     and every plan in 0..@alone.size { @limit.is_verdict(junction, plan, @alone[plan]) }
 }
 
 pub spec fn are_checks_of(junction: Junction, cycles: [Cycle], checks: [Check]) -> Bool {
-  (every check in checks { check.is_accurate(junction, cycles) }) and every limit: Limit {
-    if limit.is_stated(junction) {
-      any check in checks { check.limit == limit }
+  (every check in checks {
+    check.is_accurate(junction) and check.limit.allows_for(junction, cycles, check.carried)
+  })
+    and every limit: Limit {
+      if limit.is_stated(junction) {
+        any check in checks { check.limit == limit }
+      }
     }
-  }
 }
 
 // What's known of a cycle for which the check reports nothing.

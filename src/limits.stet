@@ -5,9 +5,12 @@
 // checked against the worst that the old plan can carry into it.
 part limit_terms
 
+import ./blame
 import ./junction { BitSet, Junction, MovementId, PositiveSeconds }
 import ./lights { Cycle, closing_greens, cycle_greens }
+import ./limit_proof
 import ./source { Entry }
+import ./timetable { can_run }
 
 // No minimum is longer, so a green that has always been running counts as this one.
 pub const endless: Size = 255
@@ -25,16 +28,28 @@ pub data Lapse { limit: Limit, span: Span? }
 
 // Returns the entry that has to be edited.
 pub fn Lapse.entry(self, junction: Junction, cycle: Cycle) -> Entry {
+  require cycle.is_in(junction)
+  claim if blame.can_lapse_in(junction, cycle, self) {
+    blame.causes_lapse(junction, result, cycle, self)
+  }
+
   span = @span else return :plan(cycle.plan)
   steps = junction.plans[cycle.plan].steps
   starts = lights.green_starts(steps)
-  position: Size? = match @limit.measure {
+  found: Size? = match @limit.measure {
     :green if span.end == 0 => 0
     :green => List.filled_by(steps.size, index => starts[index] + steps[index].green).find(span.end)
     :wait => starts.find(span.end)
   }
 
-  :step(cycle.plan, position else panic("a green starts and ends with a stage"))
+  position = found else panic("a green starts and ends with a stage")
+  proof lights.step_shows_its_stage(
+    junction.stages,
+    closing_greens(junction, cycle.previous),
+    steps,
+    position,
+  )
+  :step(cycle.plan, position)
 }
 
 // Returns the limits in the order in which their lapses are reported.
@@ -110,8 +125,21 @@ fn Limit.lapse_alone(self, junction: Junction, plan: Size) -> Lapse? {
   carried = @closing_seconds(greens)
     else return if @measure is :wait { Lapse { limit: self, span: none } } else { none }
 
+  broken = @broken_spans(greens, closing_greens(junction, plan), carried)
+  prove every span in broken {
+    end = greens.size + span.end
+    limit_proof.is_span(
+      lights.with_lead_in(junction, Cycle.steady(plan)),
+      self,
+      end - span.seconds,
+      end,
+    )
+  } by {
+    limit_proof.shows_after_lead_in(junction, Cycle.steady(plan), self, span)
+  }
+
   // A green that ends with the cycle belongs to that cycle, and not to the next.
-  spans = @broken_spans(greens, closing_greens(junction, plan), carried).map(span => {
+  spans = broken.map(span => {
     if @measure is :green and span.end == 0 { Span { ..span, end: greens.size } } else { span }
   })
 
@@ -133,7 +161,7 @@ fn Effect.carried_after(self, before: Size) -> Int { @closing else (before + @le
 // Returns, for each plan, the worst number of seconds that can count as its cycle ends, however
 // these cycles are chained together.
 fn Limit.worst_carried(self, junction: Junction, cycles: [Cycle]) -> List<Size> {
-  proved require every cycle in cycles { cycle.is_in(junction) }
+  proved require every cycle in cycles { can_run(junction, cycle) }
   claim @allows_for(junction, cycles, result)
 
   own = List.filled_by(junction.plans.size, plan => Effect.of(junction, Cycle.steady(plan), self))
@@ -148,9 +176,9 @@ fn Limit.worst_carried(self, junction: Junction, cycles: [Cycle]) -> List<Size> 
 }
 
 fn Limit.shorten(self, junction: Junction, cycles: [Cycle], edit carried: List<Size>) {
-  proved require @measure is :green, @are_carried(junction, cycles, carried)
+  proved require @measure is :green, @are_steady(junction, carried)
   proved require every cycle in cycles {
-    cycle.is_in(junction) and @is_endless(junction, cycle.plan)
+    can_run(junction, cycle) and @is_endless(junction, cycle.plan)
   }
 
   claim @allows_for(junction, cycles, carried)
@@ -161,17 +189,19 @@ fn Limit.shorten(self, junction: Junction, cycles: [Cycle], edit carried: List<S
   // This ends when no cycle leaves a shorter green than the one that's known.
   loop {
     decreases carried.sum()
-    invariant @are_carried(junction, cycles, carried)
+    invariant @are_carried(junction, carried) and (cycles.size > 0 or carried == old carried)
 
     spec total = carried.sum()
     var has_changed = false
     for index, effect in effects {
       invariant carried.sum() <= if has_changed { total - 1 } else { total }
-      invariant @are_carried(junction, cycles, carried)
+      invariant @are_carried(junction, carried) and (cycles.size > 0 or carried == old carried)
       invariant has_changed or every done in effects[..index] { done.is_settled(carried) }
 
       seconds = effect.carried_after(carried[effect.cycle.previous])
       if seconds < carried[effect.cycle.plan] {
+        proof limit_proof.steady_carry_is_real(junction, effect.cycle.previous, self)
+        prove @can_carry(junction, effect.cycle.plan, seconds)
         carried[effect.cycle.plan] = seconds
         has_changed = true
       }
@@ -186,8 +216,9 @@ fn Limit.shorten(self, junction: Junction, cycles: [Cycle], edit carried: List<S
 pub data Check { limit: Limit, alone: List<Lapse?>, carried: List<Size> }
 
 fn Check.of(junction: Junction, limit: Limit, cycles: [Cycle]) -> Check {
-  proved require limit.is_stated(junction), every cycle in cycles { cycle.is_in(junction) }
-  claim result.limit == limit and result.is_accurate(junction, cycles)
+  proved require limit.is_stated(junction), every cycle in cycles { can_run(junction, cycle) }
+  claim result.limit == limit and result.is_accurate(junction)
+  claim limit.allows_for(junction, cycles, result.carried)
 
   alone = List.filled_by(junction.plans.size, plan => limit.lapse_alone(junction, plan))
   Check { limit, alone, carried: limit.worst_carried(junction, cycles) }
@@ -195,7 +226,7 @@ fn Check.of(junction: Junction, limit: Limit, cycles: [Cycle]) -> Check {
 
 // The checks allow for any sequence of these cycles before a change.
 pub fn checks_of(junction: Junction, cycles: [Cycle]) -> List<Check> {
-  proved require every cycle in cycles { cycle.is_in(junction) }
+  proved require every cycle in cycles { can_run(junction, cycle) }
   claim are_checks_of(junction, cycles, result)
 
   limits_of(junction).map(limit => Check.of(junction, limit, cycles))
@@ -204,13 +235,27 @@ pub fn checks_of(junction: Junction, cycles: [Cycle]) -> List<Check> {
 // Returns a cycle's worst lapse, unless that's a change and either plan is as bad by itself.
 fn Check.lapse_in(self, junction: Junction, cycle: Cycle, greens: [BitSet]) -> Lapse? {
   proved require cycle.is_in(junction), greens == cycle_greens(junction, cycle)
-  proved require @alone.size == junction.plans.size, @carried.size == junction.plans.size
+  proved require @is_accurate(junction)
   claim if result is none { @accepts(junction, cycle) }
+  claim if result is some(lapse) {
+    lapse.limit == @limit and blame.can_lapse_in(junction, cycle, lapse)
+  }
+
+  claim if result is some(lapse) and @limit.are_steady(junction, @carried) {
+    blame.lapses_after_lead_in(junction, cycle, lapse)
+  }
 
   if not cycle.is_change() { return @alone[cycle.plan] }
   before = closing_greens(junction, cycle.previous)
   span = try @limit.worst(@limit.broken_spans(greens, before, @carried[cycle.previous]))
   if span.is_worse_than(@alone[cycle.previous]) and span.is_worse_than(@alone[cycle.plan]) {
+    proof limit_proof.steady_carry_is_real(junction, cycle.previous, @limit)
+    prove if @limit.are_steady(junction, @carried) {
+      blame.lapses_after_lead_in(junction, cycle, Lapse { limit: @limit, span })
+    } by {
+      limit_proof.shows_after_lead_in(junction, cycle, @limit, span)
+    }
+
     return Lapse { limit: @limit, span }
   }
 
@@ -224,12 +269,18 @@ fn Span.is_worse_than(self, known: Lapse?) -> Bool {
 }
 
 pub fn lapses(junction: Junction, cycle: Cycle, checks: [Check]) -> List<Lapse> {
-  proved require every check in checks {
-    check.alone.size == junction.plans.size and check.carried.size == junction.plans.size
-  }
+  proved require every check in checks { check.is_accurate(junction) }
 
   claim if result.is_empty() {
     every check in checks { check.accepts(junction, cycle) }
+  }
+
+  claim every lapse in result {
+    lapse.limit.is_stated(junction) and blame.can_lapse_in(junction, cycle, lapse)
+  }
+
+  claim if every check in checks { check.limit.are_steady(junction, check.carried) } {
+    every lapse in result { blame.lapses_after_lead_in(junction, cycle, lapse) }
   }
 
   if checks.is_empty() { return [] }  // This saves expanding each change for nothing.

@@ -2,7 +2,7 @@
 import cli
 import io
 import printf
-import ./acceptance { cycles_outlast_clearances, is_faultless }
+import ./acceptance { cycles_are_long_enough, is_faultless }
 import ./audit { Summary }
 import ./blame
 import ./cautions
@@ -64,7 +64,7 @@ spec fn is_fair_verdict(junction: Junction, outcome: Outcome) -> Bool {
   if outcome is :done { return safety.is_safe(junction) and is_audited(junction) }
   outcome is :violations
     and blame.has_violation(junction)
-    and not (is_faultless(junction) and cycles_outlast_clearances(junction))
+    and not (is_faultless(junction) and cycles_are_long_enough(junction))
 }
 
 fn main() -> u8 {
