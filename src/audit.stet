@@ -183,9 +183,7 @@ fn report_breaches<E>(junction: Junction, cycles: [Cycle], report: fn(Violation)
     safety.runs_safely(junction) and safety.always_finishes_warnings(junction)
   }
 
-  claim if succeeds and result == 0 and is_otherwise_safe {
-    safety.always_keeps_limits(junction) and safety.serves_those_who_wait(junction)
-  }
+  claim if succeeds and result == 0 and is_otherwise_safe { safety.respects_limits(junction) }
 
   claim if succeeds and result == 0 and is_otherwise_safe { is_audited(junction) }
   claim if succeeds and result > 0 { blame.has_violation(junction) }
@@ -227,9 +225,7 @@ fn report_breaches<E>(junction: Junction, cycles: [Cycle], report: fn(Violation)
     safety_proof.safe_cycles_make_safe_runs(junction, cycles, rests)
   }
 
-  prove if count == 0 and is_otherwise_safe {
-    safety.always_keeps_limits(junction) and safety.serves_those_who_wait(junction)
-  } by {
+  prove if count == 0 and is_otherwise_safe { safety.respects_limits(junction) } by {
     limit_proof.checked_cycles_keep_limits(junction, cycles, checks)
   }
 

@@ -81,7 +81,7 @@ pub proof fn checked_cycles_keep_limits(junction: Junction, cycles: [Cycle], che
   require has_one_plan_each_minute(junction), has_every_cycle(junction, cycles)
   require limits.are_checks_of(junction, cycles, checks)
   require every cycle in cycles { accepts_all(junction, cycle, checks) }
-  claim safety.always_keeps_limits(junction) and safety.serves_those_who_wait(junction)
+  claim safety.respects_limits(junction)
   claim limits_are_audited(junction)
 
   prove every check in checks {
@@ -91,14 +91,23 @@ pub proof fn checked_cycles_keep_limits(junction: Junction, cycles: [Cycle], che
   }
 
   prove every start in 0..604_800 {
-    every count: Size { keeps_limits(junction, run_greens(junction, start, count)) }
+    every count: Size {
+      keeps_limits(junction, run_greens(junction, start, count))
+        and safety.strands_nobody(junction, run_greens(junction, start, count))
+    }
   } by {
     greens = run_greens(junction, start, count)
-    prove every check in checks { keeps(greens, check.limit) } by {
+    prove every check in checks {
+      keeps(greens, check.limit) and is_not_overdue(greens, check.limit)
+    } by {
       run_keeps(junction, cycles, check.limit, check.carried, start, count)
+      if check.limit.measure is :wait {
+        carried_wait_is_allowed(junction, nth_plan(junction, start, count - 1), check.limit, 0)
+      }
     }
 
     limits_cover_safety(junction, greens)
+    waits_end_in_time(junction, greens)
   }
 
   passing_plans_serve(junction)
@@ -191,6 +200,66 @@ proof fn run_keeps(
   past = run_greens(junction, start, count - 1)
   prove limit.passes_alone(junction, plan)
   cycle_keeps(junction, past, cycle, limit, carried[cycle.previous], carried[plan])
+}
+
+// ## Waits that haven't ended yet
+
+spec fn is_not_overdue(greens: [BitSet], limit: Limit) -> Bool {
+  limit.measure is :green or limit.allows(limit.streak(greens, greens.size))
+}
+
+// The wait that a plan carries ends in its next cycle, after the `second` that's been reached.
+proof fn carried_wait_is_allowed(junction: Junction, plan: Size, limit: Limit, second: Int) {
+  require limit.measure is :wait, limit.passes_alone(junction, plan)
+
+  spec greens = cycle_greens(junction, Cycle.steady(plan))
+
+  require 0 <= second <= greens.size, limit.streak(greens, second) == second
+  decreases greens.size - second
+
+  claim limit.allows(limit.steady_carried(junction, plan))
+
+  if limit.counts(greens[second]) { carried_wait_is_allowed(junction, plan, limit, second + 1) }
+}
+
+proof fn waits_end_in_time(junction: Junction, greens: [BitSet]) {
+  require every limit: Limit {
+    if limit.is_stated(junction) { keeps(greens, limit) and is_not_overdue(greens, limit) }
+  }
+
+  claim safety.strands_nobody(junction, greens)
+
+  prove every movement in 0..junction.movements.size {
+    if junction.movements[movement].max_wait is some(most) {
+      safety.returns_to_green(greens, movement, most)
+    }
+  } by {
+    if junction.movements[movement].max_wait is some(seconds) {
+      wait_ends_in_time(greens, Limit { movement, measure: :wait, seconds })
+    }
+  }
+}
+
+proof fn wait_ends_in_time(greens: [BitSet], limit: Limit) {
+  require limit.measure is :wait, keeps(greens, limit), is_not_overdue(greens, limit)
+  claim safety.returns_to_green(greens, limit.movement, limit.seconds)
+
+  prove every missed in 0..greens.size - limit.seconds - 1 {
+    if greens[missed].has(limit.movement) {
+      safety.is_green_within(greens, limit.movement, missed + 1, limit.seconds)
+    }
+  } by {
+    running_wait_is_allowed(greens, limit, missed + limit.seconds + 2)
+  }
+}
+
+proof fn running_wait_is_allowed(greens: [BitSet], limit: Limit, end: Int) {
+  require limit.measure is :wait, keeps(greens, limit), is_not_overdue(greens, limit)
+  require 0 <= end <= greens.size
+  decreases greens.size - end
+  claim limit.streak(greens, end) == end or limit.allows(limit.streak(greens, end))
+
+  if end < greens.size { running_wait_is_allowed(greens, limit, end + 1) }
 }
 
 // ## A change from a plan that has been repeating

@@ -13,8 +13,7 @@ pub spec fn is_safe(junction: Junction) -> Bool {
     and runs_safely(junction)
     and never_cuts_a_warning(junction)
     and always_finishes_warnings(junction)
-    and always_keeps_limits(junction)
-    and serves_those_who_wait(junction)
+    and respects_limits(junction)
 }
 
 pub spec fn clearances_cover_warnings(junction: Junction) -> Bool {
@@ -113,6 +112,14 @@ pub spec fn finishes_warning(greens: [BitSet], movement: MovementId, warning: In
   }
 }
 
+pub spec fn respects_limits(junction: Junction) -> Bool {
+  require has_one_plan_each_minute(junction)
+
+  always_keeps_limits(junction)
+    and serves_those_who_wait(junction)
+    and never_strands_a_movement(junction)
+}
+
 // No green is shorter than its movement's minimum, and no wait is longer than its limit.
 pub spec fn always_keeps_limits(junction: Junction) -> Bool {
   require has_one_plan_each_minute(junction)
@@ -168,6 +175,40 @@ pub spec fn serves(junction: Junction, plan: Size, movement: MovementId) -> Bool
   require plan < junction.plans.size
 
   any green in lights.cycle_greens(junction, Cycle.steady(plan)) { green.has(movement) }
+}
+
+// Whoever just misses a green gets another within their movement's longest wait.
+pub spec fn never_strands_a_movement(junction: Junction) -> Bool {
+  require has_one_plan_each_minute(junction)
+
+  every start in 0..604_800 {
+    every cycle_count: Size {
+      strands_nobody(junction, run_greens(junction, start, cycle_count))
+    }
+  }
+}
+
+pub spec fn strands_nobody(junction: Junction, greens: [BitSet]) -> Bool {
+  every id in 0..junction.movements.size {
+    if junction.movements[id].max_wait is some(most) { returns_to_green(greens, id, most) }
+  }
+}
+
+pub spec fn returns_to_green(greens: [BitSet], movement: MovementId, most: Size) -> Bool {
+  every missed in 0..greens.size - most - 1 {
+    if greens[missed].has(movement) { is_green_within(greens, movement, missed + 1, most) }
+  }
+}
+
+pub spec fn is_green_within(
+  greens: [BitSet],
+  movement: MovementId,
+  from: Int,
+  seconds: Int,
+) -> Bool {
+  any second in 0..greens.size {
+    from <= second <= from + seconds and greens[second].has(movement)
+  }
 }
 
 // No clearance, amber or flashing is cut short.
