@@ -42,9 +42,19 @@ A violation names a line of a text plan, or the table, row and byte of a binary 
       the conflict at line 10 needs 9 s
     examples/unsafe-change.txt: 1 violation in 2 plans and 2 plan changes
 
+A movement can state a minimum green, a longest wait or both. A wait runs from the end of one green to
+the start of the next, and both are measured across the ends of cycles and changes of plan. With
+`movement side traffic amber 3 min-green 7 max-wait 90` in a copy of examples/mill-road.txt:
+
+    $ ./sigplan audit mill.txt
+    mill.txt: line 28: plan day, step 3 (cross): the wait is 4 s too long in the change from peak
+      side gets green at second 46, after 94 s
+      the movement at line 7 allows a wait of 90 s
+    mill.txt: 1 violation in 3 plans and 4 plan changes
+
 Daylight saving or an operator can cause a change that the schedule can't. If a junction has no
 violations, each clearance, amber or flashing that such a change would cut short gets a *caution*,
-which doesn't stop a build.
+which doesn't stop a build. So does a short green or a long wait.
 
     $ ./sigplan audit examples/linking-plan.txt
     examples/linking-plan.txt: line 15: plan day, step 1 (buses): caution: the clearance is 4 s too short in the unscheduled change from night
@@ -55,8 +65,9 @@ which doesn't stop a build.
 ## Limits
 - Clock jumps and manual changes get only cautions. Those suppose that the old plan has been
   repeating and finishes its cycle, so they don't cover a switch partway through a cycle, or a second
-  change while a clearance from before the first is still running.
-- Start-up isn't audited, and minimum greens and reds aren't checked.
+  change while a clearance or a minimum green from the first is still running.
+- Start-up isn't audited, and minimum reds aren't checked. Nor are the greens and waits of a movement
+  that states no limit for them.
 - Two movements only conflict if the file says so. A text plan needs no closing line, so nothing
   notices a conflict that you've left out, or one that was cut off the end.
 - The audit doesn't count a plan's cycles. It supposes that any plan may run once or many times, so
@@ -76,24 +87,27 @@ exact wording):
 - Each clearance is at least as long as the amber or flashing before it, and no movement is ever
   green while a conflicting one is amber or flashing.
 - No movement gets green again before its own amber or flashing has run out, in any of those runs.
+- No green that starts and ends in one of those runs is shorter than its movement's `min-green`. A
+  movement with a `max-wait` is served by every plan, and after each green gets another within that time.
 - Each plan's greens and clearances add up exactly to its cycle length.
 - Every minute of the week has exactly one plan.
 
 **Proved of the audit** (src/blame.stet and src/acceptance.stet):
 - Each violation that it finds is real, and is traced to the entry that's responsible. It supposes
-  that any plan may run for one cycle or for many, so an early green may be one that the
+  that any plan may run for one cycle or for many, so an early or short green may be one that the
   schedule's times would never cause.
 - A junction is only refused if it has such a violation.
 - A safe junction is accepted if no stage holds a conflict, no cycle is shorter than a clearance, an
   amber or a flashing, and every plan would be safe if it kept repeating, even one that's unused or
-  only runs once. `build` then saves it, or else fails with an error.
+  only runs once. A plan that has a movement in all its stages also has to give that movement its
+  minimum green in one cycle, after its first clearance. `build` then saves it, or else fails with an error.
 - `audit`, `chart` and `week` only pass a junction that's safe.
 
 **Proved of cautions** (src/blame.stet and src/safety.stet):
 - If the summary has no violation and no caution, a change from any repeating plan to any other keeps
-  every clearance, amber and flashing, however many cycles of each plan run.
+  every clearance, amber, flashing and limit, however many cycles of each plan run.
 - Each caution is real: the schedule can't make that change, and after a cycle of the old plan it
-  gives that green that early.
+  gives that early green, short green or long wait.
 - A junction is never refused just for its cautions, and `build` tries to save its file before it lists any.
 
 **Proved of reading,** for the conflicts alone:
@@ -109,9 +123,11 @@ red until it's green again. Choosing the seconds to draw, and laying them out, i
 bytes are read back and compared with that junction before they're saved.
 
 **Only tested:**
-- That the other tables are read as FORMAT.md says, and that each entry has the right line, or row
-  and byte. An independent writer makes 300 random junctions as text, and 300 in each revision.
-- That `show` and the binary writer give back those same junctions.
+- That the other tables, and so a movement's limits, are read as FORMAT.md says, and that each entry
+  has the right line, or row and byte. An independent writer makes 300 random junctions as text, and
+  300 in each revision.
+- That `show` and the binary writer give back those same junctions, and that one with no limits is
+  still written as revision 3.
 - That damaged files are refused. Revisions 1 and 2 have no checksum, so not all damage to them can
   be noticed, and `build` warns of that whenever it upgrades one.
 - That *every* violation is listed, and not just one. The audit has to agree exactly with a simulated
@@ -119,6 +135,9 @@ bytes are read back and compared with that junction before they're saved.
   a clearance, it's compared with every sequence of the schedule's changes.
 - That *every* caution is listed, in order and at its step, and that `chart --after` and a build to
   standard output count them. The list and the chart's counts are compared with a simulated controller.
+- That each plan and change lists its *worst* green and wait for each movement, in order, and that a
+  change leaves out those that are no worse than in one of its plans alone. Those violations and
+  cautions are compared with a simulated controller, on 1,000 random junctions.
 - That an upgrade warns of the missing checksum, whichever bit of a sample file is flipped.
 - The wording of reports, the places that they cite, and the exit codes.
 - Whole charts and the week's listing, which are compared with simulated controllers too.

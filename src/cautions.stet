@@ -108,6 +108,7 @@ fn breaches(junction: Junction, change: Cycle, rules: [Rule], rests: [List<Rest>
   audit.breaches(junction, change, running, rests)
 }
 
+// Each plan keeps the limits by itself, so no lapse of a change is left out as a repeat.
 fn lapses_in(junction: Junction, change: Cycle, checks: [Check]) -> List<Lapse> {
   proved require limits.are_checks_of(junction, [], checks)
   proved require is_audited(junction), change.is_in(junction)

@@ -175,6 +175,7 @@ fn Limit.worst_carried(self, junction: Junction, cycles: [Cycle]) -> List<Size> 
   carried
 }
 
+// Follows greens through these cycles, whose plans are green throughout.
 fn Limit.shorten(self, junction: Junction, cycles: [Cycle], edit carried: List<Size>) {
   proved require @measure is :green, @are_steady(junction, carried)
   proved require every cycle in cycles {
