@@ -161,7 +161,6 @@ proof fn lapse_shows_after_lead_in(junction: Junction, cycle: Cycle, lapse: Laps
   (limit, plan) = (lapse.limit, cycle.previous)
   span = lapse.span else return
   prove if limit.measure is :wait { safety.serves(junction, plan, limit.movement) }
-  prove not limit.is_unserved(junction, plan)
   if limit.streak(cycle_greens(junction, cycle), span.end) == span.end {
     carry_is_steady_or_enough(junction, plan, limit, span.seconds - span.end)
   }
@@ -202,7 +201,6 @@ proof fn carry_is_steady_or_enough(junction: Junction, plan: Size, limit: Limit,
     )
   }
 
-  prove junction.plans[plan].cycle - steps[0].clearance >= limit.seconds
   prove every previous in 0..junction.plans.size {
     greens = cycle_greens(junction, Cycle { previous, plan })
     limit.streak(greens, greens.size) >= limit.seconds

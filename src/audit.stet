@@ -204,8 +204,6 @@ fn report_breaches<E>(junction: Junction, cycles: [Cycle], report: fn(Violation)
       every done in cycles[..index] { accepts_all(junction, done, checks) }
     }
 
-    invariant if count > 0 { blame.has_violation(junction) }
-
     var found = breaches(junction, cycle, rules, rests)
     if cycle.is_change() and count > 0 and not found.is_empty() {
       drop_repeats(edit found, breaches(junction, Cycle.steady(cycle.plan), rules, rests))

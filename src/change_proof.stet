@@ -110,6 +110,8 @@ proof fn change_keeps(junction: Junction, change: Cycle, rule: Rule, before: Siz
   rules_cover_safety(junction, with_lead_in(junction, change))
   repeats_keep([], old_cycle, old_cycle, rule.needed, before)
   overlap_keeps(repeated(old_cycle, before), old_cycle, first, rule.needed)
+
+  // The new plan's later cycles keep it too.
   repeats_keep(repeated(old_cycle, before) + old_cycle, first, new_cycle, rule.needed, after)
 }
 

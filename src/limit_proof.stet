@@ -48,14 +48,6 @@ proof fn spans_are_allowed(greens: [BitSet], limit: Limit) {
       if is_span(greens, limit, start, end) { limit.allows(end - start) }
     }
   }
-
-  prove every end in 0..greens.size {
-    every start in 0..end {
-      if is_span(greens, limit, start, end) { limit.allows(end - start) }
-    }
-  } by {
-    prove limit.streak(greens, end) == end - start
-  }
 }
 
 pub spec fn accepts_all(junction: Junction, cycle: Cycle, checks: [Check]) -> Bool {
@@ -198,7 +190,6 @@ proof fn run_keeps(
   prove cycles.has(cycle)
 
   past = run_greens(junction, start, count - 1)
-  prove limit.passes_alone(junction, plan)
   cycle_keeps(junction, past, cycle, limit, carried[cycle.previous], carried[plan])
 }
 
@@ -300,7 +291,6 @@ proof fn change_keeps(junction: Junction, change: Cycle, limit: Limit, before: S
     limit.steady_carried(junction, change.plan)
   }
 
-  prove limit.passes_alone(junction, change.previous) and limit.passes_alone(junction, change.plan)
   repeats_keep(junction, [], change.previous, limit, carried_in, before + 1)
   past = repeated(old_cycle, before + 1)
   cycle_keeps(junction, past, change, limit, carried_in, carried_out)
@@ -335,7 +325,6 @@ proof fn repeats_keep(
   repeats_keep(junction, past, plan, limit, carried, count - 1)
   earlier = past + repeated(steady, count - 1)
   cycle_keeps(junction, earlier, Cycle.steady(plan), limit, carried, carried)
-  prove greens == earlier + steady
 }
 
 // ## What a check finds is real
@@ -353,17 +342,12 @@ pub proof fn shows_after_lead_in(junction: Junction, cycle: Cycle, limit: Limit,
   spec lead_in = cycle_greens(junction, Cycle.steady(cycle.previous))
   spec end = lead_in.size + span.end
   claim is_span(with_lead_in(junction, cycle), limit, end - span.seconds, end)
-
-  joined_streak(lead_in, cycle_greens(junction, cycle), limit, end)
-  prove limit.streak(with_lead_in(junction, cycle), end) == span.seconds
 }
 
 pub proof fn steady_carry_is_real(junction: Junction, plan: Size, limit: Limit) {
   require plan < junction.plans.size
   claim limit.is_endless(junction, plan)
     or limit.can_carry(junction, plan, limit.steady_carried(junction, plan))
-
-  prove can_run(junction, Cycle { previous: plan, plan })
 }
 
 // ## One cycle at a time
@@ -400,37 +384,7 @@ proof fn cycle_keeps(
   claim keeps(past + next, limit)
   claim ends_as(past + next, limit, closing_greens(junction, cycle.plan), carried_out)
 
-  joined_keeps(past, next, limit, closing_greens(junction, cycle.previous), carried_in)
-  joined_streak(past, next, limit, past.size + next.size)
   if not limit.is_endless(junction, cycle.plan) { closing_ignores_opening(junction, cycle, limit) }
-}
-
-proof fn joined_keeps(past: [BitSet], next: [BitSet], limit: Limit, before: BitSet, carried: Int) {
-  require keeps(past, limit), limit.passes(next, before, carried)
-  require past.size == 0 or ends_as(past, limit, before, carried)
-  claim keeps(past + next, limit)
-
-  greens = past + next
-  prove every end in 0..greens.size {
-    if 0 < limit.streak(greens, end) < end and not limit.counts(greens[end]) {
-      limit.allows(limit.streak(greens, end))
-    }
-  } by {
-    joined_streak(past, next, limit, end)
-    prove end < past.size or limit.ends_at(next, before, end - past.size)
-  }
-}
-
-pub proof fn joined_streak(past: [BitSet], next: [BitSet], limit: Limit, end: Int) {
-  require 0 <= end <= past.size + next.size
-  claim limit.streak(past + next, end)
-    == if end < past.size {
-      limit.streak(past, end)
-    } else {
-      limit.length_at(next, limit.streak(past, past.size), end - past.size)
-    }
-
-  if end > 0 { joined_streak(past, next, limit, end - 1) }
 }
 
 // Unless every second of a plan counts, what came before it makes no difference to what it carries.

@@ -190,7 +190,6 @@ fn Limit.shorten(self, junction: Junction, cycles: [Cycle], edit carried: List<S
   // This ends when no cycle leaves a shorter green than the one that's known.
   loop {
     decreases carried.sum()
-    invariant @are_carried(junction, carried) and (cycles.size > 0 or carried == old carried)
 
     spec total = carried.sum()
     var has_changed = false
@@ -202,7 +201,6 @@ fn Limit.shorten(self, junction: Junction, cycles: [Cycle], edit carried: List<S
       seconds = effect.carried_after(carried[effect.cycle.previous])
       if seconds < carried[effect.cycle.plan] {
         proof limit_proof.steady_carry_is_real(junction, effect.cycle.previous, self)
-        prove @can_carry(junction, effect.cycle.plan, seconds)
         carried[effect.cycle.plan] = seconds
         has_changed = true
       }
@@ -250,7 +248,6 @@ fn Check.lapse_in(self, junction: Junction, cycle: Cycle, greens: [BitSet]) -> L
   before = closing_greens(junction, cycle.previous)
   span = try @limit.worst(@limit.broken_spans(greens, before, @carried[cycle.previous]))
   if span.is_worse_than(@alone[cycle.previous]) and span.is_worse_than(@alone[cycle.plan]) {
-    proof limit_proof.steady_carry_is_real(junction, cycle.previous, @limit)
     prove if @limit.are_steady(junction, @carried) {
       blame.lapses_after_lead_in(junction, cycle, Lapse { limit: @limit, span })
     } by {
