@@ -24,8 +24,10 @@ None.
     longer than its limit, through any number of cycles and scheduled changes.
 15. Every short green or long wait that's reported is real, supposing that any plan may run once or
     many times.
-16. A junction with no limits is written as revision 3, and limits add nothing to its reports, so
-    approved plans rebuild unchanged.
+16. A junction with no overnight period is written as revision 4, or as revision 3 if it has no
+    limits either. What it doesn't use adds nothing to its reports, so approved plans rebuild unchanged.
+17. An overnight period schedules its plan for just the minutes from its start, on each of its
+    schedule's days, until its end on the next day. Sunday's runs into Monday.
 
 ## Other rules
 - At a scheduled change, the running cycle finishes, and the next one runs whichever plan is scheduled
@@ -48,8 +50,12 @@ None.
   early in a plan's own cycle isn't repeated for a change to that plan, unless the change makes it worse.
 - Within a cycle or a change, short ambers and flashings are listed after the short clearances, by
   movement in file order and then by second.
-- A gap is traced to the period before it, or else the one after it, the day's schedule or the
-  junction. An overlap is traced to the period that starts later.
+- Gaps and overlaps are reported by calendar day, so one that passes midnight is two violations. A
+  report that names an overnight period still gives its times whole.
+- A gap is traced to the period before it that day, even one that began the day before, or else to
+  the one after it, the day's schedule or the junction. An overlap is traced to the period that starts
+  later, and after midnight an overnight period still counts from its start on the day before.
+- `week` lists calendar days from 00:00 to 24:00, and each change on the day that it falls due.
 - A green is an unbroken run of a movement's green seconds, including clearances that it stays green
   through. A wait runs from the end of one green to the start of the next. Both carry on across cycles
   and changes. Exactly the limit passes, as does a green that never ends.
@@ -77,7 +83,8 @@ None.
   as violations go. `chart --after` counts them for each change that it draws, on standard error.
   `week` and `show` never give any.
 - A chart supposes that the plan before it has been repeating, however short that plan's period is.
-- `show` puts each schedule's periods together, even if a binary file has them mixed.
+- `show` puts each schedule's periods together, even if a binary file has them mixed. An overnight
+  period is one line, under its own schedule. Periods that meet at midnight are never joined.
 - Whenever `build` writes a file from revision 1 or 2, it says on standard error that the input has
   no checksum, and still exits with 0.
 - `build` replaces an existing output, unless that's its own input.
