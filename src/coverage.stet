@@ -1,5 +1,5 @@
 // Explains why a week has no timetable, by finding the times that have no plan or several.
-import ./junction { BitSet, Junction, MinuteOfDay, minutes_per_day }
+import ./junction { BitSet, Day, Junction, MinuteOfDay, minutes_per_day }
 import ./source { Entry }
 import ./timetable { has_one_plan_each_minute, is_in_force, plan_count }
 
@@ -7,8 +7,6 @@ import ./timetable { has_one_plan_each_minute, is_in_force, plan_count }
 pub data Flaw { start: MinuteOfDay, end: MinuteOfDay, entry: Entry, kind: FlawKind }
 
 pub type FlawKind = gap | overlap(other_period: Size)
-
-type Day = Int where 0 <= it < 7
 
 // ## What a flaw means
 

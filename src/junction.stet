@@ -86,10 +86,17 @@ pub fn Plan.is_linked(self, stage_count: Size) -> Bool {
 }
 
 // Monday is day 0.
+pub type Day = Int where 0 <= it < 7
+
+pub fn day_before(day: Day) -> Day { (day + 6) % 7 }
+
 pub data Schedule { name: Text, days: BitSet }
 
 // On each of the schedule's days, the plan runs from `start` until just before `end`.
 pub data Period { schedule: Size, start: MinuteOfDay, end: MinuteOfDay, plan: Size }
+
+// An overnight period's end is on the day after its start.
+pub fn Period.is_overnight(self) -> Bool { @end < @start }
 
 // A junction whose links can be followed. It may still be unsafe.
 pub data Junction {
@@ -109,5 +116,8 @@ pub data Junction {
     },
     every plan in plans { plan.is_linked(stages.size) },
     every period in periods {
-      period.schedule < schedules.size and period.plan < plans.size and period.start < period.end
+      period.schedule < schedules.size and period.plan < plans.size
+    },
+    every period in periods {
+      period.start != period.end and period.start < minutes_per_day and period.end > 0
     }

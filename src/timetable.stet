@@ -1,5 +1,5 @@
 // Works out which plan is scheduled for each minute of the week, and which changes that can cause.
-import ./junction { Junction, Period, PositiveSeconds, minutes_per_day }
+import ./junction { Junction, Period, PositiveSeconds, day_before, minutes_per_day }
 import ./lights { Cycle }
 
 pub const minutes_per_week = 7 * minutes_per_day
@@ -8,10 +8,13 @@ pub const minutes_per_week = 7 * minutes_per_day
 pub type MinuteOfWeek = Int where 0 <= it < minutes_per_week
 
 pub spec fn is_in_force(junction: Junction, period: Period, minute: MinuteOfWeek) -> Bool {
+  schedule = junction.schedules.get(period.schedule) else return false
   day = minute / 1440
-  junction.schedules.get(period.schedule) is some(schedule)
-    and schedule.days.has(day)
-    and day * 1440 + period.start <= minute < day * 1440 + period.end
+  end = if period.end < period.start { 1440 + period.end } else { period.end }
+
+  // It started either today or yesterday, and hasn't ended yet.
+  (schedule.days.has(day) and day * 1440 + period.start <= minute < day * 1440 + end)
+    or (schedule.days.has(if day == 0 { 6 } else { day - 1 }) and minute < (day - 1) * 1440 + end)
 }
 
 pub spec fn plan_count(junction: Junction, minute: MinuteOfWeek) -> Int {
@@ -86,8 +89,14 @@ fn covers(junction: Junction, period: Period, minute: MinuteOfWeek) -> Bool {
   require period.schedule < junction.schedules.size
   claim result == is_in_force(junction, period, minute)
 
-  period.start <= minute % minutes_per_day < period.end
-    and junction.schedules[period.schedule].days.has(minute / minutes_per_day)
+  (day, time) = (minute / minutes_per_day, minute % minutes_per_day)
+  if period.is_overnight() {
+    days = junction.schedules[period.schedule].days
+    return (period.start <= time and days.has(day))
+      or (time < period.end and days.has(day_before(day)))
+  }
+
+  period.start <= time < period.end and junction.schedules[period.schedule].days.has(day)
 }
 
 // Returns each cycle that the controller can run: every plan's own, and then the changes.

@@ -1,3 +1,4 @@
+import ./junction { BitSet, Schedule }
 import ./plan_text
 import ./samples { mill_road, mill_road_with }
 
@@ -44,4 +45,19 @@ test "a cycle can skip a period only if it's longer" {
     period 23:59-24:00 night
     """)
   expect changes_in(text) == "peak>night peak>day night>day day>night night>peak"
+}
+
+test "an overnight period has just the minutes from its start until its end on the next day" {
+  day = each(0..7)
+  (start, end) = each((1320, 420), (1439, 1), (2, 1), (1439, 1438))
+  period = Period { schedule: 0, start, end, plan: 0 }
+  junction = Junction {
+    ..plan_text.parse(mill_road).junction,
+    schedules: [Schedule { name: "once", days: BitSet { bits: u32(1) << day } }],
+    periods: [period],
+  }
+
+  var expected = List.filled(10_080, false)
+  for minute in day * 1440 + start..(day + 1) * 1440 + end { expected[minute % 10_080] = true }
+  expect List.filled_by(10_080, minute => covers(junction, period, minute)) == expected
 }
