@@ -1,5 +1,5 @@
 // Explains why a week has no timetable, by finding the times that have no plan or several.
-import ./junction { BitSet, Day, Junction, MinuteOfDay, minutes_per_day }
+import ./junction { BitSet, Day, Junction, MinuteOfDay, day_before, minutes_per_day }
 import ./source { Entry }
 import ./timetable { has_one_plan_each_minute, is_in_force, plan_count }
 
@@ -22,26 +22,35 @@ spec fn Flaw.is_real_on(self, junction: Junction, day: Day) -> Bool {
     :gap => @meets_no_period(junction, day) and @is_beside_its_entry(junction, day)
     :overlap(other) => @entry is :period(row)
       and row != other
-      and @is_inside(junction, row, day)
-      and @is_inside(junction, other, day)
-      and junction.periods[other].start <= junction.periods[row].start
+      and @period_began(junction, row, day) is some(later)
+      and @period_began(junction, other, day) is some(earlier)
+      and earlier <= later
   }
 }
 
-spec fn runs_on(junction: Junction, row: Int, day: Day) -> Bool {
+spec fn starts_on(junction: Junction, row: Int, day: Day) -> Bool {
   junction.periods.get(row) is some(period) and junction.schedules[period.schedule].days.has(day)
 }
 
-spec fn Flaw.is_inside(self, junction: Junction, row: Int, day: Day) -> Bool {
-  runs_on(junction, row, day)
-    and junction.periods[row].start <= @start
-    and @end <= junction.periods[row].end
+spec fn runs_into(junction: Junction, row: Int, day: Day) -> Bool {
+  starts_on(junction, row, day_before(day)) and junction.periods[row].is_overnight()
+}
+
+// When the period began, if it's in force throughout the flaw. Yesterday's minutes are negative.
+spec fn Flaw.period_began(self, junction: Junction, row: Int, day: Day) -> Int? {
+  period = try junction.periods.get(row)
+  if runs_into(junction, row, day) and @end <= period.end { return period.start - 1440 }
+  is_inside = period.start <= @start and (period.is_overnight() or @end <= period.end)
+  if starts_on(junction, row, day) and is_inside { period.start } else { none }
 }
 
 spec fn Flaw.meets_no_period(self, junction: Junction, day: Day) -> Bool {
   every row in 0..junction.periods.size {
     period = junction.periods[row]
-    if runs_on(junction, row, day) { period.end <= @start or @end <= period.start }
+    (if runs_into(junction, row, day) { period.end <= @start })
+      and if starts_on(junction, row, day) {
+        @end <= period.start or (period.end <= @start and not period.is_overnight())
+      }
   }
 }
 
@@ -49,11 +58,12 @@ spec fn Flaw.meets_no_period(self, junction: Junction, day: Day) -> Bool {
 spec fn Flaw.is_beside_its_entry(self, junction: Junction, day: Day) -> Bool {
   is_whole_day = @start == 0 and @end == 1440
   match @entry {
-    :period(row) => runs_on(junction, row, day)
-      and if @start > 0 {
-        junction.periods[row].end == @start
+    :period(row) => junction.periods.get(row) is some(period)
+      and if @start == 0 {
+        starts_on(junction, row, day) and period.start == @end
       } else {
-        junction.periods[row].start == @end
+        starts_on(junction, row, if period.is_overnight() { day_before(day) } else { day })
+          and period.end == @start
       }
     :schedule(row) =>
       is_whole_day and junction.schedules.get(row) is some(schedule) and schedule.days.has(day)
@@ -104,21 +114,20 @@ pub fn flaws(junction: Junction) -> Map<Flaw, BitSet> {
 fn flaws_on(junction: Junction, day: Day) -> List<Flaw> {
   claim every flaw in result { flaw.is_real_on(junction, day) }
 
-  periods = junction.periods
-  rows = rows_on(junction, day)
-  first = rows.first() else return [empty_day(junction, day)]
+  runs = runs_on(junction, day)
+  first = runs.first() else return [empty_day(junction, day)]
 
   // `latest` is the period that has reached furthest into the day.
-  var found = List<Flaw>(), latest = first, reached: MinuteOfDay = 0
-  for index, row in rows {
-    invariant every done in 0..index { periods[rows[done]].end <= reached }
+  var found = List<Flaw>(), latest = first.row, reached: MinuteOfDay = 0
+  for index, run in runs {
+    invariant every done in 0..index { runs[done].end <= reached }
     invariant if index == 0 {
-      latest == first and reached == 0
+      latest == first.row and reached == 0
     } else {
-      rows[..index].has(latest) and periods[latest].end == reached
+      any done in 0..index { runs[done].row == latest and runs[done].end == reached }
     }
 
-    (start, end) = (periods[row].start, periods[row].end)
+    (row, start, end) = (run.row, max(run.began, 0), run.end)
     if start > reached {
       found.push(Flaw { start: reached, end: start, entry: :period(latest), kind: :gap })
     } else if start < reached {
@@ -140,25 +149,52 @@ fn flaws_on(junction: Junction, day: Day) -> List<Flaw> {
   found
 }
 
-// Returns the rows of the day's periods, in the order that they start.
-fn rows_on(junction: Junction, day: Day) -> List<Int> {
-  claim every row in result { runs_on(junction, row, day) }
+// A period as one day sees it. `began` is negative if that was the day before, and `end` is 24:00
+// if it runs on into the next. So an overnight period can have two runs in a day.
+data Run { row: Size, began: Int, end: MinuteOfDay }
+
+spec fn Run.is_on(self, junction: Junction, day: Day) -> Bool {
+  period = junction.periods.get(@row) else return false
+  if @began < 0 {
+    return runs_into(junction, @row, day) and @began == period.start - 1440 and @end == period.end
+  }
+
+  end = if period.is_overnight() { 1440 } else { period.end }
+  starts_on(junction, @row, day) and @began == period.start and @end == end
+}
+
+// Returns the day's runs, in the order that they began.
+fn runs_on(junction: Junction, day: Day) -> List<Run> {
+  claim every run in result { run.is_on(junction, day) }
   claim every row in 0..junction.periods.size {
-    if runs_on(junction, row, day) { result.has(row) }
+    (if runs_into(junction, row, day) {
+      any run in result { run.row == row and run.began < 0 }
+    })
+      and if starts_on(junction, row, day) {
+        any run in result { run.row == row and run.began >= 0 }
+      }
   }
 
   claim every later in 0..result.size {
     every earlier in 0..later {
-      result[earlier] != result[later]
-        and junction.periods[result[earlier]].start <= junction.periods[result[later]].start
+      result[earlier] != result[later] and result[earlier].began <= result[later].began
     }
   }
 
-  periods = junction.periods
-  List
-    .filled_by(periods.size, row => row)
-    .filter(row => junction.schedules[periods[row].schedule].days.has(day))
-    .sorted_by(row => periods[row].start)
+  var runs = List<Run>()
+  for row, period in junction.periods {
+    days = junction.schedules[period.schedule].days
+    if period.is_overnight() and days.has(day_before(day)) {
+      runs.push(Run { row, began: period.start - minutes_per_day, end: period.end })
+    }
+
+    if days.has(day) {
+      end = if period.is_overnight() { minutes_per_day } else { period.end }
+      runs.push(Run { row, began: period.start, end })
+    }
+  }
+
+  runs.sorted_by(run => run.began)
 }
 
 // A day with no periods is traced to its schedule, or to the junction if it has none.
