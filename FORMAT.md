@@ -20,6 +20,10 @@ refused. examples/mill-road.txt is a whole plan.
 A movement's line may end with `min-green S`, `max-wait S`, or both in either order. Each of its greens
 then has to last at least `min-green` seconds, and each wait between them at most `max-wait`.
 
+A period whose end is earlier than its start, such as `22:00-07:00`, is *overnight*. It starts on each
+of its schedule's days and ends on the next day, so Sunday's runs into Monday. A period can't have
+equal times, or start at `24:00`.
+
 A name is one word of up to 255 bytes, and is declared above the lines that use it. Times are whole
 seconds up to 255, and a green, a cycle or a limit is at least 1. The binary file has room for 32
 movements, 256 each of stages, plans and schedules, 255 steps in a plan and 65,535 periods.
@@ -28,7 +32,7 @@ movements, 256 each of stages, plans and schedules, 255 steps in a plan and 65,5
 Numbers are unsigned and big-endian. A name is a u8 size and that many bytes of UTF-8. A link is a
 u8 that holds a row's position in another table, from 0. Messages count rows from 1.
 
-A file starts with the bytes `89 53 49 47`, the revision (u8, now 4) and the junction's name. These
+A file starts with the bytes `89 53 49 47`, the revision (u8, now 5) and the junction's name. These
 tables follow, each as a u16 count and then its rows. Last is a u32, the CRC-32 of all that's before it.
 
 | Table | Row |
@@ -41,11 +45,16 @@ tables follow, each as a u16 count and then its rows. Last is a u32, the CRC-32 
 | schedules | name, days (u8, where the lowest bit is Monday) |
 | periods | link to a schedule, start and end (u16 each, in minutes after midnight), link to a plan |
 
-## Older revisions
-Every command reads these. `sigplan build` writes revision 4 if any movement has a limit, and
-otherwise revision 3.
+An overnight period is one row, whose end is less than its start. No row may end at minute 0, start at
+1,440 or have equal times.
 
-**Revision 3** has no limits, so a movement's row ends after its amber or flashing.
+## Older revisions
+Every command reads these. `sigplan build` writes revision 5 if any period is overnight, or else
+revision 4 if any movement has a limit, and otherwise revision 3. The input's revision doesn't matter.
+
+**Revision 4** has the same layout, but a period has to end after it starts.
+
+**Revision 3** also has no limits, so a movement's row ends after its amber or flashing.
 
 **Revision 2** has no checksum either, and a movement's row ends after its kind. Traffic has 3 seconds of
 amber, and crossings don't flash.

@@ -45,6 +45,6 @@ pub spec fn after_movements(table_bytes: [u8], revision: Int, count: Int) -> [u8
   if count <= 0 { return after(table_bytes, 2) }
   after(
     after_name(after_movements(table_bytes, revision, count - 1)),
-    if revision == 4 { 4 } else if revision == 3 { 2 } else { 1 },
+    if revision is 4 | 5 { 4 } else if revision == 3 { 2 } else { 1 },
   )
 }

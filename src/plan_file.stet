@@ -18,11 +18,12 @@ const checksum_size = 4
 
 // What each revision of the file has. `directions` means a clearance each way for a conflict.
 table Revision | number: u8 | directions: Bool | schedules: Bool | warnings: Bool | checksum: Bool
-    | limits: Bool {
-  first  | 1 | false | false | false | false | false
-  second | 2 | true  | true  | false | false | false
-  third  | 3 | true  | true  | true  | true  | false
-  fourth | 4 | true  | true  | true  | true  | true
+    | limits: Bool | overnight: Bool {
+  first  | 1 | false | false | false | false | false | false
+  second | 2 | true  | true  | false | false | false | false
+  third  | 3 | true  | true  | true  | true  | false | false
+  fourth | 4 | true  | true  | true  | true  | true  | false
+  fifth  | 5 | true  | true  | true  | true  | true  | true
 }
 
 // Before movements had their own times, all traffic had this much amber, and no crossing flashed.
@@ -39,10 +40,7 @@ pub fn reads_back_as(bytes: [u8], junction: Junction) -> Bool {
 
 // The junction has to fit the file, as one from a Draft does.
 pub fn encode(junction: Junction) -> List<u8> {
-  // A plan that was approved before there were limits has to rebuild to the same bytes.
-  has_limits = junction.movements.any(movement => movement.has_limit())
-  revision: Revision = if has_limits { :fourth } else { :third }
-
+  revision = revision_for(junction)
   var out = List<u8>()
   out.extend(magic)
   out.push(revision.number)
@@ -97,6 +95,13 @@ pub fn encode(junction: Junction) -> List<u8> {
 
   out.put_be32(crc.crc32(0, out))
   out
+}
+
+// A plan that was approved before there were limits or overnight periods has to rebuild to the same
+// bytes.
+fn revision_for(junction: Junction) -> Revision {
+  if junction.periods.any(period => period.is_overnight()) { return :fifth }
+  if junction.movements.any(movement => movement.has_limit()) { :fourth } else { :third }
 }
 
 fn put_name(edit out: List<u8>, name: Str) {
@@ -292,7 +297,12 @@ fn Reader.schedule(edit self) -> Schedule {
 }
 
 fn Reader.period(edit self) -> Period {
-  Period { schedule: @input.u8(), start: @minute(), end: @minute(), plan: @input.u8() }
+  period = Period { schedule: @input.u8(), start: @minute(), end: @minute(), plan: @input.u8() }
+  if period.end <= period.start and not @revision.overnight {
+    fail @place.malformed("a period has to end after it starts, so split one that passes 24:00")
+  }
+
+  period
 }
 
 fn Reader.name(edit self) -> Text {

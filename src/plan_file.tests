@@ -71,7 +71,8 @@ test "a whole junction reads back" {
 }
 
 test "a file with any bit flipped, or cut anywhere, is refused" {
-  bytes = each(encode(plan_text.parse(mill_road).junction), revision_4(7, 255))
+  bytes =
+    each(encode(plan_text.parse(mill_road).junction), revision_4(7, 255), with_period(5, 1320, 420))
   for at in 0..bytes.size {
     expect refusal(bytes[..at]) != "accepted"
     for bit in 0..8 {
@@ -84,7 +85,7 @@ test "a file with any bit flipped, or cut anywhere, is refused" {
 
 test "a bad field is traced to its row, even if the checksum is right" {
   (at, byte, message) = each(
-    (4, 5, "byte 4: this program can't read revision 5"),
+    (4, 6, "byte 4: this program can't read revision 6"),
     (14, 0xff, "movements row 2 (byte 13): a name isn't UTF-8"),
     (15, 2, "movements row 2 (byte 13): 2 isn't a kind of movement"),
     (20, 2, "conflicts row 1 (byte 19): it refers to movement 3, which doesn't exist"),
@@ -119,6 +120,46 @@ const revision_2: List<u8> = concat([
   [0, 1, 1, 'd', 0x7f],
   [0, 1, 0, 0, 0, 0x05, 0xa0, 0],
 ])
+
+// The tiny junction in revision 2 or later, with these times in its period's row.
+fn with_period(revision: Int, start: Int, end: Int) -> List<u8> {
+  whole = [revision_2, sealed(tiny_body), revision_4(0, 0), revision_4(0, 0)][revision - 2]
+  times_at = whole.size - (if revision == 2 { 5 } else { 9 })
+  var body = concat([whole[..times_at], u16(start).be_bytes(), u16(end).be_bytes(), [0]])
+  body[4] = u8(revision)
+  if revision == 2 { body } else { sealed(body) }
+}
+
+test "an overnight period is one row of revision 5, with or without limits" {
+  text = tiny_text.replace("00:00-24:00", "22:00-07:00")
+  junction = plan_text.parse(text).junction
+  expect encode(junction) == with_period(5, 1320, 420)
+  expect decode(with_period(5, 1320, 420)).junction == junction
+
+  limited = plan_text.parse(text.replace("amber 3", "amber 3 min-green 7")).junction
+  expect encode(limited)[4] == 5 and decode(encode(limited)).junction == limited
+}
+
+test "a revision 5 file with no overnight period rebuilds as an older one" {
+  expect encode(decode(with_period(5, 0, 1440)).junction) == sealed(tiny_body)
+}
+
+test "before revision 5, a period has to end after it starts" {
+  (revision, offset) = each((2, 47), (3, 49), (4, 53))
+  (start, end) = each((1320, 420), (1320, 0), (0, 0), (420, 420), (1440, 420))
+  expect refusal(with_period(revision, start, end))
+    == "periods row 1 (byte {offset}): a period has to end after it starts, so split one that passes 24:00"
+}
+
+test "revision 5 refuses an end of 0, equal times and a start of 24:00" {
+  (start, end, message) = each(
+    (1320, 0, "a period that ends at midnight has to end at 24:00"),
+    (0, 0, "a period can't start and end at the same time"),
+    (420, 420, "a period can't start and end at the same time"),
+    (1440, 420, "a period can't start at 24:00"),
+  )
+  expect refusal(with_period(5, start, end)) == "periods row 1 (byte 53): {message}"
+}
 
 // Each switch is a minute and a plan.
 fn revision_1(switches: [(u16, u8)]) -> List<u8> {

@@ -55,17 +55,30 @@ test "a mistake is reported with its line" {
     ("sat-sun", "never", "line 41: expected days such as mon-fri or tue,sat, but found never"),
     ("09:00-24:00", "09:00", "line 43: expected times such as 07:30-24:00, but found 09:00"),
     (
-      "22:00-24:00",
-      "22:00-07:00",
-      "line 39: a period has to end after it starts, so split one that passes 24:00",
-    ),
-    (
       "stage main",
       "phase main",
       "line 17: a line begins with one of junction, movement, conflict, stage, plan, step, schedule, period",
     ),
   )
   expect mistake(mill_road_with(piece, replacement)) == message
+}
+
+test "an overnight period is one entry, and is shown as it was written" {
+  text = mill_road_with("22:00-24:00", "22:00-07:00")
+  junction = parse(text).junction
+  expect junction.periods[3] == Period { schedule: 0, start: 1320, end: 420, plan: 0 }
+  expect format(junction).lines() == text.lines()[1..]
+}
+
+test "a period can't have equal times, or start at 24:00" {
+  for span in ["07:00-07:00", "7:00-07:00", "00:00-00:00"] {
+    expect mistake(mill_road_with("22:00-24:00", span))
+      == "line 39: a period can't start and end at the same time"
+  }
+
+  for span in ["24:00-07:00", "24:00-00:00", "24:00-24:00"] {
+    expect mistake(mill_road_with("22:00-24:00", span)) == "line 39: a period can't start at 24:00"
+  }
 }
 
 test "limits come in either order, and are shown with min-green first" {

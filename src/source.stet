@@ -2,6 +2,7 @@
 // binary files both come through here, so they accept the same junctions.
 import ./junction {
   Conflict, Junction, Movement, Period, Plan, PositiveSeconds, Schedule, Stage, Step, max_movements,
+  minutes_per_day,
 }
 
 // The binary file has one byte for a link to a named row, and two for a table's size.
@@ -139,8 +140,13 @@ pub fn Draft.add_period(edit self, place: Place, period: Period) {
   check_link(place, "schedule", period.schedule, @schedules.size)
   check_link(place, "plan", period.plan, @plans.size)
   check_room(place, "periods", @periods.size, max_rows)
-  if period.end <= period.start {
-    fail place.malformed("a period has to end after it starts, so split one that passes 24:00")
+  if period.start == minutes_per_day { fail place.malformed("a period can't start at 24:00") }
+  if period.start == period.end {
+    fail place.malformed("a period can't start and end at the same time")
+  }
+
+  if period.end == 0 {
+    fail place.malformed("a period that ends at midnight has to end at 24:00")
   }
 
   @places[:period(@periods.size)] = place
