@@ -22,7 +22,8 @@ then has to last at least `min-green` seconds, and each wait between them at mos
 
 A period whose end is earlier than its start, such as `22:00-07:00`, is *overnight*. It starts on each
 of its schedule's days and ends on the next day, so Sunday's runs into Monday. A period can't have
-equal times, or start at `24:00`.
+equal times, or start at `24:00`. Otherwise an end of `00:00` is read as `24:00`, so that period
+isn't overnight.
 
 A name is one word of up to 255 bytes, and is declared above the lines that use it. Times are whole
 seconds up to 255, and a green, a cycle or a limit is at least 1. The binary file has room for 32

@@ -2,7 +2,7 @@
 import ./calendar
 import ./junction {
   BitSet, Conflict, Junction, Kind, Movement, MovementId, Period, Plan, PositiveSeconds, Schedule,
-  Seconds, Stage, Step,
+  Seconds, Stage, Step, minutes_per_day,
 }
 import ./source { Draft, Place, Source }
 
@@ -184,7 +184,8 @@ fn Line.period(self, draft: Draft, span: Str, plan: Str) -> Period {
   Period {
     schedule: @owner("schedule", draft.schedules.size),
     start,
-    end,
+    // 00:00-00:00 keeps its equal times, and so is refused.
+    end: if end == 0 and start > 0 { minutes_per_day } else { end },
     plan: @declared("plan", plan, draft.plans.find_where(row => row.name == plan)),
   }
 }

@@ -70,6 +70,12 @@ test "an overnight period is one entry, and is shown as it was written" {
   expect format(junction).lines() == text.lines()[1..]
 }
 
+test "an end of 00:00 is read as 24:00" {
+  start = each("00:01", "22:00", "23:59")
+  expect parse(mill_road_with("22:00-24:00", "{start}-{each("00:00", "0:00")}")).junction
+    == parse(mill_road_with("22:00-24:00", "{start}-24:00")).junction
+}
+
 test "a period can't have equal times, or start at 24:00" {
   for span in ["07:00-07:00", "7:00-07:00", "00:00-00:00"] {
     expect mistake(mill_road_with("22:00-24:00", span))
