@@ -8,7 +8,7 @@ import ./junction {
 }
 import ./source { Entry, Place }
 
-pub type Form = text | revision_1 | revision_2 | revision_3 | revision_4
+pub type Form = text | revision_1 | revision_2 | revision_3 | revision_4 | revision_5
 
 // A file, the junction that it stands for, and where each entry was put.
 pub data File { junction: Junction, bytes: List<u8>, places: Map<Entry, Place> }
@@ -28,6 +28,7 @@ pub fn File.of(edit rng: Rng, form: Form, junction: Junction) -> File {
     :revision_2 => write_binary(edit rng, junction, 2)
     :revision_3 => write_binary(edit rng, junction, 3)
     :revision_4 => write_binary(edit rng, junction, 4)
+    :revision_5 => write_binary(edit rng, junction, 5)
   }
 }
 
@@ -42,7 +43,7 @@ fn random_junction(edit rng: Rng, form: Form) -> Junction {
   (schedules, periods) = if form is :revision_1 {
     random_day(edit rng, plans.size)
   } else {
-    random_week(edit rng, plans.size)
+    random_week(edit rng, form, plans.size)
   }
 
   Junction {
@@ -97,7 +98,7 @@ fn random_limit(edit rng: Rng) -> PositiveSeconds? {
 
 fn random_movement(edit rng: Rng, form: Form, name: Text) -> Movement {
   kind: Kind = if rng.chance(0.5) { :traffic } else { :pedestrian }
-  if form is :text | :revision_4 {
+  if form is :text | :revision_4 | :revision_5 {
     (min_green, max_wait) = (random_limit(edit rng), random_limit(edit rng))
     return Movement { name, kind, warning: seconds(edit rng), min_green, max_wait }
   }
@@ -132,13 +133,15 @@ fn random_plan(edit rng: Rng, name: Text, stage_count: Size) -> Plan {
   Plan { name, cycle: min(steps.sum(step => step.clearance + step.green), 255), steps }
 }
 
-fn random_week(edit rng: Rng, plan_count: Size) -> (List<Schedule>, List<Period>) {
+fn random_week(edit rng: Rng, form: Form, plan_count: Size) -> (List<Schedule>, List<Period>) {
   schedules = names(edit rng, 256)
     .map(name => Schedule { name, days: BitSet { bits: u32(rng.between(1, 127)) } })
   periods = List.filled_by(rng.below(if rng.chance(0.05) { 600 } else { 8 }), _ => {
     start = if rng.chance(0.3) { 0 } else { rng.below(1440) }
     end = if rng.chance(0.3) { 1440 } else { rng.between(start + 1, 1440) }
-    Period { schedule: rng.below(schedules.size), start, end, plan: rng.below(plan_count) }
+    period = Period { schedule: rng.below(schedules.size), start, end, plan: rng.below(plan_count) }
+    is_overnight = form is :text | :revision_5 and start > 0 and end < 1440 and rng.chance(0.5)
+    if is_overnight { Period { ..period, start: end, end: start } } else { period }
   })
 
   (schedules, periods)
@@ -249,7 +252,8 @@ fn schedule_lines(edit rng: Rng, junction: Junction) -> List<Line> {
     lines.push(Line { entry: :schedule(row), words: ["schedule", schedule.name, days] })
     for period_row, period in junction.periods {
       if period.schedule != row { continue }
-      span = "{clock(period.start)}-{clock(period.end)}"
+      end = if period.start > 0 and rng.chance(0.5) { period.end % 1440 } else { period.end }
+      span = "{clock(period.start)}-{clock(end)}"
       lines.push(Line {
         entry: :period(period_row),
         words: ["period", span, junction.plans[period.plan].name],
@@ -320,7 +324,7 @@ fn write_binary(edit rng: Rng, junction: Junction, revision: Int) -> File {
       movement => {
         kind = if movement.kind is :traffic { 0 } else { 1 }
         all = fields([kind, movement.warning, movement.min_green else 0, movement.max_wait else 0])
-        name_bytes(movement.name) + all.first_items([1, 1, 2, 4][revision - 1])
+        name_bytes(movement.name) + all.first_items([1, 1, 2, 4, 4][revision - 1])
       },
     ),
   )

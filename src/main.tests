@@ -491,7 +491,7 @@ test "whichever bit is flipped, a binary file is refused or else built with a wa
     with scenarios {
   set_time_limit(120s)
   var rng = random.new(0)
-  form: Form = each(:revision_1, :revision_2, :revision_3, :revision_4)
+  form: Form = each(:revision_1, :revision_2, :revision_3, :revision_4, :revision_5)
   sound = File.of(edit rng, form, plan_file.decode(samples.old_bridge).junction).bytes
   with_tool(() => {
     var built_count = 0
@@ -508,7 +508,7 @@ test "whichever bit is flipped, a binary file is refused or else built with a wa
       }
     }
 
-    expect (built_count == 0) == (form is :revision_3 | :revision_4)
+    expect (built_count == 0) == (form is :revision_3 | :revision_4 | :revision_5)
   })
 }
 

@@ -66,21 +66,26 @@ fn Week.random(seed: Int) -> Week {
   Week { plans, cycles }
 }
 
-// A period is also cut at noon, which shouldn't show.
-fn Week.plan_text(self) -> Text {
+// A period is also cut at noon, which shouldn't show. Nor should whether it's cut at midnight.
+fn Week.plan_text(self, cuts_at_midnight: Bool = true) -> Text {
   var text = "junction week\nstage dark\n"
   for plan, cycle in @cycles {
     text.add("plan {plan} cycle {cycle}\nstep dark clearance 0 green {cycle}\n")
   }
 
+  cut_every = if cuts_at_midnight { 720 } else { 1440 }
+  starts = List
+    .filled_by(10_080, minute => minute)
+    .filter(
+      minute => (minute + 720) % cut_every == 0
+        or @plans[minute] != @plans[(minute + 10_079) % 10_080]
+    )
   for day, name in day_words {
     text.add("schedule {name} {name}\n")
-    var start = 0
-    for end in 1..=1440 {
-      plan = @plans[day * 1440 + start]
-      if end % 720 != 0 and @plans[day * 1440 + end] == plan { continue }
-      text.add("period {clock(start)}-{clock(end)} {plan}\n")
-      start = end
+    for index, start in starts {
+      if start / 1440 != day { continue }
+      end = (starts[(index + 1) % starts.size] + 1439) % 1440 + 1
+      text.add("period {clock(start % 1440)}-{clock(end)} {@plans[start]}\n")
     }
   }
 
@@ -146,7 +151,7 @@ fn listed_changes(rows: [Str]) -> List<Change> {
 
 test "the listing has each minute's plan, and just the changes that a controller can make" {
   set_time_limit(120s)
-  var skip_count = 0
+  var skip_count = 0, sunday_night_count = 0
   for seed in 0..100 {
     week = Week.random(seed)
     (periods, some(changes)) =
@@ -164,7 +169,17 @@ test "the listing has each minute's plan, and just the changes that a controller
     summary = audit.run(plan_text.parse(week.plan_text()).junction, _ => {})
     expect summary.violation_count == 0
     expect summary.change_count == Set.of(listed.map(change => (change.from, change.to))).size
+
+    // All of that is the same if periods run past midnight.
+    overnight = week.plan_text(cuts_at_midnight: false)
+    junction = plan_text.parse(overnight).junction
+    expect week_of(overnight) == "{periods}\n\n{changes}"
+    expect audit.run(junction, _ => {}) == summary
+    sunday_night_count += junction.periods.count(
+      period => period.schedule == 6 and period.is_overnight()
+    )
   }
 
   expect skip_count >= 20  // In these weeks, a cycle can outlast a whole period.
+  expect sunday_night_count >= 10
 }
