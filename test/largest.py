@@ -13,16 +13,16 @@ def clock(minute):
     return f"{minute // 60:02}:{minute % 60:02}"
 
 
-def largest_plan():
-    """All 32 movements conflict, all 256 plans have 255 steps, and every minute has its own period."""
+def largest_plan(step_count=255):
+    """All 32 movements conflict, all 256 plans have that many steps, and every minute has its own period."""
     rng = random.Random(1)
     lines = ["junction largest"]
     lines += [f"movement m{n} traffic amber 0" for n in range(32)]
     lines += [f"conflict m{a} m{b} clearance 0" for a, b in itertools.combinations(range(32), 2)]
     lines += [f"stage s{n} m{n % 32}" for n in range(256)]
     for plan in range(256):
-        lines.append(f"plan p{plan} cycle 255")
-        lines += [f"step s{rng.randrange(256)} clearance 0 green 1" for _ in range(255)]
+        lines.append(f"plan p{plan} cycle {step_count}")
+        lines += [f"step s{rng.randrange(256)} clearance 0 green 1" for _ in range(step_count)]
     for day in DAYS:
         lines.append(f"schedule {day} {day}")
         lines += [f"period {clock(n)}-{clock(n + 1)} p{rng.randrange(256)}" for n in range(1440)]
@@ -49,6 +49,13 @@ def plan_with_longest_chain(minimum):
         lines += [f"plan p{plan} cycle 1", f"step {'all' if plan < 254 else 'stop'} clearance 0 green 1"]
     lines.append("schedule daily mon-sun")
     return "\n".join(lines + [f"period {clock(n)}-{clock(n + 1)} p{min(n, 255)}" for n in range(1440)])
+
+
+def plan_with_most_overnight_periods():
+    """All 65,535 periods run past midnight on every day, so each but the first overlaps on both sides."""
+    lines = ["junction nights", "stage dark", "plan p cycle 1", "step dark clearance 0 green 1"]
+    lines += ["schedule daily mon-sun", "period 12:00-11:59 p"]
+    return "\n".join(lines + [f"period {clock(721 + n % 719)}-{clock(1 + n // 719)} p" for n in range(65_534)])
 
 
 def run(*arguments, exit_code=0):
@@ -78,3 +85,16 @@ Path("chain.txt").write_text(plan_with_longest_chain(254))
 run("build", "chain.txt", "-o", "chain.sig")
 Path("chain.txt").write_text(plan_with_longest_chain(255))
 assert run("audit", "chain.txt", exit_code=1).count("loses green at second 0, after 254 s") == 32
+
+# Each day's last minute is joined to the next day's first.
+joined = largest_plan(step_count=1).replace("-24:00", "-00:01")
+overnight = "\n".join(line for line in joined.splitlines() if "00:00-" not in line)
+Path("overnight.txt").write_text(overnight)
+assert "0 violations in 256 plans" in run("build", "overnight.txt", "-o", "overnight.sig")
+assert Path("overnight.sig").read_bytes()[4] == 5
+assert run("show", "overnight.sig").split() == overnight.split()
+
+Path("nights.txt").write_text(plan_with_most_overnight_periods())
+report = run("audit", "nights.txt", exit_code=1)
+assert report.count("is scheduled more than once") == 2 * 65_534
+assert "period 12:00-11:59 (p): mon-sun 11:59-12:00 has no plan" in report
