@@ -183,6 +183,11 @@ fn runs_on(junction: Junction, day: Day) -> List<Run> {
 
   var runs = List<Run>()
   for row, period in junction.periods {
+    invariant every run in runs { run.row < row }
+    invariant every later in 0..runs.size {
+      every earlier in 0..later { runs[earlier] != runs[later] }
+    }
+
     days = junction.schedules[period.schedule].days
     if period.is_overnight() and days.has(day_before(day)) {
       runs.push(Run { row, began: period.start - minutes_per_day, end: period.end })
