@@ -99,6 +99,30 @@ fn covers(junction: Junction, period: Period, minute: MinuteOfWeek) -> Bool {
   period.start <= time < period.end and junction.schedules[period.schedule].days.has(day)
 }
 
+// Counting round the week, the minute is between the period's start on this day and its end on the
+// next.
+spec fn is_in_night(period: Period, day: Int, minute: MinuteOfWeek) -> Bool {
+  (start, end) = (day * 1440 + period.start, (day + 1) * 1440 + period.end)
+  start <= minute < end or start <= minute + 10_080 < end
+}
+
+pub proof fn overnight_period_has_just_its_nights(
+  junction: Junction,
+  period: Period,
+  minute: MinuteOfWeek,
+) {
+  require junction.periods.has(period), period.end < period.start
+
+  spec days = junction.schedules[period.schedule].days
+  spec is_night = any day in 0..7 { days.has(day) and is_in_night(period, day, minute) }
+  claim is_in_force(junction, period, minute) == is_night
+
+  // No other plan is scheduled for any part of the night.
+  claim if is_night and has_one_plan_each_minute(junction) {
+    scheduled_plan(junction, minute) == period.plan
+  }
+}
+
 // Returns each cycle that the controller can run: every plan's own, and then the changes.
 //
 // A cycle runs the plan that's scheduled for the second at which it starts. Cycles don't line up
