@@ -50,7 +50,7 @@ None.
   early in a plan's own cycle isn't repeated for a change to that plan, unless the change makes it worse.
 - Within a cycle or a change, short ambers and flashings are listed after the short clearances, by
   movement in file order and then by second.
-- Gaps and overlaps are reported by calendar day, so one that passes midnight is two violations. A
+- Gaps and overlaps are reported by calendar day, so one that passes midnight is split there. A
   report that names an overnight period still gives its times whole.
 - A gap is traced to the period before it that day, even one that began the day before, or else to
   the one after it, the day's schedule or the junction. An overlap is traced to the period that starts

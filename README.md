@@ -34,6 +34,13 @@ scheduled for that second runs next. [NOTES.md](NOTES.md) lists what this assume
 
     █ green  ▒ amber  ░ flashing  · red
 
+A period can run past midnight. It starts on each of its schedule's days and ends on the next, so
+Sunday's night runs into Monday, and under `mon-fri` the last night would end on Saturday.
+
+    schedule daily mon-sun
+      period 07:00-22:00 day
+      period 22:00-07:00 night
+
 A violation names a line of a text plan, or the table, row and byte of a binary file.
 
     $ ./sigplan audit examples/unsafe-change.txt
@@ -110,6 +117,10 @@ exact wording):
   gives that early green, short green or long wait.
 - A junction is never refused just for its cautions, and `build` tries to save its file before it lists any.
 
+**Proved of overnight periods** (src/timetable.stet): one is in force for just the minutes from its
+start, on each of its schedule's days, until its end on the next day. If the week adds up, its plan is
+the one that's scheduled for all of them. Reading its times and days is only tested.
+
 **Proved of reading,** for the conflicts alone:
 - In text, each `conflict` line becomes a conflict between the movements of those names, with the
   stated clearance each way. Splitting the text into words and dropping its comments is only tested.
@@ -123,11 +134,11 @@ red until it's green again. Choosing the seconds to draw, and laying them out, i
 bytes are read back and compared with that junction before they're saved.
 
 **Only tested:**
-- That the other tables, and so a movement's limits, are read as FORMAT.md says, and that each entry
+- That the other tables, and so the limits and periods, are read as FORMAT.md says, and that each entry
   has the right line, or row and byte. An independent writer makes 300 random junctions as text, and
   300 in each revision.
-- That `show` and the binary writer give back those same junctions, and that one with no limits is
-  still written as revision 3.
+- That `show` and the binary writer give back those same junctions, and that one with no overnight
+  period is still written as revision 4, or as revision 3 if it has no limits either.
 - That damaged files are refused. Revisions 1 and 2 have no checksum, so not all damage to them can
   be noticed, and `build` warns of that whenever it upgrades one.
 - That *every* violation is listed, and not just one. The audit has to agree exactly with a simulated
@@ -140,6 +151,7 @@ bytes are read back and compared with that junction before they're saved.
   cautions are compared with a simulated controller, on 1,000 random junctions.
 - That an upgrade warns of the missing checksum, whichever bit of a sample file is flipped.
 - The wording of reports, the places that they cite, and the exit codes.
-- Whole charts and the week's listing, which are compared with simulated controllers too.
+- Whole charts and the week's listing, which are compared with simulated controllers too. The listing
+  has to be the same whether or not periods are split at midnight.
 - That no input makes a command panic or hang.
 - That a crash or a failing disk leaves either the old file or the new one.
