@@ -39,3 +39,42 @@ README.md have the answers.
 7. **Should a change's chart show the plans before the old one?** If that all-red plan gets just one
    minute, the chart of the change from it still shows it for 80 s, and so leaves out the green that
    the audit reports. The chart does warn of the violation.
+
+## 2027-01-08
+No bug found. Read the code and the claims, and tried the built program on:
+- 12,000 random junctions with limits, short cycles and overnight periods, against a new model written
+  from NOTES.md and FORMAT.md. Violations, cautions, cited lines, charts, weeks and bytes all agreed.
+- 4,000 damaged files, with any checksum mended, and a revision 5 file cut short at every byte. Also
+  wrong revision numbers, and periods that start or end at 00:00, 00:01, 23:59 or 24:00.
+- Odd names, a byte-order mark, links, pipes, full devices, `show` piped into `build`, and two builds
+  replacing a file while it's audited.
+- The largest tables, which build in 7 s, or take 28 s to refuse if every step is as long as it can be.
+
+### Questions for the owner
+README.md names both gaps, and they look deliberate. Each was tried, and could hurt a user.
+1. **Should a caution follow a green or a clearance into the next scheduled change?** This junction
+   has no violation and no caution. But suppose that daylight saving skips 02:00-03:00, and a cycle of
+   `day` starts at 01:59:55. Then `hold` runs once, and the crossing gets 5 s of green where it needs
+   20 s. The audit reports just that if the 02:00 period names `day`.
+
+       junction Two changes
+       movement road traffic amber 3
+       movement walk pedestrian flashing 4 min-green 20
+       conflict road walk clearance 5
+       stage road road
+       stage walk walk
+       plan day cycle 60
+         step road clearance 5 green 55
+       plan link cycle 60
+         step walk clearance 5 green 55
+       plan hold cycle 10
+         step walk clearance 5 green 5
+       schedule daily mon-sun
+         period 02:00-03:00 link
+         period 03:00-03:01 hold
+         period 03:01-02:00 day
+
+2. **Should a text plan that stops partway through a line get a warning?** It's settled that there's
+   no closing line, but a cut can also lower a clearance. In examples/unsafe-change.txt, remove line
+   10 and end the file with `conflict buses walk clearance 5 back 9`. That's refused. Cut off its last
+   8 bytes, and it builds with 5 s each way. The only sign is the missing final line break.
