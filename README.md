@@ -84,42 +84,44 @@ which doesn't stop a build. So does a short green or a long wait.
 
 ## What's proved, and what isn't
 The proofs are about commands that finish, and a controller that behaves as described above. Apart
-from those about cautions, they suppose that it follows its schedule.
+from those about cautions, they suppose that it follows its schedule. They're about the junction as
+this program reads it, and reading anything but its conflicts is only tested.
 
-**Proved of every file that it writes,** as this program reads that file (src/safety.stet has the
-exact wording):
-- Conflicting movements are never green together, and each gets its stated clearance, across the
-  ends of cycles and changes of plan too. That holds from any second of the week, and for any number
-  of cycles.
-- Each clearance is at least as long as the amber or flashing before it, and no movement is ever
-  green while a conflicting one is amber or flashing.
-- No movement gets green again before its own amber or flashing has run out, in any of those runs.
-- No green that starts and ends in one of those runs is shorter than its movement's `min-green`. A
-  movement with a `max-wait` is served by every plan, and after each green gets another within that time.
+**Proved of every file that it writes** (src/safety.stet): its junction is *safe*. That means that
+these rules hold from any second of the week, through any number of cycles and changes of plan.
+- Conflicting movements are never green together, and each gets its stated clearance.
+- Each clearance that a conflict states is at least as long as the amber or flashing before it, though
+  a step's may be shorter. No movement is ever green while a conflicting one is amber or flashing.
+- No movement gets green again before its own amber or flashing has run out.
+- No green is shorter than its movement's `min-green`, apart from one that's showing at start-up.
+- A movement with a `max-wait` is served by every plan, and after each green gets another within that time.
 - Each plan's greens and clearances add up exactly to its cycle length.
 - Every minute of the week has exactly one plan.
 
 **Proved of the audit** (src/blame.stet and src/acceptance.stet):
-- Each violation that it finds is real, and is traced to the entry that's responsible. It supposes
-  that any plan may run for one cycle or for many, so an early or short green may be one that the
-  schedule's times would never cause.
-- A junction is only refused if it has such a violation.
-- A safe junction is accepted if no stage holds a conflict, no cycle is shorter than a clearance, an
-  amber or a flashing, and every plan would be safe if it kept repeating, even one that's unused or
-  only runs once. A plan that has a movement in all its stages also has to give that movement its
-  minimum green in one cycle, after its first clearance. `build` then saves it, or else fails with an error.
 - `audit`, `chart` and `week` only pass a junction that's safe.
+- Each violation that it finds is real, and is traced to the entry that's responsible. *Real* supposes
+  that any stage may be used, and that any plan may run once or many times. So the schedule's times
+  may never cause it.
+- A junction that can be read is only refused if it has such a violation.
+- A safe junction is accepted if it meets all of these. `build` then saves it, or else fails with an error.
+  - No stage holds a conflict, even one that's unused.
+  - Every plan would be safe if it kept repeating, even one that's unused or only runs once.
+  - No cycle is shorter than a conflict's clearance, an amber or a flashing.
+  - A movement that's in all of a plan's stages gets its minimum green from one cycle, not counting
+    the first step's clearance.
 
 **Proved of cautions** (src/blame.stet and src/safety.stet):
-- If the summary has no violation and no caution, a change from any repeating plan to any other keeps
-  every clearance, amber, flashing and limit, however many cycles of each plan run.
+- If the summary has no violation and no caution, one change from any repeating plan to any other keeps
+  every clearance, amber, flashing and limit, for as long as the new plan runs. That doesn't cover a
+  second change soon after, even a scheduled one.
 - Each caution is real: the schedule can't make that change, and after a cycle of the old plan it
   gives that early green, short green or long wait.
 - A junction is never refused just for its cautions, and `build` tries to save its file before it lists any.
 
 **Proved of overnight periods** (src/timetable.stet): one is in force for just the minutes from its
 start, on each of its schedule's days, until its end on the next day. If the week adds up, its plan is
-the one that's scheduled for all of them. Reading its times and days is only tested.
+the one that's scheduled for all of them.
 
 **Proved of reading,** for the conflicts alone:
 - In text, each `conflict` line becomes a conflict between the movements of those names, with the
@@ -134,9 +136,9 @@ red until it's green again. Choosing the seconds to draw, and laying them out, i
 bytes are read back and compared with that junction before they're saved.
 
 **Only tested:**
-- That the other tables, and so the limits and periods, are read as FORMAT.md says, and that each entry
-  has the right line, or row and byte. An independent writer makes 300 random junctions as text, and
-  300 in each revision.
+- That movements, limits, stages, plans, schedules and periods are read as FORMAT.md says, and that
+  each entry has the right line, or row and byte. An independent writer makes 300 random junctions as
+  text, and 300 in each revision.
 - That `show` and the binary writer give back those same junctions, and that one with no overnight
   period is still written as revision 4, or as revision 3 if it has no limits either.
 - That damaged files are refused. Revisions 1 and 2 have no checksum, so not all damage to them can
@@ -149,6 +151,8 @@ bytes are read back and compared with that junction before they're saved.
 - That each plan and change lists its *worst* green and wait for each movement, in order, and that a
   change leaves out those that are no worse than in one of its plans alone. Those violations and
   cautions are compared with a simulated controller, on 1,000 random junctions.
+- That a report never understates how far a clearance, an amber or a flashing falls short. The proof
+  only says that it never overstates that.
 - That an upgrade warns of the missing checksum, whichever bit of a sample file is flipped.
 - The wording of reports, the places that they cite, and the exit codes.
 - Whole charts and the week's listing, which are compared with simulated controllers too. The listing
