@@ -78,3 +78,40 @@ README.md names both gaps, and they look deliberate. Each was tried, and could h
    no closing line, but a cut can also lower a clearance. In examples/unsafe-change.txt, remove line
    10 and end the file with `conflict buses walk clearance 5 back 9`. That's refused. Cut off its last
    8 bytes, and it builds with 5 s each way. The only sign is the missing final line break.
+
+## 2027-01-08, again
+One minor bug, in saving. No verdict was wrong, and nothing panicked. Looked where the last review
+didn't, and tried the built program on:
+- 10,000 random junctions with times up to 255 s, up to 32 movements, and periods of a minute or two
+  around midnight and the end of the week. Weeks, charts and cautions agreed with a new model, and no
+  early green that it found went unreported. Each was also read as a binary file with its steps and
+  periods shuffled, and the right rows and bytes were cited.
+- The 5,000 of those with no overnight period, against the program as it was before that ticket, and
+  those with no limits against the one before that too. Reports, exit codes and bytes were the same.
+- 1,000 builds with a signal sent at a random moment, a limit on file size, closed streams, sockets, open
+  descriptors and hard links. Also names that look like options, odd numbers and other encodings.
+- 8 million cautions, which take 13 s and 13 MB, and a plan with 5 million comment lines.
+
+### Bug
+1. **A failed build empties the old file, if the output is named through an open descriptor.** That's
+   rare, and the build does report its failure. Here `ulimit` stands in for a full disk.
+
+       sigplan build examples/mill-road.txt -o mill.sig
+       (ulimit -f 0; sigplan build examples/mill-road.txt -o /dev/fd/3 3<>mill.sig) 2>&1 | cat
+
+   mill.sig should keep its 241 bytes, since a build that fails leaves the old file whole (NOTES.md,
+   rule 5). The build said `/dev/fd/3: it's too large` and exited with 2, and mill.sig had 0 bytes.
+   The same happens with `3>>mill.sig`, and with `-o /dev/fd/4/mill.sig 4<.`. The file survives
+   `-o mill.sig` and `-o /dev/stdout >>mill.sig`.
+
+### Questions for the owner
+NOTES.md or FORMAT.md allows each of these. Each was tried, and could hurt a user.
+1. **Should `build` refuse to replace a text plan?** With the names swapped, as in
+   `sigplan build mill.sig -o mill.txt`, it replaces the plan with a binary file and exits with 0.
+   The plan's comments are lost, and so is every edit since mill.sig was built.
+2. **Should a period that can be skipped get a warning?** Schedule a 120 s plan for `08:31-08:30`,
+   and a crossing's 60 s plan for `08:30-08:31`. There's no violation or caution, and `week` lists the
+   change to the crossing's plan. But if a cycle starts at 08:29:30, one does so every day, and that
+   plan never runs.
+3. **Should a junction's name be able to hold `#`?** `junction Signal #12 Mill Road` builds without a
+   warning as `Signal`, so numbered junctions all get the same name in their files.
