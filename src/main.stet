@@ -28,6 +28,13 @@ claim before io.save(_, bytes, _) {
   }
 }
 
+// io.save writes some paths in place, where a failure would lose the old file. So it's never given
+// an ordinary file, unless that's standard output.
+claim before io.save(path, _, _) {
+  io.is_same_file(path, standard_output()) returned true
+    or (last io.stat(path) returned some(found) and found.kind is not :file)
+}
+
 claim never uses files except [files.read, io.save]
 
 // Builds and audits traffic signal timing files.

@@ -9,7 +9,16 @@ EXAMPLES = Path(__file__).parent.parent / "examples"
 OLD = (EXAMPLES / "old-bridge-rev1.sig").read_bytes()
 
 # Ways to name the file `out`, each with the redirections that it needs.
-DESCRIPTORS = ["/dev/fd/3 3<>out", "/dev/fd/3 3>>out", "/dev/fd/4/out 4<.", "/dev/stdin <out"]
+PATHS = ["out", '"$PWD/out"', "link", "out >>out"]
+DESCRIPTORS = [
+    "/dev/fd/3 3<>out",
+    "/dev/fd/3 3>>out",
+    "//dev/./fd/3 3<out",
+    "/dev/fd/4/out 4<.",
+    "/dev/fd/4/out 4<. >>out",
+    "/dev/stdin <out",
+]
+LINKS_TO_DESCRIPTORS = ["three 3<>out", "/proc/self/fd/3 3<>out", "/proc/self/cwd/out"]
 
 
 def build(output, old=OLD, is_disk_full=False):
@@ -22,7 +31,9 @@ def build(output, old=OLD, is_disk_full=False):
 
 
 shutil.copy(EXAMPLES / "mill-road.txt", "mill.txt")
+os.symlink("out", "link")
+os.symlink("/dev/fd/3", "three")
 
 # A build that fails leaves the old file whole.
-for output in DESCRIPTORS:
+for output in PATHS + DESCRIPTORS + LINKS_TO_DESCRIPTORS:
     assert build(output, is_disk_full=True)[:2] == (2, OLD), output
