@@ -9,7 +9,8 @@ None.
    whether inside a cycle, across the end of one, or across a change of plan.
 3. In every file that's written, each plan's stage and clearance times add up exactly to its cycle.
 4. In every file that's written, every minute of the week has exactly one plan.
-5. A file holds just the settings that were audited, and a build that fails leaves the old file whole.
+5. A file holds just the settings that were audited, and a build that fails leaves the old file whole,
+   however it's named, unless it's standard output.
 6. Every violation names the table entry that's responsible for it.
 7. No file is written in which a movement is green while a conflicting one is amber or flashing.
 8. A file is read as the junction that was written in it, and `show` gives back that junction.
@@ -90,3 +91,5 @@ None.
 - `build` replaces an existing output, unless that's its own input.
 - If `build`'s output is standard output, as with `-o /dev/stdout`, nothing but the file goes there.
   Violations or cautions are then only counted, on standard error.
+- Any other ordinary file that's named by a descriptor, as in `-o /dev/fd/3`, is refused after the
+  audit, even if it's empty or new.

@@ -1,5 +1,6 @@
 // The sigplan command. Only this module reads files, writes them or prints.
 import cli
+import file_changes { Snapshot }
 import io
 import printf
 import ./acceptance { cycles_are_long_enough, is_faultless }
@@ -20,7 +21,10 @@ import ./week
 
 // The only files that are written are those that read back as the junction that was loaded, and
 // then only if it's safe.
-claim before io.save(_, bytes, _) {
+claim before io.save(_, bytes, _) { is_safe_to_write(bytes) }
+claim before Snapshot.replace_if_unchanged(_, _, bytes, _) { is_safe_to_write(bytes) }
+
+spec fn is_safe_to_write(bytes: [u8]) -> Bool {
   any plan_file.reads_back_as(checked, junction) returned true {
     checked == bytes
       and safety.is_safe(junction)
@@ -35,7 +39,7 @@ claim before io.save(path, _, _) {
     or (last io.stat(path) returned some(found) and found.kind is not :file)
 }
 
-claim never uses files except [files.read, io.save]
+claim never uses files except [files.read, io.save, Snapshot.replace_if_unchanged]
 
 // Builds and audits traffic signal timing files.
 type Command =
@@ -124,10 +128,12 @@ fn build(file: cli.File, out: Path) -> Outcome {
     any load(_) returned loaded { is_fair_verdict(loaded.junction, result) }
   }
 
-  claim if succeeds { (result is :done) == (io.save returned _) }
+  claim if succeeds {
+    (result is :done) == (io.save returned _ or Snapshot.replace_if_unchanged returned _)
+  }
 
   // Printing to a closed pipe ends the program, so a caution could stop a build if it came first.
-  claim before report.caution_text(_, _, _) { io.save called }
+  claim before report.caution_text(_, _, _) { write_output called }
 
   // No message can end up in the file.
   claim before Console.print(_) { io.is_same_file(out, standard_output()) returned false }
@@ -148,8 +154,6 @@ fn build(file: cli.File, out: Path) -> Outcome {
   if verdict is not :done { complain("{out.display()} wasn't written") }
   verdict
 }
-
-fn standard_output() -> Path { "/dev/stdout" }
 
 fn build_quietly(file: cli.File, source: Source, out: Path) -> Outcome {
   if warn_of_violations(source.junction) is not :done { return :violations }
@@ -182,7 +186,7 @@ fn save(file: cli.File, source: Source, out: Path) -> Size {
     panic("a file reads back as it was written")
   }
 
-  io.save(out, bytes)
+  write_output(out, bytes)
   if source.unchecked_revision is some(revision) {
     complain(
       "{file.text()} is revision {revision}, which has no checksum; check its settings with sigplan show"
@@ -190,6 +194,48 @@ fn save(file: cli.File, source: Source, out: Path) -> Size {
   }
 
   bytes.size
+}
+
+fn write_output(out: Path, bytes: [u8]) {
+  if is_ordinary(out) { replace_file(out, bytes) } else { io.save(out, bytes) }
+}
+
+// Whether the output is an ordinary file, or will be, and not a device, a pipe or standard output.
+fn is_ordinary(out: Path) -> Bool {
+  if names_standard_output(out) { return false }
+  if io.stat(out) is some(found) { found.kind is :file } else { true }
+}
+
+// The spelling matters: `-o notes >> notes` leads to standard output too, but would replace notes.
+fn names_standard_output(out: Path) -> Bool {
+  path = out.display()
+  names = path.split('/').filter(name => name is not "" | ".")
+  path.starts_with("/")
+    and names is ["dev", "stdin" | "stdout" | "stderr"] | ["dev", "fd", _]
+    and io.is_same_file(out, standard_output())
+}
+
+fn standard_output() -> Path { "/dev/stdout" }
+
+// Leaves either the old file or the new one. It starts again if someone else writes it meanwhile.
+fn replace_file(out: Path, bytes: [u8]) {
+  loop {
+    seen = file_changes.snapshot(out)
+    seen.replace_if_unchanged(out, bytes) catch e {
+      if e.reason is :changed { continue }
+
+      // A file that's named by a descriptor, as in /dev/fd/3, could only be written in place.
+      if e.reason is :invalid and seen.bytes is not none {
+        fail Trouble {
+          message: "{out.display()} can't be replaced safely; give the file's own path",
+        }
+      }
+
+      fail e
+    }
+
+    return
+  }
 }
 
 fn print_audit(file: cli.File, source: Source) -> Outcome {

@@ -19,6 +19,13 @@ DESCRIPTORS = [
     "/dev/stdin <out",
 ]
 LINKS_TO_DESCRIPTORS = ["three 3<>out", "/proc/self/fd/3 3<>out", "/proc/self/cwd/out"]
+STANDARD_OUTPUTS = [
+    "/dev/stdout >>out",
+    "//dev/./stdout >>out",
+    "/dev/fd/1 >>out",
+    "/dev/fd/3 >>out 3>&1",
+    "/dev/stderr >>out 2>&1",
+]
 
 
 def build(output, old=OLD, is_disk_full=False):
@@ -33,7 +40,24 @@ def build(output, old=OLD, is_disk_full=False):
 shutil.copy(EXAMPLES / "mill-road.txt", "mill.txt")
 os.symlink("out", "link")
 os.symlink("/dev/fd/3", "three")
+os.symlink("/dev/null", "null")
 
 # A build that fails leaves the old file whole.
 for output in PATHS + DESCRIPTORS + LINKS_TO_DESCRIPTORS:
     assert build(output, is_disk_full=True)[:2] == (2, OLD), output
+
+# With room on the disk, a file is replaced by its own path, and still refused by a descriptor.
+new = build("out")[1]
+assert len(new) == 241
+for output in PATHS:
+    assert build(output) == (0, new, ""), output
+for output in DESCRIPTORS:
+    name = output.split()[0].replace("/./", "/")
+    message = f"sigplan: {name} can't be replaced safely; give the file's own path\n"
+    assert build(output) == (2, OLD, message), output
+
+# Standard output is added to, wherever it leads, and /dev/null takes anything.
+for output in STANDARD_OUTPUTS:
+    assert build(output) == (0, OLD + new, ""), output
+for output in ["/dev/null", "null"]:
+    assert build(output) == (0, OLD, ""), output
