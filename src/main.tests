@@ -920,3 +920,19 @@ test "weeknights leave Monday morning empty, and run into Saturday" with scenari
       == CommandResult { exit_code: 1, stdout, stderr: "sigplan: quay.sig wasn't written\n" }
   })
 }
+
+// ## What a build may replace
+
+fn not_replaced(name: Str) -> CommandResult {
+  trouble("{name} isn't a binary junction file, so it wasn't replaced")
+}
+
+test "a build with its names swapped leaves the text plan alone" with scenarios {
+  with_tool(() => {
+    built = CommandResult { stdout: link_report + "wrote link.sig (169 bytes)\n" }
+    expect run_command("build link.txt -o link.sig") == built
+    expect run_command("build link.sig -o link.txt") == not_replaced("link.txt")
+    expect scenarios.read_file("link.txt") == linking_plan
+    expect run_command("build link.txt -o link.sig") == built
+  })
+}
