@@ -39,6 +39,11 @@ claim before io.save(path, _, _) {
     or (last io.stat(path) returned some(found) and found.kind is not :file)
 }
 
+// A file is only replaced if it's empty, or begins as a binary junction file does.
+claim before Snapshot.replace_if_unchanged(seen, _, _, _) {
+  if seen.bytes is some(held) { held is [] | [0x89, 0x53, 0x49, 0x47, ..] }
+}
+
 claim never uses files except [files.read, io.save, Snapshot.replace_if_unchanged]
 
 // Builds and audits traffic signal timing files.

@@ -3,6 +3,7 @@ import random
 import server/scenarios {
   CommandResult, check_all_or_nothing, check_concurrent, read_file_bytes, run_command,
 }
+import sim
 import ./controller_model { EarlyGreen, Model }
 import ./file_model { File, Form }
 import ./samples { linking_plan, mill_road, mill_road_limited, mill_road_with, unsafe_change }
@@ -934,5 +935,63 @@ test "a build with its names swapped leaves the text plan alone" with scenarios 
     expect run_command("build link.sig -o link.txt") == not_replaced("link.txt")
     expect scenarios.read_file("link.txt") == linking_plan
     expect run_command("build link.txt -o link.sig") == built
+  })
+}
+
+test "an empty file is replaced, as is a binary one of any revision, however damaged" (
+  rest: List<u8>,
+) with scenarios {
+  held: List<u8> = each([], concat([[0x89], "SIG", rest]))
+  with_tool(() => {
+    scenarios.write_file("out", held)
+    expect run_command("build mill.txt -o out").exit_code == 0
+    expect read_file_bytes("out") == plan_file.encode(plan_text.parse(mill_road).junction)
+  })
+}
+
+test "any other file is refused, whatever the input holds" with scenarios {
+  held: List<u8> = each(
+    copy "# Not finished\nmovement road traffic\n".bytes,
+    copy "\n".bytes,
+    [0x89],
+    concat([[0x89], "SI"]),
+    concat([[0x89], "SIg", [3]]),
+    concat([[0x89], "PNG"]),
+    concat([" ", samples.old_bridge]),
+  )
+  input = each("mill.txt", "unsafe.txt", "missing.txt")
+  with_tool(() => {
+    scenarios.write_file("out", held)
+    expect run_command("build {input} -o out") == not_replaced("out")
+    expect read_file_bytes("out") == held
+  })
+}
+
+test "an output that can't be read is refused, with the reason" with scenarios {
+  with_tool(() => {
+    scenarios.write_file("out", samples.old_bridge)
+    scenarios.main_host().edit_disk(disk => { disk.denied = ["out"] })
+    expect run_command("build unsafe.txt -o out") == trouble("out: access is denied")
+  })
+}
+
+test "a plan that's saved over the output during a build is left alone" with scenarios {
+  with_tool(() => {
+    var lost_count = 0
+    for operation in 1..=60 {
+      scenarios.write_file("out", samples.old_bridge)
+      (_, saved) = sim.pause_at_file_operation(
+        operation,
+        1m,
+        () => run_command("build mill.txt -o out"),
+        _ => scenarios.write_file("out", linking_plan),
+      )
+
+      if operation == 60 { expect saved is none }  // So no operation was left out.
+      if saved is not none and read_file_bytes("out") != linking_plan.bytes { lost_count += 1 }
+    }
+
+    // No program can see a write between its last look at the file and its rename.
+    expect lost_count == 1
   })
 }

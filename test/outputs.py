@@ -61,3 +61,11 @@ for output in STANDARD_OUTPUTS:
     assert build(output) == (0, OLD + new, ""), output
 for output in ["/dev/null", "null"]:
     assert build(output) == (0, OLD, ""), output
+
+# However a text file is named, it's never replaced. Standard output may hold anything.
+for output in PATHS + DESCRIPTORS + LINKS_TO_DESCRIPTORS:
+    code, held, messages = build(output, old=b"notes\n")
+    assert (code, held) == (2, b"notes\n"), output
+    assert messages.endswith(" isn't a binary junction file, so it wasn't replaced\n"), output
+for output in STANDARD_OUTPUTS:
+    assert build(output, old=b"notes\n") == (0, b"notes\n" + new, ""), output
