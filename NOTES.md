@@ -29,6 +29,7 @@ None.
     limits either. What it doesn't use adds nothing to its reports, so approved plans rebuild unchanged.
 17. An overnight period schedules its plan for just the minutes from its start, on each of its
     schedule's days, until its end on the next day. Sunday's runs into Monday.
+18. A build never replaces a file that holds anything but a binary junction file.
 
 ## Other rules
 - At a scheduled change, the running cycle finishes, and the next one runs whichever plan is scheduled
@@ -88,7 +89,10 @@ None.
   period is one line, under its own schedule. Periods that meet at midnight are never joined.
 - Whenever `build` writes a file from revision 1 or 2, it says on standard error that the input has
   no checksum, and still exits with 0.
-- `build` replaces an existing output, unless that's its own input.
+- `build` refuses an output that's its own input, and then one that it may not replace, before it
+  reads the input. It looks at the output again as it saves.
+- A file that's named by its own path doesn't count as standard output there, so `-o notes >> notes`
+  is refused if notes holds text.
 - If `build`'s output is standard output, as with `-o /dev/stdout`, nothing but the file goes there.
   Violations or cautions are then only counted, on standard error.
 - Any other ordinary file that's named by a descriptor, as in `-o /dev/fd/3`, is refused after the

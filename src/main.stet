@@ -148,6 +148,7 @@ fn build(file: cli.File, out: Path) -> Outcome {
     fail Trouble { message: "the output would replace {file.text()}" }
   }
 
+  if is_ordinary(out) and io.exists(out) { check_replaceable(out, first_bytes(out)) }
   source = load(file)
   is_piped = io.is_same_file(out, standard_output())
   verdict = if is_piped {
@@ -226,6 +227,7 @@ fn standard_output() -> Path { "/dev/stdout" }
 fn replace_file(out: Path, bytes: [u8]) {
   loop {
     seen = file_changes.snapshot(out)
+    if seen.bytes is some(held) { check_replaceable(out, held) }
     seen.replace_if_unchanged(out, bytes) catch e {
       if e.reason is :changed { continue }
 
@@ -241,6 +243,18 @@ fn replace_file(out: Path, bytes: [u8]) {
 
     return
   }
+}
+
+fn check_replaceable(out: Path, start: [u8]) {
+  if start.is_empty() or start.starts_with(plan_file.magic) { return }
+  fail Trouble { message: "{out.display()} isn't a binary junction file, so it wasn't replaced" }
+}
+
+// Reads enough of a file to tell whether it's a binary one.
+fn first_bytes(path: Path) -> List<u8> {
+  var input = io.reader(path)
+  _ = input.fill(plan_file.magic.size)
+  input.buffered()
 }
 
 fn print_audit(file: cli.File, source: Source) -> Outcome {

@@ -12,7 +12,7 @@ import ./junction {
 import ./source { Draft, Place, Source }
 
 // No UTF-8 text starts with 0x89.
-const magic: [u8; 4] = [0x89, 'S', 'I', 'G']
+pub const magic: [u8; 4] = [0x89, 'S', 'I', 'G']
 const header_size = magic.size + 1
 const checksum_size = 4
 
