@@ -996,3 +996,45 @@ test "a plan that's saved over the output before a build's last look is left alo
     expect lost_count == 5
   })
 }
+
+// ## Plans that are cut short
+
+fn cut_warning(name: Str, line: Int) -> Text {
+  "sigplan: {name}: line {line}: the last line has no line break; check that the plan wasn't cut short\n"
+}
+
+const station = """
+  junction Station Approach
+  movement road traffic amber 3
+  movement buses traffic amber 3
+  movement walk pedestrian flashing 4
+  conflict road buses clearance 5
+  conflict walk road clearance 9 back 5
+  stage road road
+  stage buses buses
+  stage walk walk
+
+  plan day cycle 60
+    step road clearance 9 green 24
+    step walk clearance 5 green 7
+    step buses clearance 5 green 10
+
+  schedule daily mon-sun
+    period 00:00-24:00 day
+
+  conflict buses walk clearance 5 back 9
+
+  """
+
+test "a plan that has lost the end of its last conflict is built with a warning" with scenarios {
+  with_tool(() => {
+    scenarios.write_file("station.txt", station)
+    expect run_command("build station.txt -o station.sig").exit_code == 1
+
+    scenarios.write_file("station.txt", station.trim_suffix(" back 9\n"))
+    expect run_command("build station.txt -o station.sig") == CommandResult {
+      stdout: "station.txt: 0 violations in 1 plan and 0 plan changes\nwrote station.sig (132 bytes)\n",
+      stderr: cut_warning("station.txt", 19),
+    }
+  })
+}
