@@ -1038,3 +1038,41 @@ test "a plan that has lost the end of its last conflict is built with a warning"
     }
   })
 }
+
+test "wherever a plan is cut inside a line, it's refused or gets a warning" with scenarios {
+  text = (station + "# café\n").replace("\n", each("\n", "\r\n"))
+  with_tool(() => {
+    var start = 0
+    for index, line in text.split('\n').list() {
+      for size in 1..=line.size {
+        scenarios.write_file("cut.txt", text.bytes[..start + size])
+        result = run_command("show cut.txt")
+        expect result.exit_code
+          == if result.stderr == cut_warning("cut.txt", index + 1) { 0 } else { 2 }
+      }
+
+      start += line.size + 1
+    }
+  })
+}
+
+test "a missing last line break adds one first warning, and changes nothing else" with scenarios {
+  text = each(linking_plan, unsafe_change).trim_end() + each("", "\r", "\n  ", "\n# Checked on si")
+  command = each(
+    "build plan -o out",
+    "build plan -o no/out",
+    "audit plan",
+    "chart plan --after night",
+    "chart plan dusk",
+    "week plan",
+    "show plan",
+  )
+  with_tool(() => {
+    scenarios.write_file("plan", text)
+    (cut, written) = (run_command(command), read_file_bytes("out"))
+    scenarios.write_file("plan", text + "\n")
+    whole = run_command(command)
+    stderr = cut_warning("plan", text.lines().size) + whole.stderr
+    expect cut == CommandResult { ..whole, stderr } and written == read_file_bytes("out")
+  })
+}
