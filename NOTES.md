@@ -30,6 +30,7 @@ None.
 17. An overnight period schedules its plan for just the minutes from its start, on each of its
     schedule's days, until its end on the next day. Sunday's runs into Monday.
 18. A build never replaces a file that holds anything but a binary junction file.
+19. A text plan that stops partway through a line is never accepted silently.
 
 ## Other rules
 - At a scheduled change, the running cycle finishes, and the next one runs whichever plan is scheduled

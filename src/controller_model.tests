@@ -158,6 +158,7 @@ pub fn Model.plan_text(self) -> Text {
     period 00:03-24:00 0
     schedule others tue-sat
     period 00:00-24:00 0
+
     """
 }
 

@@ -117,9 +117,17 @@ fn run(command: Command) -> Outcome {
 // Every command takes either a text plan or a binary file.
 fn load(file: cli.File) -> Source {
   bytes = io.read(file.path())
-  read_either_form(bytes) catch e {
+  source = read_either_form(bytes) catch e {
     fail Trouble { message: "{file.text()}: {e.place}: {e.message}" }
   }
+
+  if source.unfinished_line is some(place) {
+    complain(
+      "{file.text()}: {place}: the last line has no line break; check that the plan wasn't cut short"
+    )
+  }
+
+  source
 }
 
 fn read_either_form(bytes: [u8]) -> Source {

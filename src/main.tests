@@ -219,7 +219,9 @@ test "show prints the junction that's in the file" with scenarios {
       file = File.random(form, seed)
       scenarios.write_file("any", file.bytes)
       shown = run_command("show any")
-      expect shown.exit_code == 0 and shown.stderr == ""
+      is_unfinished = form is :text and not file.bytes.ends_with("\n")
+      warning = if is_unfinished { cut_warning("any", file.bytes.split('\n').count()) } else { "" }
+      expect shown.exit_code == 0 and shown.stderr == warning
       expect plan_text.parse(shown.stdout).junction == with_periods_grouped(file.junction)
     }
   })
@@ -238,6 +240,7 @@ const depot_gate = """
     step stop clearance 0 green 1
   schedule daily mon-sun
     period 00:00-24:00 day
+
   """
 
 test "a junction that cuts an amber short isn't built" with scenarios {
@@ -280,6 +283,7 @@ test "a scheduled change can't cut an amber short" with scenarios {
     schedule daily mon-sun
       period 00:00-07:00 night
       period 07:00-24:00 day
+
     """
   stdout = """
     gate.txt: line 9: plan day, step 1 (go): the amber is 1 s too short in the change from night
@@ -529,7 +533,7 @@ test "a junction that's exactly at its limits is built, and shown with them" wit
     }
 
     expect run_command("show mill.sig").stdout.replace("\n\n", "\n")
-      == text.replace("max-wait 94 min-green 8", "min-green 8 max-wait 94") + "\n"
+      == text.replace("max-wait 94 min-green 8", "min-green 8 max-wait 94")
   })
 }
 
@@ -620,6 +624,7 @@ test "a change can cut either end off a green that crosses the end of a cycle" w
       period 00:00-08:00 night
       period 08:00-09:00 split
       period 09:00-24:00 day
+
     """
   stdout = """
     school.txt: line 8: plan split, step 1 (road): the green is 11 s too short in the change from night
@@ -651,6 +656,7 @@ test "a plan that's green throughout may run for just one cycle" with scenarios 
       period 00:00-07:00 night
       period 07:00-07:01 link
       period 07:01-24:00 day
+
     """
   stdout = """
     link.txt: line 13: plan day, step 1 (walk): the green is 3 s too short in the change from link
@@ -680,6 +686,7 @@ const school_event = """
     step walk clearance 5 green 6
   schedule daily mon-sun
     period 00:00-24:00 day
+
   """
 
 test "a long wait in an unscheduled change is a caution" with scenarios {
@@ -840,6 +847,7 @@ test "week lists an overnight period's end on the day that it falls due" with sc
       period 07:00-01:30 day
     schedule after sat,sun
       period 01:30-07:00 night
+
     """
   stdout = """
     days     time         plan   cycle
@@ -907,7 +915,8 @@ test "equal times, or a start of 24:00, are a mistake" with scenarios {
 }
 
 test "weeknights leave Monday morning empty, and run into Saturday" with scenarios {
-  text = quay_street.replace(",sat,sun", "") + "schedule weekend sat-sun\nperiod 00:00-24:00 night"
+  text =
+    quay_street.replace(",sat,sun", "") + "schedule weekend sat-sun\nperiod 00:00-24:00 night\n"
   stdout = """
     quay.txt: line 14: schedule daily, period 07:00-22:00 (day): mon 00:00-07:00 has no plan
     quay.txt: line 17: schedule weekend, period 00:00-24:00 (night): sat 00:00-07:00 is scheduled more than once

@@ -59,7 +59,11 @@ pub fn parse(text: Str) -> Source {
     lines[index].add_to(edit draft)
   }
 
-  draft.finish()
+  draft.finish(unfinished_line: unfinished_line(text))
+}
+
+fn unfinished_line(text: Str) -> Place? {
+  if text.ends_with("\n") { none } else { Place.line(text.count("\n") + 1) }
 }
 
 fn split_lines(text: Str) -> List<Line> {

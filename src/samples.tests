@@ -21,5 +21,5 @@ pub fn mill_road_limited(limits: [(Str, Str)]) -> Text {
     }
   }
 
-  lines.join("\n")
+  lines.join("\n") + "\n"
 }

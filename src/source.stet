@@ -43,10 +43,12 @@ pub data Malformed { place: Place, message: Text }
 pub fn Place.malformed(self, message: Str) -> Malformed { Malformed { place: self, message } }
 
 // A junction that was read from a file. `unchecked_revision` is the revision of a binary file that
-// has no checksum, and so may be damaged.
+// has no checksum, and so may be damaged. `unfinished_line` is a text plan's last line if that has
+// no line break, and so may have been cut short.
 pub type Source {
   pub readonly junction: Junction,
   pub readonly unchecked_revision: u8?,
+  pub readonly unfinished_line: Place?,
   places: Map<Entry, Place>,
 }
 
@@ -153,7 +155,11 @@ pub fn Draft.add_period(edit self, place: Place, period: Period) {
   @periods.push(period)
 }
 
-pub fn Draft.finish(take self, unchecked_revision: u8? = none) -> Source {
+pub fn Draft.finish(
+  take self,
+  unchecked_revision: u8? = none,
+  unfinished_line: Place? = none,
+) -> Source {
   claim if succeeds {
     result.junction.movements == old @movements and result.junction.conflicts == old @conflicts
   }
@@ -168,6 +174,7 @@ pub fn Draft.finish(take self, unchecked_revision: u8? = none) -> Source {
     // allow(slow-guard): the links are tested again just once for each file.
     junction: Junction { name, movements, conflicts, stages, plans, schedules, periods },
     unchecked_revision,
+    unfinished_line,
     places,
   }
 }
