@@ -1085,3 +1085,55 @@ test "a missing last line break adds one first warning, and changes nothing else
     expect cut == CommandResult { ..whole, stderr } and written == read_file_bytes("out")
   })
 }
+
+// ## Numbered junctions
+
+const signal_12 = """
+  #12 in the register
+  junction Signal 12 Mill Road # was #7
+  movement road traffic amber 3 #1 on the drawing
+  stage go road
+  plan day cycle 30
+    step go clearance 0 green 30
+  schedule daily mon-sun
+    period 00:00-24:00 day
+
+  """
+
+test "every command refuses a junction that's numbered with #" with scenarios {
+  command = each("build -o signal.sig", "audit", "chart", "week", "show")
+  with_tool(() => {
+    scenarios.write_file("signal.txt", signal_12.replace("12 Mill Road # was #7", "#12 Mill Road"))
+    expect run_command("{command} signal.txt") == trouble(
+      "signal.txt: line 2: a junction's name can't hold #; if this is a comment, put a space after the #"
+    )
+  })
+}
+
+test "any other # before a digit is in a comment" with scenarios {
+  shown = """
+    junction Signal 12 Mill Road
+
+    movement road traffic amber 3
+
+    stage go road
+
+    plan day cycle 30
+      step go clearance 0 green 30
+
+    schedule daily mon-sun
+      period 00:00-24:00 day
+
+    """
+  with_tool(() => {
+    scenarios.write_file("signal.txt", signal_12)
+    scenarios.write_file("empty.sig", "")
+    expect run_command("build signal.txt -o empty.sig") == CommandResult {
+      stdout: "signal.txt: 0 violations in 1 plan and 0 plan changes\nwrote empty.sig (79 bytes)\n",
+    }
+
+    scenarios.write_file("signal.txt", signal_12 + "# Checked on si")
+    expect run_command("show signal.txt")
+      == CommandResult { stdout: shown, stderr: cut_warning("signal.txt", 9) }
+  })
+}
