@@ -43,6 +43,28 @@ test "a plan has one heading, and its parts come in order" {
   expect mistake("junction a\nperiod 00:00-24:00 p") == "line 2: a period has to follow a schedule"
 }
 
+const numbered_name =
+  "a junction's name can't hold #; if this is a comment, put a space after the #"
+
+test "a junction's name only ends at a # that isn't before a digit" {
+  above = each("", "\u{feff}", "#1 in the register\n\n")
+  start = each("junction Signal", "junction Signal ", "\tjunction  Signal\t")
+  rest = each("", "2 Mill Road", " #3", "\r\nstage s #4")
+  for next in "0123456789/:#a -\t٣²".chars {
+    text = "{above}{start}#{next}{rest}"
+    if next is '0'..='9' {
+      expect mistake(text) == "line {above.count("\n") + 1}: {numbered_name}"
+    } else {
+      expect parse(text).junction.name == "Signal"
+    }
+  }
+}
+
+test "a name that's only a number can't hold # either" {
+  expect mistake(each("junction #12", "junction#12")) == "line 1: {numbered_name}"
+  expect mistake(each("junction # 12", "stage s #12")) == "line 1: expected junction NAME"
+}
+
 test "a mistake is reported with its line" {
   (piece, replacement, message) = each(
     ("cross side", "cross sid", "line 19: there's no movement called sid above this line"),
