@@ -17,6 +17,9 @@ refused. examples/mill-road.txt is a whole plan.
 | `schedule NAME DAYS` | A daily schedule, whose periods follow. DAYS looks like `mon-fri`, `tue,sat` or `sun-thu`. |
 | `period HH:MM-HH:MM PLAN` | Runs the plan from the first time until just before the second, which may be `24:00`. |
 
+No name can hold `#`. So that `junction Signal #12` doesn't lose its number, a plan is refused if the
+first `#` on its `junction` line comes straight before a digit from 0 to 9.
+
 A movement's line may end with `min-green S`, `max-wait S`, or both in either order. Each of its greens
 then has to last at least `min-green` seconds, and each wait between them at most `max-wait`.
 

@@ -81,6 +81,12 @@ fn split_lines(text: Str) -> List<Line> {
     }
 
     words = words_of(line)
+    if lines.is_empty() and words is ["junction", ..] and comment_starts_with_digit(line) {
+      fail place.malformed(
+        "a junction's name can't hold #; if this is a comment, put a space after the #"
+      )
+    }
+
     if not words.is_empty() { lines.push(Line { place, words }) }
   }
 
@@ -88,6 +94,10 @@ fn split_lines(text: Str) -> List<Line> {
 }
 
 fn words_of(line: Str) -> List<Str> { line.cut('#').0.words().list() }
+
+fn comment_starts_with_digit(line: Str) -> Bool {
+  line.cut('#').1 is some(comment) and comment.bytes is ['0'..='9', ..]
+}
 
 // An editor may start a new line at one of these. What looks like a conflict there could then be
 // the rest of a comment, and be lost.
