@@ -1137,3 +1137,15 @@ test "any other # before a digit is in a comment" with scenarios {
       == CommandResult { stdout: shown, stderr: cut_warning("signal.txt", 9) }
   })
 }
+
+// ## Other encodings
+
+const not_utf8 = "this is neither a binary junction file nor UTF-8 text"
+
+test "a Latin-1 letter is reported at its line" with scenarios {
+  with_tool(() => {
+    above = mill_road.lines()[..42].join("\n")
+    scenarios.write_file("mill.txt", concat([above, "\n# caf", [0xe9], "\n"]))
+    expect run_command("audit mill.txt") == trouble("mill.txt: line 43: {not_utf8}")
+  })
+}
