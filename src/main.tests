@@ -1149,3 +1149,13 @@ test "a Latin-1 letter is reported at its line" with scenarios {
     expect run_command("audit mill.txt") == trouble("mill.txt: line 43: {not_utf8}")
   })
 }
+
+test "the first byte that isn't UTF-8 is cited by its line, unless it starts the file" (
+  lines: List<Text>,
+  rest: List<u8>,
+) {
+  sound = lines.map(line => line.replace("\n", "")).join(each("\n", "\r\n"))
+  bad: List<u8> = each([0xc3], concat([[0xe9], "\n", rest]), concat([[0xff, 0xfe], rest]))
+  place: source.Place = if sound.is_empty() { :byte(0) } else { :line(lines.size) }
+  expect read_either_form(concat([sound, bad])) fails source.Malformed { place, message: not_utf8 }
+}
