@@ -3,7 +3,8 @@
 ## Text plans
 A plan is UTF-8, with one table entry on each line. `#` starts a comment, and indentation means
 nothing. A line ends with LF or CR LF, and one with any other kind of line break inside it is
-refused. examples/mill-road.txt is a whole plan.
+refused, as is one that isn't UTF-8. A last line with no line break is read, with a warning that the
+plan may have been cut short. examples/mill-road.txt is a whole plan.
 
 | Line | Meaning |
 |-|-|

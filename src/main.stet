@@ -15,7 +15,7 @@ import ./plan_file
 import ./plan_text
 import ./report
 import ./safety
-import ./source { Source }
+import ./source { Place, Source, unknown_form }
 import ./timetable
 import ./week
 
@@ -131,7 +131,12 @@ fn load(file: cli.File) -> Source {
 }
 
 fn read_either_form(bytes: [u8]) -> Source {
-  if bytes.utf8() is some(text) { plan_text.parse(text) } else { plan_file.decode(bytes) }
+  if bytes.utf8() is some(text) { return plan_text.parse(text) }
+  if bytes.find_invalid_utf8() is some(offset) and offset > 0 {
+    fail Place.line_after(bytes[..offset]).malformed(unknown_form)
+  }
+
+  plan_file.decode(bytes)
 }
 
 fn build(file: cli.File, out: Path) -> Outcome {

@@ -59,11 +59,7 @@ pub fn parse(text: Str) -> Source {
     lines[index].add_to(edit draft)
   }
 
-  draft.finish(unfinished_line: unfinished_line(text))
-}
-
-fn unfinished_line(text: Str) -> Place? {
-  if text.ends_with("\n") { none } else { Place.line(text.count("\n") + 1) }
+  draft.finish(unfinished_line: if text.ends_with("\n") { none } else { Place.line_after(text) })
 }
 
 fn split_lines(text: Str) -> List<Line> {

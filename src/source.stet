@@ -37,10 +37,15 @@ pub Place is Shown {
   }
 }
 
+// Returns the line of whatever follows this start of a file.
+pub fn Place.line_after(start: [u8]) -> Place { :line(start.count(byte => byte == '\n') + 1) }
+
 // The reason that a file doesn't describe a junction at all.
 pub data Malformed { place: Place, message: Text }
 
 pub fn Place.malformed(self, message: Str) -> Malformed { Malformed { place: self, message } }
+
+pub const unknown_form = "this is neither a binary junction file nor UTF-8 text"
 
 // A junction that was read from a file. `unchecked_revision` is the revision of a binary file that
 // has no checksum, and so may be damaged. `unfinished_line` is a text plan's last line if that has
