@@ -1,4 +1,5 @@
 // These tests run the real main on a simulated machine.
+import file_details
 import random
 import server/scenarios {
   CommandResult, check_all_or_nothing, check_concurrent, read_file_bytes, run_command,
@@ -979,7 +980,13 @@ test "any other file is refused, whatever the input holds" with scenarios {
 test "an output that can't be read is refused, with the reason" with scenarios {
   with_tool(() => {
     scenarios.write_file("out", samples.old_bridge)
-    scenarios.main_host().edit_disk(disk => { disk.denied = ["out"] })
+    is_write_only = each(true, false)
+    scenarios.main_host().edit_disk(disk => if is_write_only {
+      with Fs, Disk, FileInfo, FileControl = edit disk { file_details.chmod("out", 0o200) }
+    } else {
+      disk.denied = ["out"]
+    })
+
     expect run_command("build unsafe.txt -o out") == trouble("out: access is denied")
   })
 }
