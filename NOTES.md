@@ -92,8 +92,7 @@ None.
   no checksum, and still exits with 0.
 - `build` refuses an output that's its own input, and then one that it may not replace, before it
   reads the input. It looks at the output again as it saves.
-- A file that's named by its own path doesn't count as standard output there, so `-o notes >> notes`
-  is refused if notes holds text.
+- `-o notes >> notes` is refused if notes holds text, though that's standard output too.
 - If `build`'s output is standard output, as with `-o /dev/stdout`, nothing but the file goes there.
   Violations or cautions are then only counted, on standard error.
 - Any other ordinary file that's named by a descriptor, as in `-o /dev/fd/3`, is refused after the

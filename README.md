@@ -17,6 +17,13 @@ Every command takes a text plan or a binary file of any revision, as [FORMAT.md]
 them. It exits with 1 for violations, and with 2 for a bad command line or a file that it can't read,
 understand or write. If it succeeds but can't print, as on a full disk, it exits with 101.
 
+`build` only replaces a file that's empty or begins as a binary junction file does, even a damaged
+one. It refuses any other before auditing, and also one that it can't read. A build that fails leaves
+the old file whole, so a file that's named by a descriptor, as in `-o /dev/fd/3`, is refused. You can
+build to `/dev/null`, or to standard output as `/dev/stdout` or `/dev/fd/1`, which isn't protected.
+
+Every command warns of a text plan whose last line has no line break, since it may have been cut short.
+
 ## How a plan runs
 A plan is a cycle of steps, and a step is a clearance followed by a stage's green. A movement that's
 in the stages on both sides of a clearance stays green through it. When a cycle ends, the plan that's
@@ -70,13 +77,17 @@ which doesn't stop a build. So does a short green or a long wait.
     examples/linking-plan.txt: 0 violations in 3 plans and 3 plan changes; 1 caution
 
 ## Limits
-- Clock jumps and manual changes get only cautions. Those suppose that the old plan has been
-  repeating and finishes its cycle, so they don't cover a switch partway through a cycle, or a second
-  change while a clearance or a minimum green from the first is still running.
+- Clock jumps and manual changes get only cautions, which cover just one change. They suppose that the
+  old plan has been repeating and finishes its cycle, so they don't cover a switch partway through a
+  cycle, or a second change while a clearance or a minimum green from the first is still running.
+- A period that's shorter than the running cycle may be skipped, even every day, with no warning.
 - Start-up isn't audited, and minimum reds aren't checked. Nor are the greens and waits of a movement
   that states no limit for them.
-- Two movements only conflict if the file says so. A text plan needs no closing line, so nothing
-  notices a conflict that you've left out, or one that was cut off the end.
+- Two movements only conflict if the file says so. Nothing notices a conflict that you've left out.
+- A text plan needs no closing line, so a cut between two lines goes unnoticed.
+- A name can't hold `#`. `junction Signal #12` is refused, but `junction Signal # 12` is named `Signal`.
+- `build` looks at the old file again just before it renames the new one over it. If another program
+  writes there in that last instant, its work is lost.
 - The audit doesn't count a plan's cycles. It supposes that any plan may run once or many times, so
   it can refuse a junction that's safe as scheduled.
 - A chart supposes that the old plan was repeating, so it can leave out an earlier plan's green that
@@ -132,6 +143,10 @@ the one that's scheduled for all of them.
 **Proved of charts:** after its green, a movement is amber or flashing for its stated time, and then
 red until it's green again. Choosing the seconds to draw, and laying them out, is only tested.
 
+**Proved of saving** (src/main.stet): `build` only replaces an ordinary file that it has read and found
+to be empty or to begin with `89 53 49 47`, and never writes one in place. That leaves out a file that's
+also its standard output. That `-o notes >> notes` leaves a text file alone is only tested.
+
 **Checked on every build:** the file holds the junction that was read from the input and audited. Its
 bytes are read back and compared with that junction before they're saved.
 
@@ -158,4 +173,8 @@ bytes are read back and compared with that junction before they're saved.
 - Whole charts and the week's listing, which are compared with simulated controllers too. The listing
   has to be the same whether or not periods are split at midnight.
 - That no input makes a command panic or hang.
-- That a crash or a failing disk leaves either the old file or the new one.
+- That a crash or a failing disk leaves either the old file or the new one, and that a write that
+  fails leaves the old one, however it's named.
+- That an output that may not be replaced is refused before the audit, and that a change to it during
+  a build is noticed.
+- That a text plan that's cut inside a line is refused or gets a warning, at each byte of a sample.

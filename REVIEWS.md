@@ -50,8 +50,8 @@ No bug found. Read the code and the claims, and tried the built program on:
   replacing a file while it's audited.
 - The largest tables, which build in 7 s, or take 28 s to refuse if every step is as long as it can be.
 
-### Questions for the owner
-README.md names both gaps, and they look deliberate. Each was tried, and could hurt a user.
+### Questions for the owner, both since settled
+README.md named both gaps, and they looked deliberate. Each was tried, and could hurt a user.
 1. **Should a caution follow a green or a clearance into the next scheduled change?** This junction
    has no violation and no caution. But suppose that daylight saving skips 02:00-03:00, and a cycle of
    `day` starts at 01:59:55. Then `hold` runs once, and the crossing gets 5 s of green where it needs
@@ -92,7 +92,7 @@ didn't, and tried the built program on:
   descriptors and hard links. Also names that look like options, odd numbers and other encodings.
 - 8 million cautions, which take 13 s and 13 MB, and a plan with 5 million comment lines.
 
-### Bug
+### Bug, since fixed
 1. **A failed build empties the old file, if the output is named through an open descriptor.** That's
    rare, and the build does report its failure. Here `ulimit` stands in for a full disk.
 
@@ -104,8 +104,8 @@ didn't, and tried the built program on:
    The same happens with `3>>mill.sig`, and with `-o /dev/fd/4/mill.sig 4<.`. The file survives
    `-o mill.sig` and `-o /dev/stdout >>mill.sig`.
 
-### Questions for the owner
-NOTES.md or FORMAT.md allows each of these. Each was tried, and could hurt a user.
+### Questions for the owner, all since settled
+NOTES.md or FORMAT.md allowed each of these. Each was tried, and could hurt a user.
 1. **Should `build` refuse to replace a text plan?** With the names swapped, as in
    `sigplan build mill.sig -o mill.txt`, it replaces the plan with a binary file and exits with 0.
    The plan's comments are lost, and so is every edit since mill.sig was built.
