@@ -9,6 +9,7 @@ import ./controller_model { EarlyGreen, Model }
 import ./file_model { File, Form }
 import ./samples { linking_plan, mill_road, mill_road_limited, mill_road_with, unsafe_change }
 
+// Runs the scene on a simulated machine that has the real main, and the three sample plans.
 fn with_tool(scene: fn()) {
   scenarios.run(
     main,
@@ -16,6 +17,21 @@ fn with_tool(scene: fn()) {
     files: [("mill.txt", mill_road), ("unsafe.txt", unsafe_change), ("link.txt", linking_plan)],
     scene,
   )
+}
+
+// The same, with one more file.
+fn with_file(name: Str, contents: [u8], scene: fn()) {
+  with_tool(() => {
+    scenarios.write_file(name, contents)
+    scene()
+  })
+}
+
+// Runs one command, such as "audit gate.txt", whose second word names a file with these contents.
+fn run_on(contents: [u8], command: Str) -> CommandResult {
+  var result: CommandResult? = none
+  with_file(command.words().list()[1], contents, () => { result = run_command(command) })
+  result else panic("the scene has run")
 }
 
 fn trouble(message: Str) -> CommandResult {
@@ -38,8 +54,7 @@ test "chart draws every plan, one plan or one change" with scenarios {
 }
 
 test "a file that can't be read is named, with the reason" with scenarios {
-  with_tool(() => {
-    scenarios.write_file("typo.txt", "junction a\nstage s north")
+  with_file("typo.txt", "junction a\nstage s north", () => {
     expect run_command("chart x") == trouble("x: no such file or folder")
     expect run_command("chart typo.txt")
       == trouble("typo.txt: line 2: there's no movement called north above this line")
@@ -63,12 +78,9 @@ test "audit exits with 1 if there's a violation" with scenarios {
 }
 
 test "audit says when it left out the changes" with scenarios {
-  with_tool(() => {
-    scenarios.write_file("gap.txt", mill_road_with("sat-sun", "sat"))
-    expect run_command("audit gap.txt").stdout.ends_with(
-      "1 violation in 3 plans; plan changes aren't audited until the cycles and the week add up\n"
-    )
-  })
+  expect run_on(mill_road_with("sat-sun", "sat"), "audit gap.txt").stdout.ends_with(
+    "1 violation in 3 plans; plan changes aren't audited until the cycles and the week add up\n"
+  )
 }
 
 test "an unsafe junction is charted, with a warning" with scenarios {
@@ -102,8 +114,7 @@ test "no violation of any kind lets a file be written or replaced" with scenario
     mill_road_with("07:00-09:30", "07:00-09:31"),
     unsafe_change,
   )
-  with_tool(() => {
-    scenarios.write_file("bad.txt", text)
+  with_file("bad.txt", text, () => {
     result = run_command("build bad.txt -o new.sig")
     expect result.exit_code == 1 and result.stderr == "sigplan: new.sig wasn't written\n"
     expect read_file_bytes("new.sig") is none
@@ -115,14 +126,12 @@ test "no violation of any kind lets a file be written or replaced" with scenario
 }
 
 test "a violation in a binary file is traced to its table, row and byte" with scenarios {
-  with_tool(() => {
-    scenarios.write_file("unsafe.sig", plan_file.encode(plan_text.parse(unsafe_change).junction))
-    stdout = unsafe_report
-      .replace(".txt", ".sig")
-      .replace("line 21", "steps row 3 (byte 114)")
-      .replace("line 10", "conflicts row 3 (byte 56)")
-    expect run_command("audit unsafe.sig") == CommandResult { exit_code: 1, stdout }
-  })
+  bytes = plan_file.encode(plan_text.parse(unsafe_change).junction)
+  stdout = unsafe_report
+    .replace(".txt", ".sig")
+    .replace("line 21", "steps row 3 (byte 114)")
+    .replace("line 10", "conflicts row 3 (byte 56)")
+  expect run_on(bytes, "audit unsafe.sig") == CommandResult { exit_code: 1, stdout }
 }
 
 test "a build doesn't replace its own input" with scenarios {
@@ -133,8 +142,7 @@ test "a build doesn't replace its own input" with scenarios {
 }
 
 test "whatever fails, a build leaves the old file or the new one" with scenarios {
-  with_tool(() => {
-    scenarios.write_file("mill.sig", samples.old_bridge)
+  with_file("mill.sig", samples.old_bridge, () => {
     check_all_or_nothing("build mill.txt -o mill.sig")
   })
 }
@@ -150,15 +158,13 @@ test "two commands at once act as if one ran after the other" (
   first: Concurrent,
   second: Concurrent,
 ) with scenarios {
-  with_tool(() => {
-    scenarios.write_file("other.txt", mill_road.replace("night", "quiet"))
+  with_file("other.txt", mill_road.replace("night", "quiet"), () => {
     check_concurrent(first.arguments, second.arguments)
   })
 }
 
 test "an old file builds the same whether or not it goes through text" with scenarios {
-  with_tool(() => {
-    scenarios.write_file("old.sig", samples.old_bridge)
+  with_file("old.sig", samples.old_bridge, () => {
     expect run_command("build old.sig -o direct.sig").exit_code == 0
     shown = run_command("show old.sig")
     expect shown.stdout.contains("conflict east west clearance 12\n")
@@ -252,8 +258,7 @@ test "a junction that cuts an amber short isn't built" with scenarios {
     gate.txt: 1 violation in 1 plan and 0 plan changes
 
     """
-  with_tool(() => {
-    scenarios.write_file("gate.txt", depot_gate)
+  with_file("gate.txt", depot_gate, () => {
     expect run_command("build gate.txt -o gate.sig")
       == CommandResult { exit_code: 1, stdout, stderr: "sigplan: gate.sig wasn't written\n" }
     expect read_file_bytes("gate.sig") is none
@@ -261,12 +266,10 @@ test "a junction that cuts an amber short isn't built" with scenarios {
 }
 
 test "green straight after the whole amber passes" with scenarios {
-  with_tool(() => {
-    scenarios.write_file("gate.txt", depot_gate.replace("0 green 29", "2 green 27"))
-    expect run_command("build gate.txt -o gate.sig") == CommandResult {
-      stdout: "gate.txt: 0 violations in 1 plan and 0 plan changes\nwrote gate.sig (83 bytes)\n",
-    }
-  })
+  text = depot_gate.replace("0 green 29", "2 green 27")
+  expect run_on(text, "build gate.txt -o gate.sig") == CommandResult {
+    stdout: "gate.txt: 0 violations in 1 plan and 0 plan changes\nwrote gate.sig (83 bytes)\n",
+  }
 }
 
 test "a scheduled change can't cut an amber short" with scenarios {
@@ -293,10 +296,7 @@ test "a scheduled change can't cut an amber short" with scenarios {
     gate.txt: 1 violation in 2 plans and 2 plan changes
 
     """
-  with_tool(() => {
-    scenarios.write_file("gate.txt", text)
-    expect run_command("audit gate.txt") == CommandResult { exit_code: 1, stdout }
-  })
+  expect run_on(text, "audit gate.txt") == CommandResult { exit_code: 1, stdout }
 }
 
 test "flashing that's cut short is listed after its cycle's short clearances" with scenarios {
@@ -314,10 +314,7 @@ test "flashing that's cut short is listed after its cycle's short clearances" wi
     twice.txt: 2 violations in 3 plans and 3 plan changes
 
     """
-  with_tool(() => {
-    scenarios.write_file("twice.txt", text)
-    expect run_command("audit twice.txt") == CommandResult { exit_code: 1, stdout }
-  })
+  expect run_on(text, "audit twice.txt") == CommandResult { exit_code: 1, stdout }
 }
 
 // ## Cautions
@@ -395,20 +392,13 @@ test "unused plans get cautions too, by old plan and then new plan" with scenari
     spare.txt: 0 violations in 5 plans and 3 plan changes; 4 cautions
 
     """
-  with_tool(() => {
-    scenarios.write_file("spare.txt", text)
-    expect run_command("audit spare.txt") == CommandResult { stdout }
-  })
+  expect run_on(text, "audit spare.txt") == CommandResult { stdout }
 }
 
 test "a junction that has violations gets no cautions" with scenarios {
-  with_tool(() => {
-    scenarios.write_file("bad.txt", linking_plan + "stage both road walk")
-    result = run_command(
-      each("audit bad.txt", "build bad.txt -o bad.sig", "chart bad.txt day --after night")
-    )
-    expect result.exit_code == 1 and not (result.stdout + result.stderr).contains("caution")
-  })
+  command = each("audit bad.txt", "build bad.txt -o bad.sig", "chart bad.txt day --after night")
+  result = run_on(linking_plan + "stage both road walk", command)
+  expect result.exit_code == 1 and not (result.stdout + result.stderr).contains("caution")
 }
 
 // Expects audit and chart to warn of just what the model's unscheduled changes cut short, and
@@ -475,16 +465,12 @@ fn no_checksum_warning(revision: Int) -> Text {
 }
 
 test "an upgrade says that the old file had no checksum" with scenarios {
-  with_tool(() => {
-    scenarios.write_file("old.sig", samples.old_bridge)
-    result = run_command("build old.sig -o new.sig")
-    expect (result.exit_code, result.stderr) == (0, no_checksum_warning(1))
-  })
+  result = run_on(samples.old_bridge, "build old.sig -o new.sig")
+  expect (result.exit_code, result.stderr) == (0, no_checksum_warning(1))
 }
 
 test "the missing checksum is only mentioned if a file is written" with scenarios {
-  with_tool(() => {
-    scenarios.write_file("old.sig", samples.old_bridge)
+  with_file("old.sig", samples.old_bridge, () => {
     expect run_command("{each("audit", "chart", "week", "show")} old.sig").stderr == ""
     expect run_command("build old.sig -o no/new.sig") == CommandResult {
       ..trouble("no/new.sig: no such file or folder"),
@@ -527,8 +513,7 @@ test "a junction that's exactly at its limits is built, and shown with them" wit
     ("side", "max-wait 94 min-green 8"),
     ("walk", "max-wait 120"),
   ])
-  with_tool(() => {
-    scenarios.write_file("mill.txt", text)
+  with_file("mill.txt", text, () => {
     expect run_command("build mill.txt -o mill.sig") == CommandResult {
       stdout: "mill.txt: 0 violations in 3 plans and 4 plan changes\nwrote mill.sig (251 bytes)\n",
     }
@@ -541,11 +526,8 @@ test "a junction that's exactly at its limits is built, and shown with them" wit
 test "a broken limit is a violation in every command that audits" with scenarios {
   text = mill_road_limited([each(("turn", "min-green 7"), ("turn", "max-wait 255"))])
   command = each("audit bad", "chart bad", "week bad", "build bad -o new.sig")
-  with_tool(() => {
-    scenarios.write_file(
-      "bad",
-      each(copy text.bytes, plan_file.encode(plan_text.parse(text).junction)),
-    )
+  contents = each(copy text.bytes, plan_file.encode(plan_text.parse(text).junction))
+  with_file("bad", contents, () => {
     result = run_command(command)
     expect result.exit_code == 1 and (result.stdout + result.stderr).contains(" 1 violation")
     expect read_file_bytes("new.sig") is none
@@ -567,11 +549,8 @@ test "a junction with short greens, or a long wait in a change, isn't built" wit
     mill.txt: 3 violations in 3 plans and 4 plan changes
 
     """
-  with_tool(() => {
-    scenarios.write_file("mill.txt", text)
-    expect run_command("build mill.txt -o mill.sig")
-      == CommandResult { exit_code: 1, stdout, stderr: "sigplan: mill.sig wasn't written\n" }
-  })
+  expect run_on(text, "build mill.txt -o mill.sig")
+    == CommandResult { exit_code: 1, stdout, stderr: "sigplan: mill.sig wasn't written\n" }
 }
 
 test "a plan that never serves a movement has one violation, and its changes none" with scenarios {
@@ -593,10 +572,8 @@ test "a plan that never serves a movement has one violation, and its changes non
     mill.txt: 5 violations in 3 plans and 4 plan changes
 
     """
-  with_tool(() => {
-    scenarios.write_file("mill.txt", mill_road_limited([("turn", "min-green 7 max-wait 50")]))
-    expect run_command("audit mill.txt") == CommandResult { exit_code: 1, stdout }
-  })
+  text = mill_road_limited([("turn", "min-green 7 max-wait 50")])
+  expect run_on(text, "audit mill.txt") == CommandResult { exit_code: 1, stdout }
 }
 
 const school_lane = """
@@ -637,10 +614,7 @@ test "a change can cut either end off a green that crosses the end of a cycle" w
     school.txt: 2 violations in 3 plans and 3 plan changes
 
     """
-  with_tool(() => {
-    scenarios.write_file("school.txt", school_lane + plans)
-    expect run_command("audit school.txt") == CommandResult { exit_code: 1, stdout }
-  })
+  expect run_on(school_lane + plans, "audit school.txt") == CommandResult { exit_code: 1, stdout }
 }
 
 test "a plan that's green throughout may run for just one cycle" with scenarios {
@@ -666,10 +640,7 @@ test "a plan that's green throughout may run for just one cycle" with scenarios 
     link.txt: 1 violation in 3 plans and 3 plan changes
 
     """
-  with_tool(() => {
-    scenarios.write_file("link.txt", school_lane + plans)
-    expect run_command("audit link.txt") == CommandResult { exit_code: 1, stdout }
-  })
+  expect run_on(school_lane + plans, "audit link.txt") == CommandResult { exit_code: 1, stdout }
 }
 
 const school_event = """
@@ -699,8 +670,7 @@ test "a long wait in an unscheduled change is a caution" with scenarios {
     wrote event.sig (116 bytes)
 
     """
-  with_tool(() => {
-    scenarios.write_file("event.txt", school_event)
+  with_file("event.txt", school_event, () => {
     expect run_command("build event.txt -o event.sig") == CommandResult { stdout }
 
     charted = run_command("chart event.sig --after day")
@@ -711,11 +681,8 @@ test "a long wait in an unscheduled change is a caution" with scenarios {
 }
 
 test "a limit of 0 is a mistake" with scenarios {
-  with_tool(() => {
-    scenarios.write_file("zero.txt", school_event.replace("min-green 6", "min-green 0"))
-    expect run_command("build zero.txt -o zero.sig")
-      == trouble("zero.txt: line 3: expected seconds from 1 to 255, but found 0")
-  })
+  expect run_on(school_event.replace("min-green 6", "min-green 0"), "build zero.txt -o zero.sig")
+    == trouble("zero.txt: line 3: expected seconds from 1 to 255, but found 0")
 }
 
 // Returns the audit's reports about limits for each cycle, as the model words them, and whether
@@ -828,8 +795,7 @@ test "a schedule that goes once round the clock is built, shown and listed" with
     day    night  mon-sun 22:00
 
     """
-  with_tool(() => {
-    scenarios.write_file("quay.txt", quay_street)
+  with_file("quay.txt", quay_street, () => {
     expect run_command("build quay.txt -o quay.sig") == CommandResult {
       stdout: "quay.txt: 0 violations in 2 plans and 2 plan changes\nwrote quay.sig (126 bytes)\n",
     }
@@ -870,10 +836,8 @@ test "week lists an overnight period's end on the day that it falls due" with sc
     day    night  mon-thu,sun 22:00; sat-sun 01:30
 
     """
-  with_tool(() => {
-    scenarios.write_file("quay.txt", quay_street.cut_text("schedule").0 + schedules)
-    expect run_command("week quay.txt") == CommandResult { stdout }
-  })
+  text = quay_street.cut_text("schedule").0 + schedules
+  expect run_on(text, "week quay.txt") == CommandResult { stdout }
 }
 
 test "the change at an overnight period's end is audited" with scenarios {
@@ -884,10 +848,8 @@ test "the change at an overnight period's end is audited" with scenarios {
     quay.txt: 1 violation in 2 plans and 2 plan changes
 
     """
-  with_tool(() => {
-    scenarios.write_file("quay.txt", quay_street.replace("3\nconflict", "3 max-wait 55\nconflict"))
-    expect run_command("audit quay.txt") == CommandResult { exit_code: 1, stdout }
-  })
+  text = quay_street.replace("3\nconflict", "3 max-wait 55\nconflict")
+  expect run_on(text, "audit quay.txt") == CommandResult { exit_code: 1, stdout }
 }
 
 test "a period that ends at 00:00 is shown and built as if it ended at 24:00" with scenarios {
@@ -909,10 +871,8 @@ test "equal times, or a start of 24:00, are a mistake" with scenarios {
     ("07:00-07:00", "a period can't start and end at the same time"),
     ("24:00-07:00", "a period can't start at 24:00"),
   )
-  with_tool(() => {
-    scenarios.write_file("quay.txt", quay_street.replace("22:00-07:00", span))
-    expect run_command("audit quay.txt") == trouble("quay.txt: line 15: {message}")
-  })
+  expect run_on(quay_street.replace("22:00-07:00", span), "audit quay.txt")
+    == trouble("quay.txt: line 15: {message}")
 }
 
 test "weeknights leave Monday morning empty, and run into Saturday" with scenarios {
@@ -925,11 +885,8 @@ test "weeknights leave Monday morning empty, and run into Saturday" with scenari
     quay.txt: 2 violations in 2 plans; plan changes aren't audited until the cycles and the week add up
 
     """
-  with_tool(() => {
-    scenarios.write_file("quay.txt", text)
-    expect run_command("build quay.txt -o quay.sig")
-      == CommandResult { exit_code: 1, stdout, stderr: "sigplan: quay.sig wasn't written\n" }
-  })
+  expect run_on(text, "build quay.txt -o quay.sig")
+    == CommandResult { exit_code: 1, stdout, stderr: "sigplan: quay.sig wasn't written\n" }
 }
 
 // ## What a build may replace
@@ -952,8 +909,7 @@ test "an empty file is replaced, as is a binary one of any revision, however dam
   rest: List<u8>,
 ) with scenarios {
   held: List<u8> = each([], concat([[0x89], "SIG", rest]))
-  with_tool(() => {
-    scenarios.write_file("out", held)
+  with_file("out", held, () => {
     expect run_command("build mill.txt -o out").exit_code == 0
     expect read_file_bytes("out") == plan_file.encode(plan_text.parse(mill_road).junction)
   })
@@ -970,16 +926,14 @@ test "any other file is refused, whatever the input holds" with scenarios {
     concat([" ", samples.old_bridge]),
   )
   input = each("mill.txt", "unsafe.txt", "missing.txt")
-  with_tool(() => {
-    scenarios.write_file("out", held)
+  with_file("out", held, () => {
     expect run_command("build {input} -o out") == not_replaced("out")
     expect read_file_bytes("out") == held
   })
 }
 
 test "an output that can't be read is refused, with the reason" with scenarios {
-  with_tool(() => {
-    scenarios.write_file("out", samples.old_bridge)
+  with_file("out", samples.old_bridge, () => {
     is_write_only = each(true, false)
     scenarios.main_host().edit_disk(disk => if is_write_only {
       with Fs, Disk, FileInfo, FileControl = edit disk { file_details.chmod("out", 0o200) }
@@ -1043,8 +997,7 @@ const station = """
   """
 
 test "a plan that has lost the end of its last conflict is built with a warning" with scenarios {
-  with_tool(() => {
-    scenarios.write_file("station.txt", station)
+  with_file("station.txt", station, () => {
     expect run_command("build station.txt -o station.sig").exit_code == 1
 
     scenarios.write_file("station.txt", station.trim_suffix(" back 9\n"))
@@ -1083,8 +1036,7 @@ test "a missing last line break adds one first warning, and changes nothing else
     "week plan",
     "show plan",
   )
-  with_tool(() => {
-    scenarios.write_file("plan", text)
+  with_file("plan", text, () => {
     (cut, written) = (run_command(command), read_file_bytes("out"))
     scenarios.write_file("plan", text + "\n")
     whole = run_command(command)
@@ -1108,13 +1060,17 @@ const signal_12 = """
   """
 
 test "every command refuses a junction that's numbered with #" with scenarios {
-  command = each("build -o signal.sig", "audit", "chart", "week", "show")
-  with_tool(() => {
-    scenarios.write_file("signal.txt", signal_12.replace("12 Mill Road # was #7", "#12 Mill Road"))
-    expect run_command("{command} signal.txt") == trouble(
-      "signal.txt: line 2: a junction's name can't hold #; if this is a comment, put a space after the #"
-    )
-  })
+  text = signal_12.replace("12 Mill Road # was #7", "#12 Mill Road")
+  command = each(
+    "build signal.txt -o signal.sig",
+    "audit signal.txt",
+    "chart signal.txt",
+    "week signal.txt",
+    "show signal.txt",
+  )
+  expect run_on(text, command) == trouble(
+    "signal.txt: line 2: a junction's name can't hold #; if this is a comment, put a space after the #"
+  )
 }
 
 test "any other # before a digit is in a comment" with scenarios {
@@ -1132,8 +1088,7 @@ test "any other # before a digit is in a comment" with scenarios {
       period 00:00-24:00 day
 
     """
-  with_tool(() => {
-    scenarios.write_file("signal.txt", signal_12)
+  with_file("signal.txt", signal_12, () => {
     scenarios.write_file("empty.sig", "")
     expect run_command("build signal.txt -o empty.sig") == CommandResult {
       stdout: "signal.txt: 0 violations in 1 plan and 0 plan changes\nwrote empty.sig (79 bytes)\n",
