@@ -1,4 +1,4 @@
-// The sigplan command. Only this module reads files, writes them or prints.
+// The sigplan command, and the claims about all that it writes.
 import cli
 import file_changes { Snapshot }
 import io
@@ -11,6 +11,8 @@ import ./change_proof { is_audited }
 import ./chart
 import ./junction { Junction }
 import ./lights { Cycle }
+import ./messages { Trouble, complain }
+import ./output { standard_output }
 import ./plan_file
 import ./plan_text
 import ./report
@@ -66,9 +68,6 @@ Command is cli.Cli
 BuildOptions is cli.Cli { out as "-o --out OUT" }
 ChartOptions is cli.Cli { after as "--after PLAN" }
 
-// The reason that a command couldn't do its work.
-data Trouble { message: Text }
-
 table Outcome | exit_code: u8 {
   done        | 0
   violations  | 1
@@ -95,10 +94,6 @@ fn main() -> u8 {
   }
 
   outcome.exit_code
-}
-
-fn complain(message: Str) {
-  io.print_error("sigplan: {printf.replace_control_chars(message)}")
 }
 
 fn run(command: Command) -> Outcome {
@@ -151,7 +146,7 @@ fn build(file: cli.File, out: Path) -> Outcome {
   }
 
   // Printing to a closed pipe ends the program, so a caution could stop a build if it came first.
-  claim before report.caution_text(_, _, _) { write_output called }
+  claim before report.caution_text(_, _, _) { output.write called }
 
   // No message can end up in the file.
   claim before Console.print(_) { io.is_same_file(out, standard_output()) returned false }
@@ -161,10 +156,9 @@ fn build(file: cli.File, out: Path) -> Outcome {
     fail Trouble { message: "the output would replace {file.text()}" }
   }
 
-  if is_ordinary(out) and io.exists(out) { check_replaceable(out, first_bytes(out)) }
+  output.check_replaceable(out)
   source = load(file)
-  is_piped = io.is_same_file(out, standard_output())
-  verdict = if is_piped {
+  verdict = if output.leads_to_standard_output(out) {
     build_quietly(file, source, out)
   } else {
     build_and_report(file, source, out)
@@ -205,7 +199,7 @@ fn save(file: cli.File, source: Source, out: Path) -> Size {
     panic("a file reads back as it was written")
   }
 
-  write_output(out, bytes)
+  output.write(out, bytes)
   if source.unchecked_revision is some(revision) {
     complain(
       "{file.text()} is revision {revision}, which has no checksum; check its settings with sigplan show"
@@ -213,61 +207,6 @@ fn save(file: cli.File, source: Source, out: Path) -> Size {
   }
 
   bytes.size
-}
-
-fn write_output(out: Path, bytes: [u8]) {
-  if is_ordinary(out) { replace_file(out, bytes) } else { io.save(out, bytes) }
-}
-
-// Whether the output is an ordinary file, or will be, and not a device, a pipe or standard output.
-fn is_ordinary(out: Path) -> Bool {
-  if names_standard_output(out) { return false }
-  if io.stat(out) is some(found) { found.kind is :file } else { true }
-}
-
-// The spelling matters: `-o notes >> notes` leads to standard output too, but would replace notes.
-fn names_standard_output(out: Path) -> Bool {
-  path = out.display()
-  names = path.split('/').filter(name => name is not "" | ".")
-  path.starts_with("/")
-    and names is ["dev", "stdin" | "stdout" | "stderr"] | ["dev", "fd", _]
-    and io.is_same_file(out, standard_output())
-}
-
-fn standard_output() -> Path { "/dev/stdout" }
-
-// Leaves either the old file or the new one. It starts again if someone else writes it meanwhile.
-fn replace_file(out: Path, bytes: [u8]) {
-  loop {
-    seen = file_changes.snapshot(out)
-    if seen.bytes is some(held) { check_replaceable(out, held) }
-    seen.replace_if_unchanged(out, bytes) catch e {
-      if e.reason is :changed { continue }
-
-      // A file that's named by a descriptor, as in /dev/fd/3, could only be written in place.
-      if e.reason is :invalid and seen.bytes is not none {
-        fail Trouble {
-          message: "{out.display()} can't be replaced safely; give the file's own path",
-        }
-      }
-
-      fail e
-    }
-
-    return
-  }
-}
-
-fn check_replaceable(out: Path, start: [u8]) {
-  if start.is_empty() or start.starts_with(plan_file.magic) { return }
-  fail Trouble { message: "{out.display()} isn't a binary junction file, so it wasn't replaced" }
-}
-
-// Reads enough of a file to tell whether it's a binary one.
-fn first_bytes(path: Path) -> List<u8> {
-  var input = io.reader(path)
-  _ = input.fill(plan_file.magic.size)
-  input.buffered()
 }
 
 fn print_audit(file: cli.File, source: Source) -> Outcome {
