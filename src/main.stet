@@ -9,6 +9,7 @@ import ./blame
 import ./cautions
 import ./change_proof { is_audited }
 import ./chart
+import ./input { load }
 import ./junction { Junction }
 import ./lights { Cycle }
 import ./messages { Trouble, complain }
@@ -17,7 +18,7 @@ import ./plan_file
 import ./plan_text
 import ./report
 import ./safety
-import ./source { Place, Source, unknown_form }
+import ./source { Source }
 import ./timetable
 import ./week
 
@@ -107,31 +108,6 @@ fn run(command: Command) -> Outcome {
       :done
     }
   }
-}
-
-// Every command takes either a text plan or a binary file.
-fn load(file: cli.File) -> Source {
-  bytes = io.read(file.path())
-  source = read_either_form(bytes) catch e {
-    fail Trouble { message: "{file.text()}: {e.place}: {e.message}" }
-  }
-
-  if source.unfinished_line is some(place) {
-    complain(
-      "{file.text()}: {place}: the last line has no line break; check that the plan wasn't cut short"
-    )
-  }
-
-  source
-}
-
-fn read_either_form(bytes: [u8]) -> Source {
-  if bytes.utf8() is some(text) { return plan_text.parse(text) }
-  if bytes.find_invalid_utf8() is some(offset) and offset > 0 {
-    fail Place.line_after(bytes[..offset]).malformed(unknown_form)
-  }
-
-  plan_file.decode(bytes)
 }
 
 fn build(file: cli.File, out: Path) -> Outcome {

@@ -9,7 +9,7 @@ import ./junction {
   BitSet, Conflict, Junction, Kind, MinuteOfDay, Movement, MovementId, Period, PositiveSeconds,
   Schedule, Stage, Step, minutes_per_day,
 }
-import ./source { Draft, Place, Source, unknown_form }
+import ./source { Draft, Place, Source }
 
 // No UTF-8 text starts with 0x89.
 pub const magic: [u8; 4] = [0x89, 'S', 'I', 'G']
@@ -120,7 +120,9 @@ type Reader { input: cursor.Cursor, revision: Revision, place: Place }
 pub fn decode(bytes: [u8]) -> Source {
   claim if succeeds { has_conflicts(bytes, result.junction.conflicts) }
 
-  if not bytes.starts_with(magic) { fail Place.byte(0).malformed(unknown_form) }
+  if not bytes.starts_with(magic) {
+    fail Place.byte(0).malformed("this isn't a binary junction file")
+  }
 
   var reader = Reader {
     input: cursor.new(bytes),

@@ -45,8 +45,6 @@ pub data Malformed { place: Place, message: Text }
 
 pub fn Place.malformed(self, message: Str) -> Malformed { Malformed { place: self, message } }
 
-pub const unknown_form = "this is neither a binary junction file nor UTF-8 text"
-
 // A junction that was read from a file. `unchecked_revision` is the revision of a binary file that
 // has no checksum, and so may be damaged. `unfinished_line` is a text plan's last line if that has
 // no line break, and so may have been cut short.
