@@ -4,6 +4,12 @@ import ./junction { Junction }
 import ./main { run_on, trouble, with_file, with_tool }
 import ./samples { linking_plan, mill_road, unsafe_change }
 
+// Returns the place and the reason for which a text plan or a binary file is refused.
+pub fn refusal(bytes: [u8]) -> Text {
+  _ = read_either_form(bytes) catch e { return "{e.place}: {e.message}" }
+  "accepted"
+}
+
 // ## Either form
 
 test "a file of any form is read as it was written, with each entry at its own place" {

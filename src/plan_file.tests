@@ -1,5 +1,7 @@
+import ./input { refusal }
 import ./plan_text
 import ./samples { mill_road }
+import ./source { Malformed }
 
 const tiny_text = """
   junction J
@@ -27,11 +29,6 @@ const tiny_body: List<u8> = concat([
 
 fn sealed(body: [u8]) -> List<u8> { concat([body, crc.crc32(0, body).be_bytes()]) }
 
-fn refusal(bytes: [u8]) -> Text {
-  _ = decode(bytes) catch e { return "{e.place}: {e.message}" }
-  "accepted"
-}
-
 test "the format, worked by hand" {
   junction = plan_text.parse(tiny_text).junction
   expect encode(junction) == concat([tiny_body, [0x8b, 0x16, 0xaf, 0x7]])
@@ -43,11 +40,16 @@ test "the format, worked by hand" {
 
 // The tiny junction as revision 4, with a's minimum green and b's longest wait.
 fn revision_4(min_green: u8, max_wait: u8) -> List<u8> {
-  sealed(concat([
-    [0x89, 'S', 'I', 'G', 4, 1, 'J'],
+  sealed(body_with_limits(4, min_green, max_wait))
+}
+
+// Revisions 4 and 5 have the same layout.
+fn body_with_limits(revision: u8, min_green: u8 = 0, max_wait: u8 = 0) -> List<u8> {
+  concat([
+    [0x89, 'S', 'I', 'G', revision, 1, 'J'],
     [0, 2, 1, 'a', 0, 3, min_green, 0, 1, 'b', 1, 4, 0, max_wait],
-    tiny_body[17..],
-  ]))
+    tiny_body[17..],  // The conflicts start here.
+  ])
 }
 
 test "revision 4 ends each movement's row with its limits" {
@@ -74,11 +76,11 @@ test "a file with any bit flipped, or cut anywhere, is refused" {
   bytes =
     each(encode(plan_text.parse(mill_road).junction), revision_4(7, 255), with_period(5, 1320, 420))
   for at in 0..bytes.size {
-    expect refusal(bytes[..at]) != "accepted"
+    expect decode(bytes[..at]) fails Malformed { .. }
     for bit in 0..8 {
       var damaged = copy bytes
       damaged[at] ^= u8(1) << bit
-      expect refusal(damaged) != "accepted"
+      expect decode(damaged) fails Malformed { .. }
     }
   }
 }
@@ -123,11 +125,16 @@ const revision_2: List<u8> = concat([
 
 // The tiny junction in revision 2 or later, with these times in its period's row.
 fn with_period(revision: Int, start: Int, end: Int) -> List<u8> {
-  whole = [revision_2, sealed(tiny_body), revision_4(0, 0), revision_4(0, 0)][revision - 2]
-  times_at = whole.size - (if revision == 2 { 5 } else { 9 })
-  var body = concat([whole[..times_at], u16(start).be_bytes(), u16(end).be_bytes(), [0]])
-  body[4] = u8(revision)
-  if revision == 2 { body } else { sealed(body) }
+  body: List<u8> = match revision {
+    2 => revision_2
+    3 => tiny_body
+    else => body_with_limits(u8(revision))
+  }
+
+  // The period's row ends the body. It links to the first schedule and the first plan.
+  row = concat([[0], u16(start).be_bytes(), u16(end).be_bytes(), [0]])
+  edited = concat([body[..body.size - row.size], row])
+  if revision == 2 { edited } else { sealed(edited) }
 }
 
 test "an overnight period is one row of revision 5, with or without limits" {
@@ -216,7 +223,7 @@ test "revision 1's switches have to be in order" {
 test "an old file with any byte changed is refused, or else can be upgraded and shown" {
   bytes = each(revision_1([(420, 0), (1320, 1)]), revision_2)
   for at in 0..bytes.size {
-    expect refusal(bytes[..at]) != "accepted"
+    expect decode(bytes[..at]) fails Malformed { .. }
     for byte in 0..256 {
       var damaged = copy bytes
       damaged[at] = u8(byte)

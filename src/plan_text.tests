@@ -1,3 +1,4 @@
+import ./input { refusal }
 import ./samples { mill_road, mill_road_with }
 
 test "each line becomes a table entry" {
@@ -18,15 +19,10 @@ test "a plan that was saved on Windows reads the same" {
   expect parse("\u{feff}" + mill_road.replace("\n", "\r\n")).junction == parse(mill_road).junction
 }
 
-fn mistake(text: Str) -> Text {
-  _ = parse(text) catch e { return "{e.place}: {e.message}" }
-  "accepted"
-}
-
 test "a comment can't hide a conflict that an editor shows on the next line" {
   line_break = each("\r", "\u{b}", "\u{c}", "\u{85}", "\u{2028}", "\u{2029}")
   text = mill_road_with("conflict walk side", "# the crossing{line_break}conflict walk side")
-  expect mistake(text) == "line 14: it has a line break that isn't LF or CR LF"
+  expect refusal(text) == "line 14: it has a line break that isn't LF or CR LF"
 }
 
 test "a spare CR or a page break between lines is harmless" {
@@ -35,12 +31,12 @@ test "a spare CR or a page break between lines is harmless" {
 }
 
 test "a plan has one heading, and its parts come in order" {
-  expect mistake("# nothing\n") == "line 1: the plan is empty"
-  expect mistake("\nstage a") == "line 2: expected junction NAME"
-  expect mistake("junction a\njunction b") == "line 2: a file describes just one junction"
-  expect mistake("junction a\nstage s\nstep s clearance 1 green 1")
+  expect refusal("# nothing\n") == "line 1: the plan is empty"
+  expect refusal("\nstage a") == "line 2: expected junction NAME"
+  expect refusal("junction a\njunction b") == "line 2: a file describes just one junction"
+  expect refusal("junction a\nstage s\nstep s clearance 1 green 1")
     == "line 3: a step has to follow a plan"
-  expect mistake("junction a\nperiod 00:00-24:00 p") == "line 2: a period has to follow a schedule"
+  expect refusal("junction a\nperiod 00:00-24:00 p") == "line 2: a period has to follow a schedule"
 }
 
 const numbered_name =
@@ -53,7 +49,7 @@ test "a junction's name only ends at a # that isn't before a digit" {
   for next in "0123456789/:#a -\t٣²".chars {
     text = "{above}{start}#{next}{rest}"
     if next is '0'..='9' {
-      expect mistake(text) == "line {above.count("\n") + 1}: {numbered_name}"
+      expect refusal(text) == "line {above.count("\n") + 1}: {numbered_name}"
     } else {
       expect parse(text).junction.name == "Signal"
     }
@@ -61,8 +57,8 @@ test "a junction's name only ends at a # that isn't before a digit" {
 }
 
 test "a name that's only a number can't hold # either" {
-  expect mistake(each("junction #12", "junction#12")) == "line 1: {numbered_name}"
-  expect mistake(each("junction # 12", "stage s #12")) == "line 1: expected junction NAME"
+  expect refusal(each("junction #12", "junction#12")) == "line 1: {numbered_name}"
+  expect refusal(each("junction # 12", "stage s #12")) == "line 1: expected junction NAME"
 }
 
 test "a mistake is reported with its line" {
@@ -82,7 +78,7 @@ test "a mistake is reported with its line" {
       "line 17: a line begins with one of junction, movement, conflict, stage, plan, step, schedule, period",
     ),
   )
-  expect mistake(mill_road_with(piece, replacement)) == message
+  expect refusal(mill_road_with(piece, replacement)) == message
 }
 
 test "an overnight period is one entry, and is shown as it was written" {
@@ -100,12 +96,12 @@ test "an end of 00:00 is read as 24:00" {
 
 test "a period can't have equal times, or start at 24:00" {
   for span in ["07:00-07:00", "7:00-07:00", "00:00-00:00"] {
-    expect mistake(mill_road_with("22:00-24:00", span))
+    expect refusal(mill_road_with("22:00-24:00", span))
       == "line 39: a period can't start and end at the same time"
   }
 
   for span in ["24:00-07:00", "24:00-00:00", "24:00-24:00"] {
-    expect mistake(mill_road_with("22:00-24:00", span)) == "line 39: a period can't start at 24:00"
+    expect refusal(mill_road_with("22:00-24:00", span)) == "line 39: a period can't start at 24:00"
   }
 }
 
@@ -126,7 +122,7 @@ test "a bad or repeated limit is a mistake at its line" {
     ("min-green 7 max-wait", "expected min-green SECONDS or max-wait SECONDS, but found max-wait"),
     ("min-red 5", "expected min-green SECONDS or max-wait SECONDS, but found min-red 5"),
   )
-  expect mistake(mill_road_with("flashing 4", "flashing 4 {limits}")) == "line 8: {message}"
+  expect refusal(mill_road_with("flashing 4", "flashing 4 {limits}")) == "line 8: {message}"
 }
 
 test "formatting gives back the sample, without its comment" {

@@ -1,5 +1,5 @@
 import ./file_model { File, Form, clock }
-import ./plan_file
+import ./input { read_either_form }
 import ./plan_text
 import ./samples { mill_road_with }
 
@@ -133,12 +133,7 @@ test "in a file of any form, each report has the line, or the row and byte, of i
   var tables = Set<Text>()
   for seed in 0..60 {
     file = File.random(form, seed)
-    source = if file.bytes.utf8() is some(text) {
-      plan_text.parse(text)
-    } else {
-      plan_file.decode(file.bytes)
-    }
-
+    source = read_either_form(file.bytes)
     _ = audit.run(source.junction, violation => {
       (entry, name, cited) = subject(file.junction, violation)
       lines = violation_text("f", source, violation).lines()
