@@ -3,11 +3,7 @@ import cli
 import file_changes { Snapshot }
 import io
 import printf
-import ./acceptance { cycles_are_long_enough, is_faultless }
-import ./audit { Summary }
-import ./blame
 import ./cautions
-import ./change_proof { is_audited }
 import ./chart
 import ./input { load }
 import ./junction { Junction }
@@ -20,6 +16,10 @@ import ./report
 import ./safety
 import ./source { Source }
 import ./timetable
+import ./verdict {
+  Outcome, audit_quietly, finish_report, is_fair_verdict, print_audit, print_violations,
+  warn_of_cautions, warn_of_changes,
+}
 import ./week
 
 // The only files that are written are those that read back as the junction that was loaded, and
@@ -68,20 +68,6 @@ data ChartOptions {
 Command is cli.Cli
 BuildOptions is cli.Cli { out as "-o --out OUT" }
 ChartOptions is cli.Cli { after as "--after PLAN" }
-
-table Outcome | exit_code: u8 {
-  done        | 0
-  violations  | 1
-  trouble     | 2
-}
-
-// Only a safe junction passes, and one that has nothing wrong with it always does.
-spec fn is_fair_verdict(junction: Junction, outcome: Outcome) -> Bool {
-  if outcome is :done { return safety.is_safe(junction) and is_audited(junction) }
-  outcome is :violations
-    and blame.has_violation(junction)
-    and not (is_faultless(junction) and cycles_are_long_enough(junction))
-}
 
 fn main() -> u8 {
   command = cli.read<Command>("sigplan") catch e { return cli.report(e) }
@@ -145,7 +131,7 @@ fn build(file: cli.File, out: Path) -> Outcome {
 }
 
 fn build_quietly(file: cli.File, source: Source, out: Path) -> Outcome {
-  if warn_of_violations(source.junction) is not :done { return :violations }
+  if audit_quietly(source.junction) is not :done { return :violations }
   warn_of_cautions("this junction", cautions.run(source.junction, _ => {}))
   _ = save(file, source, out)
   :done
@@ -185,61 +171,7 @@ fn save(file: cli.File, source: Source, out: Path) -> Size {
   bytes.size
 }
 
-fn print_audit(file: cli.File, source: Source) -> Outcome {
-  claim is_fair_verdict(source.junction, result)
-
-  summary = print_violations(file, source)
-  finish_report(file, source, summary)
-  if summary.violation_count == 0 { :done } else { :violations }
-}
-
-fn print_violations(file: cli.File, source: Source) -> Summary {
-  name = printf.replace_control_chars(file.text())
-  audit.run(
-    source.junction,
-    violation => Console.print(report.violation_text(name, source, violation)),
-  )
-}
-
-// Prints any cautions, and then the summary.
-fn finish_report(file: cli.File, source: Source, summary: Summary) {
-  proved require if summary.violation_count == 0 { is_audited(source.junction) }
-
-  // A summary with no violation and no caution means that any change of plan is safe.
-  claim before report.summary_text(_, _, stated, stated_cautions) {
-    if stated.violation_count == 0 and stated_cautions == 0 {
-      safety.always_changes_safely(source.junction)
-    }
-  }
-
-  name = printf.replace_control_chars(file.text())
-  caution_count = if summary.violation_count == 0 {
-    cautions.run(
-      source.junction,
-      caution => Console.print(report.caution_text(name, source, caution)),
-    )
-  } else {
-    0
-  }
-
-  Console.print(report.summary_text(name, source.junction, summary, caution_count))
-}
-
-// An unsafe junction can be looked at, but mustn't pass for a safe one.
-fn warn_of_violations(junction: Junction) -> Outcome {
-  claim is_fair_verdict(junction, result)
-
-  count = audit.run(junction, _ => {}).violation_count
-  if count == 0 { return :done }
-  complain("this junction has {count.with_noun("violation", "violations")}; see sigplan audit")
-  :violations
-}
-
-fn warn_of_cautions(subject: Str, count: Int) {
-  if count == 0 { return }
-  complain("{subject} has {count.with_noun("caution", "cautions")}; see sigplan audit")
-}
-
+// An unsafe junction can be looked at, here or in a chart, but mustn't pass for a safe one.
 fn print_week(junction: Junction) -> Outcome {
   claim is_fair_verdict(junction, result)
 
@@ -247,7 +179,7 @@ fn print_week(junction: Junction) -> Outcome {
     Console.print(week.describe(junction, plans))
   }
 
-  warn_of_violations(junction)
+  audit_quietly(junction)
 }
 
 fn print_charts(junction: Junction, plan_name: Text?, options: ChartOptions) -> Outcome {
@@ -265,20 +197,9 @@ fn print_charts(junction: Junction, plan_name: Text?, options: ChartOptions) -> 
   }
 
   Console.print(chart.legend())
-  verdict = warn_of_violations(junction)
+  verdict = audit_quietly(junction)
   if verdict is :done and not changes.is_empty() { warn_of_changes(junction, changes) }
   verdict
-}
-
-fn warn_of_changes(junction: Junction, changes: [Cycle]) {
-  proved require is_audited(junction)
-
-  var counts = Map<Cycle, Int>()
-  _ = cautions.run_on(junction, changes, caution => counts.increment(caution.change))
-  for change, count in counts {
-    (from, to) = (junction.plans[change.previous].name, junction.plans[change.plan].name)
-    warn_of_cautions("the change from {from} to {to}", count)
-  }
 }
 
 // Returns none if no plan was named.

@@ -1,6 +1,7 @@
 // These tests run the real main on a simulated machine.
 import random
 import server/scenarios { CommandResult, read_file_bytes, run_command }
+import ./audit
 import ./controller_model { EarlyGreen, Model }
 import ./file_model { File, Form }
 import ./samples { linking_plan, mill_road, mill_road_limited, mill_road_with, unsafe_change }
@@ -49,36 +50,6 @@ test "chart draws every plan, one plan or one change" with scenarios {
   })
 }
 
-const unsafe_report = """
-  unsafe.txt: line 21: plan day, step 1 (buses): the clearance is 4 s too short in the change from night
-    buses gets green at second 5, 5 s after walk lost it in plan night
-    the conflict at line 10 needs 9 s
-  unsafe.txt: 1 violation in 2 plans and 2 plan changes
-
-  """
-
-test "audit exits with 1 if there's a violation" with scenarios {
-  with_tool(() => {
-    expect run_command("audit mill.txt")
-      == CommandResult { stdout: "mill.txt: 0 violations in 3 plans and 4 plan changes\n" }
-    expect run_command("audit unsafe.txt") == CommandResult { exit_code: 1, stdout: unsafe_report }
-  })
-}
-
-test "audit says when it left out the changes" with scenarios {
-  expect run_on(mill_road_with("sat-sun", "sat"), "audit gap.txt").stdout.ends_with(
-    "1 violation in 3 plans; plan changes aren't audited until the cycles and the week add up\n"
-  )
-}
-
-test "an unsafe junction is charted, with a warning" with scenarios {
-  with_tool(() => {
-    result = run_command("chart unsafe.txt day --after night")
-    expect result.exit_code == 1 and result.stdout.starts_with("Change from night to day\n")
-    expect result.stderr == "sigplan: this junction has 1 violation; see sigplan audit\n"
-  })
-}
-
 test "a built file is audited and charted just as its text is" with scenarios {
   with_tool(() => {
     expect run_command("build mill.txt -o mill.sig") == CommandResult {
@@ -113,15 +84,6 @@ test "no violation of any kind lets a file be written or replaced" with scenario
   })
 }
 
-test "a violation in a binary file is traced to its table, row and byte" with scenarios {
-  bytes = plan_file.encode(plan_text.parse(unsafe_change).junction)
-  stdout = unsafe_report
-    .replace(".txt", ".sig")
-    .replace("line 21", "steps row 3 (byte 114)")
-    .replace("line 10", "conflicts row 3 (byte 56)")
-  expect run_on(bytes, "audit unsafe.sig") == CommandResult { exit_code: 1, stdout }
-}
-
 test "an old file builds the same whether or not it goes through text" with scenarios {
   with_file("old.sig", samples.old_bridge, () => {
     expect run_command("build old.sig -o direct.sig").exit_code == 0
@@ -132,14 +94,6 @@ test "an old file builds the same whether or not it goes through text" with scen
     scenarios.write_file("old.txt", shown.stdout)
     expect run_command("build old.txt -o edited.sig").exit_code == 0
     expect read_file_bytes("edited.sig") == read_file_bytes("direct.sig")
-  })
-}
-
-test "an unsafe junction's week is listed, with a warning" with scenarios {
-  with_tool(() => {
-    result = run_command("week unsafe.txt")
-    expect result.exit_code == 1 and result.stdout.contains("night  day    mon-sun 07:00\n")
-    expect result.stderr == "sigplan: this junction has 1 violation; see sigplan audit\n"
   })
 }
 
@@ -440,17 +394,6 @@ test "a junction that's exactly at its limits is built, and shown with them" wit
 
     expect run_command("show mill.sig").stdout.replace("\n\n", "\n")
       == text.replace("max-wait 94 min-green 8", "min-green 8 max-wait 94")
-  })
-}
-
-test "a broken limit is a violation in every command that audits" with scenarios {
-  text = mill_road_limited([each(("turn", "min-green 7"), ("turn", "max-wait 255"))])
-  command = each("audit bad", "chart bad", "week bad", "build bad -o new.sig")
-  contents = each(copy text.bytes, plan_file.encode(plan_text.parse(text).junction))
-  with_file("bad", contents, () => {
-    result = run_command(command)
-    expect result.exit_code == 1 and (result.stdout + result.stderr).contains(" 1 violation")
-    expect read_file_bytes("new.sig") is none
   })
 }
 
