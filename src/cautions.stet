@@ -19,7 +19,7 @@ pub fn run<E>(junction: Junction, report: fn(Caution) fails E) -> Size {
   proved require is_audited(junction)
   claim if succeeds and result == 0 { safety.always_changes_safely(junction) }
 
-  run_on(junction, every_cycle(junction), report)
+  check_changes(junction, every_cycle(junction), report)
 }
 
 fn every_cycle(junction: Junction) -> List<Cycle> {
@@ -41,7 +41,7 @@ fn every_cycle(junction: Junction) -> List<Cycle> {
 }
 
 // Checks those of these cycles that the audit leaves out.
-pub fn run_on<E>(junction: Junction, cycles: [Cycle], report: fn(Caution) fails E) -> Size {
+pub fn check_changes<E>(junction: Junction, cycles: [Cycle], report: fn(Caution) fails E) -> Size {
   require every cycle in cycles { cycle.is_in(junction) }
   proved require is_audited(junction)
   claim if succeeds and result == 0 {

@@ -4,7 +4,8 @@ import server/scenarios {
   CommandResult, check_all_or_nothing, check_concurrent, read_file_bytes, run_command,
 }
 import sim
-import ./main { link_report, trouble, with_file, with_tool }
+import ./cautions { link_report }
+import ./main { trouble, with_file, with_tool }
 import ./plan_text
 import ./samples { linking_plan, mill_road }
 
