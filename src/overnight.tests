@@ -1,6 +1,7 @@
 // These tests take periods that run past midnight through whole commands.
 import server/scenarios { CommandResult, read_file_bytes, run_command }
 import ./main { run_on, trouble, with_file, with_tool }
+import ./samples { ferry_lane_with_night }
 
 const quay_street = """
   junction Quay Street
@@ -149,4 +150,25 @@ test "weeknights leave Monday morning empty, and run into Saturday" with scenari
     """
   expect run_on(text, "build quay.txt -o quay.sig")
     == CommandResult { exit_code: 1, stdout, stderr: "sigplan: quay.sig wasn't written\n" }
+}
+
+test "nights can't share their days' schedules if weekend mornings start later" with scenarios {
+  schedules = """
+    schedule work mon-fri
+      period 07:00-22:00 day
+      period 22:00-07:00 night
+    schedule rest sat-sun
+      period 09:00-22:00 day
+      period 22:00-09:00 night
+
+    """
+  stdout = """
+    ferry.txt: line 14: schedule work, period 07:00-22:00 (day): mon 07:00-09:00 is scheduled more than once
+      it's also in schedule rest, period 22:00-09:00 (night) at line 18
+    ferry.txt: line 15: schedule work, period 22:00-07:00 (night): sat 07:00-09:00 has no plan
+    ferry.txt: 2 violations in 2 plans; plan changes aren't audited until the cycles and the week add up
+
+    """
+  expect run_on(ferry_lane_with_night(schedules), "audit ferry.txt")
+    == CommandResult { exit_code: 1, stdout }
 }

@@ -23,3 +23,29 @@ pub fn mill_road_limited(limits: [(Str, Str)]) -> Text {
 
   lines.join("\n") + "\n"
 }
+
+pub const ferry_lane = """
+  junction Ferry Lane
+  movement road traffic amber 3
+  movement walk pedestrian flashing 4
+  conflict road walk clearance 5 back 6
+  stage road road
+  stage walk walk
+  plan day cycle 30
+    step road clearance 6 green 13
+    step walk clearance 5 green 6
+  schedule daily mon-sun
+    period 00:00-24:00 day
+
+  """
+
+// Returns the sample with a night plan too, and with these lines in place of its schedule.
+pub fn ferry_lane_with_night(ending: Str) -> Text {
+  night = """
+    plan night cycle 24
+      step road clearance 6 green 8
+      step walk clearance 5 green 5
+
+    """
+  ferry_lane.cut_text("schedule").0 + night + ending
+}

@@ -3,7 +3,7 @@ import server/scenarios { CommandResult, read_file_bytes, run_command }
 import ./main { run_on, with_file, with_tool }
 import ./plan_file
 import ./plan_text
-import ./samples { mill_road_limited, mill_road_with, unsafe_change }
+import ./samples { ferry_lane, mill_road_limited, mill_road_with, unsafe_change }
 
 const unsafe_report = """
   unsafe.txt: line 21: plan day, step 1 (buses): the clearance is 4 s too short in the change from night
@@ -25,6 +25,21 @@ test "audit says when it left out the changes" with scenarios {
   expect run_on(mill_road_with("sat-sun", "sat"), "audit gap.txt").stdout.ends_with(
     "1 violation in 3 plans; plan changes aren't audited until the cycles and the week add up\n"
   )
+}
+
+test "audit lists a conflict's violation, then a stage's and then a plan's" with scenarios {
+  text = ferry_lane.replace("back 6", "back 3").replace("cycle 30", "cycle 31")
+    + "stage both road walk\n"
+  stdout = """
+    ferry.txt: line 4: conflict road walk: the clearance after walk is shorter than its flashing
+      it's 3 s, and the movement at line 3 has 4 s
+    ferry.txt: line 12: stage both: road and walk are green together
+      the conflict at line 4 forbids that
+    ferry.txt: line 7: plan day: its greens and clearances add up to 30 s, but its cycle is 31 s
+    ferry.txt: 3 violations in 1 plan; plan changes aren't audited until the cycles and the week add up
+
+    """
+  expect run_on(text, "audit ferry.txt") == CommandResult { exit_code: 1, stdout }
 }
 
 test "a violation in a binary file is traced to its table, row and byte" with scenarios {
