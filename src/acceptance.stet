@@ -1,16 +1,16 @@
 // Shows that a junction with nothing wrong has no real violation, so the audit has to accept it.
-import ./audit { Breach, Violation }
+import ./audit { Violation }
 import ./blame
 import ./change_proof
-import ./clearance { has_rested }
-import ./coverage { Flaw }
+import ./clearance { Breach, has_rested }
+import ./coverage
 import ./junction { BitSet, Junction, MovementId, Plan, Stage, Step }
 import ./lights { Cycle, closing_greens, cycle_greens, steps_greens, with_lead_in }
 import ./limit_proof
 import ./limits { Lapse, Limit }
 import ./safety { keeps_every_rule, keeps_limits, run_greens }
 import ./safety_proof { stages_are_safe }
-import ./timetable { can_run, cycle_after, is_in_force }
+import ./timetable { can_run, cycle_after }
 
 // The junction is safe, and so are the stages and plans that it doesn't use.
 pub spec fn is_faultless(junction: Junction) -> Bool {
@@ -63,14 +63,12 @@ proof fn faultless_has_no_violation(junction: Junction, violation: Violation) {
     coverage.flaw_leaves_no_timetable(junction, flaw, days)
   }
 
-  if violation is :short_clearance(cycle, breach) {
-    possible_cycle_is_safe(junction, cycle)
-    breach_shows_after_lead_in(junction, cycle, breach)
-  }
-
-  if violation is :broken_limit(cycle, lapse) {
-    possible_cycle_is_safe(junction, cycle)
-    lapse_shows_after_lead_in(junction, cycle, lapse)
+  if violation is :in_cycle(fault) {
+    possible_cycle_is_safe(junction, fault.cycle)
+    match fault.cause {
+      :early_green(breach) => breach_shows_after_lead_in(junction, fault.cycle, breach)
+      :broken_limit(lapse) => lapse_shows_after_lead_in(junction, fault.cycle, lapse)
+    }
   }
 }
 

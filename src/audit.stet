@@ -2,14 +2,15 @@
 import ./acceptance { cycles_are_long_enough, is_faultless }
 import ./blame
 import ./change_proof { is_audited, is_safe_after_lead_in }
-import ./clearance { EarlyStart, Rest, Rule }
+import ./clearance { Breach, breaches }
 import ./coverage
-import ./junction { BitSet, Clearance, Junction, Plan, max_movements }
+import ./fault { Fault, faults_in }
+import ./junction { BitSet, Clearance, Junction, max_movements }
 import ./lights { Cycle }
 import ./limit_proof { accepts_all }
-import ./limits { Lapse }
+import ./limits
 import ./safety
-import ./safety_proof { gives_clearance, is_safe_cycle, is_safe_stage, stages_are_safe }
+import ./safety_proof { is_safe_cycle, stages_are_safe }
 import ./source { Entry }
 import ./timetable
 
@@ -18,11 +19,7 @@ pub type Violation =
   | green_together(stage: Size, conflict: Size)
   | wrong_total(plan: Size, total: Int)
   | not_one_plan(flaw: coverage.Flaw, days: BitSet)
-  | short_clearance(cycle: Cycle, breach: Breach)
-  | broken_limit(cycle: Cycle, lapse: Lapse)
-
-// `earlier_plan` is where the earlier green was, or none if that was in the same cycle.
-pub data Breach { rule: Rule, start: EarlyStart, earlier_plan: Size? }
+  | in_cycle(Fault)
 
 // `change_count` is none if the changes are unknown, because a cycle or the week doesn't add up.
 pub data Summary { violation_count: Size, change_count: Size? }
@@ -36,35 +33,8 @@ pub fn Violation.entry(self, junction: Junction) -> Entry {
     :green_together(stage, _) => :stage(stage)
     :wrong_total(plan, _) => :plan(plan)
     :not_one_plan(flaw, _) => flaw.entry
-    :short_clearance(cycle, breach) => breach.step(junction, cycle)
-    :broken_limit(cycle, lapse) => lapse.entry(junction, cycle)
+    :in_cycle(fault) => fault.entry(junction)
   }
-}
-
-// A green that starts early is traced to the step whose clearance leads into it.
-pub fn Breach.step(self, junction: Junction, cycle: Cycle) -> Entry {
-  spec turns_green = cycle.is_in(junction)
-    and clearance.enters_at(
-      lights.cycle_greens(junction, cycle),
-      lights.closing_greens(junction, cycle.previous),
-      @rule.needed,
-      @start.second,
-    )
-  claim if turns_green { blame.gives_green(junction, result, cycle, self) }
-
-  starts = lights.green_starts(junction.plans[cycle.plan].steps)
-  prove if turns_green { starts.has(@start.second) } by {
-    lights.greens_start_with_steps(
-      junction.stages,
-      lights.closing_greens(junction, cycle.previous),
-      junction.plans[cycle.plan].steps,
-      @rule.needed.entering,
-      @start.second,
-    )
-  }
-
-  position = starts.find(@start.second) else panic("a green starts with its stage")
-  :step(cycle.plan, position)
 }
 
 // Passes on each violation as it's found, since a small file can have millions.
@@ -94,13 +64,13 @@ pub fn run<E>(junction: Junction, report: fn(Violation) fails E) -> Summary {
   if plans is some(by_minute) and totals.is_empty() {
     cycles = timetable.possible_cycles(junction, by_minute)
     return Summary {
-      violation_count: in_tables.size + report_breaches(junction, cycles, report),
+      violation_count: in_tables.size + report_faults(junction, cycles, report),
       change_count: cycles.count(cycle => cycle.is_change()),
     }
   }
 
-  breach_count = report_breaches(junction, timetable.steady_cycles(junction), report)
-  Summary { violation_count: in_tables.size + breach_count, change_count: none }
+  fault_count = report_faults(junction, timetable.steady_cycles(junction), report)
+  Summary { violation_count: in_tables.size + fault_count, change_count: none }
 }
 
 // Every report goes through here, so that none can be a false alarm.
@@ -173,7 +143,7 @@ fn week_flaws(junction: Junction) -> List<Violation> {
 
 // Returns how many it reported. A breach that a plan has in its own cycle isn't repeated for each
 // change to that plan, which comes later in `cycles`.
-fn report_breaches<E>(junction: Junction, cycles: [Cycle], report: fn(Violation) fails E) -> Size {
+fn report_faults<E>(junction: Junction, cycles: [Cycle], report: fn(Violation) fails E) -> Size {
   proved require every cycle in cycles { timetable.can_run(junction, cycle) }
 
   spec is_otherwise_safe = stages_are_safe(junction)
@@ -209,12 +179,10 @@ fn report_breaches<E>(junction: Junction, cycles: [Cycle], report: fn(Violation)
       drop_repeats(edit found, breaches(junction, Cycle.steady(cycle.plan), rules, rests))
     }
 
-    for breach in found { pass_on(junction, :short_clearance(cycle, breach), report) }
-    lapses = limits.lapses(junction, cycle, checks)
-    for lapse in lapses { pass_on(junction, :broken_limit(cycle, lapse), report) }
-    prove if not lapses.is_empty() { blame.is_real(junction, :broken_limit(cycle, lapses[0])) }
-    prove if not found.is_empty() { blame.is_real(junction, :short_clearance(cycle, found[0])) }
-    count += found.size + lapses.size
+    faults = faults_in(cycle, found, limits.lapses(junction, cycle, checks))
+    for fault in faults { pass_on(junction, :in_cycle(fault), report) }
+    prove if not faults.is_empty() { blame.is_real(junction, :in_cycle(faults[0])) }
+    count += faults.size
   }
 
   prove if count == 0 and is_otherwise_safe {
@@ -249,40 +217,4 @@ fn drop_repeats(edit found: List<Breach>, known: [Breach]) {
     some(known_gap) => breach.start.gap < known_gap
     none => true
   })
-}
-
-// `rests` has the least rest of each movement, after each plan.
-pub fn breaches(
-  junction: Junction,
-  cycle: Cycle,
-  rules: [Rule],
-  rests: [List<Rest>],
-) -> List<Breach> {
-  claim if result.is_empty() {
-    every rule in rules { gives_clearance(junction, cycle, rests, rule.needed) }
-  }
-
-  claim every breach in result { rules.has(breach.rule) }
-  claim if rests.size == 32 and every movement in 0..32 {
-    clearance.rests_are_real(junction, movement, rests[movement])
-  } {
-    every breach in result { blame.happens_in(junction, cycle, breach) }
-  }
-
-  claim if clearance.all_rests_are_steady(junction, rests) {
-    every breach in result { blame.happens_after_lead_in(junction, cycle, breach) }
-  }
-
-  greens = lights.expand(junction, cycle)
-  before = lights.closing_greens(junction, cycle.previous)
-  var found = List<Breach>()
-  for rule in rules {
-    rest = rests[rule.needed.leaving][cycle.previous]
-    for start in clearance.early_starts(greens, before, rest.seconds, rule.needed) {
-      earlier_plan: Size? = if start.gap >= start.second { rest.plan } else { none }
-      found.push(Breach { rule, start, earlier_plan })
-    }
-  }
-
-  found
 }

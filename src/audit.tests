@@ -100,7 +100,7 @@ fn audited(model: Model) -> Findings {
       is_used = junction.plans.any(plan => plan.steps.any(step => step.stage == row))
       if is_used { found.predicted.saw_green_together = true }
     }
-    (:short_clearance(_, breach), :step(plan, position)) => {
+    (:in_cycle(Fault { cause: :early_green(breach), .. }), :step(plan, position)) => {
       (leaving, entering) = (breach.rule.needed.leaving, breach.rule.needed.entering)
       found.predicted.note(Incident { plan, position, leaving, entering }, breach.start.gap)
     }
@@ -162,7 +162,7 @@ fn reported_gaps(model: Model) -> Map<(Cycle, Incident), Int> {
   junction = plan_text.parse(model.plan_text()).junction
   var gaps = Map<(Cycle, Incident), Int>()
   _ = run(junction, violation => {
-    :short_clearance(cycle, breach) = violation else return
+    :in_cycle(Fault { cycle, cause: :early_green(breach) }) = violation else return
     :step(plan, position) = violation.entry(junction) else panic("a breach is traced to a step")
     (leaving, entering) = (breach.rule.needed.leaving, breach.rule.needed.entering)
     report = (cycle, Incident { plan, position, leaving, entering })

@@ -1,8 +1,8 @@
 // What it means for a violation or a caution to be real, and for an entry to be responsible for it.
 // These definitions are only for claims, and never run.
-import ./audit { Breach, Violation }
-import ./cautions { Caution }
-import ./clearance { Rule, can_have_been_green, enters_at }
+import ./audit { Violation }
+import ./clearance { Breach, Rule, can_have_been_green, enters_at }
+import ./fault { Fault }
 import ./junction { Junction }
 import ./lights { Cycle }
 import ./limit_proof { is_span }
@@ -24,12 +24,16 @@ pub spec fn is_real(junction: Junction, violation: Violation) -> Bool {
       and total == plan.steps.sum(step => step.clearance + step.green)
       and total != plan.cycle
     :not_one_plan(flaw, days) => flaw.is_real(junction, days)
-    :short_clearance(cycle, breach) => can_run(junction, cycle)
-      and breach.rule.is_stated(junction)
-      and happens_in(junction, cycle, breach)
-    :broken_limit(cycle, lapse) => can_run(junction, cycle)
-      and lapse.limit.is_stated(junction)
-      and can_lapse_in(junction, cycle, lapse)
+    :in_cycle(fault) => is_real_fault(junction, fault)
+  }
+}
+
+pub spec fn is_real_fault(junction: Junction, fault: Fault) -> Bool {
+  can_run(junction, fault.cycle) and match fault.cause {
+    :early_green(breach) =>
+      breach.rule.is_stated(junction) and happens_in(junction, fault.cycle, breach)
+    :broken_limit(lapse) =>
+      lapse.limit.is_stated(junction) and can_lapse_in(junction, fault.cycle, lapse)
   }
 }
 
@@ -53,12 +57,12 @@ pub spec fn happens_in(junction: Junction, cycle: Cycle, breach: Breach) -> Bool
 }
 
 // All that the caution says is true of the junction.
-pub spec fn is_real_caution(junction: Junction, caution: Caution) -> Bool {
-  caution.change.is_in(junction) and not can_run(junction, caution.change) and match caution.cause {
-    :short_clearance(breach) =>
-      breach.rule.is_stated(junction) and happens_after_lead_in(junction, caution.change, breach)
+pub spec fn is_real_caution(junction: Junction, caution: Fault) -> Bool {
+  caution.cycle.is_in(junction) and not can_run(junction, caution.cycle) and match caution.cause {
+    :early_green(breach) =>
+      breach.rule.is_stated(junction) and happens_after_lead_in(junction, caution.cycle, breach)
     :broken_limit(lapse) =>
-      lapse.limit.is_stated(junction) and lapses_after_lead_in(junction, caution.change, lapse)
+      lapse.limit.is_stated(junction) and lapses_after_lead_in(junction, caution.cycle, lapse)
   }
 }
 
@@ -109,16 +113,21 @@ pub spec fn lapses_after_lead_in(junction: Junction, cycle: Cycle, lapse: Lapse)
     and is_span(lights.with_lead_in(junction, cycle), limit, end - span.seconds, end)
 }
 
-// An early green is the fault of the step that gives it. `Flaw.is_real` says which entry a gap or
-// an overlap has.
+// `Flaw.is_real` says which entry a gap or an overlap has.
 pub spec fn is_responsible(junction: Junction, entry: Entry, violation: Violation) -> Bool {
   match violation {
     :shorter_than_warning(row, _) => entry == :conflict(row)
     :green_together(row, _) => entry == :stage(row)
     :wrong_total(row, _) => entry == :plan(row)
     :not_one_plan(flaw, _) => entry == flaw.entry
-    :short_clearance(cycle, breach) => gives_green(junction, entry, cycle, breach)
-    :broken_limit(cycle, lapse) => causes_lapse(junction, entry, cycle, lapse)
+    :in_cycle(fault) => causes_fault(junction, entry, fault)
+  }
+}
+
+pub spec fn causes_fault(junction: Junction, entry: Entry, fault: Fault) -> Bool {
+  match fault.cause {
+    :early_green(breach) => gives_green(junction, entry, fault.cycle, breach)
+    :broken_limit(lapse) => causes_lapse(junction, entry, fault.cycle, lapse)
   }
 }
 

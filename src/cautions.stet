@@ -1,8 +1,8 @@
 // Checks the changes of plan that the schedule can't make, but a clock jump or an operator could.
-import ./audit { Breach }
 import ./blame
 import ./change_proof { is_audited, is_safe_after_lead_in }
-import ./clearance { Rest, Rule }
+import ./clearance { Breach, Rest, Rule }
+import ./fault { Fault, faults_in }
 import ./junction { Junction, max_movements }
 import ./lights { Cycle }
 import ./limit_proof { passes_every_limit }
@@ -10,12 +10,8 @@ import ./limits { Check, Lapse }
 import ./safety
 import ./timetable
 
-pub data Caution { change: Cycle, cause: Cause }
-
-pub type Cause = short_clearance(Breach) | broken_limit(Lapse)
-
 // Passes on each caution, by old plan and then new plan, and returns how many there were.
-pub fn run<E>(junction: Junction, report: fn(Caution) fails E) -> Size {
+pub fn run<E>(junction: Junction, report: fn(Fault) fails E) -> Size {
   proved require is_audited(junction)
   claim if succeeds and result == 0 { safety.always_changes_safely(junction) }
 
@@ -41,7 +37,7 @@ fn every_cycle(junction: Junction) -> List<Cycle> {
 }
 
 // Checks those of these cycles that the audit leaves out.
-pub fn check_changes<E>(junction: Junction, cycles: [Cycle], report: fn(Caution) fails E) -> Size {
+pub fn check_changes<E>(junction: Junction, cycles: [Cycle], report: fn(Fault) fails E) -> Size {
   require every cycle in cycles { cycle.is_in(junction) }
   proved require is_audited(junction)
   claim if succeeds and result == 0 {
@@ -66,24 +62,17 @@ pub fn check_changes<E>(junction: Junction, cycles: [Cycle], report: fn(Caution)
     }
 
     if audited.has(change) { continue }
-    found = breaches(junction, change, rules, rests)
-    for breach in found {
-      pass_on(junction, Caution { change, cause: :short_clearance(breach) }, report)
-    }
-
-    lapses = lapses_in(junction, change, checks)
-    for lapse in lapses {
-      pass_on(junction, Caution { change, cause: :broken_limit(lapse) }, report)
-    }
-
-    count += found.size + lapses.size
+    found = breaches_in(junction, change, rules, rests)
+    faults = faults_in(change, found, lapses_in(junction, change, checks))
+    for fault in faults { pass_on(junction, fault, report) }
+    count += faults.size
   }
 
   count
 }
 
 // Every report goes through here, so that none can be a false alarm.
-fn pass_on<E>(junction: Junction, caution: Caution, report: fn(Caution) fails E) {
+fn pass_on<E>(junction: Junction, caution: Fault, report: fn(Fault) fails E) {
   proved require blame.is_real_caution(junction, caution)
 
   report(caution)
@@ -91,7 +80,12 @@ fn pass_on<E>(junction: Junction, caution: Caution, report: fn(Caution) fails E)
 
 // The new plan is safe by itself, so it can only cut short what's still running as the old one
 // ends. Skipping the other rules matters, since there can be 65,280 changes.
-fn breaches(junction: Junction, change: Cycle, rules: [Rule], rests: [List<Rest>]) -> List<Breach> {
+fn breaches_in(
+  junction: Junction,
+  change: Cycle,
+  rules: [Rule],
+  rests: [List<Rest>],
+) -> List<Breach> {
   proved require clearance.all_rests_are_steady(junction, rests)
   proved require every rule: Rule { rules.has(rule) == rule.is_stated(junction) }
   proved require is_audited(junction), change.is_in(junction)
@@ -105,7 +99,7 @@ fn breaches(junction: Junction, change: Cycle, rules: [Rule], rests: [List<Rest>
 
   running =
     rules.filter(rule => rests[rule.needed.leaving][change.previous].seconds < rule.needed.seconds)
-  audit.breaches(junction, change, running, rests)
+  clearance.breaches(junction, change, running, rests)
 }
 
 // Each plan keeps the limits by itself, so no lapse of a change is left out as a repeat.

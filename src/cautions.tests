@@ -1,5 +1,6 @@
 // These tests run whole commands. limits.tests has the cautions about short greens and long waits.
 import server/scenarios { CommandResult, run_command }
+import ./audit
 import ./controller_model { EarlyGreen, Model }
 import ./main { run_on, with_tool }
 import ./plan_text

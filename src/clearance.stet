@@ -3,8 +3,10 @@
 //
 // A clearance can reach across the end of a cycle, and even across several short ones. So each
 // cycle is checked against the least rest that each movement can have had before it.
+import ./blame
 import ./junction { BitSet, Clearance, Junction, MovementId, Seconds }
 import ./lights { Cycle }
+import ./safety_proof { gives_clearance }
 import ./source { Entry }
 import ./timetable { can_run }
 
@@ -19,6 +21,35 @@ pub data EarlyStart { second: Size, gap: Seconds }
 
 // A clearance, and the conflict or the movement that asks for it.
 pub data Rule { entry: Entry, needed: Clearance }
+
+// `earlier_plan` is where the earlier green was, or none if that was in the same cycle.
+pub data Breach { rule: Rule, start: EarlyStart, earlier_plan: Size? }
+
+// A green that starts early is traced to the step whose clearance leads into it.
+pub fn Breach.entry(self, junction: Junction, cycle: Cycle) -> Entry {
+  spec turns_green = cycle.is_in(junction)
+    and enters_at(
+      lights.cycle_greens(junction, cycle),
+      lights.closing_greens(junction, cycle.previous),
+      @rule.needed,
+      @start.second,
+    )
+  claim if turns_green { blame.gives_green(junction, result, cycle, self) }
+
+  starts = lights.green_starts(junction.plans[cycle.plan].steps)
+  prove if turns_green { starts.has(@start.second) } by {
+    lights.greens_start_with_steps(
+      junction.stages,
+      lights.closing_greens(junction, cycle.previous),
+      junction.plans[cycle.plan].steps,
+      @rule.needed.entering,
+      @start.second,
+    )
+  }
+
+  position = starts.find(@start.second) else panic("a green starts with its stage")
+  :step(cycle.plan, position)
+}
 
 pub spec fn Rule.is_stated(self, junction: Junction) -> Bool {
   stated = (@needed.leaving, @needed.entering, @needed.seconds)
@@ -197,6 +228,41 @@ pub fn early_starts(
     }
 
     if green.has(clearance.leaving) { ended = second + 1 }
+  }
+
+  found
+}
+
+// `rests` has the least rest of each movement, after each plan.
+pub fn breaches(
+  junction: Junction,
+  cycle: Cycle,
+  rules: [Rule],
+  rests: [List<Rest>],
+) -> List<Breach> {
+  claim if result.is_empty() {
+    every rule in rules { gives_clearance(junction, cycle, rests, rule.needed) }
+  }
+
+  claim every breach in result { rules.has(breach.rule) }
+  claim if rests.size == 32
+      and every movement in 0..32 { rests_are_real(junction, movement, rests[movement]) } {
+    every breach in result { blame.happens_in(junction, cycle, breach) }
+  }
+
+  claim if all_rests_are_steady(junction, rests) {
+    every breach in result { blame.happens_after_lead_in(junction, cycle, breach) }
+  }
+
+  greens = lights.expand(junction, cycle)
+  before = lights.closing_greens(junction, cycle.previous)
+  var found = List<Breach>()
+  for rule in rules {
+    rest = rests[rule.needed.leaving][cycle.previous]
+    for start in early_starts(greens, before, rest.seconds, rule.needed) {
+      earlier_plan: Size? = if start.gap >= start.second { rest.plan } else { none }
+      found.push(Breach { rule, start, earlier_plan })
+    }
   }
 
   found

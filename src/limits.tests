@@ -2,6 +2,7 @@ import server/scenarios { CommandResult, run_command }
 import ./audit
 import ./cautions
 import ./controller_model { Model }
+import ./fault { Fault }
 import ./main { run_on, trouble, with_file }
 import ./plan_text
 import ./report
@@ -273,33 +274,36 @@ test "a limit of 0 is a mistake" with scenarios {
 
 // ## Against a simulated controller
 
-// Returns the audit's reports about limits for each cycle, as the model words them, and whether
-// there were any violations.
+// The reports about limits for each cycle, as the model words them.
+data LimitReports { by_cycle: Map<Cycle, List<Text>> = Map() }
+
+fn LimitReports.add(edit self, fault: Fault, text: Str) {
+  match fault.cause {
+    :early_green(_) => { expect not @by_cycle.has(fault.cycle) }  // Short ambers come first.
+    :broken_limit(_) => {
+      without_places = text.cut_last('\n').0.split_text(": ").list()[2..].join(": ")
+      @by_cycle.get_or_insert(fault.cycle, []).push(without_places.replace("caution: ", ""))
+    }
+  }
+}
+
+// Returns the reports by cycle, and whether there were any violations.
 fn limit_reports(model: Model) -> (Map<Cycle, List<Text>>, Bool) {
   source = plan_text.parse(model.plan_text())
-  var reports = Map<Cycle, List<Text>>()
-  summary = audit.run(source.junction, violation => match violation {
-    :broken_limit(cycle, _) =>
-      reports.get_or_insert(cycle, []).push(report.violation_text("f", source, violation))
-    :short_clearance(cycle, _) => { expect not reports.has(cycle) }  // Short ambers come first.
-    else => panic("the model's tables are sound")
+  var reports = LimitReports {}
+  summary = audit.run(source.junction, violation => {
+    :in_cycle(fault) = violation else panic("the model's tables are sound")
+    reports.add(fault, report.violation_text("f", source, violation))
   })
 
   if summary.violation_count == 0 {
-    _ = cautions.run(source.junction, caution => match caution.cause {
-      :broken_limit(_) =>
-        reports.get_or_insert(caution.change, []).push(report.caution_text("f", source, caution))
-      :short_clearance(_) => { expect not reports.has(caution.change) }
-    })
+    _ = cautions.run(
+      source.junction,
+      caution => reports.add(caution, report.caution_text("f", source, caution)),
+    )
   }
 
-  for _, edit texts in reports {
-    for edit text in texts {
-      text = text.cut_last('\n').0.split_text(": ").list()[2..].join(": ").replace("caution: ", "")
-    }
-  }
-
-  (reports, summary.violation_count > 0)
+  (reports.by_cycle, summary.violation_count > 0)
 }
 
 test "the short greens and long waits are those that a simulated controller times" {
@@ -319,9 +323,9 @@ test "the short greens and long waits are those that a simulated controller time
   }
 
   expect seen.count(text => text.ends_with("never gets green")) >= 50
-  for fault in ["short", "long"] {
+  for adjective in ["short", "long"] {
     for occasion in ["\n", " in the change", " in the unscheduled change"] {
-      expect seen.count(text => text.contains("too {fault}{occasion}")) >= 50
+      expect seen.count(text => text.contains("too {adjective}{occasion}")) >= 50
     }
   }
 }

@@ -1,10 +1,10 @@
 // Puts an audit's results into words.
-import ./audit { Breach, Summary, Violation }
+import ./audit { Summary, Violation }
 import ./calendar
-import ./cautions { Caution }
+import ./clearance { Breach }
 import ./coverage { Flaw }
+import ./fault { Cause, Fault }
 import ./junction { BitSet, Junction }
-import ./lights { Cycle }
 import ./limits { Lapse }
 import ./source { Entry, Source }
 
@@ -12,20 +12,11 @@ pub fn violation_text(file_name: Str, source: Source, violation: Violation) -> T
   traced_text(file_name, source, violation.entry(source.junction), explanation(source, violation))
 }
 
-pub fn caution_text(file_name: Str, source: Source, caution: Caution) -> Text {
-  (change, noun) = (caution.change, "unscheduled change")
-  entry = match caution.cause {
-    :short_clearance(breach) => breach.step(source.junction, change)
-    :broken_limit(lapse) => lapse.entry(source.junction, change)
-  }
-
-  var lines = match caution.cause {
-    :short_clearance(breach) => breach_explanation(source, change, breach, noun)
-    :broken_limit(lapse) => lapse_explanation(source, change, lapse, noun)
-  }
-
-  lines[0].insert(0, "caution: ")
-  traced_text(file_name, source, entry, lines)
+pub fn caution_text(file_name: Str, source: Source, caution: Fault) -> Text {
+  previous = source.junction.plans[caution.cycle.previous]
+  var lines = cause_explanation(source, caution.cause)
+  lines[0] = "caution: {lines[0]} in the unscheduled change from {previous.name}"
+  traced_text(file_name, source, caution.entry(source.junction), lines)
 }
 
 // The first line names the responsible entry, and the indented ones explain.
@@ -94,8 +85,11 @@ fn explanation(source: Source, violation: Violation) -> List<Text> {
       "its greens and clearances add up to {total} s, but its cycle is {junction.plans[plan].cycle} s",
     ]
     :not_one_plan(flaw, days) => flaw_explanation(source, flaw, days)
-    :short_clearance(cycle, breach) => breach_explanation(source, cycle, breach, "change")
-    :broken_limit(cycle, lapse) => lapse_explanation(source, cycle, lapse, "change")
+    :in_cycle(fault) => {
+      var lines = cause_explanation(source, fault.cause)
+      lines[0].add(occasion(junction, fault))
+      lines
+    }
   }
 }
 
@@ -110,12 +104,25 @@ fn flaw_explanation(source: Source, flaw: Flaw, days: BitSet) -> List<Text> {
   }
 }
 
-fn breach_explanation(
-  source: Source,
-  cycle: Cycle,
-  breach: Breach,
-  change_noun: Str,
-) -> List<Text> {
+// Says when a violation happens, unless that's inside a plan's own cycle.
+fn occasion(junction: Junction, fault: Fault) -> Text {
+  if fault.cycle.is_change() {
+    " in the change from {junction.plans[fault.cycle.previous].name}"
+  } else if fault.cause is :early_green(breach) and breach.earlier_plan is not none {
+    " across the end of the cycle"
+  } else {
+    ""
+  }
+}
+
+fn cause_explanation(source: Source, cause: Cause) -> List<Text> {
+  match cause {
+    :early_green(breach) => breach_explanation(source, breach)
+    :broken_limit(lapse) => lapse_explanation(source, lapse)
+  }
+}
+
+fn breach_explanation(source: Source, breach: Breach) -> List<Text> {
   plans = source.junction.plans
   (needed, second, gap) = (breach.rule.needed, breach.start.second, breach.start.gap)
   leaving = source.junction.movements[needed.leaving]
@@ -126,36 +133,26 @@ fn breach_explanation(
     ("clearance", "conflict")
   }
 
-  occasion: Text = if cycle.is_change() {
-    " in the {change_noun} from {plans[cycle.previous].name}"
-  } else if breach.earlier_plan is not none {
-    " across the end of the cycle"
-  } else {
-    ""
-  }
-
   earlier = breach.earlier_plan.map(plan => " in plan {plans[plan].name}") else ""
   [
-    "the {interval} is {needed.seconds - gap} s too short{occasion}",
+    "the {interval} is {needed.seconds - gap} s too short",
     "{entering.name} gets green at second {second}, {gap} s after {leaving.name} lost it{earlier}",
     "the {entry_kind} at {source.place(breach.rule.entry)} needs {needed.seconds} s",
   ]
 }
 
-fn lapse_explanation(source: Source, cycle: Cycle, lapse: Lapse, change_noun: Str) -> List<Text> {
+fn lapse_explanation(source: Source, lapse: Lapse) -> List<Text> {
   limit = lapse.limit
   name = source.junction.movements[limit.movement].name
-  (fault, event, demand) = match limit.measure {
+  (adjective, event, demand) = match limit.measure {
     :green => ("short", "loses", "needs")
     :wait => ("long", "gets", "allows a wait of")
   }
 
   stated = "the movement at {source.place(:movement(limit.movement))} {demand} {limit.seconds} s"
   span = lapse.span else return ["{name} never gets green", stated]
-  previous = source.junction.plans[cycle.previous]
-  occasion: Text = if cycle.is_change() { " in the {change_noun} from {previous.name}" } else { "" }
   [
-    "the {limit.measure.name} is {limit.excess(span.seconds)} s too {fault}{occasion}",
+    "the {limit.measure.name} is {limit.excess(span.seconds)} s too {adjective}",
     "{name} {event} green at second {span.end}, after {span.seconds} s",
     stated,
   ]

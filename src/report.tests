@@ -87,7 +87,7 @@ fn subject(junction: Junction, violation: Violation) -> (Entry, Text, Entry?) {
       cited: Entry? = if flaw.kind is :overlap(other) { :period(other) } else { none }
       (flaw.entry, name_in_week(junction, flaw.entry), cited)
     }
-    :short_clearance(cycle, breach) => {
+    :in_cycle(Fault { cycle, cause: :early_green(breach) }) => {
       plan = junction.plans[cycle.plan]
       var position = 0, left = breach.start.second
       while left > plan.steps[position].clearance {
@@ -102,7 +102,7 @@ fn subject(junction: Junction, violation: Violation) -> (Entry, Text, Entry?) {
       cited: Entry = if conflict is some(row) { :conflict(row) } else { :movement(pair[0]) }
       (:step(cycle.plan, position), name, cited)
     }
-    :broken_limit(cycle, lapse) => {
+    :in_cycle(Fault { cycle, cause: :broken_limit(lapse) }) => {
       (plan, cited) = (junction.plans[cycle.plan], Entry.movement(lapse.limit.movement))
       span = lapse.span else return (:plan(cycle.plan), "plan {plan.name}", cited)
 

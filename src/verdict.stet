@@ -91,7 +91,7 @@ pub fn warn_of_changes(junction: Junction, changes: [Cycle]) {
   proved require is_audited(junction)
 
   var counts = Map<Cycle, Int>()
-  _ = cautions.check_changes(junction, changes, caution => counts.increment(caution.change))
+  _ = cautions.check_changes(junction, changes, caution => counts.increment(caution.cycle))
   for change, count in counts {
     (from, to) = (junction.plans[change.previous].name, junction.plans[change.plan].name)
     warn_of_cautions("the change from {from} to {to}", count)
