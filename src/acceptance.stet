@@ -30,7 +30,7 @@ spec fn is_faultless_after_lead_in(junction: Junction, cycle: Cycle) -> Bool {
 pub spec fn cycles_are_long_enough(junction: Junction) -> Bool {
   every plan in junction.plans {
     (every conflict in junction.conflicts { plan.cycle >= max(conflict.forward, conflict.back) })
-      and every movement in junction.movements { plan.cycle >= movement.warning }
+      and every movement in junction.movements { plan.cycle >= movement.transition_seconds }
       and gives_minimums_in_one_cycle(junction, plan)
   }
 }

@@ -15,7 +15,7 @@ import ./source { Entry }
 import ./timetable
 
 pub type Violation =
-  | shorter_than_warning(conflict: Size, needed: Clearance)
+  | shorter_than_transition(conflict: Size, needed: Clearance)
   | green_together(stage: Size, conflict: Size)
   | wrong_total(plan: Size, total: Int)
   | not_one_plan(flaw: coverage.Flaw, days: BitSet)
@@ -29,7 +29,7 @@ pub fn Violation.entry(self, junction: Junction) -> Entry {
   claim if blame.is_real(junction, self) { blame.is_responsible(junction, result, self) }
 
   match self {
-    :shorter_than_warning(conflict, _) => :conflict(conflict)
+    :shorter_than_transition(conflict, _) => :conflict(conflict)
     :green_together(stage, _) => :stage(stage)
     :wrong_total(plan, _) => :plan(plan)
     :not_one_plan(flaw, _) => flaw.entry
@@ -40,7 +40,7 @@ pub fn Violation.entry(self, junction: Junction) -> Entry {
 // Passes on each violation as it's found, since a small file can have millions.
 pub fn run<E>(junction: Junction, report: fn(Violation) fails E) -> Summary {
   claim if succeeds and result.violation_count == 0 { safety.is_safe(junction) } by {
-    safety_proof.clearances_protect_warnings(junction)
+    safety_proof.clearances_protect_transitions(junction)
   }
 
   claim if succeeds and result.violation_count == 0 { is_audited(junction) }
@@ -86,18 +86,18 @@ spec fn are_real(junction: Junction, violations: [Violation]) -> Bool {
 
 fn short_conflicts(junction: Junction) -> List<Violation> {
   claim are_real(junction, result)
-  claim result.is_empty() == safety.clearances_cover_warnings(junction)
+  claim result.is_empty() == safety.clearances_cover_transitions(junction)
 
   var found = List<Violation>()
   for row, conflict in junction.conflicts {
     for way, needed in conflict.clearances() {
       invariant if found.is_empty() {
-        (way < 1 or conflict.forward >= junction.movements[conflict.first].warning)
-          and (way < 2 or conflict.back >= junction.movements[conflict.second].warning)
+        (way < 1 or conflict.forward >= junction.movements[conflict.first].transition_seconds)
+          and (way < 2 or conflict.back >= junction.movements[conflict.second].transition_seconds)
       }
 
-      if needed.seconds < junction.movements[needed.leaving].warning {
-        found.push(:shorter_than_warning(row, needed))
+      if needed.seconds < junction.movements[needed.leaving].transition_seconds {
+        found.push(:shorter_than_transition(row, needed))
       }
     }
   }
@@ -150,7 +150,7 @@ fn report_faults<E>(junction: Junction, cycles: [Cycle], report: fn(Violation) f
     and timetable.has_one_plan_each_minute(junction)
     and timetable.has_every_cycle(junction, cycles)
   claim if succeeds and result == 0 and is_otherwise_safe {
-    safety.runs_safely(junction) and safety.always_finishes_warnings(junction)
+    safety.runs_safely(junction) and safety.always_finishes_transitions(junction)
   }
 
   claim if succeeds and result == 0 and is_otherwise_safe { safety.respects_limits(junction) }
@@ -186,7 +186,7 @@ fn report_faults<E>(junction: Junction, cycles: [Cycle], report: fn(Violation) f
   }
 
   prove if count == 0 and is_otherwise_safe {
-    safety.runs_safely(junction) and safety.always_finishes_warnings(junction)
+    safety.runs_safely(junction) and safety.always_finishes_transitions(junction)
   } by {
     safety_proof.safe_cycles_make_safe_runs(junction, cycles, rests)
   }

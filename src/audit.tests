@@ -59,7 +59,7 @@ test "a plan that's safe alone is a violation only if an unsafe change to it is 
   expect blamed(text) == [:step(3, 0)]
 }
 
-test "warnings that are cut short go by movement, and then by second" {
+test "transitions that are cut short go by movement, and then by second" {
   text = """
     junction test
     movement a traffic amber 3
@@ -93,7 +93,7 @@ fn audited(model: Model) -> Findings {
   junction = plan_text.parse(model.plan_text()).junction
   var found = Findings {}
   _ = run(junction, violation => match (violation, violation.entry(junction)) {
-    (:shorter_than_warning(_, needed), :conflict(_)) =>
+    (:shorter_than_transition(_, needed), :conflict(_)) =>
       found.short_conflicts.add((needed.leaving, needed.entering))
     (:green_together(_, _), :stage(row)) => {
       found.conflicting_stages.add(row)
@@ -115,7 +115,7 @@ fn compare_with_controller(model: Model) -> Observations {
   (found, seen) = (audited(model), model.observe())
   expect found.predicted.saw_green_together == seen.saw_green_together
   expect found.conflicting_stages == model.conflicting_stages()
-  expect found.short_conflicts == model.clearances_shorter_than_warnings()
+  expect found.short_conflicts == model.clearances_shorter_than_transitions()
 
   // The audit supposes that any plan may run for just one cycle, which only matters if that's
   // short.
@@ -126,7 +126,7 @@ fn compare_with_controller(model: Model) -> Observations {
   )
 
   // A green that cuts into amber or flashing is the fault of its step, or else of its conflict.
-  for pair in seen.cut_warnings {
+  for pair in seen.cut_transitions {
     expect found.predicted.gaps.any((early, _) => (early.leaving, early.entering) == pair)
       or found.short_conflicts.has(pair)
   }
@@ -139,9 +139,11 @@ test "the audit finds what a simulated controller does" {
   runs = List.filled_by(1000, seed => compare_with_controller(Model.random(seed)))
 
   // Both verdicts have to be well tried, and so does a conflict that's only wrong for its amber.
-  expect 100 <= runs.count(seen => seen.gaps.any((early, _) => not early.cuts_own_warning())) <= 300
-  expect runs.count(seen => seen.gaps.any((early, _) => early.cuts_own_warning())) >= 5
-  expect runs.count(seen => seen.gaps.is_empty() and not seen.cut_warnings.is_empty()) >= 5
+  expect 100
+    <= runs.count(seen => seen.gaps.any((early, _) => not early.cuts_own_transition()))
+    <= 300
+  expect runs.count(seen => seen.gaps.any((early, _) => early.cuts_own_transition())) >= 5
+  expect runs.count(seen => seen.gaps.is_empty() and not seen.cut_transitions.is_empty()) >= 5
 }
 
 test "with very short cycles, it finds no more than some sequence of plans would cause" {

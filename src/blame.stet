@@ -14,8 +14,9 @@ import ./timetable { can_run }
 // All that the violation says is true of the junction.
 pub spec fn is_real(junction: Junction, violation: Violation) -> Bool {
   match violation {
-    :shorter_than_warning(row, needed) => Rule { entry: :conflict(row), needed }.is_stated(junction)
-      and needed.seconds < junction.movements[needed.leaving].warning
+    :shorter_than_transition(row, needed) => Rule { entry: :conflict(row), needed }.is_stated(
+      junction
+    ) and needed.seconds < junction.movements[needed.leaving].transition_seconds
     :green_together(stage_row, conflict_row) => junction.stages.get(stage_row) is some(stage)
       and junction.conflicts.get(conflict_row) is some(conflict)
       and stage.movements.has(conflict.first)
@@ -116,7 +117,7 @@ pub spec fn lapses_after_lead_in(junction: Junction, cycle: Cycle, lapse: Lapse)
 // `Flaw.is_real` says which entry a gap or an overlap has.
 pub spec fn is_responsible(junction: Junction, entry: Entry, violation: Violation) -> Bool {
   match violation {
-    :shorter_than_warning(row, _) => entry == :conflict(row)
+    :shorter_than_transition(row, _) => entry == :conflict(row)
     :green_together(row, _) => entry == :stage(row)
     :wrong_total(row, _) => entry == :plan(row)
     :not_one_plan(flaw, _) => entry == flaw.entry

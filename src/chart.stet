@@ -24,8 +24,8 @@ pub fn draw(junction: Junction, cycle: Cycle) -> Text {
   plan = junction.plans[cycle.plan]
   greens = lights.expand(junction, cycle)
   lead_in = if cycle.is_change() { lead_in_seconds(junction) } else { 0 }
-  longest_warning = junction.movements.map(movement => movement.warning).max() else 0
-  earlier = steady_run(junction, cycle.previous, lead_in + longest_warning)
+  longest_transition = junction.movements.map(movement => movement.transition_seconds).max() else 0
+  earlier = steady_run(junction, cycle.previous, lead_in + longest_transition)
   run = earlier + greens
   bar = if cycle.is_change() { "│" } else { "" }
   origin = lead_in + bar.char_count()
@@ -75,7 +75,7 @@ spec fn light_at(movement: Movement, id: MovementId, greens: [BitSet], second: I
   require 0 <= second < greens.size
 
   if greens[second].has(id) { return :green }
-  if not lights.shows_warning(greens, id, movement.warning, second) { return :red }
+  if not lights.shows_transition(greens, id, movement.transition_seconds, second) { return :red }
   if movement.kind is :traffic { :amber } else { :flashing }
 }
 
@@ -83,26 +83,30 @@ fn lights_of(movement: Movement, id: MovementId, greens: [BitSet]) -> List<Light
   claim result.size == greens.size
   claim every second in 0..greens.size { result[second] == light_at(movement, id, greens, second) }
 
-  warning: Light = match movement.kind {
+  transition: Light = match movement.kind {
     :traffic => :amber
     :pedestrian => :flashing
   }
 
-  var shown = List<Light>(), warning_left = 0
+  var shown = List<Light>(), transition_left = 0
   spec var last_green = -1
   for second, green in greens {
     invariant -1 <= last_green < second and (last_green < 0 or greens[last_green].has(id))
     invariant every past in last_green + 1..second { not greens[past].has(id) }
-    invariant warning_left
-      == if last_green < 0 { 0 } else { max(movement.warning - (second - 1 - last_green), 0) }
+    invariant transition_left
+      == if last_green < 0 {
+        0
+      } else {
+        max(movement.transition_seconds - (second - 1 - last_green), 0)
+      }
 
     if green.has(id) {
       shown.push(:green)
-      warning_left = movement.warning
+      transition_left = movement.transition_seconds
       spec last_green = second
-    } else if warning_left > 0 {
-      shown.push(warning)
-      warning_left -= 1
+    } else if transition_left > 0 {
+      shown.push(transition)
+      transition_left -= 1
     } else {
       shown.push(:red)
     }

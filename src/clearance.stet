@@ -60,7 +60,7 @@ pub spec fn Rule.is_stated(self, junction: Junction) -> Bool {
     :movement(row) => junction.movements.get(row) is some(movement)
       and @needed.leaving == row
       and @needed.entering == row
-      and @needed.seconds == movement.warning
+      and @needed.seconds == movement.transition_seconds
     else => false
   }
 }
@@ -77,7 +77,7 @@ pub fn rules_of(junction: Junction) -> List<Rule> {
   }
 
   for row, movement in junction.movements {
-    needed = Clearance { leaving: row, entering: row, seconds: movement.warning }
+    needed = Clearance { leaving: row, entering: row, seconds: movement.transition_seconds }
     rules.push(Rule { entry: :movement(row), needed })
   }
 
@@ -95,7 +95,7 @@ pub spec fn has_rested(greens: [BitSet], movement: MovementId, rest: Int) -> Boo
 pub spec fn enters_at(greens: [BitSet], before: BitSet, clearance: Clearance, second: Int) -> Bool {
   0 <= second < greens.size
     and greens[second].has(clearance.entering)
-    and (clearance.is_own_warning() or not greens[second].has(clearance.leaving))
+    and (clearance.is_own_transition() or not greens[second].has(clearance.leaving))
     and not (if second == 0 { before } else { greens[second - 1] }).has(clearance.entering)
 }
 
@@ -222,7 +222,7 @@ pub fn early_starts(
 
     earlier = if second == 0 { before } else { greens[second - 1] }
     is_start = green.has(clearance.entering) and not earlier.has(clearance.entering)
-    is_together = green.has(clearance.leaving) and not clearance.is_own_warning()
+    is_together = green.has(clearance.leaving) and not clearance.is_own_transition()
     if is_start and not is_together and second - ended < clearance.seconds {
       found.push(EarlyStart { second, gap: second - ended })
     }

@@ -12,14 +12,14 @@ data Step { stage: Int, clearance: Int, green: Int }
 pub type Lamp = green | amber | flashing | red
 
 // After its green, a movement shows this lamp for this long.
-data Warning { lamp: Lamp, seconds: Int }
+data Transition { lamp: Lamp, seconds: Int }
 
 type Phase = green | wait
 
 // `clearances` has the seconds from the first movement's green to the second's, and `limits` has
 // the seconds that a movement states for its greens or its waits.
 pub type Model {
-  warnings: List<Warning>,
+  transitions: List<Transition>,
   clearances: Map<(Int, Int), Int>,
   stages: List<List<Int>>,
   plans: List<List<Step>>,
@@ -30,14 +30,14 @@ pub type Model {
 // `entering` got green too soon after `leaving`, in this step of this plan.
 pub data Incident { plan: Int, position: Int, leaving: Int, entering: Int }
 
-pub fn Incident.cuts_own_warning(self) -> Bool { @leaving == @entering }
+pub fn Incident.cuts_own_transition(self) -> Bool { @leaving == @entering }
 
-// `gaps` has the shortest gap that was seen for each incident. `cut_warnings` has each movement
+// `gaps` has the shortest gap that was seen for each incident. `cut_transitions` has each movement
 // that was amber or flashing as a conflicting one got green, and that other movement.
 pub data Observations {
   gaps: Map<Incident, Int> = Map(),
   saw_green_together: Bool = false,
-  cut_warnings: Set<(Int, Int)> = Set(),
+  cut_transitions: Set<(Int, Int)> = Set(),
 }
 
 pub fn Observations.note(edit self, incident: Incident, gap: Int) {
@@ -67,12 +67,12 @@ pub fn Model.hurried_at_ends(seed: Int) -> Model {
 }
 
 // Never schedules plan 2, or in half of its models plan 1. Cycles are short, and clearances cover
-// their warnings, so it's often just a change to or from an unused plan that's unsafe.
+// their transitions, so it's often just a change to or from an unused plan that's unsafe.
 pub fn Model.with_unused_plans(seed: Int) -> Model {
   var model = Model.hurried(seed)
   model.busy_plans = [seed % 2, 0, 0, 0, 0, 0]
   for pair in model.clearances.keys() {
-    model.clearances[pair] = max(model.clearances[pair], model.warnings[pair.0].seconds)
+    model.clearances[pair] = max(model.clearances[pair], model.transitions[pair.0].seconds)
   }
 
   model
@@ -100,12 +100,12 @@ pub fn Model.random(seed: Int) -> Model {
   })
 
   busy_plans = List.filled_by(busy_minutes, _ => rng.below(3))
-  warnings = List.filled_by(movement_count, _ => Warning {
+  transitions = List.filled_by(movement_count, _ => Transition {
     lamp: if rng.chance(0.5) { :amber } else { :flashing },
     seconds: rng.below(5),
   })
 
-  Model { warnings, clearances, stages, plans, busy_plans }
+  Model { transitions, clearances, stages, plans, busy_plans }
 }
 
 fn cycle_length(steps: [Step]) -> Int { steps.sum(step => step.clearance + step.green) }
@@ -114,15 +114,15 @@ pub fn Model.has_cycle_shorter_than_a_clearance(self) -> Bool {
   @plans.any(steps => @clearances.any((_, seconds) => cycle_length(steps) < seconds))
 }
 
-pub fn Model.clearances_shorter_than_warnings(self) -> Set<(Int, Int)> {
-  Set.of(@clearances.keys().filter(pair => @clearances[pair] < @warnings[pair.0].seconds))
+pub fn Model.clearances_shorter_than_transitions(self) -> Set<(Int, Int)> {
+  Set.of(@clearances.keys().filter(pair => @clearances[pair] < @transitions[pair.0].seconds))
 }
 
 pub fn Model.plan_text(self) -> Text {
   var text = "junction model\n"
-  for movement, warning in @warnings {
-    kind = if warning.lamp is :amber { "traffic amber" } else { "pedestrian flashing" }
-    text.add("movement {movement} {kind} {warning.seconds}")
+  for movement, transition in @transitions {
+    kind = if transition.lamp is :amber { "traffic amber" } else { "pedestrian flashing" }
+    text.add("movement {movement} {kind} {transition.seconds}")
     if @limits.get((movement, :green)) is some(least) { text.add(" min-green {least}") }
     if @limits.get((movement, :wait)) is some(most) { text.add(" max-wait {most}") }
     text.add("\n")
@@ -258,7 +258,7 @@ pub fn Model.early_greens(self, previous: Int, plan: Int) -> List<EarlyGreen> {
     if a < b { waits.extend([(a, b, seconds), (b, a, @clearances[(b, a)])]) }
   }
 
-  for movement, warning in @warnings { waits.push((movement, movement, warning.seconds)) }
+  for movement, transition in @transitions { waits.push((movement, movement, transition.seconds)) }
 
   Film { lamps, start } = @film(previous, plan)
   var found = List<EarlyGreen>()
@@ -288,7 +288,7 @@ pub fn Model.stage_starts(self, plan: Int) -> List<Int?> {
   starts
 }
 
-// No clearance or warning is this long, so a movement that's been off for longer counts as this.
+// No clearance or transition is this long, so a movement that's been off for longer counts as this.
 const long_ago = 10
 
 // Which movements are green, and for how many whole seconds each one has been off.
@@ -299,8 +299,8 @@ data Signals {
 
 fn Model.lamp(self, signals: Signals, movement: Int) -> Lamp {
   if signals.lit[movement] { return :green }
-  warning = @warnings[movement]
-  if signals.off_for[movement] < warning.seconds { warning.lamp } else { :red }
+  transition = @transitions[movement]
+  if signals.off_for[movement] < transition.seconds { transition.lamp } else { :red }
 }
 
 // Calls `each_second` with the signals as they are during that second.
@@ -352,7 +352,7 @@ fn Model.watch_stage_start(
         seen.note(Incident { plan, position, leaving, entering }, gap)
       }
 
-      if @lamp(signals, leaving) is not :red { seen.cut_warnings.add((leaving, entering)) }
+      if @lamp(signals, leaving) is not :red { seen.cut_transitions.add((leaving, entering)) }
     }
   }
 
@@ -374,7 +374,7 @@ pub fn Model.with_limits(seed: Int) -> Model {
   if rng.chance(0.5) { model.busy_plans = [rng.below(2), 0, rng.below(3), 0, 0, 0] }
   model.stages = List.filled_by(4, _ => rng.sample([0, 1, 2, 3], rng.between(2, 3)))
   model.clearances.clear()
-  for edit warning in model.warnings { warning.seconds /= 2 }
+  for edit transition in model.transitions { transition.seconds /= 2 }
 
   (is_exact, stretches) = (rng.chance(0.5), model.stretches_in_any_sequence())
   for movement in 0..movement_count {

@@ -100,11 +100,14 @@ fn random_movement(edit rng: Rng, form: Form, name: Text) -> Movement {
   kind: Kind = if rng.chance(0.5) { :traffic } else { :pedestrian }
   if form is :text | :revision_4 | :revision_5 {
     (min_green, max_wait) = (random_limit(edit rng), random_limit(edit rng))
-    return Movement { name, kind, warning: seconds(edit rng), min_green, max_wait }
+    return Movement { name, kind, transition_seconds: seconds(edit rng), min_green, max_wait }
   }
 
-  if form is :revision_3 { return Movement { name, kind, warning: seconds(edit rng) } }
-  Movement { name, kind, warning: if kind is :traffic { 3 } else { 0 } }
+  if form is :revision_3 {
+    return Movement { name, kind, transition_seconds: seconds(edit rng) }
+  }
+
+  Movement { name, kind, transition_seconds: if kind is :traffic { 3 } else { 0 } }
 }
 
 fn random_conflicts(edit rng: Rng, form: Form, movement_count: Size) -> List<Conflict> {
@@ -203,7 +206,7 @@ fn table_lines(edit rng: Rng, junction: Junction) -> List<List<Line>> {
     rng.shuffle(edit limits)
     movements.push(Line {
       entry: :movement(row),
-      words: ["movement", movement.name, kind, "{movement.warning}"] + limits,
+      words: ["movement", movement.name, kind, "{movement.transition_seconds}"] + limits,
     })
   }
 
@@ -323,7 +326,12 @@ fn write_binary(edit rng: Rng, junction: Junction, revision: Int) -> File {
       row => :movement(row),
       movement => {
         kind = if movement.kind is :traffic { 0 } else { 1 }
-        all = fields([kind, movement.warning, movement.min_green else 0, movement.max_wait else 0])
+        all = fields([
+          kind,
+          movement.transition_seconds,
+          movement.min_green else 0,
+          movement.max_wait else 0,
+        ])
         name_bytes(movement.name) + all.first_items([1, 1, 2, 4, 4][revision - 1])
       },
     ),

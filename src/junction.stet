@@ -40,17 +40,18 @@ pub fn BitSet.members(self) -> List<Bit> {
   members
 }
 
-// `warning` names the light that shows between green and red, and `code` is for the binary file.
-pub table Kind | warning: Str | code: u8 {
-  traffic      | "amber"      | 0
-  pedestrian   | "flashing"   | 1
+// A movement's transition is the amber or flashing that it shows between green and red. `code` is
+// for the binary file.
+pub table Kind | transition_name: Str | code: u8 {
+  traffic      | "amber"              | 0
+  pedestrian   | "flashing"           | 1
 }
 
 // A limit that's none isn't checked.
 pub data Movement {
   name: Text,
   kind: Kind,
-  warning: Seconds,
+  transition_seconds: Seconds,
   min_green: PositiveSeconds? = none,
   max_wait: PositiveSeconds? = none,
 }
@@ -65,7 +66,7 @@ pub data Conflict { first: MovementId, second: MovementId, forward: Seconds, bac
 // conflict, or else a movement's wait for its own amber or flashing.
 pub data Clearance { leaving: MovementId, entering: MovementId, seconds: Seconds }
 
-pub fn Clearance.is_own_warning(self) -> Bool { @leaving == @entering }
+pub fn Clearance.is_own_transition(self) -> Bool { @leaving == @entering }
 
 pub fn Conflict.clearances(self) -> [Clearance; 2] {
   [

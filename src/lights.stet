@@ -53,15 +53,15 @@ pub spec fn held(greens: BitSet, seconds: Size) -> [BitSet] {
   range_list(0, seconds).map(_ => greens)
 }
 
-// The movement is amber or flashing, since its green has ended within the last `warning` seconds.
-pub spec fn shows_warning(
+// The movement is amber or flashing, since its green has ended within the last `seconds`.
+pub spec fn shows_transition(
   greens: [BitSet],
   movement: MovementId,
-  warning: Int,
+  seconds: Int,
   second: Int,
 ) -> Bool {
   0 <= second < greens.size and not greens[second].has(movement) and any earlier in 0..second {
-    greens[earlier].has(movement) and second - earlier <= warning
+    greens[earlier].has(movement) and second - earlier <= seconds
   }
 }
 

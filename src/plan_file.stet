@@ -17,8 +17,8 @@ const header_size = magic.size + 1
 const checksum_size = 4
 
 // What each revision of the file has. `directions` means a clearance each way for a conflict.
-table Revision | number: u8 | directions: Bool | schedules: Bool | warnings: Bool | checksum: Bool
-    | limits: Bool | overnight: Bool {
+table Revision | number: u8 | directions: Bool | schedules: Bool | transitions: Bool
+    | checksum: Bool | limits: Bool | overnight: Bool {
   first  | 1 | false | false | false | false | false | false
   second | 2 | true  | true  | false | false | false | false
   third  | 3 | true  | true  | true  | true  | false | false
@@ -49,7 +49,7 @@ pub fn encode(junction: Junction) -> List<u8> {
   out.put_be16(u16(junction.movements.size))
   for movement in junction.movements {
     put_name(edit out, movement.name)
-    out.extend([movement.kind.code, u8(movement.warning)])
+    out.extend([movement.kind.code, u8(movement.transition_seconds)])
     if revision.limits {
       out.extend([u8(movement.min_green else 0), u8(movement.max_wait else 0)])
     }
@@ -266,11 +266,17 @@ fn Reader.movement(edit self) -> Movement {
   code = @input.u8()
   kind = Kind.all.first_where(known => known.code == code)
     else fail @place.malformed("{code} isn't a kind of movement")
-  if @revision.warnings {
-    return Movement { name, kind, warning: @input.u8(), min_green: @limit(), max_wait: @limit() }
+  if @revision.transitions {
+    return Movement {
+      name,
+      kind,
+      transition_seconds: @input.u8(),
+      min_green: @limit(),
+      max_wait: @limit(),
+    }
   }
 
-  Movement { name, kind, warning: if kind is :traffic { fixed_amber } else { 0 } }
+  Movement { name, kind, transition_seconds: if kind is :traffic { fixed_amber } else { 0 } }
 }
 
 // A byte of 0 means that there's no limit.

@@ -54,8 +54,8 @@ fn body_with_limits(revision: u8, min_green: u8 = 0, max_wait: u8 = 0) -> List<u
 
 test "revision 4 ends each movement's row with its limits" {
   expect decode(revision_4(7, 255)).junction.movements == [
-    Movement { name: "a", kind: :traffic, warning: 3, min_green: 7 },
-    Movement { name: "b", kind: :pedestrian, warning: 4, max_wait: 255 },
+    Movement { name: "a", kind: :traffic, transition_seconds: 3, min_green: 7 },
+    Movement { name: "b", kind: :pedestrian, transition_seconds: 4, max_wait: 255 },
   ]
 }
 

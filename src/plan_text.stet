@@ -110,10 +110,10 @@ fn Line.add_to(self, edit draft: Draft) {
 
   match @words {
     ["junction", ..] => fail @place.malformed("a file describes just one junction")
-    ["movement", name, kind_name, warning_name, warning, ..] => {
+    ["movement", name, kind_name, transition_name, seconds, ..] => {
       kind = Kind.from_name(kind_name) else fail @place.malformed(@expectation())
-      if warning_name != kind.warning { fail @place.malformed(@expectation()) }
-      var movement = Movement { name, kind, warning: @seconds(warning) }
+      if transition_name != kind.transition_name { fail @place.malformed(@expectation()) }
+      var movement = Movement { name, kind, transition_seconds: @seconds(seconds) }
       for words in @words[5..].chunks(2) { @add_limit(edit movement, words) }
       draft.add_movement(@place, movement)
     }
@@ -241,8 +241,8 @@ pub fn format(junction: Junction) -> Text {
 }
 
 fn movement_line(movement: Movement) -> Text {
-  var line =
-    "movement {movement.name} {movement.kind.name} {movement.kind.warning} {movement.warning}"
+  transition = "{movement.kind.transition_name} {movement.transition_seconds}"
+  var line = "movement {movement.name} {movement.kind.name} {transition}"
   if movement.min_green is some(seconds) { line.add(" min-green {seconds}") }
   if movement.max_wait is some(seconds) { line.add(" max-wait {seconds}") }
   line

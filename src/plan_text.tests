@@ -5,7 +5,8 @@ test "each line becomes a table entry" {
   source = parse(mill_road)
   junction = source.junction
   expect junction.name == "Mill Road / High Street"
-  expect junction.movements[4] == Movement { name: "walk", kind: :pedestrian, warning: 4 }
+  expect junction.movements[4]
+    == Movement { name: "walk", kind: :pedestrian, transition_seconds: 4 }
   expect junction.conflicts[3] == Conflict { first: 2, second: 3, forward: 5, back: 5 }
   expect junction.conflicts[4] == Conflict { first: 4, second: 3, forward: 8, back: 6 }
   expect junction.stages[0].movements.members() == [0, 1, 4]

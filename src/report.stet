@@ -70,11 +70,11 @@ fn movement_names(junction: Junction, conflict_row: Size) -> List<Text> {
 fn explanation(source: Source, violation: Violation) -> List<Text> {
   junction = source.junction
   match violation {
-    :shorter_than_warning(_, needed) => {
+    :shorter_than_transition(_, needed) => {
       leaving = junction.movements[needed.leaving]
       [
-        "the clearance after {leaving.name} is shorter than its {leaving.kind.warning}",
-        "it's {needed.seconds} s, and the movement at {source.place(:movement(needed.leaving))} has {leaving.warning} s",
+        "the clearance after {leaving.name} is shorter than its {leaving.kind.transition_name}",
+        "it's {needed.seconds} s, and the movement at {source.place(:movement(needed.leaving))} has {leaving.transition_seconds} s",
       ]
     }
     :green_together(_, conflict) => [
@@ -127,8 +127,8 @@ fn breach_explanation(source: Source, breach: Breach) -> List<Text> {
   (needed, second, gap) = (breach.rule.needed, breach.start.second, breach.start.gap)
   leaving = source.junction.movements[needed.leaving]
   entering = source.junction.movements[needed.entering]
-  (interval, entry_kind) = if needed.is_own_warning() {
-    (leaving.kind.warning, "movement")
+  (interval, entry_kind) = if needed.is_own_transition() {
+    (leaving.kind.transition_name, "movement")
   } else {
     ("clearance", "conflict")
   }

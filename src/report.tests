@@ -75,7 +75,7 @@ test "a clearance that reaches across a whole plan names the plan that had the g
 // Returns the entry that a report has to begin with, its name, and any other entry that it cites.
 fn subject(junction: Junction, violation: Violation) -> (Entry, Text, Entry?) {
   match violation {
-    :shorter_than_warning(row, needed) => {
+    :shorter_than_transition(row, needed) => {
       conflict = junction.conflicts[row]
       (first, second) = (junction.movements[conflict.first], junction.movements[conflict.second])
       (:conflict(row), "conflict {first.name} {second.name}", :movement(needed.leaving))

@@ -1,6 +1,6 @@
 // What it means for a junction to be safe. These definitions are only for claims, and never run.
 import ./junction { BitSet, Junction, Movement, MovementId }
-import ./lights { Cycle, shows_warning }
+import ./lights { Cycle, shows_transition }
 import ./timetable { has_one_plan_each_minute, scheduled_plan }
 
 pub type SecondOfWeek = Int where 0 <= it < 604_800
@@ -8,18 +8,18 @@ pub type SecondOfWeek = Int where 0 <= it < 604_800
 // The rules of SPEC.md and NOTES.md.
 pub spec fn is_safe(junction: Junction) -> Bool {
   times_add_up(junction)
-    and clearances_cover_warnings(junction)
+    and clearances_cover_transitions(junction)
     and has_one_plan_each_minute(junction)
     and runs_safely(junction)
-    and never_cuts_a_warning(junction)
-    and always_finishes_warnings(junction)
+    and never_cuts_a_transition(junction)
+    and always_finishes_transitions(junction)
     and respects_limits(junction)
 }
 
-pub spec fn clearances_cover_warnings(junction: Junction) -> Bool {
+pub spec fn clearances_cover_transitions(junction: Junction) -> Bool {
   every conflict in junction.conflicts {
-    conflict.forward >= junction.movements[conflict.first].warning
-      and conflict.back >= junction.movements[conflict.second].warning
+    conflict.forward >= junction.movements[conflict.first].transition_seconds
+      and conflict.back >= junction.movements[conflict.second].transition_seconds
   }
 }
 
@@ -62,51 +62,51 @@ pub spec fn keeps_clear(
 }
 
 // Whatever the clearances say, nobody has green while a conflicting movement is amber or flashing.
-pub spec fn never_cuts_a_warning(junction: Junction) -> Bool {
+pub spec fn never_cuts_a_transition(junction: Junction) -> Bool {
   require has_one_plan_each_minute(junction)
 
   every start in 0..604_800 {
     every cycle_count: Size {
-      respects_warnings(junction, run_greens(junction, start, cycle_count))
+      respects_transitions(junction, run_greens(junction, start, cycle_count))
     }
   }
 }
 
-pub spec fn respects_warnings(junction: Junction, greens: [BitSet]) -> Bool {
+pub spec fn respects_transitions(junction: Junction, greens: [BitSet]) -> Bool {
   every conflict in junction.conflicts {
     (a, b) = (conflict.first, conflict.second)
     every second in 0..greens.size {
       not (greens[second].has(a)
-          and shows_warning(greens, b, junction.movements[b].warning, second))
+          and shows_transition(greens, b, junction.movements[b].transition_seconds, second))
         and not (greens[second].has(b)
-          and shows_warning(greens, a, junction.movements[a].warning, second))
+          and shows_transition(greens, a, junction.movements[a].transition_seconds, second))
     }
   }
 }
 
 // Nobody gets green again until their own amber or flashing has run out.
-pub spec fn always_finishes_warnings(junction: Junction) -> Bool {
+pub spec fn always_finishes_transitions(junction: Junction) -> Bool {
   require has_one_plan_each_minute(junction)
 
   every start in 0..604_800 {
     every cycle_count: Size {
-      finishes_warnings(junction, run_greens(junction, start, cycle_count))
+      finishes_transitions(junction, run_greens(junction, start, cycle_count))
     }
   }
 }
 
-pub spec fn finishes_warnings(junction: Junction, greens: [BitSet]) -> Bool {
+pub spec fn finishes_transitions(junction: Junction, greens: [BitSet]) -> Bool {
   every movement in 0..junction.movements.size {
-    finishes_warning(greens, movement, junction.movements[movement].warning)
+    finishes_transition(greens, movement, junction.movements[movement].transition_seconds)
   }
 }
 
-// Whenever the movement turns green, it has been off for at least `warning` seconds.
-pub spec fn finishes_warning(greens: [BitSet], movement: MovementId, warning: Int) -> Bool {
+// Whenever the movement turns green, it has been off for at least this long.
+pub spec fn finishes_transition(greens: [BitSet], movement: MovementId, seconds: Int) -> Bool {
   every later in 1..greens.size {
     if greens[later].has(movement) and not greens[later - 1].has(movement) {
       every earlier in 0..later {
-        if greens[earlier].has(movement) { later - earlier > warning }
+        if greens[earlier].has(movement) { later - earlier > seconds }
       }
     }
   }
@@ -213,7 +213,7 @@ pub spec fn is_green_within(
 
 // No clearance, amber or flashing is cut short.
 pub spec fn keeps_every_rule(junction: Junction, greens: [BitSet]) -> Bool {
-  respects_conflicts(junction, greens) and finishes_warnings(junction, greens)
+  respects_conflicts(junction, greens) and finishes_transitions(junction, greens)
 }
 
 // A change keeps every rule and limit, however many cycles run before it and after it.

@@ -10,7 +10,7 @@ import ./timetable { has_every_cycle, has_one_plan_each_minute }
 // ## What the audit checks
 
 pub spec fn has_both(greens: BitSet, needed: Clearance) -> Bool {
-  not needed.is_own_warning() and greens.has(needed.leaving) and greens.has(needed.entering)
+  not needed.is_own_transition() and greens.has(needed.leaving) and greens.has(needed.entering)
 }
 
 pub spec fn stages_are_safe(junction: Junction) -> Bool {
@@ -52,8 +52,8 @@ pub spec fn is_safe_cycle(junction: Junction, cycle: Cycle, rests: [List<Rest>])
 // ## Why that's enough
 
 pub spec fn keeps(greens: [BitSet], needed: Clearance) -> Bool {
-  if needed.is_own_warning() {
-    safety.finishes_warning(greens, needed.leaving, needed.seconds)
+  if needed.is_own_transition() {
+    safety.finishes_transition(greens, needed.leaving, needed.seconds)
   } else {
     keeps_clear(greens, needed.leaving, needed.entering, needed.seconds)
   }
@@ -78,9 +78,14 @@ pub proof fn rules_cover_safety(junction: Junction, greens: [BitSet]) {
   }
 
   prove every row in 0..junction.movements.size {
-    safety.finishes_warning(greens, row, junction.movements[row].warning)
+    safety.finishes_transition(greens, row, junction.movements[row].transition_seconds)
   } by {
-    needed = Clearance { leaving: row, entering: row, seconds: junction.movements[row].warning }
+    needed = Clearance {
+      leaving: row,
+      entering: row,
+      seconds: junction.movements[row].transition_seconds,
+    }
+
     prove Rule { entry: :movement(row), needed }.is_stated(junction)
   }
 }
@@ -89,7 +94,7 @@ pub proof fn safe_cycles_make_safe_runs(junction: Junction, cycles: [Cycle], res
   require has_one_plan_each_minute(junction), has_every_cycle(junction, cycles)
   require stages_are_safe(junction), rests_hold(junction, cycles, rests)
   require every cycle in cycles { is_safe_cycle(junction, cycle, rests) }
-  claim runs_safely(junction) and safety.always_finishes_warnings(junction)
+  claim runs_safely(junction) and safety.always_finishes_transitions(junction)
 
   prove every start in 0..604_800 {
     every count: Size {
@@ -107,10 +112,10 @@ pub proof fn safe_cycles_make_safe_runs(junction: Junction, cycles: [Cycle], res
   }
 }
 
-pub proof fn clearances_protect_warnings(junction: Junction) {
+pub proof fn clearances_protect_transitions(junction: Junction) {
   require has_one_plan_each_minute(junction), runs_safely(junction)
-  require safety.clearances_cover_warnings(junction)
-  claim safety.never_cuts_a_warning(junction)
+  require safety.clearances_cover_transitions(junction)
+  claim safety.never_cuts_a_transition(junction)
 }
 
 // By induction on the cycles, a run keeps clear, and ends with the rest that's recorded for its

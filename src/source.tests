@@ -2,7 +2,7 @@ import ./junction { BitSet }
 
 const here = Place.line(9)
 
-fn traffic(name: Str) -> Movement { Movement { name, kind: :traffic, warning: 3 } }
+fn traffic(name: Str) -> Movement { Movement { name, kind: :traffic, transition_seconds: 3 } }
 
 fn small_draft() -> Draft {
   var draft = Draft.new(:line(1), "Mill Road")
