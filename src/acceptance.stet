@@ -94,28 +94,28 @@ proof fn breach_shows_after_lead_in(junction: Junction, cycle: Cycle, breach: Br
 
   // Suppose that it doesn't show. The steps below contradict that.
   if not keeps_every_rule(junction, with_lead_in(junction, cycle)) { return }
-  (needed, second, gap) = (breach.rule.needed, breach.start.second, breach.start.gap)
+  (rule, second, gap) = (breach.rule, breach.start.second, breach.start.gap)
   lead_in = cycle_greens(junction, Cycle.steady(cycle.previous))
   run = with_lead_in(junction, cycle)
 
   // This is the early green, which is enough if the other one was in the same cycle.
-  prove run[lead_in.size + second].has(needed.entering)
+  prove run[lead_in.size + second].has(rule.entering())
   if breach.earlier_plan is none { return }
 
   rest = gap - second + 1
 
   // The leaving movement was off as the lead-in ended, and so it was after any cycle of that plan.
-  prove has_rested(lead_in, needed.leaving, rest)
+  prove has_rested(lead_in, rule.leaving(), rest)
   prove every earlier in 0..junction.plans.size {
     greens = cycle_greens(junction, Cycle { previous: earlier, plan: cycle.previous })
-    greens.size >= rest and has_rested(greens, needed.leaving, rest)
+    greens.size >= rest and has_rested(greens, rule.leaving(), rest)
   } by {
     rest_ignores_opening(
       junction.stages,
       closing_greens(junction, cycle.previous),
       closing_greens(junction, earlier),
       junction.plans[cycle.previous].steps,
-      needed.leaving,
+      rule.leaving(),
       rest,
     )
   }

@@ -101,7 +101,7 @@ fn audited(model: Model) -> Findings {
       if is_used { found.predicted.saw_green_together = true }
     }
     (:in_cycle(Fault { cause: :early_green(breach), .. }), :step(plan, position)) => {
-      (leaving, entering) = (breach.rule.needed.leaving, breach.rule.needed.entering)
+      (leaving, entering) = (breach.rule.leaving(), breach.rule.entering())
       found.predicted.note(Incident { plan, position, leaving, entering }, breach.start.gap)
     }
     else => panic("the model's cycles and week add up")
@@ -166,7 +166,7 @@ fn reported_gaps(model: Model) -> Map<(Cycle, Incident), Int> {
   _ = run(junction, violation => {
     :in_cycle(Fault { cycle, cause: :early_green(breach) }) = violation else return
     :step(plan, position) = violation.entry(junction) else panic("a breach is traced to a step")
-    (leaving, entering) = (breach.rule.needed.leaving, breach.rule.needed.entering)
+    (leaving, entering) = (breach.rule.leaving(), breach.rule.entering())
     report = (cycle, Incident { plan, position, leaving, entering })
     expect not gaps.has(report)
     gaps[report] = breach.start.gap

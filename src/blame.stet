@@ -14,9 +14,8 @@ import ./timetable { can_run }
 // All that the violation says is true of the junction.
 pub spec fn is_real(junction: Junction, violation: Violation) -> Bool {
   match violation {
-    :shorter_than_transition(row, needed) => Rule { entry: :conflict(row), needed }.is_stated(
-      junction
-    ) and needed.seconds < junction.movements[needed.leaving].transition_seconds
+    :shorter_than_transition(row, needed) => Rule.clearance(row, needed).is_stated(junction)
+      and needed.seconds < junction.movements[needed.leaving].transition_seconds
     :green_together(stage_row, conflict_row) => junction.stages.get(stage_row) is some(stage)
       and junction.conflicts.get(conflict_row) is some(conflict)
       and stage.movements.has(conflict.first)
@@ -47,13 +46,13 @@ pub spec fn happens_in(junction: Junction, cycle: Cycle, breach: Breach) -> Bool
   require cycle.is_in(junction)
 
   greens = lights.cycle_greens(junction, cycle)
-  (needed, second, gap) = (breach.rule.needed, breach.start.second, breach.start.gap)
-  gap < needed.seconds
-    and enters_at(greens, lights.closing_greens(junction, cycle.previous), needed, second)
+  (rule, second, gap) = (breach.rule, breach.start.second, breach.start.gap)
+  gap < rule.seconds()
+    and enters_at(greens, lights.closing_greens(junction, cycle.previous), rule, second)
     and match breach.earlier_plan {
-      none => gap < second and greens[second - 1 - gap].has(needed.leaving)
+      none => gap < second and greens[second - 1 - gap].has(rule.leaving())
       some(plan) =>
-        can_have_been_green(junction, needed.leaving, cycle.previous, plan, gap - second)
+        can_have_been_green(junction, rule.leaving(), cycle.previous, plan, gap - second)
     }
 }
 
@@ -73,13 +72,13 @@ pub spec fn happens_after_lead_in(junction: Junction, cycle: Cycle, breach: Brea
 
   lead_in = lights.cycle_greens(junction, Cycle.steady(cycle.previous))
   greens = lights.cycle_greens(junction, cycle)
-  (needed, second, gap) = (breach.rule.needed, breach.start.second, breach.start.gap)
-  gap < needed.seconds
-    and enters_at(greens, lights.closing_greens(junction, cycle.previous), needed, second)
+  (rule, second, gap) = (breach.rule, breach.start.second, breach.start.gap)
+  gap < rule.seconds()
+    and enters_at(greens, lights.closing_greens(junction, cycle.previous), rule, second)
     and match breach.earlier_plan {
-      none => gap < second and greens[second - 1 - gap].has(needed.leaving)
+      none => gap < second and greens[second - 1 - gap].has(rule.leaving())
       some(plan) =>
-        plan == cycle.previous and clearance.was_green(lead_in, needed.leaving, gap - second)
+        plan == cycle.previous and clearance.was_green(lead_in, rule.leaving(), gap - second)
     }
 }
 
@@ -139,7 +138,7 @@ pub spec fn gives_green(junction: Junction, entry: Entry, cycle: Cycle, breach: 
     and junction.plans.get(row) is some(plan)
     and plan.steps.get(position) is some(step)
     and lights.green_start(plan.steps, position) == breach.start.second
-    and junction.stages[step.stage].movements.has(breach.rule.needed.entering)
+    and junction.stages[step.stage].movements.has(breach.rule.entering())
 }
 
 // The entry is the last step of a short green, the step that ends a long wait or cuts a green off

@@ -97,8 +97,7 @@ fn breaches_in(
     rules.has(breach.rule) and blame.happens_after_lead_in(junction, change, breach)
   }
 
-  running =
-    rules.filter(rule => rests[rule.needed.leaving][change.previous].seconds < rule.needed.seconds)
+  running = rules.filter(rule => rests[rule.leaving()][change.previous].seconds < rule.seconds())
   clearance.breaches(junction, change, running, rests)
 }
 

@@ -1,6 +1,6 @@
 // Shows that checking one cycle on each side of a change is enough, however long each plan runs.
 import ./clearance { Rest, Rule, has_rested }
-import ./junction { BitSet, Clearance, Junction, MovementId, Stage, Step }
+import ./junction { BitSet, Junction, MovementId, Stage, Step }
 import ./lights { Cycle, closing_greens, cycle_greens, steps_greens, with_lead_in }
 import ./limit_proof { limits_are_audited, passes_every_limit }
 import ./safety { change_greens, keeps_every_rule, repeated }
@@ -27,16 +27,10 @@ pub proof fn checked_cycle_is_safe(junction: Junction, cycle: Cycle, rests: [Lis
 
   steady = Cycle.steady(cycle.previous)
   prove every rule: Rule {
-    if rule.is_stated(junction) { keeps(with_lead_in(junction, cycle), rule.needed) }
+    if rule.is_stated(junction) { keeps(with_lead_in(junction, cycle), rule) }
   } by {
-    safety_proof.cycle_keeps_clear(junction, [], steady, rests, rule.needed)
-    safety_proof.cycle_keeps_clear(
-      junction,
-      cycle_greens(junction, steady),
-      cycle,
-      rests,
-      rule.needed,
-    )
+    safety_proof.cycle_keeps_clear(junction, [], steady, rests, rule)
+    safety_proof.cycle_keeps_clear(junction, cycle_greens(junction, steady), cycle, rests, rule)
   }
 
   rules_cover_safety(junction, with_lead_in(junction, cycle))
@@ -49,8 +43,8 @@ pub proof fn running_rules_are_enough(junction: Junction, change: Cycle, rests: 
     clearance.all_rests_are_steady(junction, rests)
   require every rule: Rule {
     if rule.is_stated(junction)
-        and rests[rule.needed.leaving][change.previous].seconds < rule.needed.seconds {
-      safety_proof.gives_clearance(junction, change, rests, rule.needed)
+        and rests[rule.leaving()][change.previous].seconds < rule.seconds() {
+      safety_proof.passes_rule(junction, change, rests, rule)
     }
   }
 
@@ -58,15 +52,14 @@ pub proof fn running_rules_are_enough(junction: Junction, change: Cycle, rests: 
 
   lead_in = cycle_greens(junction, Cycle.steady(change.previous))
   prove every rule: Rule {
-    if rule.is_stated(junction) { keeps(with_lead_in(junction, change), rule.needed) }
+    if rule.is_stated(junction) { keeps(with_lead_in(junction, change), rule) }
   } by {
-    needed = rule.needed
     plan_repeats_safely(junction, change.previous, rule)
-    if rests[needed.leaving][change.previous].seconds < needed.seconds {
-      safety_proof.cycle_keeps_clear(junction, lead_in, change, rests, needed)
+    if rests[rule.leaving()][change.previous].seconds < rule.seconds() {
+      safety_proof.cycle_keeps_clear(junction, lead_in, change, rests, rule)
     } else {
       new_plan_starts_safely(junction, change, rule)
-      rested_join_keeps(lead_in, cycle_greens(junction, change), needed)
+      rested_join_keeps(lead_in, cycle_greens(junction, change), rule)
     }
   }
 
@@ -86,7 +79,7 @@ pub proof fn first_cycle_is_enough(junction: Junction, change: Cycle) {
   } by {
     greens = change_greens(junction, change, before, after)
     prove every rule: Rule {
-      if rule.is_stated(junction) { keeps(greens, rule.needed) }
+      if rule.is_stated(junction) { keeps(greens, rule) }
     } by {
       change_keeps(junction, change, rule, before, after)
     }
@@ -99,7 +92,7 @@ pub proof fn first_cycle_is_enough(junction: Junction, change: Cycle) {
 
 proof fn change_keeps(junction: Junction, change: Cycle, rule: Rule, before: Size, after: Size) {
   require is_audited(junction), is_safe_after_lead_in(junction, change), rule.is_stated(junction)
-  claim keeps(change_greens(junction, change, before, after), rule.needed)
+  claim keeps(change_greens(junction, change, before, after), rule)
 
   old_cycle = cycle_greens(junction, Cycle.steady(change.previous))
   first = cycle_greens(junction, change)
@@ -108,20 +101,20 @@ proof fn change_keeps(junction: Junction, change: Cycle, rule: Rule, before: Siz
   plan_repeats_safely(junction, change.plan, rule)
   new_plan_starts_safely(junction, change, rule)
   rules_cover_safety(junction, with_lead_in(junction, change))
-  repeats_keep([], old_cycle, old_cycle, rule.needed, before)
-  overlap_keeps(repeated(old_cycle, before), old_cycle, first, rule.needed)
+  repeats_keep([], old_cycle, old_cycle, rule, before)
+  overlap_keeps(repeated(old_cycle, before), old_cycle, first, rule)
 
   // The new plan's later cycles keep it too.
-  repeats_keep(repeated(old_cycle, before) + old_cycle, first, new_cycle, rule.needed, after)
+  repeats_keep(repeated(old_cycle, before) + old_cycle, first, new_cycle, rule, after)
 }
 
 proof fn plan_repeats_safely(junction: Junction, plan: Size, rule: Rule) {
   require is_audited(junction), plan < junction.plans.size, rule.is_stated(junction)
 
   spec greens = cycle_greens(junction, Cycle.steady(plan))
-  claim keeps(greens + greens, rule.needed) and keeps(greens, rule.needed)
+  claim keeps(greens + greens, rule) and keeps(greens, rule)
 
-  start_keeps(greens, greens, rule.needed)
+  start_keeps(greens, greens, rule)
 }
 
 spec fn serves(greens: [BitSet], movement: MovementId) -> Bool {
@@ -134,15 +127,15 @@ proof fn new_plan_starts_safely(junction: Junction, change: Cycle, rule: Rule) {
 
   spec first = cycle_greens(junction, change)
   spec steady = cycle_greens(junction, Cycle.steady(change.plan))
-  claim keeps(first + steady, rule.needed) and keeps(first, rule.needed)
-  claim if serves(steady, rule.needed.entering) { serves(first, rule.needed.entering) }
+  claim keeps(first + steady, rule) and keeps(first, rule)
+  claim if serves(steady, rule.entering()) { serves(first, rule.entering()) }
 
   steps = junction.plans[change.plan].steps
   (before, own) = (closing_greens(junction, change.previous), closing_greens(junction, change.plan))
   plan_repeats_safely(junction, change.plan, rule)
   only_openings_differ(junction.stages, before, own, steps)
-  other_opening_keeps(steady + steady, first + steady, steps[0].clearance, rule.needed)
-  start_keeps(first, steady, rule.needed)
+  other_opening_keeps(steady + steady, first + steady, steps[0].clearance, rule)
+  start_keeps(first, steady, rule)
 }
 
 // Until this second, the same movements are green throughout, and they all stay green in it.
@@ -173,44 +166,38 @@ pub proof fn only_openings_differ(stages: [Stage], a: BitSet, b: BitSet, steps: 
   if steps.size > 1 { only_openings_differ(stages, a, b, steps[..steps.size - 1]) }
 }
 
-proof fn other_opening_keeps(known: [BitSet], other: [BitSet], start: Int, needed: Clearance) {
-  require keeps(known, needed), differ_only_until(known, other, start)
-  claim keeps(other, needed)
+proof fn other_opening_keeps(known: [BitSet], other: [BitSet], start: Int, rule: Rule) {
+  require keeps(known, rule), differ_only_until(known, other, start)
+  claim keeps(other, rule)
 }
 
-proof fn repeats_keep(
-  past: [BitSet],
-  first: [BitSet],
-  cycle: [BitSet],
-  needed: Clearance,
-  count: Size,
-) {
+proof fn repeats_keep(past: [BitSet], first: [BitSet], cycle: [BitSet], rule: Rule, count: Size) {
   require first.size > 0, cycle.size > 0
-  require keeps(past + first, needed), keeps(first + cycle, needed), keeps(cycle + cycle, needed)
-  require if serves(cycle, needed.entering) { serves(first, needed.entering) }
-  claim keeps(past + first + repeated(cycle, count), needed)
+  require keeps(past + first, rule), keeps(first + cycle, rule), keeps(cycle + cycle, rule)
+  require if serves(cycle, rule.entering()) { serves(first, rule.entering()) }
+  claim keeps(past + first + repeated(cycle, count), rule)
 
   if count <= 1 { return }
-  repeats_keep(past, first, cycle, needed, count - 1)
-  overlap_keeps(past + first + repeated(cycle, count - 2), cycle, cycle, needed)
+  repeats_keep(past, first, cycle, rule, count - 1)
+  overlap_keeps(past + first + repeated(cycle, count - 2), cycle, cycle, rule)
 }
 
 // Two greens on either side of the middle are further apart than one of them is from a green in it.
-proof fn overlap_keeps(past: [BitSet], middle: [BitSet], next: [BitSet], needed: Clearance) {
-  require middle.size > 0, keeps(past + middle, needed), keeps(middle + next, needed)
-  require serves(middle, needed.leaving)
-    or serves(middle, needed.entering)
-    or not serves(past, needed.leaving)
-    or not serves(next, needed.entering)
-  claim keeps(past + middle + next, needed)
+proof fn overlap_keeps(past: [BitSet], middle: [BitSet], next: [BitSet], rule: Rule) {
+  require middle.size > 0, keeps(past + middle, rule), keeps(middle + next, rule)
+  require serves(middle, rule.leaving())
+    or serves(middle, rule.entering())
+    or not serves(past, rule.leaving())
+    or not serves(next, rule.entering())
+  claim keeps(past + middle + next, rule)
 }
 
-proof fn rested_join_keeps(past: [BitSet], next: [BitSet], needed: Clearance) {
-  require keeps(past, needed), keeps(next, needed), has_rested(past, needed.leaving, needed.seconds)
-  claim keeps(past + next, needed)
+proof fn rested_join_keeps(past: [BitSet], next: [BitSet], rule: Rule) {
+  require keeps(past, rule), keeps(next, rule), has_rested(past, rule.leaving(), rule.seconds())
+  claim keeps(past + next, rule)
 }
 
-proof fn start_keeps(start: [BitSet], rest: [BitSet], needed: Clearance) {
-  require keeps(start + rest, needed)
-  claim keeps(start, needed)
+proof fn start_keeps(start: [BitSet], rest: [BitSet], rule: Rule) {
+  require keeps(start + rest, rule)
+  claim keeps(start, rule)
 }

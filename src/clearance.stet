@@ -1,16 +1,16 @@
 // Finds the greens that start before a conflicting movement has had its clearance, or before their
 // own movement's amber or flashing has run out.
 //
-// A clearance can reach across the end of a cycle, and even across several short ones. So each
+// Either can reach across the end of a cycle, and even across several short ones. So each
 // cycle is checked against the least rest that each movement can have had before it.
 import ./blame
 import ./junction { BitSet, Clearance, Junction, MovementId, Seconds }
 import ./lights { Cycle }
-import ./safety_proof { gives_clearance }
+import ./safety_proof { passes_rule }
 import ./source { Entry }
 import ./timetable { can_run }
 
-// No clearance is longer, so a longer rest counts as this one.
+// No rule asks for longer, so a longer rest counts as this one.
 pub const full_rest: Seconds = 255
 
 // How long it is since a movement was green, and the plan in which that was.
@@ -19,8 +19,34 @@ pub data Rest { seconds: Seconds, plan: Size }
 // A green that starts at this second of its cycle, only `gap` seconds after one that it waits for.
 pub data EarlyStart { second: Size, gap: Seconds }
 
-// A clearance, and the conflict or the movement that asks for it.
-pub data Rule { entry: Entry, needed: Clearance }
+// What a movement has to wait for before it turns green. That's a conflict's clearance, or the end
+// of its own amber or flashing.
+pub type Rule =
+  | clearance(conflict: Size, needed: Clearance)
+  | transition(movement: MovementId, seconds: Seconds)
+
+// Returns the movement whose green starts the wait as it ends.
+pub fn Rule.leaving(self) -> MovementId {
+  match self {
+    :clearance(_, needed) => needed.leaving
+    :transition(movement, _) => movement
+  }
+}
+
+// Returns the movement that has to wait.
+pub fn Rule.entering(self) -> MovementId {
+  match self {
+    :clearance(_, needed) => needed.entering
+    :transition(movement, _) => movement
+  }
+}
+
+pub fn Rule.seconds(self) -> Seconds {
+  match self {
+    :clearance(_, needed) => needed.seconds
+    :transition(_, seconds) => seconds
+  }
+}
 
 // `earlier_plan` is where the earlier green was, or none if that was in the same cycle.
 pub data Breach { rule: Rule, start: EarlyStart, earlier_plan: Size? }
@@ -31,7 +57,7 @@ pub fn Breach.entry(self, junction: Junction, cycle: Cycle) -> Entry {
     and enters_at(
       lights.cycle_greens(junction, cycle),
       lights.closing_greens(junction, cycle.previous),
-      @rule.needed,
+      @rule,
       @start.second,
     )
   claim if turns_green { blame.gives_green(junction, result, cycle, self) }
@@ -42,7 +68,7 @@ pub fn Breach.entry(self, junction: Junction, cycle: Cycle) -> Entry {
       junction.stages,
       lights.closing_greens(junction, cycle.previous),
       junction.plans[cycle.plan].steps,
-      @rule.needed.entering,
+      @rule.entering(),
       @start.second,
     )
   }
@@ -52,16 +78,15 @@ pub fn Breach.entry(self, junction: Junction, cycle: Cycle) -> Entry {
 }
 
 pub spec fn Rule.is_stated(self, junction: Junction) -> Bool {
-  stated = (@needed.leaving, @needed.entering, @needed.seconds)
-  match @entry {
-    :conflict(row) => junction.conflicts.get(row) is some(conflict)
-      and (stated == (conflict.first, conflict.second, conflict.forward)
-        or stated == (conflict.second, conflict.first, conflict.back))
-    :movement(row) => junction.movements.get(row) is some(movement)
-      and @needed.leaving == row
-      and @needed.entering == row
-      and @needed.seconds == movement.transition_seconds
-    else => false
+  match self {
+    :clearance(row, needed) => {
+      stated = (needed.leaving, needed.entering, needed.seconds)
+      junction.conflicts.get(row) is some(conflict)
+        and (stated == (conflict.first, conflict.second, conflict.forward)
+          or stated == (conflict.second, conflict.first, conflict.back))
+    }
+    :transition(row, seconds) =>
+      junction.movements.get(row) is some(movement) and seconds == movement.transition_seconds
   }
 }
 
@@ -72,13 +97,12 @@ pub fn rules_of(junction: Junction) -> List<Rule> {
   var rules = List<Rule>()
   for row, conflict in junction.conflicts {
     [forward, back] = conflict.clearances()
-    rules.push(Rule { entry: :conflict(row), needed: forward })
-    rules.push(Rule { entry: :conflict(row), needed: back })
+    rules.push(:clearance(row, forward))
+    rules.push(:clearance(row, back))
   }
 
   for row, movement in junction.movements {
-    needed = Clearance { leaving: row, entering: row, seconds: movement.transition_seconds }
-    rules.push(Rule { entry: :movement(row), needed })
+    rules.push(:transition(row, movement.transition_seconds))
   }
 
   rules
@@ -92,30 +116,23 @@ pub spec fn has_rested(greens: [BitSet], movement: MovementId, rest: Int) -> Boo
 }
 
 // The entering movement turns green in this second, and not together with a conflicting one.
-pub spec fn enters_at(greens: [BitSet], before: BitSet, clearance: Clearance, second: Int) -> Bool {
+pub spec fn enters_at(greens: [BitSet], before: BitSet, rule: Rule, second: Int) -> Bool {
   0 <= second < greens.size
-    and greens[second].has(clearance.entering)
-    and (clearance.is_own_transition() or not greens[second].has(clearance.leaving))
-    and not (if second == 0 { before } else { greens[second - 1] }).has(clearance.entering)
+    and greens[second].has(rule.entering())
+    and (rule is :transition(_, _) or not greens[second].has(rule.leaving()))
+    and not (if second == 0 { before } else { greens[second - 1] }).has(rule.entering())
 }
 
 // By this second, the leaving movement has been off for the whole clearance.
-pub spec fn is_cleared_at(greens: [BitSet], rest: Int, clearance: Clearance, second: Int) -> Bool {
-  second <= greens.size and rest + second >= clearance.seconds and every earlier in 0..second {
-    if greens[earlier].has(clearance.leaving) { second - earlier > clearance.seconds }
+pub spec fn is_cleared_at(greens: [BitSet], rest: Int, rule: Rule, second: Int) -> Bool {
+  second <= greens.size and rest + second >= rule.seconds() and every earlier in 0..second {
+    if greens[earlier].has(rule.leaving()) { second - earlier > rule.seconds() }
   }
 }
 
-pub spec fn never_enters_early(
-  greens: [BitSet],
-  before: BitSet,
-  rest: Int,
-  clearance: Clearance,
-) -> Bool {
+pub spec fn never_enters_early(greens: [BitSet], before: BitSet, rest: Int, rule: Rule) -> Bool {
   every second in 0..greens.size {
-    if enters_at(greens, before, clearance, second) {
-      is_cleared_at(greens, rest, clearance, second)
-    }
+    if enters_at(greens, before, rule, second) { is_cleared_at(greens, rest, rule, second) }
   }
 }
 
@@ -138,12 +155,12 @@ pub spec fn EarlyStart.is_real(
   greens: [BitSet],
   before: BitSet,
   rest: Int,
-  clearance: Clearance,
+  rule: Rule,
 ) -> Bool {
-  enters_at(greens, before, clearance, @second)
-    and @gap < clearance.seconds
+  enters_at(greens, before, rule, @second)
+    and @gap < rule.seconds()
     and if @gap < @second {
-      greens[@second - 1 - @gap].has(clearance.leaving)
+      greens[@second - 1 - @gap].has(rule.leaving())
     } else {
       @gap == @second + rest
     }
@@ -208,26 +225,27 @@ pub fn early_starts(
   greens: [BitSet],
   before: BitSet,
   rest: Seconds,
-  clearance: Clearance,
+  rule: Rule,
 ) -> List<EarlyStart> {
-  claim if result.is_empty() { never_enters_early(greens, before, rest, clearance) }
-  claim every start in result { start.is_real(greens, before, rest, clearance) }
+  claim if result.is_empty() { never_enters_early(greens, before, rest, rule) }
+  claim every start in result { start.is_real(greens, before, rest, rule) }
 
+  (leaving, entering, needed) = (rule.leaving(), rule.entering(), rule.seconds())
   var found = List<EarlyStart>(), ended = -rest
   for second, green in greens {
-    invariant if ended > 0 { greens[ended - 1].has(clearance.leaving) } else { ended == -rest }
+    invariant if ended > 0 { greens[ended - 1].has(leaving) } else { ended == -rest }
     invariant every past in 0..second {
-      if greens[past].has(clearance.leaving) { past < ended }
+      if greens[past].has(leaving) { past < ended }
     }
 
     earlier = if second == 0 { before } else { greens[second - 1] }
-    is_start = green.has(clearance.entering) and not earlier.has(clearance.entering)
-    is_together = green.has(clearance.leaving) and not clearance.is_own_transition()
-    if is_start and not is_together and second - ended < clearance.seconds {
+    is_start = green.has(entering) and not earlier.has(entering)
+    is_together = green.has(leaving) and rule is :clearance(_, _)
+    if is_start and not is_together and second - ended < needed {
       found.push(EarlyStart { second, gap: second - ended })
     }
 
-    if green.has(clearance.leaving) { ended = second + 1 }
+    if green.has(leaving) { ended = second + 1 }
   }
 
   found
@@ -241,7 +259,7 @@ pub fn breaches(
   rests: [List<Rest>],
 ) -> List<Breach> {
   claim if result.is_empty() {
-    every rule in rules { gives_clearance(junction, cycle, rests, rule.needed) }
+    every rule in rules { passes_rule(junction, cycle, rests, rule) }
   }
 
   claim every breach in result { rules.has(breach.rule) }
@@ -258,8 +276,8 @@ pub fn breaches(
   before = lights.closing_greens(junction, cycle.previous)
   var found = List<Breach>()
   for rule in rules {
-    rest = rests[rule.needed.leaving][cycle.previous]
-    for start in early_starts(greens, before, rest.seconds, rule.needed) {
+    rest = rests[rule.leaving()][cycle.previous]
+    for start in early_starts(greens, before, rest.seconds, rule) {
       earlier_plan: Size? = if start.gap >= start.second { rest.plan } else { none }
       found.push(Breach { rule, start, earlier_plan })
     }

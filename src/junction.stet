@@ -62,11 +62,8 @@ pub fn Movement.has_limit(self) -> Bool { @min_green is not none or @max_wait is
 // is the clearance the other way.
 pub data Conflict { first: MovementId, second: MovementId, forward: Seconds, back: Seconds }
 
-// `entering` has to wait this long after `leaving`'s green has ended. That's one direction of a
-// conflict, or else a movement's wait for its own amber or flashing.
+// One direction of a conflict. `entering` has to wait this long after `leaving`'s green has ended.
 pub data Clearance { leaving: MovementId, entering: MovementId, seconds: Seconds }
-
-pub fn Clearance.is_own_transition(self) -> Bool { @leaving == @entering }
 
 pub fn Conflict.clearances(self) -> [Clearance; 2] {
   [

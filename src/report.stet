@@ -124,20 +124,19 @@ fn cause_explanation(source: Source, cause: Cause) -> List<Text> {
 
 fn breach_explanation(source: Source, breach: Breach) -> List<Text> {
   plans = source.junction.plans
-  (needed, second, gap) = (breach.rule.needed, breach.start.second, breach.start.gap)
-  leaving = source.junction.movements[needed.leaving]
-  entering = source.junction.movements[needed.entering]
-  (interval, entry_kind) = if needed.is_own_transition() {
-    (leaving.kind.transition_name, "movement")
-  } else {
-    ("clearance", "conflict")
+  (rule, second, gap) = (breach.rule, breach.start.second, breach.start.gap)
+  leaving = source.junction.movements[rule.leaving()]
+  entering = source.junction.movements[rule.entering()]
+  (interval, noun, entry) = match rule {
+    :clearance(conflict, _) => ("clearance", "conflict", Entry.conflict(conflict))
+    :transition(movement, _) => (leaving.kind.transition_name, "movement", Entry.movement(movement))
   }
 
   earlier = breach.earlier_plan.map(plan => " in plan {plans[plan].name}") else ""
   [
-    "the {interval} is {needed.seconds - gap} s too short",
+    "the {interval} is {rule.seconds() - gap} s too short",
     "{entering.name} gets green at second {second}, {gap} s after {leaving.name} lost it{earlier}",
-    "the {entry_kind} at {source.place(breach.rule.entry)} needs {needed.seconds} s",
+    "the {noun} at {source.place(entry)} needs {rule.seconds()} s",
   ]
 }
 

@@ -97,7 +97,7 @@ fn subject(junction: Junction, violation: Violation) -> (Entry, Text, Entry?) {
 
       stage = junction.stages[plan.steps[position].stage]
       name = "plan {plan.name}, step {position + 1} ({stage.name})"
-      pair = [breach.rule.needed.leaving, breach.rule.needed.entering]
+      pair = [breach.rule.leaving(), breach.rule.entering()]
       conflict = junction.conflicts.find_where(row => pair.has(row.first) and pair.has(row.second))
       cited: Entry = if conflict is some(row) { :conflict(row) } else { :movement(pair[0]) }
       (:step(cycle.plan, position), name, cited)

@@ -1,6 +1,6 @@
 // Shows that checking each possible cycle by itself is enough for every run of the controller.
 import ./clearance { Rest, Rule, has_rested, keeps_rests, never_enters_early }
-import ./junction { BitSet, Clearance, Junction, MovementId, Stage, Step }
+import ./junction { BitSet, Junction, MovementId, Stage, Step }
 import ./lights { Cycle, closing_greens, cycle_greens, steps_greens }
 import ./safety {
   SecondOfWeek, keeps_clear, keeps_every_rule, nth_plan, nth_start, run_greens, runs_safely,
@@ -9,8 +9,8 @@ import ./timetable { has_every_cycle, has_one_plan_each_minute }
 
 // ## What the audit checks
 
-pub spec fn has_both(greens: BitSet, needed: Clearance) -> Bool {
-  not needed.is_own_transition() and greens.has(needed.leaving) and greens.has(needed.entering)
+pub spec fn has_both(greens: BitSet, rule: Rule) -> Bool {
+  rule is :clearance(_, needed) and greens.has(needed.leaving) and greens.has(needed.entering)
 }
 
 pub spec fn stages_are_safe(junction: Junction) -> Bool {
@@ -30,39 +30,33 @@ pub spec fn rests_hold(junction: Junction, cycles: [Cycle], rests: [List<Rest>])
   }
 }
 
-pub spec fn gives_clearance(
-  junction: Junction,
-  cycle: Cycle,
-  rests: [List<Rest>],
-  needed: Clearance,
-) -> Bool {
+pub spec fn passes_rule(junction: Junction, cycle: Cycle, rests: [List<Rest>], rule: Rule) -> Bool {
   if not cycle.is_in(junction) { return false }
-  by_plan = rests.get(needed.leaving) else return false
+  by_plan = rests.get(rule.leaving()) else return false
   rest = by_plan.get(cycle.previous) else return false
   before = closing_greens(junction, cycle.previous)
-  never_enters_early(cycle_greens(junction, cycle), before, rest.seconds, needed)
+  never_enters_early(cycle_greens(junction, cycle), before, rest.seconds, rule)
 }
 
 pub spec fn is_safe_cycle(junction: Junction, cycle: Cycle, rests: [List<Rest>]) -> Bool {
   every rule: Rule {
-    if rule.is_stated(junction) { gives_clearance(junction, cycle, rests, rule.needed) }
+    if rule.is_stated(junction) { passes_rule(junction, cycle, rests, rule) }
   }
 }
 
 // ## Why that's enough
 
-pub spec fn keeps(greens: [BitSet], needed: Clearance) -> Bool {
-  if needed.is_own_transition() {
-    safety.finishes_transition(greens, needed.leaving, needed.seconds)
-  } else {
-    keeps_clear(greens, needed.leaving, needed.entering, needed.seconds)
+pub spec fn keeps(greens: [BitSet], rule: Rule) -> Bool {
+  match rule {
+    :clearance(_, needed) => keeps_clear(greens, needed.leaving, needed.entering, needed.seconds)
+    :transition(movement, seconds) => safety.finishes_transition(greens, movement, seconds)
   }
 }
 
 // This lets the other proofs take one rule at a time.
 pub proof fn rules_cover_safety(junction: Junction, greens: [BitSet]) {
   spec keeps_each = every rule: Rule {
-    if rule.is_stated(junction) { keeps(greens, rule.needed) }
+    if rule.is_stated(junction) { keeps(greens, rule) }
   }
 
   claim keeps_every_rule(junction, greens) == keeps_each
@@ -70,23 +64,17 @@ pub proof fn rules_cover_safety(junction: Junction, greens: [BitSet]) {
   if not keeps_each { return }
   prove every row in 0..junction.conflicts.size {
     [forward, back] = junction.conflicts[row].clearances()
-    keeps(greens, forward) and keeps(greens, back)
+    keeps(greens, :clearance(row, forward)) and keeps(greens, :clearance(row, back))
   } by {
     [forward, back] = junction.conflicts[row].clearances()
-    prove Rule { entry: :conflict(row), needed: forward }.is_stated(junction)
-    prove Rule { entry: :conflict(row), needed: back }.is_stated(junction)
+    prove Rule.clearance(row, forward).is_stated(junction)
+    prove Rule.clearance(row, back).is_stated(junction)
   }
 
   prove every row in 0..junction.movements.size {
     safety.finishes_transition(greens, row, junction.movements[row].transition_seconds)
   } by {
-    needed = Clearance {
-      leaving: row,
-      entering: row,
-      seconds: junction.movements[row].transition_seconds,
-    }
-
-    prove Rule { entry: :movement(row), needed }.is_stated(junction)
+    prove Rule.transition(row, junction.movements[row].transition_seconds).is_stated(junction)
   }
 }
 
@@ -103,9 +91,9 @@ pub proof fn safe_cycles_make_safe_runs(junction: Junction, cycles: [Cycle], res
   } by {
     greens = run_greens(junction, start, count)
     prove every rule: Rule {
-      if rule.is_stated(junction) { keeps(greens, rule.needed) }
+      if rule.is_stated(junction) { keeps(greens, rule) }
     } by {
-      run_keeps_clear(junction, cycles, rests, rule.needed, start, count)
+      run_keeps_clear(junction, cycles, rests, rule, start, count)
     }
 
     rules_cover_safety(junction, greens)
@@ -124,34 +112,34 @@ proof fn run_keeps_clear(
   junction: Junction,
   cycles: [Cycle],
   rests: [List<Rest>],
-  needed: Clearance,
+  rule: Rule,
   start: SecondOfWeek,
   count: Size,
 ) {
   require has_one_plan_each_minute(junction), has_every_cycle(junction, cycles)
   require rests_hold(junction, cycles, rests)
-  require every stage in junction.stages { not has_both(stage.movements, needed) }
-  require every cycle in cycles { gives_clearance(junction, cycle, rests, needed) }
-  claim keeps(run_greens(junction, start, count), needed)
+  require every stage in junction.stages { not has_both(stage.movements, rule) }
+  require every cycle in cycles { passes_rule(junction, cycle, rests, rule) }
+  claim keeps(run_greens(junction, start, count), rule)
   claim if count > 0 {
     ends_as(
       junction,
       run_greens(junction, start, count),
       nth_plan(junction, start, count - 1),
-      needed.leaving,
-      rests[needed.leaving],
+      rule.leaving(),
+      rests[rule.leaving()],
     )
   }
 
   if count == 0 { return }
-  run_keeps_clear(junction, cycles, rests, needed, start, count - 1)
+  run_keeps_clear(junction, cycles, rests, rule, start, count - 1)
   previous = nth_plan(junction, start, max(count - 2, 0))
   cycle = Cycle { previous, plan: nth_plan(junction, start, count - 1) }
 
   // The newest cycle is one of those that the audit checked.
   prove cycles.has(cycle)
 
-  cycle_keeps_clear(junction, run_greens(junction, start, count - 1), cycle, rests, needed)
+  cycle_keeps_clear(junction, run_greens(junction, start, count - 1), cycle, rests, rule)
 }
 
 pub proof fn cycle_keeps_clear(
@@ -159,19 +147,19 @@ pub proof fn cycle_keeps_clear(
   past: [BitSet],
   cycle: Cycle,
   rests: [List<Rest>],
-  needed: Clearance,
+  rule: Rule,
 ) {
-  require every stage in junction.stages { not has_both(stage.movements, needed) }
-  require gives_clearance(junction, cycle, rests, needed), keeps(past, needed)
+  require every stage in junction.stages { not has_both(stage.movements, rule) }
+  require passes_rule(junction, cycle, rests, rule), keeps(past, rule)
   require past.size == 0
-    or ends_as(junction, past, cycle.previous, needed.leaving, rests[needed.leaving])
-  claim keeps(past + cycle_greens(junction, cycle), needed)
+    or ends_as(junction, past, cycle.previous, rule.leaving(), rests[rule.leaving()])
+  claim keeps(past + cycle_greens(junction, cycle), rule)
 
   next = cycle_greens(junction, cycle)
   before = closing_greens(junction, cycle.previous)
-  rest = rests[needed.leaving][cycle.previous].seconds
-  steps_stay_apart(junction.stages, before, junction.plans[cycle.plan].steps, needed)
-  joined_keeps_clear(past, next, before, rest, needed, next.size)
+  rest = rests[rule.leaving()][cycle.previous].seconds
+  steps_stay_apart(junction.stages, before, junction.plans[cycle.plan].steps, rule)
+  joined_keeps_clear(past, next, before, rest, rule, next.size)
 }
 
 spec fn ends_as(
@@ -187,13 +175,13 @@ spec fn ends_as(
     and has_rested(greens, movement, rests[plan].seconds)
 }
 
-proof fn steps_stay_apart(stages: [Stage], before: BitSet, steps: [Step], needed: Clearance) {
+proof fn steps_stay_apart(stages: [Stage], before: BitSet, steps: [Step], rule: Rule) {
   require every step in steps { step.stage < stages.size }
-  require every stage in stages { not has_both(stage.movements, needed) }
-  claim every greens in steps_greens(stages, before, steps) { not has_both(greens, needed) }
+  require every stage in stages { not has_both(stage.movements, rule) }
+  claim every greens in steps_greens(stages, before, steps) { not has_both(greens, rule) }
 
   if steps.size > 0 {
-    steps_stay_apart(stages, before, steps[..steps.size - 1], needed)
+    steps_stay_apart(stages, before, steps[..steps.size - 1], rule)
   }
 }
 
@@ -204,15 +192,15 @@ proof fn joined_keeps_clear(
   next: [BitSet],
   before: BitSet,
   rest: Int,
-  needed: Clearance,
+  rule: Rule,
   count: Int,
 ) {
   require 0 <= count <= next.size, past.size == 0 or past.last() == before
-  require keeps(past, needed)
-  require has_rested(past, needed.leaving, rest), never_enters_early(next, before, rest, needed)
-  require every greens in next { not has_both(greens, needed) }
-  claim keeps(past + next[..count], needed)
+  require keeps(past, rule)
+  require has_rested(past, rule.leaving(), rest), never_enters_early(next, before, rest, rule)
+  require every greens in next { not has_both(greens, rule) }
+  claim keeps(past + next[..count], rule)
 
   if count == 0 { return }
-  joined_keeps_clear(past, next, before, rest, needed, count - 1)
+  joined_keeps_clear(past, next, before, rest, rule, count - 1)
 }
