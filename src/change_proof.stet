@@ -4,7 +4,7 @@ import ./junction { BitSet, Junction, MovementId, Stage, Step }
 import ./lights { Cycle, closing_greens, cycle_greens, steps_greens, with_lead_in }
 import ./limit_proof { limits_are_audited, passes_every_limit }
 import ./safety { change_greens, keeps_every_rule, repeated }
-import ./safety_proof { keeps, rules_cover_safety, stages_are_safe }
+import ./safety_proof { keeps_rule, rules_cover_safety, stages_are_safe }
 import ./timetable { can_run }
 
 pub spec fn is_safe_after_lead_in(junction: Junction, cycle: Cycle) -> Bool {
@@ -27,7 +27,7 @@ pub proof fn checked_cycle_is_safe(junction: Junction, cycle: Cycle, rests: [Lis
 
   steady = Cycle.steady(cycle.previous)
   prove every rule: Rule {
-    if rule.is_stated(junction) { keeps(with_lead_in(junction, cycle), rule) }
+    if rule.is_stated(junction) { keeps_rule(with_lead_in(junction, cycle), rule) }
   } by {
     safety_proof.cycle_keeps_clear(junction, [], steady, rests, rule)
     safety_proof.cycle_keeps_clear(junction, cycle_greens(junction, steady), cycle, rests, rule)
@@ -52,7 +52,7 @@ pub proof fn running_rules_are_enough(junction: Junction, change: Cycle, rests: 
 
   lead_in = cycle_greens(junction, Cycle.steady(change.previous))
   prove every rule: Rule {
-    if rule.is_stated(junction) { keeps(with_lead_in(junction, change), rule) }
+    if rule.is_stated(junction) { keeps_rule(with_lead_in(junction, change), rule) }
   } by {
     plan_repeats_safely(junction, change.previous, rule)
     if rests[rule.leaving()][change.previous].seconds < rule.seconds() {
@@ -71,7 +71,7 @@ pub proof fn first_cycle_is_enough(junction: Junction, change: Cycle) {
   require passes_every_limit(junction, change)
   claim safety.changes_safely(junction, change)
 
-  limit_proof.change_keeps_limits(junction, change)
+  limit_proof.change_keeps_every_limit(junction, change)
   prove every before: Size {
     every after: Size {
       keeps_every_rule(junction, change_greens(junction, change, before, after))
@@ -79,9 +79,9 @@ pub proof fn first_cycle_is_enough(junction: Junction, change: Cycle) {
   } by {
     greens = change_greens(junction, change, before, after)
     prove every rule: Rule {
-      if rule.is_stated(junction) { keeps(greens, rule) }
+      if rule.is_stated(junction) { keeps_rule(greens, rule) }
     } by {
-      change_keeps(junction, change, rule, before, after)
+      change_keeps_rule(junction, change, rule, before, after)
     }
 
     rules_cover_safety(junction, greens)
@@ -90,9 +90,15 @@ pub proof fn first_cycle_is_enough(junction: Junction, change: Cycle) {
 
 // ## One rule at a time
 
-proof fn change_keeps(junction: Junction, change: Cycle, rule: Rule, before: Size, after: Size) {
+proof fn change_keeps_rule(
+  junction: Junction,
+  change: Cycle,
+  rule: Rule,
+  before: Size,
+  after: Size,
+) {
   require is_audited(junction), is_safe_after_lead_in(junction, change), rule.is_stated(junction)
-  claim keeps(change_greens(junction, change, before, after), rule)
+  claim keeps_rule(change_greens(junction, change, before, after), rule)
 
   old_cycle = cycle_greens(junction, Cycle.steady(change.previous))
   first = cycle_greens(junction, change)
@@ -101,23 +107,23 @@ proof fn change_keeps(junction: Junction, change: Cycle, rule: Rule, before: Siz
   plan_repeats_safely(junction, change.plan, rule)
   new_plan_starts_safely(junction, change, rule)
   rules_cover_safety(junction, with_lead_in(junction, change))
-  repeats_keep([], old_cycle, old_cycle, rule, before)
+  repeats_keep_rule([], old_cycle, old_cycle, rule, before)
   overlap_keeps(repeated(old_cycle, before), old_cycle, first, rule)
 
   // The new plan's later cycles keep it too.
-  repeats_keep(repeated(old_cycle, before) + old_cycle, first, new_cycle, rule, after)
+  repeats_keep_rule(repeated(old_cycle, before) + old_cycle, first, new_cycle, rule, after)
 }
 
 proof fn plan_repeats_safely(junction: Junction, plan: Size, rule: Rule) {
   require is_audited(junction), plan < junction.plans.size, rule.is_stated(junction)
 
   spec greens = cycle_greens(junction, Cycle.steady(plan))
-  claim keeps(greens + greens, rule) and keeps(greens, rule)
+  claim keeps_rule(greens + greens, rule) and keeps_rule(greens, rule)
 
   start_keeps(greens, greens, rule)
 }
 
-spec fn serves(greens: [BitSet], movement: MovementId) -> Bool {
+spec fn is_ever_green(greens: [BitSet], movement: MovementId) -> Bool {
   any green in greens { green.has(movement) }
 }
 
@@ -127,8 +133,8 @@ proof fn new_plan_starts_safely(junction: Junction, change: Cycle, rule: Rule) {
 
   spec first = cycle_greens(junction, change)
   spec steady = cycle_greens(junction, Cycle.steady(change.plan))
-  claim keeps(first + steady, rule) and keeps(first, rule)
-  claim if serves(steady, rule.entering()) { serves(first, rule.entering()) }
+  claim keeps_rule(first + steady, rule) and keeps_rule(first, rule)
+  claim if is_ever_green(steady, rule.entering()) { is_ever_green(first, rule.entering()) }
 
   steps = junction.plans[change.plan].steps
   (before, own) = (closing_greens(junction, change.previous), closing_greens(junction, change.plan))
@@ -167,37 +173,47 @@ pub proof fn only_openings_differ(stages: [Stage], a: BitSet, b: BitSet, steps: 
 }
 
 proof fn other_opening_keeps(known: [BitSet], other: [BitSet], start: Int, rule: Rule) {
-  require keeps(known, rule), differ_only_until(known, other, start)
-  claim keeps(other, rule)
+  require keeps_rule(known, rule), differ_only_until(known, other, start)
+  claim keeps_rule(other, rule)
 }
 
-proof fn repeats_keep(past: [BitSet], first: [BitSet], cycle: [BitSet], rule: Rule, count: Size) {
+proof fn repeats_keep_rule(
+  past: [BitSet],
+  first: [BitSet],
+  cycle: [BitSet],
+  rule: Rule,
+  count: Size,
+) {
   require first.size > 0, cycle.size > 0
-  require keeps(past + first, rule), keeps(first + cycle, rule), keeps(cycle + cycle, rule)
-  require if serves(cycle, rule.entering()) { serves(first, rule.entering()) }
-  claim keeps(past + first + repeated(cycle, count), rule)
+  require keeps_rule(past + first, rule),
+    keeps_rule(first + cycle, rule),
+    keeps_rule(cycle + cycle, rule)
+  require if is_ever_green(cycle, rule.entering()) { is_ever_green(first, rule.entering()) }
+  claim keeps_rule(past + first + repeated(cycle, count), rule)
 
   if count <= 1 { return }
-  repeats_keep(past, first, cycle, rule, count - 1)
+  repeats_keep_rule(past, first, cycle, rule, count - 1)
   overlap_keeps(past + first + repeated(cycle, count - 2), cycle, cycle, rule)
 }
 
 // Two greens on either side of the middle are further apart than one of them is from a green in it.
 proof fn overlap_keeps(past: [BitSet], middle: [BitSet], next: [BitSet], rule: Rule) {
-  require middle.size > 0, keeps(past + middle, rule), keeps(middle + next, rule)
-  require serves(middle, rule.leaving())
-    or serves(middle, rule.entering())
-    or not serves(past, rule.leaving())
-    or not serves(next, rule.entering())
-  claim keeps(past + middle + next, rule)
+  require middle.size > 0, keeps_rule(past + middle, rule), keeps_rule(middle + next, rule)
+  require is_ever_green(middle, rule.leaving())
+    or is_ever_green(middle, rule.entering())
+    or not is_ever_green(past, rule.leaving())
+    or not is_ever_green(next, rule.entering())
+  claim keeps_rule(past + middle + next, rule)
 }
 
 proof fn rested_join_keeps(past: [BitSet], next: [BitSet], rule: Rule) {
-  require keeps(past, rule), keeps(next, rule), has_rested(past, rule.leaving(), rule.seconds())
-  claim keeps(past + next, rule)
+  require keeps_rule(past, rule),
+    keeps_rule(next, rule),
+    has_rested(past, rule.leaving(), rule.seconds())
+  claim keeps_rule(past + next, rule)
 }
 
 proof fn start_keeps(start: [BitSet], rest: [BitSet], rule: Rule) {
-  require keeps(start + rest, rule)
-  claim keeps(start, rule)
+  require keeps_rule(start + rest, rule)
+  claim keeps_rule(start, rule)
 }

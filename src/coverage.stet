@@ -1,7 +1,7 @@
 // Explains why a week has no timetable, by finding the times that have no plan or several.
 import ./junction { BitSet, Day, Junction, MinuteOfDay, day_before, minutes_per_day }
 import ./source { Entry }
-import ./timetable { has_one_plan_each_minute, is_in_force, plan_count }
+import ./timetable { has_one_plan_each_minute, plan_count }
 
 // A stretch of the day that's wrong because of `entry`.
 pub data Flaw { start: MinuteOfDay, end: MinuteOfDay, entry: Entry, kind: FlawKind }

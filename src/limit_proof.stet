@@ -13,7 +13,7 @@ pub spec fn is_span(greens: [BitSet], limit: Limit, start: Int, end: Int) -> Boo
 }
 
 // Each span that both starts and ends in these seconds is allowed.
-pub spec fn keeps(greens: [BitSet], limit: Limit) -> Bool {
+pub spec fn keeps_limit(greens: [BitSet], limit: Limit) -> Bool {
   every end in 0..greens.size {
     streak = limit.streak(greens, end)
     if 0 < streak < end and not limit.counts(greens[end]) { limit.allows(streak) }
@@ -23,7 +23,7 @@ pub spec fn keeps(greens: [BitSet], limit: Limit) -> Bool {
 // This lets the other proofs take one limit at a time.
 proof fn limits_cover_safety(junction: Junction, greens: [BitSet]) {
   require every limit: Limit {
-    if limit.is_stated(junction) { keeps(greens, limit) }
+    if limit.is_stated(junction) { keeps_limit(greens, limit) }
   }
 
   claim keeps_limits(junction, greens)
@@ -42,7 +42,7 @@ proof fn limits_cover_safety(junction: Junction, greens: [BitSet]) {
 }
 
 proof fn spans_are_allowed(greens: [BitSet], limit: Limit) {
-  require keeps(greens, limit)
+  require keeps_limit(greens, limit)
   claim every end in 0..greens.size {
     every start in 0..end {
       if is_span(greens, limit, start, end) { limit.allows(end - start) }
@@ -90,7 +90,7 @@ pub proof fn checked_cycles_keep_limits(junction: Junction, cycles: [Cycle], che
   } by {
     greens = run_greens(junction, start, count)
     prove every check in checks {
-      keeps(greens, check.limit) and is_not_overdue(greens, check.limit)
+      keeps_limit(greens, check.limit) and is_not_overdue(greens, check.limit)
     } by {
       run_keeps(junction, cycles, check.limit, check.carried, start, count)
       if check.limit.measure is :wait {
@@ -177,9 +177,9 @@ proof fn run_keeps(
 
   spec greens = run_greens(junction, start, count)
   spec plan = nth_plan(junction, start, count - 1)
-  claim keeps(greens, limit)
+  claim keeps_limit(greens, limit)
   claim if count > 0 {
-    ends_as(greens, limit, closing_greens(junction, plan), carried[plan])
+    ends_carrying(greens, limit, closing_greens(junction, plan), carried[plan])
   }
 
   if count == 0 { return }
@@ -215,7 +215,7 @@ proof fn carried_wait_is_allowed(junction: Junction, plan: Size, limit: Limit, s
 
 proof fn waits_end_in_time(junction: Junction, greens: [BitSet]) {
   require every limit: Limit {
-    if limit.is_stated(junction) { keeps(greens, limit) and is_not_overdue(greens, limit) }
+    if limit.is_stated(junction) { keeps_limit(greens, limit) and is_not_overdue(greens, limit) }
   }
 
   claim safety.strands_nobody(junction, greens)
@@ -232,7 +232,7 @@ proof fn waits_end_in_time(junction: Junction, greens: [BitSet]) {
 }
 
 proof fn wait_ends_in_time(greens: [BitSet], limit: Limit) {
-  require limit.measure is :wait, keeps(greens, limit), is_not_overdue(greens, limit)
+  require limit.measure is :wait, keeps_limit(greens, limit), is_not_overdue(greens, limit)
   claim safety.returns_to_green(greens, limit.movement, limit.seconds)
 
   prove every missed in 0..greens.size - limit.seconds - 1 {
@@ -245,7 +245,7 @@ proof fn wait_ends_in_time(greens: [BitSet], limit: Limit) {
 }
 
 proof fn running_wait_is_allowed(greens: [BitSet], limit: Limit, end: Int) {
-  require limit.measure is :wait, keeps(greens, limit), is_not_overdue(greens, limit)
+  require limit.measure is :wait, keeps_limit(greens, limit), is_not_overdue(greens, limit)
   require 0 <= end <= greens.size
   decreases greens.size - end
   claim limit.streak(greens, end) == end or limit.allows(limit.streak(greens, end))
@@ -255,7 +255,7 @@ proof fn running_wait_is_allowed(greens: [BitSet], limit: Limit, end: Int) {
 
 // ## A change from a plan that has been repeating
 
-pub proof fn change_keeps_limits(junction: Junction, change: Cycle) {
+pub proof fn change_keeps_every_limit(junction: Junction, change: Cycle) {
   require limits_are_audited(junction), change.is_in(junction), passes_every_limit(junction, change)
   claim every before: Size {
     every after: Size {
@@ -270,18 +270,24 @@ pub proof fn change_keeps_limits(junction: Junction, change: Cycle) {
   } by {
     greens = change_greens(junction, change, before, after)
     prove every limit: Limit {
-      if limit.is_stated(junction) { keeps(greens, limit) }
+      if limit.is_stated(junction) { keeps_limit(greens, limit) }
     } by {
-      change_keeps(junction, change, limit, before, after)
+      change_keeps_limit(junction, change, limit, before, after)
     }
 
     limits_cover_safety(junction, greens)
   }
 }
 
-proof fn change_keeps(junction: Junction, change: Cycle, limit: Limit, before: Size, after: Size) {
+proof fn change_keeps_limit(
+  junction: Junction,
+  change: Cycle,
+  limit: Limit,
+  before: Size,
+  after: Size,
+) {
   require plans_pass(junction, limit), limit.passes_after_lead_in(junction, change)
-  claim keeps(change_greens(junction, change, before, after), limit)
+  claim keeps_limit(change_greens(junction, change, before, after), limit)
 
   old_cycle = cycle_greens(junction, Cycle.steady(change.previous))
   carried_in = limit.steady_carried(junction, change.previous)
@@ -291,10 +297,10 @@ proof fn change_keeps(junction: Junction, change: Cycle, limit: Limit, before: S
     limit.steady_carried(junction, change.plan)
   }
 
-  repeats_keep(junction, [], change.previous, limit, carried_in, before + 1)
+  repeats_keep_limit(junction, [], change.previous, limit, carried_in, before + 1)
   past = repeated(old_cycle, before + 1)
   cycle_keeps(junction, past, change, limit, carried_in, carried_out)
-  repeats_keep(
+  repeats_keep_limit(
     junction,
     past + cycle_greens(junction, change),
     change.plan,
@@ -304,7 +310,7 @@ proof fn change_keeps(junction: Junction, change: Cycle, limit: Limit, before: S
   )
 }
 
-proof fn repeats_keep(
+proof fn repeats_keep_limit(
   junction: Junction,
   past: [BitSet],
   plan: Size,
@@ -312,17 +318,17 @@ proof fn repeats_keep(
   carried: Int,
   count: Int,
 ) {
-  require keeps(past, limit), limit.passes_alone(junction, plan), carried >= 0
-  require past.size == 0 or ends_as(past, limit, closing_greens(junction, plan), carried)
+  require keeps_limit(past, limit), limit.passes_alone(junction, plan), carried >= 0
+  require past.size == 0 or ends_carrying(past, limit, closing_greens(junction, plan), carried)
   require limit.is_endless(junction, plan) or carried == limit.steady_carried(junction, plan)
 
   spec steady = cycle_greens(junction, Cycle.steady(plan))
   spec greens = past + repeated(steady, count)
-  claim keeps(greens, limit)
-  claim greens.size == 0 or ends_as(greens, limit, closing_greens(junction, plan), carried)
+  claim keeps_limit(greens, limit)
+  claim greens.size == 0 or ends_carrying(greens, limit, closing_greens(junction, plan), carried)
 
   if count <= 0 { return }
-  repeats_keep(junction, past, plan, limit, carried, count - 1)
+  repeats_keep_limit(junction, past, plan, limit, carried, count - 1)
   earlier = past + repeated(steady, count - 1)
   cycle_keeps(junction, earlier, Cycle.steady(plan), limit, carried, carried)
 }
@@ -353,7 +359,7 @@ pub proof fn steady_carry_is_real(junction: Junction, plan: Size, limit: Limit) 
 // ## One cycle at a time
 
 // The span that's running is no worse than `carried`, or it's a green that has always been running.
-spec fn ends_as(greens: [BitSet], limit: Limit, last: BitSet, carried: Int) -> Bool {
+spec fn ends_carrying(greens: [BitSet], limit: Limit, last: BitSet, carried: Int) -> Bool {
   streak = limit.streak(greens, greens.size)
   greens.last() == last
     and if limit.measure is :green {
@@ -371,9 +377,9 @@ proof fn cycle_keeps(
   carried_in: Int,
   carried_out: Int,
 ) {
-  require keeps(past, limit), limit.passes_in(junction, cycle, carried_in), carried_in >= 0
+  require keeps_limit(past, limit), limit.passes_in(junction, cycle, carried_in), carried_in >= 0
   require past.size == 0
-    or ends_as(past, limit, closing_greens(junction, cycle.previous), carried_in)
+    or ends_carrying(past, limit, closing_greens(junction, cycle.previous), carried_in)
   require if limit.is_endless(junction, cycle.plan) {
     limit.measure is :green and carried_out <= limit.carried_after(junction, cycle, carried_in)
   } else {
@@ -381,8 +387,8 @@ proof fn cycle_keeps(
   }
 
   spec next = cycle_greens(junction, cycle)
-  claim keeps(past + next, limit)
-  claim ends_as(past + next, limit, closing_greens(junction, cycle.plan), carried_out)
+  claim keeps_limit(past + next, limit)
+  claim ends_carrying(past + next, limit, closing_greens(junction, cycle.plan), carried_out)
 
   if not limit.is_endless(junction, cycle.plan) { closing_ignores_opening(junction, cycle, limit) }
 }

@@ -2,9 +2,7 @@
 import ./clearance { Rest, Rule, has_rested, keeps_rests, never_enters_early }
 import ./junction { BitSet, Junction, MovementId, Stage, Step }
 import ./lights { Cycle, closing_greens, cycle_greens, steps_greens }
-import ./safety {
-  SecondOfWeek, keeps_clear, keeps_every_rule, nth_plan, nth_start, run_greens, runs_safely,
-}
+import ./safety { SecondOfWeek, keeps_clear, keeps_every_rule, nth_plan, run_greens, runs_safely }
 import ./timetable { has_every_cycle, has_one_plan_each_minute }
 
 // ## What the audit checks
@@ -46,7 +44,7 @@ pub spec fn is_safe_cycle(junction: Junction, cycle: Cycle, rests: [List<Rest>])
 
 // ## Why that's enough
 
-pub spec fn keeps(greens: [BitSet], rule: Rule) -> Bool {
+pub spec fn keeps_rule(greens: [BitSet], rule: Rule) -> Bool {
   match rule {
     :clearance(_, needed) => keeps_clear(greens, needed.leaving, needed.entering, needed.seconds)
     :transition(movement, seconds) => safety.finishes_transition(greens, movement, seconds)
@@ -56,7 +54,7 @@ pub spec fn keeps(greens: [BitSet], rule: Rule) -> Bool {
 // This lets the other proofs take one rule at a time.
 pub proof fn rules_cover_safety(junction: Junction, greens: [BitSet]) {
   spec keeps_each = every rule: Rule {
-    if rule.is_stated(junction) { keeps(greens, rule) }
+    if rule.is_stated(junction) { keeps_rule(greens, rule) }
   }
 
   claim keeps_every_rule(junction, greens) == keeps_each
@@ -64,7 +62,7 @@ pub proof fn rules_cover_safety(junction: Junction, greens: [BitSet]) {
   if not keeps_each { return }
   prove every row in 0..junction.conflicts.size {
     [forward, back] = junction.conflicts[row].clearances()
-    keeps(greens, :clearance(row, forward)) and keeps(greens, :clearance(row, back))
+    keeps_rule(greens, :clearance(row, forward)) and keeps_rule(greens, :clearance(row, back))
   } by {
     [forward, back] = junction.conflicts[row].clearances()
     prove Rule.clearance(row, forward).is_stated(junction)
@@ -91,7 +89,7 @@ pub proof fn safe_cycles_make_safe_runs(junction: Junction, cycles: [Cycle], res
   } by {
     greens = run_greens(junction, start, count)
     prove every rule: Rule {
-      if rule.is_stated(junction) { keeps(greens, rule) }
+      if rule.is_stated(junction) { keeps_rule(greens, rule) }
     } by {
       run_keeps_clear(junction, cycles, rests, rule, start, count)
     }
@@ -120,9 +118,9 @@ proof fn run_keeps_clear(
   require rests_hold(junction, cycles, rests)
   require every stage in junction.stages { not has_both(stage.movements, rule) }
   require every cycle in cycles { passes_rule(junction, cycle, rests, rule) }
-  claim keeps(run_greens(junction, start, count), rule)
+  claim keeps_rule(run_greens(junction, start, count), rule)
   claim if count > 0 {
-    ends_as(
+    ends_rested(
       junction,
       run_greens(junction, start, count),
       nth_plan(junction, start, count - 1),
@@ -150,10 +148,10 @@ pub proof fn cycle_keeps_clear(
   rule: Rule,
 ) {
   require every stage in junction.stages { not has_both(stage.movements, rule) }
-  require passes_rule(junction, cycle, rests, rule), keeps(past, rule)
+  require passes_rule(junction, cycle, rests, rule), keeps_rule(past, rule)
   require past.size == 0
-    or ends_as(junction, past, cycle.previous, rule.leaving(), rests[rule.leaving()])
-  claim keeps(past + cycle_greens(junction, cycle), rule)
+    or ends_rested(junction, past, cycle.previous, rule.leaving(), rests[rule.leaving()])
+  claim keeps_rule(past + cycle_greens(junction, cycle), rule)
 
   next = cycle_greens(junction, cycle)
   before = closing_greens(junction, cycle.previous)
@@ -162,7 +160,7 @@ pub proof fn cycle_keeps_clear(
   joined_keeps_clear(past, next, before, rest, rule, next.size)
 }
 
-spec fn ends_as(
+spec fn ends_rested(
   junction: Junction,
   greens: [BitSet],
   plan: Size,
@@ -196,10 +194,10 @@ proof fn joined_keeps_clear(
   count: Int,
 ) {
   require 0 <= count <= next.size, past.size == 0 or past.last() == before
-  require keeps(past, rule)
+  require keeps_rule(past, rule)
   require has_rested(past, rule.leaving(), rest), never_enters_early(next, before, rest, rule)
   require every greens in next { not has_both(greens, rule) }
-  claim keeps(past + next[..count], rule)
+  claim keeps_rule(past + next[..count], rule)
 
   if count == 0 { return }
   joined_keeps_clear(past, next, before, rest, rule, count - 1)
