@@ -8,13 +8,11 @@ import ./junction { BitSet, Clearance, Junction, MovementId, Seconds }
 import ./lights { Cycle }
 import ./safety_proof { passes_rule }
 import ./source { Entry }
+import ./streaks { Effect, Streak }
 import ./timetable { can_run }
 
-// No rule asks for longer, so a longer rest counts as this one.
-pub const full_rest: Seconds = 255
-
 // How long it is since a movement was green, and the plan in which that was.
-pub data Rest { seconds: Seconds, plan: Size }
+pub type Rest = Streak
 
 // A green that starts at this second of its cycle, only `gap` seconds after one that it waits for.
 pub data EarlyStart { second: Size, gap: Seconds }
@@ -193,7 +191,7 @@ pub spec fn can_have_been_green(
 pub spec fn rests_are_real(junction: Junction, movement: MovementId, rests: [Rest]) -> Bool {
   every plan in 0..rests.size {
     rest = rests[plan]
-    rest.seconds == full_rest
+    rest.seconds == streaks.longest
       or can_have_been_green(junction, movement, plan, rest.plan, rest.seconds)
   }
 }
@@ -209,7 +207,7 @@ pub spec fn rests_are_steady(junction: Junction, movement: MovementId, rests: [R
     (rest, greens) = (rests[plan], lights.cycle_greens(junction, Cycle.steady(plan)))
     rest.plan == plan
       and has_rested(greens, movement, rest.seconds)
-      and (rest.seconds == full_rest or was_green(greens, movement, rest.seconds))
+      and (rest.seconds == streaks.longest or was_green(greens, movement, rest.seconds))
   }
 }
 
@@ -286,52 +284,13 @@ pub fn breaches(
   found
 }
 
-// What one cycle does to a movement's rest. It's off for the cycle's last `idle` seconds.
-data Effect { cycle: Cycle, idle: Size, gives_green: Bool }
-
-spec fn Effect.is_accurate(self, junction: Junction, movement: MovementId) -> Bool {
-  if not @cycle.is_in(junction) { return false }
-  greens = lights.cycle_greens(junction, @cycle)
-  @idle <= greens.size
-    and (if @gives_green {
-      greens.get(greens.size - 1 - @idle) is some(last) and last.has(movement)
-    } else {
-      @idle == greens.size
-    })
-    and has_rested(greens, movement, @idle)
-}
-
-spec fn Effect.is_settled(self, rests: [Rest]) -> Bool {
-  @cycle.plan < rests.size
-    and @cycle.previous < rests.size
-    and rests[@cycle.plan].seconds <= @rest_after(rests[@cycle.previous]).seconds
-}
-
-fn Effect.of(junction: Junction, cycle: Cycle, movement: MovementId) -> Effect {
-  require cycle.is_in(junction)
-  claim result.cycle == cycle and result.is_accurate(junction, movement)
-
-  greens = lights.expand(junction, cycle)
-  match greens.find_last_where(green => green.has(movement)) {
-    some(second) => Effect { cycle, idle: greens.size - 1 - second, gives_green: true }
-    none => Effect { cycle, idle: greens.size, gives_green: false }
-  }
-}
-
-fn Effect.rest_after(self, before: Rest) -> Rest {
-  if @gives_green {
-    return Rest { seconds: min(@idle, full_rest), plan: @cycle.plan }
-  }
-
-  Rest { seconds: min(before.seconds + @idle, full_rest), plan: before.plan }
-}
-
 // Returns, for each plan, the rest that the movement has had once that plan has been repeating.
 pub fn steady_rests(junction: Junction, movement: MovementId) -> List<Rest> {
   claim rests_are_steady(junction, movement, result)
 
   List.filled_by(junction.plans.size, plan => {
-    Effect.of(junction, Cycle.steady(plan), movement).rest_after(Rest { seconds: full_rest, plan })
+    effect = Effect.of(junction, Cycle.steady(plan), movement, is_green: false)
+    effect.streak_after(Rest { seconds: streaks.longest, plan })
   })
 }
 
@@ -345,29 +304,49 @@ pub fn least_rests(junction: Junction, cycles: [Cycle], movement: MovementId) ->
 
   claim terminates
 
-  effects = cycles.map(cycle => Effect.of(junction, cycle, movement))
-  var rests = List.filled_by(junction.plans.size, plan => Rest { seconds: full_rest, plan })
-  spec all_can_run = every cycle in cycles { can_run(junction, cycle) }
-
-  // This ends when no cycle leaves a shorter rest than the one that's known.
-  loop {
-    decreases rests.sum(rest => rest.seconds)
-    invariant if all_can_run { rests_are_real(junction, movement, rests) }
-
-    spec total = rests.sum(rest => rest.seconds)
-    var has_changed = false
-    for index, effect in effects {
-      invariant rests.sum(rest => rest.seconds) <= if has_changed { total - 1 } else { total }
-      invariant if all_can_run { rests_are_real(junction, movement, rests) }
-      invariant has_changed or every done in effects[..index] { done.is_settled(rests) }
-
-      rest = effect.rest_after(rests[effect.cycle.previous])
-      if rest.seconds < rests[effect.cycle.plan].seconds {
-        rests[effect.cycle.plan] = rest
-        has_changed = true
-      }
+  effects = cycles.map(cycle => Effect.of(junction, cycle, movement, is_green: false))
+  rests = streaks.shortest(junction.plans.size, effects)
+  prove every plan in 0..rests.size {
+    rest = rests[plan]
+    if rest.seconds < streaks.longest and every cycle in cycles { can_run(junction, cycle) } {
+      can_have_been_green(junction, movement, plan, rest.plan, rest.seconds)
     }
+  } by {
+    chained_rest_is_real(junction, movement, effects, plan, rests[plan].plan, rests[plan].seconds)
+  }
 
-    if not has_changed { return rests }
+  rests
+}
+
+proof fn chained_rest_is_real(
+  junction: Junction,
+  movement: MovementId,
+  effects: [Effect],
+  plan: Size,
+  source: Size,
+  seconds: Int,
+) {
+  require every effect in effects {
+    can_run(junction, effect.cycle) and effect.is_accurate(junction, movement, is_green: false)
+  }
+
+  require streaks.can_leave(effects, plan, source, seconds)
+  decreases max(seconds, 0)
+  claim can_have_been_green(junction, movement, plan, source, seconds)
+
+  prove every effect in effects {
+    (previous, earlier) = (effect.cycle.previous, seconds - effect.seconds)
+    if 0 <= earlier < seconds and streaks.can_leave(effects, previous, source, earlier) {
+      can_have_been_green(junction, movement, previous, source, earlier)
+    }
+  } by {
+    chained_rest_is_real(
+      junction,
+      movement,
+      effects,
+      effect.cycle.previous,
+      source,
+      seconds - effect.seconds,
+    )
   }
 }

@@ -15,7 +15,7 @@ fn green(letter: u8) -> BitSet {
 }
 
 // Each letter is a second, and the first is the one before the cycle. b has to wait 3 s after a.
-fn early_in(letters: Str, rest: Seconds = full_rest) -> List<EarlyStart> {
+fn early_in(letters: Str, rest: Seconds = streaks.longest) -> List<EarlyStart> {
   greens = letters.bytes.map(letter => green(letter))
   rule = Rule.clearance(0, Clearance { leaving: 0, entering: 1, seconds: 3 })
   early_starts(greens[1..], greens[0], rest, rule)

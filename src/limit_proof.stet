@@ -6,6 +6,7 @@ import ./limits { Check, Limit, Span }
 import ./safety {
   SecondOfWeek, change_greens, is_stretch, keeps_limits, nth_plan, repeated, run_greens,
 }
+import ./streaks { Effect }
 import ./timetable { can_run, has_every_cycle, has_one_plan_each_minute }
 
 pub spec fn is_span(greens: [BitSet], limit: Limit, start: Int, end: Int) -> Bool {
@@ -350,10 +351,37 @@ pub proof fn shows_after_lead_in(junction: Junction, cycle: Cycle, limit: Limit,
   claim is_span(with_lead_in(junction, cycle), limit, end - span.seconds, end)
 }
 
-pub proof fn steady_carry_is_real(junction: Junction, plan: Size, limit: Limit) {
-  require plan < junction.plans.size
-  claim limit.is_endless(junction, plan)
-    or limit.can_carry(junction, plan, limit.steady_carried(junction, plan))
+pub proof fn chained_carry_is_real(
+  junction: Junction,
+  limit: Limit,
+  effects: [Effect],
+  plan: Size,
+  source: Size,
+  seconds: Int,
+) {
+  require every effect in effects {
+    can_run(junction, effect.cycle) and limit.is_effect(junction, effect)
+  }
+
+  require streaks.can_leave(effects, plan, source, seconds)
+  decreases max(seconds, 0)
+  claim limit.can_carry(junction, plan, seconds)
+
+  prove every effect in effects {
+    (previous, earlier) = (effect.cycle.previous, seconds - effect.seconds)
+    if 0 <= earlier < seconds and streaks.can_leave(effects, previous, source, earlier) {
+      limit.can_carry(junction, previous, earlier)
+    }
+  } by {
+    chained_carry_is_real(
+      junction,
+      limit,
+      effects,
+      effect.cycle.previous,
+      source,
+      seconds - effect.seconds,
+    )
+  }
 }
 
 // ## One cycle at a time

@@ -175,12 +175,6 @@ pub spec fn Check.accepts(self, junction: Junction, cycle: Cycle) -> Bool {
     or @limit.passes_in(junction, cycle, @carried[cycle.previous])
 }
 
-spec fn Effect.is_accurate(self, junction: Junction, limit: Limit) -> Bool {
-  if not @cycle.is_in(junction) { return false }
-  greens = cycle_greens(junction, @cycle)
-  @length == greens.size and limit.is_closing(greens, @closing)
-}
-
 spec fn Limit.is_closing(self, greens: [BitSet], closing: Size?) -> Bool {
   streak = @streak(greens, greens.size)
   if closing is some(seconds) {
@@ -190,12 +184,10 @@ spec fn Limit.is_closing(self, greens: [BitSet], closing: Size?) -> Bool {
   }
 }
 
-spec fn Effect.is_settled(self, carried: [Size]) -> Bool {
-  @cycle.plan < carried.size
-    and @cycle.previous < carried.size
-    and if @closing is some(seconds) {
-      carried[@cycle.plan] <= seconds
-    } else {
-      carried[@cycle.plan] <= carried[@cycle.previous] + @length
-    }
+// It's what its cycle does to a streak of the seconds that count.
+pub spec fn Limit.is_effect(self, junction: Junction, effect: Effect) -> Bool {
+  if not effect.cycle.is_in(junction) { return false }
+  greens = cycle_greens(junction, effect.cycle)
+  effect.seconds == @streak(greens, greens.size)
+    and effect.is_unbroken == (effect.seconds == greens.size)
 }

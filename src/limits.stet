@@ -10,10 +10,11 @@ import ./junction { BitSet, Junction, MovementId, PositiveSeconds }
 import ./lights { Cycle, closing_greens, cycle_greens }
 import ./limit_proof
 import ./source { Entry }
+import ./streaks { Effect }
 import ./timetable { can_run }
 
 // No minimum is longer, so a green that has always been running counts as this one.
-pub const endless: Size = 255
+pub const endless: Size = streaks.longest
 
 pub type Measure = green | wait
 
@@ -146,68 +147,50 @@ fn Limit.lapse_alone(self, junction: Junction, plan: Size) -> Lapse? {
   Lapse { limit: self, span: try @worst(spans) }
 }
 
-// What one cycle does to the seconds that are carried. `closing` is none if they all count.
-data Effect { cycle: Cycle, length: Size, closing: Size? }
+fn Limit.effect_of(self, junction: Junction, cycle: Cycle) -> Effect {
+  claim result.cycle == cycle and @is_effect(junction, result)
 
-fn Effect.of(junction: Junction, cycle: Cycle, limit: Limit) -> Effect {
-  claim result.cycle == cycle and result.is_accurate(junction, limit)
-
-  greens = lights.expand(junction, cycle)
-  Effect { cycle, length: greens.size, closing: limit.closing_seconds(greens) }
+  Effect.of(junction, cycle, @movement, is_green: @measure is :green)
 }
-
-fn Effect.carried_after(self, before: Size) -> Int { @closing else (before + @length) }
 
 // Returns, for each plan, the worst number of seconds that can count as its cycle ends, however
 // these cycles are chained together.
 fn Limit.worst_carried(self, junction: Junction, cycles: [Cycle]) -> List<Size> {
   proved require every cycle in cycles { can_run(junction, cycle) }
   claim @allows_for(junction, cycles, result)
-
-  own = List.filled_by(junction.plans.size, plan => Effect.of(junction, Cycle.steady(plan), self))
-  var carried: List<Size> = own.map(effect => effect.closing else endless)
-
-  // A wait only outlasts a plan that never serves it, and that plan's changes aren't reported.
-  if @measure is :wait { return carried }
-
-  // What came before only matters to a plan that's green throughout.
-  @shorten(junction, cycles.filter(cycle => own[cycle.plan].closing is none), edit carried)
-  carried
-}
-
-// Follows greens through these cycles, whose plans are green throughout.
-fn Limit.shorten(self, junction: Junction, cycles: [Cycle], edit carried: List<Size>) {
-  proved require @measure is :green, @are_steady(junction, carried)
-  proved require every cycle in cycles {
-    can_run(junction, cycle) and @is_endless(junction, cycle.plan)
-  }
-
-  claim @allows_for(junction, cycles, carried)
   claim terminates
 
-  effects = cycles.map(cycle => Effect.of(junction, cycle, self))
+  own = List.filled_by(junction.plans.size, plan => @effect_of(junction, Cycle.steady(plan)))
+  steady: List<Size> = own.map(effect => if effect.is_unbroken { endless } else { effect.seconds })
 
-  // This ends when no cycle leaves a shorter green than the one that's known.
-  loop {
-    decreases carried.sum()
+  // A wait only outlasts a plan that never serves it, and that plan's changes aren't reported.
+  if @measure is :wait { return steady }
 
-    spec total = carried.sum()
-    var has_changed = false
-    for index, effect in effects {
-      invariant carried.sum() <= if has_changed { total - 1 } else { total }
-      invariant @are_carried(junction, carried) and (cycles.size > 0 or carried == old carried)
-      invariant has_changed or every done in effects[..index] { done.is_settled(carried) }
-
-      seconds = effect.carried_after(carried[effect.cycle.previous])
-      if seconds < carried[effect.cycle.plan] {
-        proof limit_proof.steady_carry_is_real(junction, effect.cycle.previous, self)
-        carried[effect.cycle.plan] = seconds
-        has_changed = true
-      }
+  // What came before only matters to a plan that's green throughout.
+  held = cycles.filter(cycle => own[cycle.plan].is_unbroken)
+  if held.is_empty() { return steady }
+  effects = own + held.map(cycle => @effect_of(junction, cycle))
+  shortest = streaks.shortest(own.size, effects)
+  prove every plan in 0..own.size {
+    shortest[plan].seconds == endless or @can_carry(junction, plan, shortest[plan].seconds)
+  } by {
+    if shortest[plan].seconds < endless {
+      limit_proof.chained_carry_is_real(
+        junction,
+        self,
+        effects,
+        plan,
+        shortest[plan].plan,
+        shortest[plan].seconds,
+      )
     }
-
-    if not has_changed { return }
   }
+
+  List.filled_by(own.size, plan => if own[plan].is_unbroken {
+    shortest[plan].seconds
+  } else {
+    steady[plan]
+  })
 }
 
 // What's needed to check a limit in any cycle. For each plan, `alone` has its own lapse, and
