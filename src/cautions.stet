@@ -52,6 +52,7 @@ pub fn check_changes<E>(junction: Junction, cycles: [Cycle], report: fn(Fault) f
   audited = Set.of(timetable.possible_cycles(junction, plans))
   rules = clearance.rules_of(junction)
   rests = List.filled_by(max_movements, movement => clearance.steady_rests(junction, movement))
+  running = List.filled_by(junction.plans.size, plan => rules_running_after(plan, rules, rests))
   checks = limits.checks_of(junction, [])  // The old plan has been repeating.
   var count: Size = 0
   for index, change in cycles {
@@ -62,7 +63,7 @@ pub fn check_changes<E>(junction: Junction, cycles: [Cycle], report: fn(Fault) f
     }
 
     if audited.has(change) { continue }
-    found = breaches_in(junction, change, rules, rests)
+    found = breaches_in(junction, change, running[change.previous], rests)
     faults = faults_in(change, found, lapses_in(junction, change, checks))
     for fault in faults { pass_on(junction, fault, report) }
     count += faults.size
@@ -80,24 +81,37 @@ fn pass_on<E>(junction: Junction, caution: Fault, report: fn(Fault) fails E) {
 
 // The new plan is safe by itself, so it can only cut short what's still running as the old one
 // ends. Skipping the other rules matters, since there can be 65,280 changes.
+fn rules_running_after(plan: Size, rules: [Rule], rests: [List<Rest>]) -> List<Rule> {
+  proved require rests.size == 32, every by_plan in rests { plan < by_plan.size }
+  claim every rule: Rule {
+    result.has(rule) == (rules.has(rule) and rests[rule.leaving()][plan].seconds < rule.seconds())
+  }
+
+  rules.filter(rule => rests[rule.leaving()][plan].seconds < rule.seconds())
+}
+
 fn breaches_in(
   junction: Junction,
   change: Cycle,
-  rules: [Rule],
+  running: [Rule],
   rests: [List<Rest>],
 ) -> List<Breach> {
   proved require clearance.all_rests_are_steady(junction, rests)
-  proved require every rule: Rule { rules.has(rule) == rule.is_stated(junction) }
   proved require is_audited(junction), change.is_in(junction)
+  proved require every rule: Rule {
+    running.has(rule)
+      == (rule.is_stated(junction)
+        and rests[rule.leaving()][change.previous].seconds < rule.seconds())
+  }
+
   claim if result.is_empty() { is_safe_after_lead_in(junction, change) } by {
     change_proof.running_rules_are_enough(junction, change, rests)
   }
 
   claim every breach in result {
-    rules.has(breach.rule) and blame.happens_after_lead_in(junction, change, breach)
+    breach.rule.is_stated(junction) and blame.happens_after_lead_in(junction, change, breach)
   }
 
-  running = rules.filter(rule => rests[rule.leaving()][change.previous].seconds < rule.seconds())
   clearance.breaches(junction, change, running, rests)
 }
 
