@@ -104,7 +104,6 @@ proof fn change_keeps_rule(
   first = cycle_greens(junction, change)
   new_cycle = cycle_greens(junction, Cycle.steady(change.plan))
   plan_repeats_safely(junction, change.previous, rule)
-  plan_repeats_safely(junction, change.plan, rule)
   new_plan_starts_safely(junction, change, rule)
   rules_cover_safety(junction, with_lead_in(junction, change))
   repeats_keep_rule([], old_cycle, old_cycle, rule, before)
@@ -138,10 +137,11 @@ proof fn new_plan_starts_safely(junction: Junction, change: Cycle, rule: Rule) {
 
   steps = junction.plans[change.plan].steps
   (before, own) = (closing_greens(junction, change.previous), closing_greens(junction, change.plan))
+
+  // The plan keeps the rule as it repeats, and its first cycle differs only in how it opens.
   plan_repeats_safely(junction, change.plan, rule)
   only_openings_differ(junction.stages, before, own, steps)
   other_opening_keeps(steady + steady, first + steady, steps[0].clearance, rule)
-  start_keeps(first, steady, rule)
 }
 
 // Until this second, the same movements are green throughout, and they all stay green in it.

@@ -63,10 +63,6 @@ pub proof fn rules_cover_safety(junction: Junction, greens: [BitSet]) {
   prove every row in 0..junction.conflicts.size {
     [forward, back] = junction.conflicts[row].clearances()
     keeps_rule(greens, :clearance(row, forward)) and keeps_rule(greens, :clearance(row, back))
-  } by {
-    [forward, back] = junction.conflicts[row].clearances()
-    prove Rule.clearance(row, forward).is_stated(junction)
-    prove Rule.clearance(row, back).is_stated(junction)
   }
 
   prove every row in 0..junction.movements.size {

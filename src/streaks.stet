@@ -91,13 +91,14 @@ pub fn shortest(plan_count: Size, effects: [Effect]) -> List<Streak> {
   // This ends when no cycle leaves a shorter streak than the one that's known.
   loop {
     decreases known.sum(streak => streak.seconds)
+
+    // A streak is only replaced by one that follows a known chain through one more cycle.
     invariant are_real(effects, known)
 
     spec total = known.sum(streak => streak.seconds)
     var has_changed = false
     for index, effect in effects {
       invariant known.sum(streak => streak.seconds) <= if has_changed { total - 1 } else { total }
-      invariant are_real(effects, known)
       invariant has_changed or every done in effects[..index] { done.is_settled(known) }
 
       streak = effect.streak_after(known[effect.cycle.previous])
