@@ -1,7 +1,8 @@
 // The helpers with which any module's tests run the real main, and the tests of chart and week.
 import server/scenarios { CommandResult, run_command }
 import ./samples {
-  ferry_lane, ferry_lane_with_night, linking_plan, mill_road, mill_road_with, unsafe_change,
+  ferry_draft, ferry_lane, ferry_lane_with_night, linking_plan, mill_road, mill_road_with,
+  unsafe_change,
 }
 
 // Runs the scene on a simulated machine that has the real main, and the three sample plans.
@@ -72,7 +73,6 @@ test "the charts of several plans share one legend" with scenarios {
 }
 
 test "a chart shows a green that comes too early" with scenarios {
-  text = ferry_lane.replace("clearance 5 green 6", "clearance 2 green 9")
   stdout = """
     Plan day, cycle 30 s
     second  0         10        20
@@ -84,7 +84,8 @@ test "a chart shows a green that comes too early" with scenarios {
 
     """
   stderr = "sigplan: this junction has 1 violation; see sigplan audit\n"
-  expect run_on(text, "chart ferry.txt day") == CommandResult { exit_code: 1, stdout, stderr }
+  expect run_on(ferry_draft, "chart ferry.txt day")
+    == CommandResult { exit_code: 1, stdout, stderr }
 }
 
 test "a change can't be from a plan that doesn't exist" with scenarios {

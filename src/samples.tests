@@ -3,6 +3,7 @@
 pub const mill_road: Str = embed "../examples/mill-road.txt"
 pub const unsafe_change: Str = embed "../examples/unsafe-change.txt"
 pub const linking_plan: Str = embed "../examples/linking-plan.txt"
+pub const ferry_draft: Str = embed "../examples/ferry-draft.txt"
 pub const old_bridge: [u8] = embed "../examples/old-bridge-rev1.sig"
 
 // Returns the sample with one piece of its text replaced.
@@ -24,20 +25,8 @@ pub fn mill_road_limited(limits: [(Str, Str)]) -> Text {
   lines.join("\n") + "\n"
 }
 
-pub const ferry_lane = """
-  junction Ferry Lane
-  movement road traffic amber 3
-  movement walk pedestrian flashing 4
-  conflict road walk clearance 5 back 6
-  stage road road
-  stage walk walk
-  plan day cycle 30
-    step road clearance 6 green 13
-    step walk clearance 5 green 6
-  schedule daily mon-sun
-    period 00:00-24:00 day
-
-  """
+// The draft as README.md corrects it.
+pub const ferry_lane: Text = ferry_draft.replace("clearance 2 green 9", "clearance 5 green 6")
 
 // Returns the sample with a night plan too, and with these lines in place of its schedule.
 pub fn ferry_lane_with_night(ending: Str) -> Text {

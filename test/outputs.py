@@ -69,3 +69,12 @@ for output in PATHS + DESCRIPTORS + LINKS_TO_DESCRIPTORS:
     assert messages.endswith(" isn't a binary junction file, so it wasn't replaced\n"), output
 for output in STANDARD_OUTPUTS:
     assert build(output, old=b"notes\n") == (0, b"notes\n" + new, ""), output
+
+# A link to a missing file is refused, and so is a pipe that isn't standard output.
+os.symlink("missing", "dangling")
+assert build("dangling") == (2, OLD, "sigplan: dangling: no such file or folder\n")
+assert not Path("missing").exists()
+os.mkfifo("pipe")
+for output in ["pipe", "/dev/fd/3 3>&1 >/dev/null"]:
+    message = f"sigplan: {output.split()[0]}: it's a pipe, a socket or a device that can't be used here\n"
+    assert build(output) == (2, OLD, message), output
