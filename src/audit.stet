@@ -170,7 +170,7 @@ fn report_faults<E>(junction: Junction, cycles: [Cycle], report: fn(Violation) f
       every done in cycles[..index] { is_safe_cycle(junction, done, rests) }
     }
 
-    // Nor has any cycle so far broken a limit.
+    // Every lapse is reported, so with no report, each cycle so far has kept the limits.
     invariant if count == 0 {
       every done in cycles[..index] { accepts_all(junction, done, checks) }
     }

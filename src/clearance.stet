@@ -1,8 +1,8 @@
 // Finds the greens that start before a conflicting movement has had its clearance, or before their
 // own movement's amber or flashing has run out.
 //
-// Either can reach across the end of a cycle, and even across several short ones. So each
-// cycle is checked against the least rest that each movement can have had before it.
+// Either can reach across the end of a cycle, and even across several short ones. So each cycle is
+// checked against the least rest that each movement can have had before it.
 import ./blame
 import ./junction { BitSet, Clearance, Junction, MovementId, Seconds }
 import ./lights { Cycle }
@@ -14,16 +14,13 @@ import ./timetable { can_run }
 // How long it is since a movement was green, and the plan in which that was.
 pub type Rest = Streak
 
-// A green that starts at this second of its cycle, only `gap` seconds after one that it waits for.
-pub data EarlyStart { second: Size, gap: Seconds }
-
 // What a movement has to wait for before it turns green. That's a conflict's clearance, or the end
 // of its own amber or flashing.
 pub type Rule =
   | clearance(conflict: Size, needed: Clearance)
   | transition(movement: MovementId, seconds: Seconds)
 
-// Returns the movement whose green starts the wait as it ends.
+// Returns the movement from the end of whose green the rule counts.
 pub fn Rule.leaving(self) -> MovementId {
   match self {
     :clearance(_, needed) => needed.leaving
@@ -44,35 +41,6 @@ pub fn Rule.seconds(self) -> Seconds {
     :clearance(_, needed) => needed.seconds
     :transition(_, seconds) => seconds
   }
-}
-
-// `earlier_plan` is where the earlier green was, or none if that was in the same cycle.
-pub data Breach { rule: Rule, start: EarlyStart, earlier_plan: Size? }
-
-// A green that starts early is traced to the step whose clearance leads into it.
-pub fn Breach.entry(self, junction: Junction, cycle: Cycle) -> Entry {
-  spec turns_green = cycle.is_in(junction)
-    and enters_at(
-      lights.cycle_greens(junction, cycle),
-      lights.closing_greens(junction, cycle.previous),
-      @rule,
-      @start.second,
-    )
-  claim if turns_green { blame.gives_green(junction, result, cycle, self) }
-
-  starts = lights.green_starts(junction.plans[cycle.plan].steps)
-  prove if turns_green { starts.has(@start.second) } by {
-    lights.greens_start_with_steps(
-      junction.stages,
-      lights.closing_greens(junction, cycle.previous),
-      junction.plans[cycle.plan].steps,
-      @rule.entering(),
-      @start.second,
-    )
-  }
-
-  position = starts.find(@start.second) else panic("a green starts with its stage")
-  :step(cycle.plan, position)
 }
 
 pub spec fn Rule.is_stated(self, junction: Junction) -> Bool {
@@ -106,6 +74,38 @@ pub fn rules_of(junction: Junction) -> List<Rule> {
   rules
 }
 
+// A green that starts at this second of its cycle, only `gap` seconds after one that it waits for.
+pub data EarlyStart { second: Size, gap: Seconds }
+
+// `earlier_plan` is where the earlier green was, or none if that was in the same cycle.
+pub data Breach { rule: Rule, start: EarlyStart, earlier_plan: Size? }
+
+// A green that starts early is traced to the step whose clearance leads into it.
+pub fn Breach.entry(self, junction: Junction, cycle: Cycle) -> Entry {
+  spec turns_green = cycle.is_in(junction)
+    and enters_at(
+      lights.cycle_greens(junction, cycle),
+      lights.closing_greens(junction, cycle.previous),
+      @rule,
+      @start.second,
+    )
+  claim if turns_green { blame.gives_green(junction, result, cycle, self) }
+
+  starts = lights.green_starts(junction.plans[cycle.plan].steps)
+  prove if turns_green { starts.has(@start.second) } by {
+    lights.greens_start_with_steps(
+      junction.stages,
+      lights.closing_greens(junction, cycle.previous),
+      junction.plans[cycle.plan].steps,
+      @rule.entering(),
+      @start.second,
+    )
+  }
+
+  position = starts.find(@start.second) else panic("a green starts with its stage")
+  :step(cycle.plan, position)
+}
+
 // The movement is off for at least the last `rest` seconds.
 pub spec fn has_rested(greens: [BitSet], movement: MovementId, rest: Int) -> Bool {
   every second in 0..greens.size {
@@ -121,7 +121,7 @@ pub spec fn enters_at(greens: [BitSet], before: BitSet, rule: Rule, second: Int)
     and not (if second == 0 { before } else { greens[second - 1] }).has(rule.entering())
 }
 
-// By this second, the leaving movement has been off for the whole clearance.
+// By this second, the leaving movement has been off for as long as the rule asks.
 pub spec fn is_cleared_at(greens: [BitSet], rest: Int, rule: Rule, second: Int) -> Bool {
   second <= greens.size and rest + second >= rule.seconds() and every earlier in 0..second {
     if greens[earlier].has(rule.leaving()) { second - earlier > rule.seconds() }
@@ -318,6 +318,7 @@ pub fn least_rests(junction: Junction, cycles: [Cycle], movement: MovementId) ->
   rests
 }
 
+// By induction on the chain, a rest can really happen if each of its cycles can run.
 proof fn chained_rest_is_real(
   junction: Junction,
   movement: MovementId,

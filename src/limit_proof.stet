@@ -351,6 +351,7 @@ pub proof fn shows_after_lead_in(junction: Junction, cycle: Cycle, limit: Limit,
   claim is_span(with_lead_in(junction, cycle), limit, end - span.seconds, end)
 }
 
+// By induction on the chain, a streak can really be carried if each of its cycles can run.
 pub proof fn chained_carry_is_real(
   junction: Junction,
   limit: Limit,
